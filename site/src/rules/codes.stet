@@ -1,0 +1,83 @@
+// Postal codes, and sets of them that are kept as ranges.
+import json { Json }
+
+pub const code_count = 100_000
+pub const last_code = code_count - 1
+
+pub type Code = Int where 0 <= it <= last_code
+
+// Both ends are included.
+pub data Range { first: Code, last: Code } where first <= last
+Range is Json
+
+pub fn Range.has(self, code: Int) -> Bool { @first <= code <= @last }
+
+pub fn Range.code_count(self) -> Int { @last - @first + 1 }
+
+pub fn covers(ranges: [Range], code: Int) -> Bool { ranges.any(range => range.has(code)) }
+
+// Counts a code twice if two of the ranges have it, which tidied ranges never do.
+pub fn count_codes(ranges: [Range]) -> Int { ranges.sum(range => range.code_count()) }
+
+// How far past `code` one can go without entering or leaving any of the ranges.
+pub fn steady_until(ranges: [Range], code: Code) -> Code {
+  claim result >= code
+  claim every other in code..=result { covers(ranges, other) == covers(ranges, code) }
+
+  var end: Code = last_code
+  for range in ranges {
+    if code < range.first {
+      end = min(end, range.first - 1)
+    } else if code <= range.last {
+      end = min(end, range.last)
+    }
+  }
+
+  end
+}
+
+// The codes that are in both sets.
+pub fn shared(ours: [Range], theirs: [Range]) -> List<Range> {
+  claim every code: Int {
+    covers(result, code) == (covers(ours, code) and covers(theirs, code))
+  }
+
+  var found = List<Range>()
+  for our in ours {
+    for their in theirs {
+      (first, last) = (max(our.first, their.first), min(our.last, their.last))
+      if first <= last { found.push(Range { first, last }) }
+    }
+  }
+
+  found
+}
+
+// The same codes, in order and in as few ranges as possible.
+pub fn tidied(ranges: [Range]) -> List<Range> {
+  var tidy = List<Range>()
+  for range in ranges.sorted_by(range => range.first) {
+    if edit tidy.last() is some(previous) and range.first <= previous.last + 1 {
+      previous.last = max(previous.last, range.last)
+    } else {
+      tidy.push(range)
+    }
+  }
+
+  tidy
+}
+
+pub fn without(ranges: [Range], removed: [Range]) -> List<Range> {
+  tidied(shared(ranges, all_but(removed)))
+}
+
+fn all_but(ranges: [Range]) -> List<Range> {
+  var gaps = List<Range>(), first = 0
+  for range in tidied(ranges) {
+    if first < range.first { gaps.push(Range { first, last: range.first - 1 }) }
+    first = range.last + 1
+  }
+
+  if first <= last_code { gaps.push(Range { first, last: last_code }) }
+  gaps
+}

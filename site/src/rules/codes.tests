@@ -1,0 +1,37 @@
+type Small = Int where 0 <= it <= 20
+
+// The ranges keep to a few codes, so that they often touch and overlap.
+fn ranges_of(ends: [(Small, Small)]) -> List<Range> {
+  ends.map(((a, b)) => Range { first: min(a, b), last: max(a, b) })
+}
+
+test "tidying keeps the same codes, in order and apart" (ends: List<(Small, Small)>) {
+  ranges = ranges_of(ends)
+  tidy = tidied(ranges)
+  for code in 0..=21 { expect covers(tidy, code) == covers(ranges, code) }
+  for i in 1..tidy.size { expect tidy[i - 1].last + 1 < tidy[i].first }
+}
+
+test "taking codes away leaves just the others" (a: List<(Small, Small)>, b: List<(Small, Small)>) {
+  (ranges, removed) = (ranges_of(a), ranges_of(b))
+  left = without(ranges, removed)
+  for code in 0..=21 {
+    expect covers(left, code) == (covers(ranges, code) and not covers(removed, code))
+  }
+}
+
+test "the first and last codes can be taken away, or be all that's left" {
+  everything = [Range { first: 0, last: 99_999 }]
+  ends = [Range { first: 0, last: 0 }, Range { first: 99_999, last: 99_999 }]
+  middle = [Range { first: 1, last: 99_998 }]
+  expect without(everything, ends) == middle
+  expect without(everything, middle) == ends
+  expect count_codes(middle) == 99_998
+}
+
+test "a range is steady up to the next edge" {
+  ranges = [Range { first: 10, last: 19 }, Range { first: 15, last: 30 }]
+  expect steady_until(ranges, 0) == 9
+  expect steady_until(ranges, 15) == 19
+  expect steady_until(ranges, 31) == 99_999
+}
