@@ -1,0 +1,129 @@
+// Pushes every postal code through a scheme, a whole range at a time.
+import ./codes { Code, Range, code_count, last_code }
+import ./route { Outcome, Route, Stop, bin_for, is_route_of, passes, place_after }
+import ./scheme { Place, Scheme, Table, TableId }
+import ./volumes
+
+// Neighboring codes that take the same route.
+pub data Stream { range: Range, route: Route, parcels: Int }
+
+pub type Flow { pub readonly scheme: Scheme, pub readonly streams: List<Stream> }
+  // Every code is in exactly one stream.
+  claim every code in 0..code_count { @streams.count(stream => stream.range.has(code)) == 1 }
+  // A stream's route and outcome are true of each of its codes.
+  claim every stream in @streams { is_true(@scheme, stream) }
+  // Every expected parcel is counted once.
+  claim @streams.sum(stream => stream.parcels) == @scheme.volumes.sum(volume => volume.parcels)
+
+pub spec fn is_true(scheme: Scheme, stream: Stream) -> Bool {
+  every code in stream.range.first..=stream.range.last { is_route_of(scheme, code, stream.route) }
+}
+
+pub fn Flow.new(take scheme: Scheme) -> Flow {
+  claim identical(result.scheme, scheme)
+  claim terminates
+
+  var streams = List<Stream>(), first = 0
+  while first < code_count {
+    invariant 0 <= first <= code_count
+    invariant every code in 0..code_count {
+      streams.count(stream => stream.range.has(code)) == if code < first { 1 } else { 0 }
+    }
+
+    invariant every stream in streams { is_true(scheme, stream) }
+    invariant streams.sum(stream => stream.parcels) == volumes.parcels_below(scheme.volumes, first)
+
+    stream = stream_from(scheme, first)
+    first = stream.range.last + 1
+    streams.push(stream)
+  }
+
+  Flow { scheme, streams }
+}
+
+// Follows all the codes from `first` up. Wherever some of them would part from `first`, they're
+// left behind for a later stream.
+fn stream_from(scheme: Scheme, first: Code) -> Stream {
+  claim result.range.first == first and is_true(scheme, result)
+  claim result.parcels == volumes.parcels_in(scheme.volumes, result.range)
+
+  (stops, last_alike, end) = walk(scheme, first)
+  var last = last_alike
+  outcome: Outcome = match end {
+    some(:truck(id)) => {
+      serves = scheme.trucks[id].serves
+      last = min(last, codes.steady_until(serves, first))
+      if codes.covers(serves, first) { :delivered(id) } else { :misdirected(id) }
+    }
+    some(:table(id)) => :looping(id)
+    none => :unassigned
+  }
+
+  range = Range { first, last }
+  Stream {
+    range,
+    route: Route { stops, outcome },
+    parcels: volumes.parcels_in(scheme.volumes, range),
+  }
+}
+
+// Returns the stops that `first` makes, the last code that makes the same ones, and where they
+// lead.
+fn walk(scheme: Scheme, first: Code) -> (List<Stop>, Code, Place?) {
+  claim result.1 >= first
+  claim every code in first..=result.1 {
+    passes(scheme, code, result.0) and place_after(scheme, code, result.0.size) == result.2
+  }
+
+  claim if result.2 is some(:table(id)) { result.0.any(stop => stop.table == id) }
+
+  var stops = List<Stop>(), last: Code = last_code, place: Place? = :table(scheme.intake)
+  var unvisited = Set.of(scheme.tables.keys())
+  while place is some(:table(id)) and unvisited.has(id) {
+    decreases unvisited.size
+    invariant last >= first
+    invariant if place is some(known) { scheme.has(known) }
+    invariant every other: TableId {
+      unvisited.has(other)
+        == (scheme.tables.has(other) and not stops.any(stop => stop.table == other))
+    }
+
+    invariant every code in first..=last {
+      passes(scheme, code, stops) and place_after(scheme, code, stops.size) == place
+    }
+
+    table = scheme.tables[id]
+    (bin, last_alike) = choose_bin(table, first)
+    last = min(last, last_alike)
+    stops.push(Stop { table: id, bin })
+    _ = unvisited.swap_remove(id)
+    place = if bin is some(index) { table.bins[index].wire } else { none }
+  }
+
+  (stops, last, place)
+}
+
+// Returns the bin for `first`, and how far the codes after it are sure to get the same one.
+fn choose_bin(table: Table, first: Code) -> (Int?, Code) {
+  claim result.1 >= first
+  claim every code in first..=result.1 { bin_for(table, code) == result.0 }
+
+  var last: Code = last_code
+  for index, bin in table.bins {
+    invariant last >= first
+    invariant every code in first..=last {
+      every earlier in 0..index { not codes.covers(table.bins[earlier].label, code) }
+    }
+
+    last = min(last, codes.steady_until(bin.label, first))
+    if codes.covers(bin.label, first) { return (index, last) }
+  }
+
+  (none, last)
+}
+
+pub fn Flow.stream_of(self, code: Code) -> Stream {
+  claim is_route_of(@scheme, code, result.route)
+
+  @streams.first_where(stream => stream.range.has(code)) else panic("every code is in a stream")
+}
