@@ -10,9 +10,13 @@ pub data Stream { range: Range, route: Route, parcels: Int }
 pub type Flow { pub readonly scheme: Scheme, pub readonly streams: List<Stream> }
   // Every code is in exactly one stream.
   claim every code in 0..code_count { @streams.count(stream => stream.range.has(code)) == 1 }
+  claim @streams.sum(stream => stream.range.code_count()) == code_count
   // A stream's route and outcome are true of each of its codes.
   claim every stream in @streams { is_true(@scheme, stream) }
-  // Every expected parcel is counted once.
+  // Every expected parcel is counted once, in the stream that has its code.
+  claim every stream in @streams {
+    stream.parcels == volumes.parcels_in(@scheme.volumes, stream.range)
+  }
   claim @streams.sum(stream => stream.parcels) == @scheme.volumes.sum(volume => volume.parcels)
 
 pub spec fn is_true(scheme: Scheme, stream: Stream) -> Bool {
@@ -30,7 +34,12 @@ pub fn Flow.new(take scheme: Scheme) -> Flow {
       streams.count(stream => stream.range.has(code)) == if code < first { 1 } else { 0 }
     }
 
+    invariant streams.sum(stream => stream.range.code_count()) == first
     invariant every stream in streams { is_true(scheme, stream) }
+    invariant every stream in streams {
+      stream.parcels == volumes.parcels_in(scheme.volumes, stream.range)
+    }
+
     invariant streams.sum(stream => stream.parcels) == volumes.parcels_below(scheme.volumes, first)
 
     stream = stream_from(scheme, first)

@@ -12,6 +12,15 @@ pub type Outcome = delivered(TruckId) | misdirected(TruckId) | looping(TableId) 
 // A route that loops is followed once round, so no table is among its stops twice.
 pub data Route { stops: List<Stop>, outcome: Outcome }
 
+pub fn Route.visits(self, id: TableId) -> Bool { @stops.any(stop => stop.table == id) }
+
+pub fn Route.truck(self) -> TruckId? {
+  match @outcome {
+    :delivered(id) | :misdirected(id) => id
+    :looping(_) | :unassigned => none
+  }
+}
+
 // A sorter reads the labels from the top, and uses the first bin that has the code.
 pub spec fn bin_for(table: Table, code: Int) -> Int? {
   table.bins.find_where(bin => codes.covers(bin.label, code))

@@ -1,0 +1,75 @@
+// Adds up a flow: what becomes of the mail, and how much work it is.
+import ./codes { code_count }
+import ./flow { Flow, Stream }
+import ./route { Outcome, Stop }
+import ./scheme { TableId, TruckId }
+
+pub table Verdict | label: Str {
+  delivered       | "Delivered"
+  misdirected     | "Misdirected"
+  looping         | "Looping"
+  unassigned      | "Unassigned"
+}
+
+pub table verdict_of(outcome: Outcome) -> Verdict {
+  :delivered(_)   => :delivered
+  :misdirected(_) => :misdirected
+  :looping(_)     => :looping
+  :unassigned     => :unassigned
+}
+
+pub data Amount { codes: Int = 0, parcels: Int = 0 }
+
+// How much of the mail gets each verdict, in the order of `Verdict.all`.
+pub fn by_verdict(flow: Flow) -> [Amount; 4] {
+  claim result.sum(it => it.codes) == code_count
+  claim result.sum(it => it.parcels) == flow.scheme.volumes.sum(volume => volume.parcels)
+
+  var amounts = [Amount {}; 4]
+  for done, stream in flow.streams {
+    invariant amounts.sum(it => it.codes) == flow.streams[..done].sum(it => it.range.code_count())
+    invariant amounts.sum(it => it.parcels) == flow.streams[..done].sum(it => it.parcels)
+
+    edit amount = amounts[Int(verdict_of(stream.route.outcome))]
+    amount.codes += stream.range.code_count()
+    amount.parcels += stream.parcels
+  }
+
+  amounts
+}
+
+pub fn all_parcels(flow: Flow) -> Int { flow.streams.sum(stream => stream.parcels) }
+
+// A looping parcel would be handled forever, so these count just its first time round.
+pub fn handlings(flow: Flow) -> Int {
+  flow.streams.sum(stream => stream.parcels * stream.route.stops.size)
+}
+
+pub fn load_at(flow: Flow, id: TableId) -> Int { parcels_where(flow, it => it.route.visits(id)) }
+
+pub fn load_in_bin(flow: Flow, id: TableId, bin: Int) -> Int {
+  parcels_where(flow, it => it.route.stops.has(Stop { table: id, bin }))
+}
+
+// This includes the parcels that shouldn't be on it.
+pub fn load_on(flow: Flow, id: TruckId) -> Int { parcels_where(flow, it => it.route.truck() == id) }
+
+// How many parcels are handled once, twice and so on, leaving out those that loop.
+pub fn parcels_by_handlings(flow: Flow) -> List<(Int, Int)> {
+  var parcels = Map<Int, Int>()
+  for stream in flow.streams {
+    if stream.parcels == 0 or stream.route.outcome is :looping(_) { continue }
+    parcels.get_or_insert(stream.route.stops.size, 0) += stream.parcels
+  }
+
+  parcels.into_list().sorted()
+}
+
+// It's rounded up, so that a table with one parcel too many doesn't show as 100%.
+pub fn percent_of_capacity(load: Int, capacity: Int) -> Int? {
+  if capacity > 0 { (load * 100).ceil_div(capacity) } else { none }
+}
+
+fn parcels_where(flow: Flow, counts: fn(Stream) -> Bool) -> Int {
+  flow.streams.sum(stream => if counts(stream) { stream.parcels } else { 0 })
+}
