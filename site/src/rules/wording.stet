@@ -1,0 +1,53 @@
+// Puts routes and problems into sentences.
+import ./codes { Range }
+import ./problems { Problem }
+import ./route { Route }
+import ./scheme { Scheme }
+
+pub fn counted(count: Int, noun: Str) -> Text {
+  "{count.with_commas()} {noun}{if count == 1 { "" } else { "s" }}"
+}
+
+// The places that a parcel passes, as in "Intake → East → Boston".
+pub fn path(scheme: Scheme, route: Route) -> Text {
+  tables = route.stops.map(stop => scheme.name_of(:table(stop.table))).join(" → ")
+  match route.outcome {
+    :delivered(id) | :misdirected(id) => "{tables} → {scheme.name_of(:truck(id))}"
+    :looping(id) => "{tables} → {scheme.name_of(:table(id))} again"
+    :unassigned => tables
+  }
+}
+
+// What becomes of these codes, which all take this route.
+pub fn ending(scheme: Scheme, route: Route, ranges: [Range]) -> Text {
+  last = route.stops[route.stops.size - 1]
+  table = scheme.name_of(:table(last.table))
+  match route.outcome {
+    :delivered(id) => "Leaves on the {scheme.name_of(:truck(id))} truck."
+    :misdirected(id) =>
+      "Boards the {scheme.name_of(:truck(id))} truck. {where_it_belongs(scheme, ranges)}"
+    :looping(id) => "{table} sends it back to {scheme.name_of(:table(id))}, so it never leaves."
+    :unassigned => match last.bin {
+      some(bin) => "Bin {bin + 1} at {table} isn't wired to anything."
+      none => "No bin at {table} has it."
+    }
+  }
+}
+
+fn where_it_belongs(scheme: Scheme, ranges: [Range]) -> Text {
+  trucks = scheme.trucks.values().filter(truck => not codes.shared(truck.serves, ranges).is_empty())
+  if trucks.is_empty() { return "No truck serves it." }
+  is_all_served = codes.without(ranges, trucks.flat_map(truck => truck.serves)).is_empty()
+  names = trucks.map(truck => truck.name).join(", ")
+  if is_all_served { "It's served by {names}." } else { "Only part of it is served, by {names}." }
+}
+
+pub fn explain(scheme: Scheme, problem: Problem) -> Text {
+  match problem.fault {
+    :stray(route) => ending(scheme, route, problem.ranges)
+    :overlap(id, upper, lower) => {
+      table = scheme.name_of(:table(id))
+      "Bins {upper + 1} and {lower + 1} at {table} both have it. The page goes by the upper one."
+    }
+  }
+}
