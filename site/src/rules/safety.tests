@@ -1,0 +1,47 @@
+import ./examples
+import ./notation
+import ./samples { Sketch, sample_codes, walk_slowly }
+
+fn allows(change: fn(edit Scheme)) -> Bool {
+  var changed = examples.december()
+  change(edit changed)
+  check_change(Flow(examples.december()), Flow(changed))
+}
+
+const intake = TableId(1)
+const new_york = TruckId(2)
+
+fn send_direct(edit scheme: Scheme, label: Str, others: Str) {
+  scheme.set_label(intake, 0, notation.read_ranges(others))
+  scheme.set_label(intake, 3, notation.read_ranges(label))
+  scheme.set_wire(intake, 3, :truck(new_york))
+}
+
+test "a shortcut to the same truck is allowed" {
+  expect allows(it => send_direct(edit it, "070-149", "000-069, 150-399"))
+}
+
+test "a shortcut that takes one code too many, or drops one, is refused" {
+  expect not allows(it => send_direct(edit it, "07000-15000", "000-069, 15001-39999"))
+  expect not allows(it => send_direct(edit it, "07000-14998", "000-069, 150-399"))
+}
+
+test "an extra bin, an extra table or a different truck is refused" {
+  expect not allows(it => it.add_bin(intake))
+  expect not allows(it => _ = it.add_table("Overflow"))
+  expect not allows(it => it.set_served(new_york, []))
+}
+
+test "a rewired bin is allowed just when no code changes truck" (
+  sketch: Sketch,
+  to: samples.OneOfThree,
+) {
+  before = sketch.scheme()
+  var after = before
+  after.set_wire(intake, 0, :truck(TruckId(to)))
+  is_harmless = List.filled_by(sample_codes, code => code).all(code => {
+    walk_slowly(before, code).truck() == walk_slowly(after, code).truck()
+  })
+
+  expect check_change(Flow(before), Flow(after)) == is_harmless
+}
