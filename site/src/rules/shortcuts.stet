@@ -1,0 +1,119 @@
+// Drafts ways to give a busy range a direct bin. Nothing here is trusted: suggestions.stet checks a
+// draft before anyone sees it.
+import ./codes { Range }
+import ./flow { Flow, Stream }
+import ./route { Stop }
+import ./scheme { Place, Scheme, TableId, TruckId }
+
+// Codes that share a truck.
+pub data Mail { truck: TruckId, ranges: List<Range>, parcels: Int }
+
+// `mail` gets a direct bin at `table`. If the table was full, `displaced` gave up its own for it.
+pub data Shortcut { table: TableId, mail: Mail, displaced: Mail? = none }
+
+pub data Draft { shortcut: Shortcut, scheme: Scheme, likely_saving: Int }
+
+// Correctly sorted mail for one truck, which a table passes on to other tables.
+data Detour { table: TableId, truck: TruckId, streams: List<Stream> }
+
+pub fn drafts(flow: Flow) -> List<Draft> {
+  detours(flow).flat_map(detour => drafts_for(flow, detour)).filter(it => it.likely_saving > 0)
+}
+
+fn detours(flow: Flow) -> List<Detour> {
+  var streams = Map<(TableId, TruckId), List<Stream>>()
+  for stream in flow.streams {
+    :delivered(truck) = stream.route.outcome else continue
+    for stop in stream.route.stops[..stream.route.stops.size - 1] {
+      streams.get_or_insert((stop.table, truck), []).push(stream)
+    }
+  }
+
+  streams.map((key, passing) => Detour { table: key.0, truck: key.1, streams: passing })
+}
+
+fn drafts_for(flow: Flow, detour: Detour) -> List<Draft> {
+  shortcut = Shortcut { table: detour.table, mail: mail_of(detour.truck, detour.streams) }
+  likely_saving = detour.streams.sum(it => it.parcels * tables_after(it, detour.table).size)
+
+  // The tables further on no longer need these codes, which may free their bins.
+  var scheme = flow.scheme
+  for stream in detour.streams {
+    for id in tables_after(stream, detour.table) { withdraw(edit scheme, id, [stream.range]) }
+  }
+
+  has_room = send(edit scheme, detour.table, shortcut.mail.ranges, :truck(detour.truck))
+  draft = Draft { shortcut, scheme, likely_saving }
+  if has_room { return [draft] }
+
+  busiest = detour.streams.max_by(it => it.parcels) else panic("a detour has a stream")
+  onward = tables_after(busiest, detour.table)
+  var swaps = List<Draft>()
+  for bin in 0..draft.scheme.tables[detour.table].bins.size {
+    if swapped(flow, draft, bin, onward) is some(swap) { swaps.push(swap) }
+  }
+
+  swaps
+}
+
+// Takes over another truck's direct bin. That truck's mail goes the way that the busy mail used to,
+// as far as the first table that has room for it.
+fn swapped(flow: Flow, draft: Draft, bin: Size, onward: [TableId]) -> Draft? {
+  Shortcut { table, mail, .. } = draft.shortcut
+  some(:truck(truck)) = draft.scheme.tables[table].bins[bin].wire else return none
+  displaced = mail_of(truck, flow.streams.filter(it => it.route.stops.has(Stop { table, bin })))
+  if displaced.parcels >= draft.likely_saving { return none }
+
+  var scheme = draft.scheme, from = table, likely_saving = draft.likely_saving
+  scheme.set_label(table, bin, mail.ranges)
+  scheme.set_wire(table, bin, :truck(mail.truck))
+  if displaced.ranges.is_empty() { return Draft { ..draft, scheme } }
+
+  for next in onward {
+    if not send(edit scheme, from, displaced.ranges, :table(next)) { return none }
+    likely_saving -= displaced.parcels
+    if send(edit scheme, next, displaced.ranges, :truck(truck)) {
+      return Draft { shortcut: Shortcut { table, mail, displaced }, scheme, likely_saving }
+    }
+
+    from = next
+  }
+
+  none
+}
+
+fn mail_of(truck: TruckId, streams: [Stream]) -> Mail {
+  Mail {
+    truck,
+    ranges: codes.tidied(streams.map(it => it.range)),
+    parcels: streams.sum(it => it.parcels),
+  }
+}
+
+fn tables_after(stream: Stream, id: TableId) -> List<TableId> {
+  tables = stream.route.stops.map(stop => stop.table)
+  tables[(tables.find(id) else panic("the stream passes this table")) + 1..]
+}
+
+// Takes the codes off every label at a table. A bin that's left with none becomes spare.
+fn withdraw(edit scheme: Scheme, id: TableId, ranges: [Range]) {
+  for bin in 0..scheme.tables[id].bins.size {
+    label = scheme.tables[id].bins[bin].label
+    if codes.shared(label, ranges).is_empty() { continue }
+    left = codes.without(label, ranges)
+    scheme.set_label(id, bin, left)
+    if left.is_empty() { scheme.set_wire(id, bin, none) }
+  }
+}
+
+// Moves the codes to the bin that already goes to `place`, or else to a spare one. If there's
+// neither it returns false, and the codes are left on no label at this table.
+fn send(edit scheme: Scheme, id: TableId, ranges: [Range], place: Place) -> Bool {
+  withdraw(edit scheme, id, ranges)
+  bins = scheme.tables[id].bins
+  bin = bins.find_where(it => it.wire == place)
+    else (bins.find_where(it => it.is_spare()) else return false)
+  scheme.set_label(id, bin, codes.tidied(bins[bin].label + ranges))
+  scheme.set_wire(id, bin, place)
+  true
+}

@@ -1,0 +1,79 @@
+// Chooses the shortcuts that save the most work, from those that are safe.
+import ./flow { Flow }
+import ./safety { is_safe }
+import ./scheme { Bin, Scheme, TableId }
+import ./shortcuts { Draft, Shortcut }
+import ./tally
+
+const most_suggestions = 5
+
+pub data Relabeling { table: TableId, bin: Int, becomes: Bin }
+pub data LoadChange { table: TableId, before: Int, after: Int }
+
+// Only this file can make one, so whatever the page offers has kept the claim.
+pub type Suggestion {
+  pub readonly shortcut: Shortcut,
+  pub readonly before: Scheme,
+  pub readonly after: Scheme,
+  pub readonly handlings_saved: Int,
+  pub readonly loads: List<LoadChange>,
+}
+  claim is_safe(@before, @after)
+  claim @handlings_saved > 0
+
+// The best suggestion for each of a few trucks. They're alternatives, and may want the same bin.
+pub fn suggest(flow: Flow) -> List<Suggestion> {
+  claim every suggestion in result { identical(suggestion.before, flow.scheme) }
+
+  var found = List<Suggestion>()
+  for draft in shortcuts.drafts(flow).sorted_by(it => -it.likely_saving) {
+    if found.size == most_suggestions { break }
+    if found.any(it => it.shortcut.mail.truck == draft.shortcut.mail.truck) { continue }
+    if checked(flow, draft) is some(suggestion) { found.push(suggestion) }
+  }
+
+  found.sorted_by(it => -it.handlings_saved)
+}
+
+// The figures come from pushing the mail through the drafted scheme, and not from the estimate.
+fn checked(flow: Flow, draft: Draft) -> Suggestion? {
+  claim if result is some(suggestion) { identical(suggestion.before, flow.scheme) }
+
+  changed = Flow(draft.scheme)
+  handlings_saved = tally.handlings(flow) - tally.handlings(changed)
+  if handlings_saved <= 0 or not safety.check_change(flow, changed) { return none }
+  Suggestion {
+    shortcut: draft.shortcut,
+    before: flow.scheme,
+    after: changed.scheme,
+    handlings_saved,
+    loads: load_changes(flow, changed),
+  }
+}
+
+fn load_changes(flow: Flow, changed: Flow) -> List<LoadChange> {
+  loads = flow.scheme.tables.keys().map(table => {
+    LoadChange { table, before: tally.load_at(flow, table), after: tally.load_at(changed, table) }
+  })
+
+  loads.filter(it => it.before != it.after)
+}
+
+// What someone has to do on the floor.
+pub fn Suggestion.relabelings(self) -> List<Relabeling> {
+  var steps = List<Relabeling>()
+  for id, table in @after.tables {
+    for bin, becomes in table.bins {
+      if becomes != @before.tables[id].bins[bin] {
+        steps.push(Relabeling { table: id, bin, becomes })
+      }
+    }
+  }
+
+  steps
+}
+
+// It does nothing to a scheme that has changed since the suggestion was made.
+pub fn Suggestion.apply_to(self, edit scheme: Scheme) {
+  if scheme == @before { scheme = @after }
+}
