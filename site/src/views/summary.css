@@ -1,0 +1,57 @@
+.summary {
+  display: grid;
+  grid-template-columns: auto minmax(0, 1fr);
+  align-items: center;
+  gap: 12px 28px;
+  padding: 10px 18px;
+}
+
+.totals { display: flex; flex-wrap: wrap; gap: 8px 22px; margin: 0; }
+.totals > div { display: block; }
+.totals dt { display: flex; align-items: center; gap: 5px; color: var(--tone); font-weight: 600; }
+.totals dd { margin: 0; color: var(--muted-foreground); font-variant-numeric: tabular-nums; }
+.totals .figure { color: var(--foreground); font-size: 1.1rem; font-weight: 650; }
+.totals .none, .totals .none .figure { --tone: var(--muted-foreground); color: var(--tone); }
+.totals .work { --tone: var(--foreground); border-left: 1px solid var(--border); padding-left: 22px; }
+
+.ribbon svg { display: block; width: 100%; height: 30px; fill: var(--kraft); }
+.runs { position: relative; height: 22px; margin-top: 2px; }
+
+/* A single stray code still has to show, so it's widened and drawn over its neighbors. */
+.run {
+  position: absolute;
+  z-index: 1;
+  container-type: inline-size;
+  height: 100%;
+  min-width: 4px;
+  padding: 0;
+  background: var(--tone);
+  color: var(--card);
+  font-size: 11px;
+  line-height: 22px;
+  text-align: center;
+}
+
+.run[data-tone="delivered"] {
+  z-index: 0;
+  min-width: 0;
+  background: color-mix(in srgb, var(--tone) 22%, var(--card));
+  box-shadow: inset -1px 0 var(--card);
+  color: var(--foreground);
+}
+
+.run span { display: block; overflow: hidden; text-overflow: ellipsis; white-space: nowrap; }
+@container (width < 34px) { .run span { visibility: hidden; } }
+
+.axis { display: flex; color: var(--muted-foreground); font-size: 10px; }
+.axis span { flex: 1; border-left: 1px solid var(--border); padding-left: 3px; }
+
+@media (width < 1200px) {
+  .summary { grid-template-columns: minmax(0, 1fr); }
+  .totals { justify-content: space-between; }
+}
+
+@media (width < 700px) {
+  .totals { display: grid; grid-template-columns: 1fr 1fr; }
+  .totals .work { border: 0; padding: 0; }
+}
