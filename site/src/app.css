@@ -1,2 +1,3 @@
-.app { display: flex; flex-direction: column; min-height: 100dvh; }
-main { display: grid; flex: 1; gap: 12px; align-content: start; padding: 12px; }
+.app { display: flex; flex-direction: column; height: 100dvh; min-height: 640px; }
+main { display: grid; flex: 1; grid-template-rows: auto minmax(0, 1fr); gap: 12px; min-height: 0; padding: 12px; }
+.workspace { display: flex; flex-direction: column; min-width: 0; overflow: hidden; }

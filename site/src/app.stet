@@ -1,5 +1,6 @@
 // A planner for a mail center's sorting tables.
 import widgets/tooltips
+import ./views/diagram { Diagram }
 import ./views/masthead { Masthead }
 import ./views/summary { Summary }
 
@@ -8,6 +9,7 @@ view Page() {
     <Masthead/>
     <main>
       <Summary/>
+      <section class="workspace sheet"><Diagram/></section>
     </main>
     <tooltips.Tooltips/>
   </div>

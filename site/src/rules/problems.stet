@@ -2,8 +2,9 @@
 import ./codes { Range }
 import ./flow { Flow }
 import ./overlaps
-import ./route { Route }
+import ./route { Route, Stop }
 import ./scheme { TableId }
+import ./tally { Verdict }
 import ./volumes
 
 pub type Fault = stray(Route) | overlap(table: TableId, upper: Int, lower: Int)
@@ -13,9 +14,25 @@ pub data Problem { fault: Fault, ranges: List<Range>, parcels: Int }
 // The table whose bins most likely need to change.
 pub fn Problem.table(self) -> TableId {
   match @fault {
-    :stray(route) => route.stops[route.stops.size - 1].table
+    :stray(route) => route.last_stop().table
     :overlap(id, _, _) => id
   }
+}
+
+// It's none for an overlap, whose codes may well be delivered.
+pub fn Problem.verdict(self) -> Verdict? {
+  :stray(route) = @fault else return none
+  tally.verdict_of(route.outcome)
+}
+
+// The handling at which the mail goes astray.
+pub fn Problem.last_stop(self) -> Stop? {
+  :stray(route) = @fault else return none
+  route.last_stop()
+}
+
+pub fn Problem.is_overlap_of(self, id: TableId, bin: Int) -> Bool {
+  @fault is :overlap(table, upper, lower) and table == id and (bin == upper or bin == lower)
 }
 
 // Mail that goes astray comes first, with the most parcels at the top, and then the overlaps.

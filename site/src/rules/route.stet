@@ -12,6 +12,10 @@ pub type Outcome = delivered(TruckId) | misdirected(TruckId) | looping(TableId) 
 // A route that loops is followed once round, so no table is among its stops twice.
 pub data Route { stops: List<Stop>, outcome: Outcome }
 
+pub fn Route.last_stop(self) -> Stop {
+  @stops.last() else panic("every route starts at the intake")
+}
+
 pub fn Route.visits(self, id: TableId) -> Bool { @stops.any(stop => stop.table == id) }
 
 pub fn Route.truck(self) -> TruckId? {

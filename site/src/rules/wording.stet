@@ -20,7 +20,7 @@ pub fn path(scheme: Scheme, route: Route) -> Text {
 
 // What becomes of these codes, which all take this route.
 pub fn ending(scheme: Scheme, route: Route, ranges: [Range]) -> Text {
-  last = route.stops[route.stops.size - 1]
+  last = route.last_stop()
   table = scheme.name_of(:table(last.table))
   match route.outcome {
     :delivered(id) => "Leaves on the {scheme.name_of(:truck(id))} truck."

@@ -1,0 +1,47 @@
+// The floor: tables on the left, trucks on the right, and the wires between them.
+import extra/zoomable { Zoomable }
+import ../drawing/layout { Wire }
+import ../drawing/paths
+import ../rules/route { Stop }
+import ../rules/tally
+import ../state/desk
+import ./table_card { TableCard }
+import ./truck_card { TruckCard }
+
+pub view Diagram() {
+  live bounds = desk.layout.bounds
+
+  <div class="floor">
+    <Zoomable label="Diagram of the floor" fills={true}>
+      <svg id="diagram" viewBox="{@bounds.x} {@bounds.y} {@bounds.width} {@bounds.height}">
+        for wire in desk.layout.wires key (wire.table, wire.bin) { <WireLine wire={wire}/> }
+        for id, table in desk.scheme.tables key id { <TableCard id={id} table={table}/> }
+        for id, truck in desk.scheme.trucks key id { <TruckCard id={id} truck={truck}/> }
+      </svg>
+    </Zoomable>
+  </div>
+}
+
+view WireLine(wire: Wire) {
+  live path = paths.path_of(wire)
+  live parcels = tally.load_in_bin(desk.flow, wire.table, wire.bin)
+  live fault =
+    desk.problems.first_where(it => it.last_stop() == Stop { table: wire.table, bin: wire.bin })
+
+  <g
+    class="wire"
+    data-from="{desk.scheme.name_of(:table(wire.table))} {wire.bin + 1}"
+    data-to={desk.scheme.name_of(wire.to)}
+  >
+    <path
+      class="belt"
+      d={@path}
+      stroke-width={paths.thickness(@parcels, tally.all_parcels(desk.flow))}
+    />
+    if @fault is some(problem) {
+      <path class="fault" data-tone={problem.verdict()?.name} d={@path}/>
+    } else if @parcels > 0 {
+      <path class="parcels" d={@path}/>
+    }
+  </g>
+}
