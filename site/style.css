@@ -22,7 +22,7 @@ body { background: var(--paper); }
 [data-tone="delivered"] { --tone: var(--delivered); }
 [data-tone="misdirected"] { --tone: var(--misdirected); }
 [data-tone="looping"] { --tone: var(--looping); }
-[data-tone="unassigned"] { --tone: var(--unassigned); }
+[data-tone="unassigned"], [data-tone="overlap"] { --tone: var(--unassigned); }
 
 .codes { font-family: var(--font-code); }
 

@@ -1,3 +1,18 @@
-.app { display: flex; flex-direction: column; height: 100dvh; min-height: 640px; }
-main { display: grid; flex: 1; grid-template-rows: auto minmax(0, 1fr); gap: 12px; min-height: 0; padding: 12px; }
+.app { display: flex; flex-direction: column; height: 100dvh; min-height: 620px; }
+
+main {
+  display: grid;
+  flex: 1;
+  grid-template: auto minmax(0, 1fr) / minmax(0, 1fr) 350px;
+  gap: 12px;
+  min-height: 0;
+  padding: 12px;
+}
+
+main > :global(.summary) { grid-column: 1 / -1; }
 .workspace { display: flex; flex-direction: column; min-width: 0; overflow: hidden; }
+
+@media (width < 900px) {
+  .app { height: auto; }
+  main { grid-template: none / minmax(0, 1fr); padding: 8px; }
+}

@@ -10,6 +10,7 @@ const truck_gap = 12
 const lane_height = 14
 const margin = 20
 const return_spacing = 8
+const least_width = 900
 
 pub data Point { x: Int, y: Int }
 pub data Box { x: Int, y: Int, width: Int, height: Int }
@@ -149,7 +150,9 @@ fn Layout.route_returns(edit self) {
 }
 
 fn Layout.add_margin(edit self) {
-  var left = 0, top = 0, right = @bounds.width, bottom = @bounds.height
+  // The picture is scaled to fit its frame, so a small scheme is padded, or it would be huge.
+  padding = max(least_width - @bounds.width, 0) / 2
+  var left = -padding, top = 0, right = @bounds.width + padding, bottom = @bounds.height
   for point in @wires.flat_map(wire => wire.points) {
     (left, right) = (min(left, point.x), max(right, point.x))
     (top, bottom) = (min(top, point.y), max(bottom, point.y))

@@ -1,9 +1,21 @@
 // Turns a wire's points into an SVG path.
-import ./layout { Point, Wire }
+import ../rules/route { Route }
+import ./layout { Layout, Point, Wire }
 
 const corner_radius = 10
 
 pub fn path_of(wire: Wire) -> Text { "M{pair(wire.points[0])}{onward(wire)}" }
+
+// One path along all of a route's wires, which passes under each table on its way.
+pub fn journey(layout: Layout, route: Route) -> Text {
+  var path = ""
+  for stop in route.stops {
+    wire = layout.wires.first_where(it => it.table == stop.table and stop.bin == it.bin) else break
+    path.add("{if path.is_empty() { "M" } else { " L" }}{pair(wire.points[0])}{onward(wire)}")
+  }
+
+  path
+}
 
 fn onward(wire: Wire) -> Text {
   if wire.goes_back { cornered(wire.points) } else { curved(wire.points) }

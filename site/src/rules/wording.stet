@@ -34,6 +34,11 @@ pub fn ending(scheme: Scheme, route: Route, ranges: [Range]) -> Text {
   }
 }
 
+pub fn times_handled(route: Route) -> Text {
+  if route.outcome is :looping(_) { return "Handled again and again." }
+  "Handled {counted(route.stops.size, "time")}."
+}
+
 fn where_it_belongs(scheme: Scheme, ranges: [Range]) -> Text {
   trucks = scheme.trucks.values().filter(truck => not codes.shared(truck.serves, ranges).is_empty())
   if trucks.is_empty() { return "No truck serves it." }

@@ -5,15 +5,28 @@
   background: radial-gradient(var(--border) 1px, transparent 1.4px) 0 0 / 20px 20px;
 }
 
-svg { display: block; width: 100%; height: 100%; user-select: none; }
+svg { display: block; width: 100%; height: 100%; padding-bottom: 24px; user-select: none; }
 
 .wire { fill: none; }
 .belt { stroke: var(--kraft); }
 .parcels { stroke: light-dark(#7a5522, #ecd3a8); stroke-width: 3.5; stroke-dasharray: 4 28; }
 .fault { stroke: var(--tone); stroke-width: 3; stroke-dasharray: 11 5; }
 
+.following .wire:not(.followed) { opacity: 0.3; }
+.followed .belt { stroke: var(--followed); }
+.followed .parcels { display: none; }
+
+/* The parcel that's followed is one square dash, which slides along its route. */
+.traveler { fill: none; stroke-width: 15; stroke-linecap: square; stroke-dasharray: 0.01 200; }
+
 @media (prefers-reduced-motion: no-preference) {
   .parcels, .fault { animation: convey 1.4s linear infinite; }
+  .traveler { stroke: light-dark(#7a5522, #ecd3a8); animation: travel 3.5s linear infinite; }
 }
 
 @keyframes convey { to { stroke-dashoffset: -32; } }
+@keyframes travel { to { stroke-dashoffset: -100; } }
+
+@media (width < 900px) {
+  .floor { flex: none; height: min(80vw, 70dvh); }
+}

@@ -5,6 +5,7 @@ import ../drawing/paths
 import ../rules/route { Stop }
 import ../rules/tally
 import ../state/desk
+import ../state/following
 import ./table_card { TableCard }
 import ./truck_card { TruckCard }
 
@@ -13,8 +14,15 @@ pub view Diagram() {
 
   <div class="floor">
     <Zoomable label="Diagram of the floor" fills={true}>
-      <svg id="diagram" viewBox="{@bounds.x} {@bounds.y} {@bounds.width} {@bounds.height}">
+      <svg
+        id="diagram"
+        class.following={following.route is not none}
+        viewBox="{@bounds.x} {@bounds.y} {@bounds.width} {@bounds.height}"
+      >
         for wire in desk.layout.wires key (wire.table, wire.bin) { <WireLine wire={wire}/> }
+        if following.route is some(route) {
+          <path class="traveler" pathLength="100" d={paths.journey(desk.layout, route)}/>
+        }
         for id, table in desk.scheme.tables key id { <TableCard id={id} table={table}/> }
         for id, truck in desk.scheme.trucks key id { <TruckCard id={id} truck={truck}/> }
       </svg>
@@ -30,6 +38,7 @@ view WireLine(wire: Wire) {
 
   <g
     class="wire"
+    class.followed={following.uses_bin(wire.table, wire.bin)}
     data-from="{desk.scheme.name_of(:table(wire.table))} {wire.bin + 1}"
     data-to={desk.scheme.name_of(wire.to)}
   >

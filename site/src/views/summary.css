@@ -24,7 +24,9 @@
   container-type: inline-size;
   height: 100%;
   min-width: 4px;
+  min-height: 0;
   padding: 0;
+  border-radius: 0;
   background: var(--tone);
   color: var(--card);
   font-size: 11px;
@@ -42,6 +44,8 @@
 
 .run span { display: block; overflow: hidden; text-overflow: ellipsis; white-space: nowrap; }
 @container (width < 34px) { .run span { visibility: hidden; } }
+
+.pin { position: absolute; z-index: 2; inset-block: -8px -4px; border-left: 2px solid var(--followed); pointer-events: none; }
 
 .axis { display: flex; color: var(--muted-foreground); font-size: 10px; }
 .axis span { flex: 1; border-left: 1px solid var(--border); padding-left: 3px; }

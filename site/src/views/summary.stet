@@ -7,6 +7,7 @@ import ../rules/overview
 import ../rules/tally { Verdict }
 import ../rules/wording { counted }
 import ../state/desk
+import ../state/following
 
 pub view Summary() {
   <section class="summary sheet" aria-label="Summary">
@@ -15,6 +16,9 @@ pub view Summary() {
       <VolumeBars/>
       <div class="runs">
         for run in overview.runs(desk.flow) key run.range.first { <Run run={run}/> }
+        if following.code is some(code) {
+          <i class="pin" style.left="{percent_of_codes(code)}%"></i>
+        }
       </div>
       <div class="axis codes" aria-hidden="true">
         for digit in 0..10 { <span>"{digit}00"</span> }
@@ -82,8 +86,11 @@ view VolumeBars() {
 view Run(run: Stream) {
   live verdict = tally.verdict_of(run.route.outcome)
 
-  <div
-    class="run"
+  // The ribbon is no stop for the Tab key, since the field for a code does the same job.
+  <button
+    class="run plain"
+    tabindex="-1"
+    on.click={following.follow(run.range.first)}
     data-tone={@verdict.name}
     data-tip="{notation.range_text(run.range)}: {wording.ending(desk.scheme, run.route, [run.range])}"
     style.left="{percent_of_codes(run.range.first)}%"
@@ -96,7 +103,7 @@ view Run(run: Stream) {
         {@verdict.label}
       }
     </span>
-  </div>
+  </button>
 }
 
 fn percent_of_codes(count: Int) -> F64 { 100.0 * F64(count) / F64(code_count) }

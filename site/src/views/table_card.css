@@ -13,6 +13,7 @@ text { fill: var(--foreground); font-size: 12px; }
 .blank .tub { fill: transparent; stroke: var(--input); stroke-dasharray: 3 3; }
 .blank .label { fill: var(--muted-foreground); font-style: italic; }
 .overlaps .tub { stroke: var(--unassigned); stroke-width: 1.5; }
+.followed .tub { fill: color-mix(in srgb, var(--followed) 22%, var(--card)); }
 .flag { fill: var(--unassigned); font-size: 13px; text-anchor: middle; }
 
 .outlet { fill: var(--card); stroke: light-dark(#7a5522, #ecd3a8); stroke-width: 2; }

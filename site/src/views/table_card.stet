@@ -5,6 +5,7 @@ import ../rules/route { Stop }
 import ../rules/scheme { Bin, Table, TableId }
 import ../rules/tally
 import ../state/desk
+import ../state/following
 
 const inset = 10
 const meter_width = card_width - 2 * inset
@@ -57,6 +58,7 @@ view BinRow(id: TableId, index: Size, bin: Bin, top: Int) {
 
   <g
     class="bin"
+    class.followed={following.uses_bin(id, index)}
     class.blank={bin.label.is_empty()}
     class.overlaps={@overlaps}
     class.unwired={@is_unwired}

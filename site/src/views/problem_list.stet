@@ -1,0 +1,48 @@
+// What's wrong with the scheme, and where.
+import icons { Icon }
+import ../rules/notation
+import ../rules/problems { Problem }
+import ../rules/wording { counted }
+import ../state/desk
+import ../state/following
+import ./summary { VerdictIcon }
+
+pub view ProblemList() {
+  if desk.problems.is_empty() {
+    <div class="all-clear" data-tone="delivered">
+      <Icon name={icons.party_popper}/>
+      <h2>"Every code reaches its truck"</h2>
+      <p class="muted">"Nothing is misdirected, looping or unassigned, and no bins overlap."</p>
+    </div>
+  }
+  <ul class="problems" tabindex="-1">
+    for problem in desk.problems key problem.fault { <ProblemCard problem={problem}/> }
+  </ul>
+}
+
+view ProblemCard(problem: Problem) {
+  live ranges = notation.ranges_text(problem.ranges)
+
+  <li data-tone={problem.verdict()?.name else "overlap"}>
+    <h3>
+      if problem.verdict() is some(verdict) {
+        <VerdictIcon verdict={verdict}/>
+        <span>{verdict.label}</span>
+      } else {
+        <Icon name={icons.triangle_alert}/>
+        <span>"Overlap"</span>
+      }
+      <small>{counted(problem.parcels, "parcel")}</small>
+    </h3>
+    <p><b class="codes">{@ranges}</b>" {wording.explain(desk.scheme, problem)}"</p>
+    <div class="row">
+      <button
+        class="small"
+        aria-label="Follow {@ranges}"
+        on.click={following.follow(problem.ranges[0].first)}
+      >
+        "Follow"
+      </button>
+    </div>
+  </li>
+}

@@ -1,0 +1,2 @@
+aside { display: flex; flex-direction: column; min-height: 0; overflow: hidden; }
+.scroller { flex: 1; min-height: 0; padding: 12px; overflow-y: auto; }
