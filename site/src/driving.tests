@@ -12,3 +12,13 @@ pub fn open_with(scheme: Scheme) -> BrowserTab {
 
 // The codes that are delivered, misdirected, looping and unassigned, and then the handlings.
 pub fn totals(tab: BrowserTab) -> List<Text> { tab.texts(css(".totals .figure")) }
+
+pub fn labels(tab: BrowserTab, table: Str) -> List<Text> {
+  tab.texts(css(".table-card[data-name='{table}'] .label"))
+}
+
+// The table has to be open in the editor.
+pub fn set_label(tab: BrowserTab, bin: Int, label: Str) {
+  tab.type("Label of bin {bin}", label)
+  tab.press("enter")
+}

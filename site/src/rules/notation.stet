@@ -2,16 +2,19 @@
 // hundred codes, so "100" is 10000 to 10099.
 import unicode
 import ./codes { Code, Range }
+import ./volumes { Parcels, max_parcels }
 
 const area_size = 100
 
-pub type Misread = not_a_code(Text) | backwards(Text)
+pub type Misread = not_a_code(Text) | backwards(Text) | not_parcels(Text) | no_name
 
 pub fn Misread.advice(self) -> Text {
   match self {
     :not_a_code(text) =>
       "“{text}” isn't a code or a range. Use 3 or 5 digits, as in 100-149 or 60601."
     :backwards(text) => "“{text}” runs backwards. Put the lower code first."
+    :not_parcels(text) => "“{text}” isn't a whole number from 0 to {max_parcels.with_commas()}."
+    :no_name => "Give it a name."
   }
 }
 
@@ -42,6 +45,20 @@ pub fn read_area_or_code(text: Str) -> Range? {
   number = try digits.parse_digits(10)
   if digits.size == 5 { return Range { first: number, last: number } }
   Range { first: number * area_size, last: (number + 1) * area_size - 1 }
+}
+
+// Commas have to be between thousands, so that "1,5" isn't taken for 15.
+pub fn read_parcels(text: Str) -> Parcels fails Misread {
+  typed = unicode.trim(text)
+  number = typed.replace(",", "").parse_digits(10) else fail Misread.not_parcels(typed)
+  if typed.has(',') and typed != number.with_commas() { fail Misread.not_parcels(typed) }
+  Parcels.of(number) else fail Misread.not_parcels(typed)
+}
+
+pub fn read_name(text: Str) -> Text fails Misread {
+  name = unicode.trim(text)
+  if name.is_empty() { fail Misread.no_name }
+  name
 }
 
 pub fn code_text(code: Code) -> Text { code.zero_pad(5) }

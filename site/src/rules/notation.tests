@@ -16,6 +16,11 @@ expect read_ranges("+12") fails Misread.not_a_code("+12")
 expect read_ranges("100-200-300") fails Misread.not_a_code("100-200-300")
 expect read_ranges("149-100") fails Misread.backwards("149-100")
 
+expect read_parcels(" 12,500 ") == 12_500
+expect read_parcels("1,5") fails Misread.not_parcels("1,5")
+expect read_parcels("-3") fails Misread.not_parcels("-3")
+expect read_parcels("1000000001") fails Misread.not_parcels("1000000001")
+
 test "what's written reads back as the same codes" (ranges: List<Range>) {
   expect read_ranges(ranges_text(ranges)) == codes.tidied(ranges)
 }

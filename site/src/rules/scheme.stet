@@ -64,6 +64,10 @@ pub fn Scheme.new(intake_name: Str = "Intake", bin_count: Size = usual_bin_count
 
 pub fn Scheme.has(self, place: Place) -> Bool { can_reach(place, @tables, @trucks) }
 
+pub fn Scheme.places(self) -> List<Place> {
+  @tables.keys().map(id => Place.table(id)) + @trucks.keys().map(id => Place.truck(id))
+}
+
 pub fn Scheme.name_of(self, place: Place) -> Text {
   match place {
     :table(id) => @tables[id].name

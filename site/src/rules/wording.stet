@@ -2,10 +2,14 @@
 import ./codes { Range }
 import ./problems { Problem }
 import ./route { Route }
-import ./scheme { Scheme }
+import ./scheme { Place, Scheme }
 
 pub fn counted(count: Int, noun: Str) -> Text {
   "{count.with_commas()} {noun}{if count == 1 { "" } else { "s" }}"
+}
+
+pub fn full_name(scheme: Scheme, place: Place) -> Text {
+  "{scheme.name_of(place)} {if place is :table(_) { "table" } else { "truck" }}"
 }
 
 // The places that a parcel passes, as in "Intake → East → Boston".

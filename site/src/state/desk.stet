@@ -4,6 +4,7 @@ import ../drawing/layout { Layout }
 import ../rules/examples
 import ../rules/flow { Flow }
 import ../rules/problems { find }
+import ../rules/scheme { Scheme }
 
 live saved = storage.slot("scheme", examples.december())
 
@@ -11,3 +12,11 @@ pub live scheme = @saved.value
 pub live flow = Flow(@scheme)
 pub live problems = find(@flow)
 pub live layout = Layout(@scheme)
+
+pub fn change(make_change: fn(edit Scheme)) {
+  // Another tab may have saved a moment ago.
+  @saved.read_again()
+  var changed = copy @scheme
+  make_change(edit changed)
+  if changed != @scheme { @saved.set(changed) }
+}

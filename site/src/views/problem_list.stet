@@ -5,6 +5,7 @@ import ../rules/problems { Problem }
 import ../rules/wording { counted }
 import ../state/desk
 import ../state/following
+import ../state/selection
 import ./summary { VerdictIcon }
 
 pub view ProblemList() {
@@ -42,6 +43,9 @@ view ProblemCard(problem: Problem) {
         on.click={following.follow(problem.ranges[0].first)}
       >
         "Follow"
+      </button>
+      <button class="small" on.click={selection.open(:table(problem.table()))}>
+        "Edit {desk.scheme.name_of(:table(problem.table()))}"
       </button>
     </div>
   </li>

@@ -1,4 +1,7 @@
 .top { fill: var(--card); stroke: var(--input); filter: drop-shadow(0 2px 2px #0002); }
+.table-card { cursor: pointer; outline: none; }
+.table-card:hover .top { stroke: var(--foreground); }
+.table-card:is(.open, :focus-visible) .top { stroke: var(--followed); stroke-width: 2.5; }
 text { fill: var(--foreground); font-size: 12px; }
 .intake { fill: var(--muted-foreground); font-style: italic; }
 .name { font-size: 14px; font-weight: 650; }

@@ -2,10 +2,11 @@
 import ../drawing/cards { card_width }
 import ../rules/notation
 import ../rules/route { Stop }
-import ../rules/scheme { Bin, Table, TableId }
+import ../rules/scheme { Bin, Place, Table, TableId }
 import ../rules/tally
 import ../state/desk
 import ../state/following
+import ../state/selection
 
 const inset = 10
 const meter_width = card_width - 2 * inset
@@ -13,7 +14,18 @@ const meter_width = card_width - 2 * inset
 pub view TableCard(id: TableId, table: Table) {
   box = desk.layout.boxes.get(:table(id)) else return
 
-  <g class="table-card" data-name={table.name} transform="translate({box.x} {box.y})">
+  <g
+    class="table-card"
+    class.open={selection.place == Place.table(id)}
+    role="button"
+    tabindex="0"
+    aria-label="Edit {table.name} table"
+    on.click={selection.open(:table(id))}
+    on.keydown.enter={selection.open(:table(id))}
+    on.keydown.space.prevent={selection.open(:table(id))}
+    data-name={table.name}
+    transform="translate({box.x} {box.y})"
+  >
     <rect class="top" width={box.width} height={box.height} rx="9"/>
     if id == desk.scheme.intake {
       <text class="intake" x="2" y="-8">"All mail starts here"</text>
@@ -58,6 +70,10 @@ view BinRow(id: TableId, index: Size, bin: Bin, top: Int) {
 
   <g
     class="bin"
+    on.click={
+      event.stop_propagation()
+      selection.open_bin(id, index)
+    }
     class.followed={following.uses_bin(id, index)}
     class.blank={bin.label.is_empty()}
     class.overlaps={@overlaps}

@@ -1,0 +1,4 @@
+.editor { display: grid; gap: 12px; outline: none; }
+header { display: flex; align-items: center; justify-content: space-between; gap: 8px; }
+h2 { margin: 0; font-size: 1.3rem; overflow-wrap: anywhere; }
+.editor :global(label) { display: grid; gap: 4px; }

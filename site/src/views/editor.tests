@@ -1,0 +1,73 @@
+import test_tabs { css, open_tab, role }
+import ../driving { labels, set_label, totals }
+
+with test_tabs
+
+test "December's four problems can be mended" {
+  tab = open_tab("/")
+  tab.click("Edit West table")
+  set_label(tab, 1, "800-888")
+  set_label(tab, 2, "889-999")
+  expect totals(tab)[..4] == ["99,600 codes", "0 codes", "400 codes", "0 codes"]
+
+  tab.click("Edit Northeast table")
+  tab.type("Wire of bin 3", "Atlanta truck")
+  tab.click("Done")
+  expect tab.texts(css(".problems h3 span")) == ["Overlap"]
+
+  tab.click("Edit Central")
+  expect tab.count(css(".editor .badge")) == 2
+  set_label(tab, 2, "700-799")
+  tab.click("Done")
+  expect tab.is_visible("Every code reaches its truck")
+  tab.reload()
+  expect totals(tab) == ["100,000 codes", "0 codes", "0 codes", "0 codes", "2.33× each"]
+}
+
+test "the editor has each bin's parcels" {
+  tab = open_tab("/")
+  tab.click("Edit East table")
+  expect tab.texts(css(".bins header small")) == ["8,000 parcels", "1,200 parcels", "2,600 parcels"]
+}
+
+test "a label that can't be read is kept for mending, and changes nothing" {
+  tab = open_tab("/")
+  tab.click("Edit West table")
+  set_label(tab, 1, "898-800")
+  expect tab.texts(role(:alert)) == ["“898-800” runs backwards. Put the lower code first."]
+  expect tab.value("Label of bin 1") == "898-800" and labels(tab, "West")[0] == "800–898"
+  tab.press("escape")
+  expect tab.value("Label of bin 1") == "800–898" and tab.count(role(:alert)) == 0
+}
+
+test "a label that's left half typed goes to its own table, or nowhere" {
+  tab = open_tab("/")
+  tab.click("Edit West table")
+  tab.type("Label of bin 3", "995")
+  tab.click("Edit Central table")
+  tab.type("Label of bin 3", "12")
+  tab.click("Edit West table")
+  expect tab.value("Label of bin 3") == "995" and tab.count(role(:alert)) == 0
+  expect labels(tab, "Central")[2] == "spare"
+}
+
+test "a table's name, capacity and bins can be changed" {
+  tab = open_tab("/")
+  tab.click("Edit East table")
+  tab.type("Parcels a shift", "11,800")
+  tab.type("Name", " ")
+  tab.press("enter")
+  expect tab.texts(role(:alert)) == ["Give it a name."] and tab.count(css(".overloaded")) == 0
+  tab.type("Name", "Seaboard")
+  tab.click("Add a bin")
+  expect tab.is_focused("Label of bin 4")
+  tab.double_click("Remove bin 2")
+  expect labels(tab, "Seaboard") == ["000–149", "270–399", "spare"]
+}
+
+test "mail can start at another table" {
+  tab = open_tab("/")
+  tab.click("Edit Central table")
+  tab.click("Start mail here")
+  expect totals(tab) == ["40,000 codes", "0 codes", "0 codes", "60,000 codes", "1.00× each"]
+}

@@ -1,0 +1,48 @@
+// A text field for a value that has to be read, such as a label or a number of parcels.
+import ../rules/notation { Misread }
+
+// It hands its value over at Enter, or when the focus leaves. Text that can't be read stays in the
+// field with some advice under it, and Escape puts back what was there.
+pub view Entry<T: Owned + Copy>(
+  text: Str,
+  read: fn(Str) -> T fails Misread,
+  on.enter: T,
+  ...input,
+) {
+  var draft: Text? = none
+  var advice: Text? = none
+
+  fn discard() { (@draft, @advice) = (none, none) }
+
+  fn commit(typed: Str) {
+    entered = read(typed) catch misread {
+      @advice = misread.advice()
+      return
+    }
+
+    discard()
+    on.enter(entered)
+  }
+
+  task follow_outside_changes {
+    restart on text
+
+    discard()
+  }
+
+  <span class="entry">
+    <input
+      autocomplete="off"
+      aria-invalid={@advice is not none}
+      value={@draft else text}
+      on.input={(@draft, @advice) = (value, none)}
+      on.change={commit(value)}
+      on.keydown.escape={
+        if @draft is not none { event.stop_propagation() }
+        discard()
+      }
+      ...
+    />
+    if @advice is some(advice) { <small class="danger" role="alert">{advice}</small> }
+  </span>
+}
