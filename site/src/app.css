@@ -10,7 +10,6 @@ main {
 }
 
 main > :global(.summary) { grid-column: 1 / -1; }
-.workspace { display: flex; flex-direction: column; min-width: 0; overflow: hidden; }
 
 @media (width < 900px) {
   .app { height: auto; }

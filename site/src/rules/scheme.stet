@@ -75,6 +75,14 @@ pub fn Scheme.name_of(self, place: Place) -> Text {
   }
 }
 
+// Gives a name such as "Table 2".
+pub fn Scheme.unused_name(self, word: Str) -> Text {
+  names = @places().map(place => @name_of(place))
+  var number = 1
+  while names.has("{word} {number}") { number += 1 }
+  "{word} {number}"
+}
+
 pub fn Scheme.add_table(edit self, name: Str, bin_count: Size = usual_bin_count) -> TableId {
   var id = TableId(1)
   while @tables.has(id) { id = TableId(Int(id) + 1) }

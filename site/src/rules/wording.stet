@@ -8,8 +8,12 @@ pub fn counted(count: Int, noun: Str) -> Text {
   "{count.with_commas()} {noun}{if count == 1 { "" } else { "s" }}"
 }
 
+pub fn kind_of(place: Place) -> Text {
+  if place is :table(_) { "table" } else { "truck" }
+}
+
 pub fn full_name(scheme: Scheme, place: Place) -> Text {
-  "{scheme.name_of(place)} {if place is :table(_) { "table" } else { "truck" }}"
+  "{scheme.name_of(place)} {kind_of(place)}"
 }
 
 // The places that a parcel passes, as in "Intake → East → Boston".

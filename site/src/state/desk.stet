@@ -13,10 +13,11 @@ pub live flow = Flow(@scheme)
 pub live problems = find(@flow)
 pub live layout = Layout(@scheme)
 
-pub fn change(make_change: fn(edit Scheme)) {
+pub fn change<R: Owned>(make_change: fn(edit Scheme) -> R) -> R {
   // Another tab may have saved a moment ago.
   @saved.read_again()
   var changed = copy @scheme
-  make_change(edit changed)
+  answer = make_change(edit changed)
   if changed != @scheme { @saved.set(changed) }
+  answer
 }

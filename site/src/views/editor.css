@@ -2,3 +2,4 @@
 header { display: flex; align-items: center; justify-content: space-between; gap: 8px; }
 h2 { margin: 0; font-size: 1.3rem; overflow-wrap: anywhere; }
 .editor :global(label) { display: grid; gap: 4px; }
+.remove { justify-self: start; }

@@ -3,9 +3,16 @@ import ../rules/scheme { Place }
 import ../rules/wording
 import ../state/desk
 import ../state/selection
+import ./problem_list { ProblemsAt }
 import ./table_editor { TableEditor }
+import ./truck_editor { TruckEditor }
 
 pub view Editor(place: Place) {
+  fn remove() {
+    desk.change(it => it.remove(place))
+    selection.close()
+  }
+
   <section id="editor" class="editor" tabindex="-1" aria-label="Editor">
     <header>
       <h2>
@@ -15,6 +22,15 @@ pub view Editor(place: Place) {
     </header>
     if place is :table(id) and desk.scheme.tables.get(id) is some(table) {
       <TableEditor id={id} table={table}/>
+    }
+    if place is :truck(id) and desk.scheme.trucks.get(id) is some(truck) {
+      <TruckEditor id={id} truck={truck}/>
+    }
+    if place is :table(id) { <ProblemsAt id={id}/> }
+    if place != :table(desk.scheme.intake) {
+      <button class="ghost danger remove" on.click={remove()}>
+        "Remove this {wording.kind_of(place)}"
+      </button>
     }
   </section>
 }

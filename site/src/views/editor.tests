@@ -1,5 +1,6 @@
 import test_tabs { css, open_tab, role }
-import ../driving { labels, set_label, totals }
+import ../driving { labels, open_with, set_label, totals }
+import ../rules/scheme { Scheme }
 
 with test_tabs
 
@@ -70,4 +71,31 @@ test "mail can start at another table" {
   tab.click("Edit Central table")
   tab.click("Start mail here")
   expect totals(tab) == ["40,000 codes", "0 codes", "0 codes", "60,000 codes", "1.00× each"]
+}
+
+test "a scheme can be built from nothing" {
+  tab = open_with(Scheme())
+  tab.click("Add a truck")
+  tab.type("Codes that it serves", "000-499")
+  tab.click("Add a table")
+  set_label(tab, 1, "000-599")
+  tab.type("Wire of bin 1", "Dock 1 truck")
+  tab.press_in("Edit Intake table", "enter")
+  expect not tab.is_visible("Remove this table")
+  set_label(tab, 1, "000-899")
+  tab.type("Wire of bin 1", "Table 1 table")
+  expect totals(tab)[..4] == ["50,000 codes", "10,000 codes", "0 codes", "40,000 codes"]
+  expect tab.texts(css(".editor .problems b")) == ["900–999"]
+}
+
+test "removing a truck or a table leaves its mail unassigned" {
+  tab = open_tab("/")
+  tab.click("Edit Dallas truck")
+  tab.click("Remove this truck")
+  expect tab.texts(css(".problems b"))[0] == "700–799"
+  expect tab.has_text(css(".problems"), "Bin 2 at Central isn't wired to anything.")
+  expect tab.texts(css(".unwired .label")) == ["690–799"]
+  tab.click("Edit Northeast")
+  tab.click("Remove this table")
+  expect totals(tab)[..4] == ["73,500 codes", "1,000 codes", "0 codes", "25,500 codes"]
 }

@@ -16,3 +16,4 @@ b { display: block; }
 .all-clear { display: grid; gap: 8px; justify-items: center; padding: 40px 16px; text-align: center; }
 .all-clear :global(svg) { width: 44px; height: 44px; color: var(--tone); }
 .all-clear h2 { margin: 0; }
+.problems:empty { display: none; }

@@ -2,6 +2,7 @@
 import icons { Icon }
 import ../rules/notation
 import ../rules/problems { Problem }
+import ../rules/scheme { Place, TableId }
 import ../rules/wording { counted }
 import ../state/desk
 import ../state/following
@@ -21,8 +22,17 @@ pub view ProblemList() {
   </ul>
 }
 
+pub view ProblemsAt(id: TableId) {
+  <ul class="problems" tabindex="-1">
+    for problem in desk.problems.filter(it => it.table() == id) key problem.fault {
+      <ProblemCard problem={problem}/>
+    }
+  </ul>
+}
+
 view ProblemCard(problem: Problem) {
   live ranges = notation.ranges_text(problem.ranges)
+  live table = Place.table(problem.table())
 
   <li data-tone={problem.verdict()?.name else "overlap"}>
     <h3>
@@ -44,9 +54,11 @@ view ProblemCard(problem: Problem) {
       >
         "Follow"
       </button>
-      <button class="small" on.click={selection.open(:table(problem.table()))}>
-        "Edit {desk.scheme.name_of(:table(problem.table()))}"
-      </button>
+      if selection.place != @table {
+        <button class="small" on.click={selection.open(@table)}>
+          "Edit {desk.scheme.name_of(@table)}"
+        </button>
+      }
     </div>
   </li>
 }

@@ -1,9 +1,10 @@
 // A departing truck in the diagram.
 import ../drawing/cards
 import ../rules/notation
-import ../rules/scheme { Truck, TruckId }
+import ../rules/scheme { Place, Truck, TruckId }
 import ../rules/tally
 import ../state/desk
+import ../state/selection
 
 pub view TruckCard(id: TruckId, truck: Truck) {
   live has_strays = desk.flow.streams.any(it => it.route.outcome == :misdirected(id))
@@ -17,6 +18,13 @@ pub view TruckCard(id: TruckId, truck: Truck) {
 
   <g
     class="truck-card"
+    class.open={selection.place == Place.truck(id)}
+    role="button"
+    tabindex="0"
+    aria-label="Edit {truck.name} truck"
+    on.click={selection.open(:truck(id))}
+    on.keydown.enter={selection.open(:truck(id))}
+    on.keydown.space.prevent={selection.open(:truck(id))}
     class.strays={@has_strays}
     data-name={truck.name}
     transform="translate({box.x} {box.y})"
