@@ -1,12 +1,13 @@
 // A planner for a mail center's sorting tables.
 import widgets/tooltips
+import ./state/keys
 import ./views/masthead { Masthead }
 import ./views/sidebar { Sidebar }
 import ./views/summary { Summary }
 import ./views/workspace { Workspace }
 
 view Page() {
-  <div class="app">
+  <div class="app" on.keydown={keys.press(event)}>
     <Masthead/>
     <main>
       <Summary/>

@@ -11,3 +11,8 @@
 }
 
 h1 { display: flex; align-items: center; gap: 10px; margin: 0 auto 0 0; color: inherit; font-size: 1.3rem; }
+
+.tools { display: flex; gap: 2px; }
+.tools > :global(button) { background: none; color: inherit; }
+.tools > :global(button:hover:enabled) { background: #fff2; }
+.tools > :global(button:disabled) { opacity: 0.4; }
