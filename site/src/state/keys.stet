@@ -3,6 +3,7 @@ import widgets/shortcuts { Command }
 import ./desk
 import ./following
 import ./selection
+import ./wiring
 
 type Action = undo | redo | back_out
 
@@ -26,6 +27,7 @@ pub fn press(key: KeyEvent) {
 
 // Escape closes one thing at a time.
 fn back_out() {
+  if wiring.loose is not none { return wiring.cancel() }
   if selection.place is not none { return selection.close() }
   following.stop()
 }

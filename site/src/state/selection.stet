@@ -1,6 +1,7 @@
 // The table or truck that's open in the editor.
-import ../rules/scheme { Place, TableId }
+import ../rules/scheme { Place }
 import ./desk
+import ./wiring
 
 var chosen: Place? = none
 
@@ -12,9 +13,11 @@ pub fn open(target: Place) {
   Window.focus("editor")
 }
 
-pub fn open_bin(id: TableId, bin: Size) {
-  @chosen = :table(id)
-  Window.focus("label-{bin}")
+// A press on a card in the diagram opens it, unless there's a wire in hand to plug into it.
+pub fn press_card(target: Place, bin: Size? = none) {
+  if wiring.loose is not none { return wiring.plug_into(target) }
+  @chosen = target
+  Window.focus(if bin is some(index) { "label-{index}" } else { "editor" })
 }
 
 pub fn close() { @chosen = none }

@@ -12,6 +12,22 @@ svg { display: block; width: 100%; height: 100%; padding-bottom: 24px; user-sele
 .parcels { stroke: light-dark(#7a5522, #ecd3a8); stroke-width: 3.5; stroke-dasharray: 4 28; }
 .fault { stroke: var(--tone); stroke-width: 3; stroke-dasharray: 11 5; }
 
+.loose { fill: none; stroke: var(--followed); stroke-width: 4; stroke-linecap: round; pointer-events: none; }
+
+.prompt {
+  position: absolute;
+  top: 8px;
+  left: 12px;
+  display: flex;
+  align-items: center;
+  gap: 12px;
+  margin: 0;
+  padding: 6px 6px 6px 14px;
+  border: 1px solid var(--followed);
+  border-radius: 10px;
+  background: var(--card);
+}
+
 .following .wire:not(.followed) { opacity: 0.3; }
 .followed .belt { stroke: var(--followed); }
 .followed .parcels { display: none; }

@@ -6,6 +6,7 @@ import ../rules/route { Stop }
 import ../rules/tally
 import ../state/desk
 import ../state/following
+import ../state/wiring
 import ./table_card { TableCard }
 import ./truck_card { TruckCard }
 
@@ -19,14 +20,29 @@ pub view Diagram() {
         class.following={following.route is not none}
         viewBox="{@bounds.x} {@bounds.y} {@bounds.width} {@bounds.height}"
       >
+        <rect
+          id="diagram-bounds"
+          x={@bounds.x}
+          y={@bounds.y}
+          width={@bounds.width}
+          height={@bounds.height}
+          fill="none"
+        />
         for wire in desk.layout.wires key (wire.table, wire.bin) { <WireLine wire={wire}/> }
         if following.route is some(route) {
           <path class="traveler" pathLength="100" d={paths.journey(desk.layout, route)}/>
         }
         for id, table in desk.scheme.tables key id { <TableCard id={id} table={table}/> }
         for id, truck in desk.scheme.trucks key id { <TruckCard id={id} truck={truck}/> }
+        <WireInHand/>
       </svg>
     </Zoomable>
+    if wiring.loose is some(wire) and wire.end is none {
+      <p class="prompt" role="status">
+        "Click a table or a truck for bin {wire.bin + 1}."
+        <button class="small" on.click={wiring.cancel()}>"Cancel"</button>
+      </p>
+    }
   </div>
 }
 
@@ -53,4 +69,14 @@ view WireLine(wire: Wire) {
       <path class="parcels" d={@path}/>
     }
   </g>
+}
+
+view WireInHand() {
+  wire = wiring.loose else return
+  end = wire.end else return
+
+  <path
+    class="loose"
+    d={paths.curve_between(desk.layout.outlet(desk.scheme, wire.table, wire.bin), end)}
+  />
 }

@@ -1,4 +1,5 @@
-import test_tabs { css, open_tab }
+import test_tabs { BrowserTab, css, open_tab }
+import ../driving { totals }
 
 with test_tabs
 
@@ -31,4 +32,71 @@ test "each problem is marked where it happens" {
 test "a wire is as thick as its share of the mail" {
   tab = open_tab("/")
   expect tab.attribute(css(".wire[data-to='New York'] .belt"), "stroke-width") == "6"
+}
+
+fn ring(table: Str, bin: Int) -> Text { css("[data-name={table}] .ring[data-bin='{bin}']") }
+
+fn wired_to(tab: BrowserTab, bin: Str) -> Text? {
+  tab.attribute(css(".wire[data-from='{bin}']"), "data-to")
+}
+
+fn start_dragging(tab: BrowserTab, over: Str) {
+  tab.hover(ring("Northeast", 3))
+  tab.pointer_down()
+  tab.hover(over)
+}
+
+test "a wire is dragged from a bin to a truck" {
+  tab = open_tab("/")
+  start_dragging(tab, "Edit Atlanta truck")
+  expect tab.count(css(".loose")) == 1 and tab.texts(css(".marked .name")) == ["Atlanta"]
+  tab.pointer_up()
+  expect wired_to(tab, "Northeast 3") == "Atlanta" and totals(tab)[2] == "0 codes"
+  expect tab.count(css(".loose, .editor, .prompt")) == 0
+}
+
+test "a wire lands under the pointer when the diagram is zoomed in" {
+  tab = open_tab("/")
+  tab.click("Zoom in")
+  test_tabs.wait(1s)
+  tab.drag(ring("Central", 1), css("[data-name=Northeast] .bin:last-of-type"))
+  expect wired_to(tab, "Central 1") == "Northeast"
+}
+
+test "a drag that ends nowhere, on its own table or after Escape changes nothing" {
+  tab = open_tab("/")
+  for over in [css(".intake"), "Edit Northeast table", css("h1")] {
+    start_dragging(tab, over)
+    tab.pointer_up()
+  }
+
+  start_dragging(tab, "Edit Atlanta truck")
+  tab.press("escape")
+  tab.pointer_up()
+  expect tab.is_disabled("Undo") and tab.count(css(".loose, .editor, .prompt")) == 0
+}
+
+test "a wire can be plugged in with two taps" {
+  tab = test_tabs.open_blank_tab()
+  tab.add_touch_screen()
+  tab.visit("/")
+  tab.tap(ring("West", 3))
+  expect tab.has_text(css(".prompt"), "Click a table or a truck for bin 3.")
+  tab.tap("Edit Pacific truck")
+  expect wired_to(tab, "West 3") == "Pacific" and tab.count(css(".editor, .prompt")) == 0
+}
+
+test "a wire in hand is dropped when its table is removed" {
+  tab = open_tab("/")
+  tab.click("Add a table")
+  tab.click(ring("'Table 1'", 1))
+  expect tab.count(css(".prompt")) == 1
+  tab.click("Undo")
+  expect tab.count(css(".prompt")) == 0
+}
+
+test "a click on a bin goes to its label" {
+  tab = open_tab("/")
+  tab.click(css(".label", text: "899–994"))
+  expect tab.is_focused("Label of bin 2") and tab.value("Label of bin 2") == "899–994"
 }

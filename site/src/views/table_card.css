@@ -1,7 +1,7 @@
 .top { fill: var(--card); stroke: var(--input); filter: drop-shadow(0 2px 2px #0002); }
 .table-card { cursor: pointer; outline: none; }
 .table-card:hover .top { stroke: var(--foreground); }
-.table-card:is(.open, :focus-visible) .top { stroke: var(--followed); stroke-width: 2.5; }
+.table-card:is(.marked, :focus-visible) .top { stroke: var(--followed); stroke-width: 2.5; }
 text { fill: var(--foreground); font-size: 12px; }
 .intake { fill: var(--muted-foreground); font-style: italic; }
 .name { font-size: 14px; font-weight: 650; }
@@ -21,6 +21,10 @@ text { fill: var(--foreground); font-size: 12px; }
 
 .outlet { fill: var(--card); stroke: light-dark(#7a5522, #ecd3a8); stroke-width: 2; }
 .unwired .outlet { fill: var(--unassigned); stroke: var(--unassigned); }
+
+.ring { cursor: crosshair; touch-action: none; }
+.grip { fill: transparent; }
+.ring:is(:hover, .held) .outlet { fill: var(--followed); stroke: var(--followed); stroke-width: 5; }
 
 .leftovers rect { fill: var(--unassigned); }
 .leftovers text { fill: var(--card); font-size: 11px; font-weight: 650; text-anchor: middle; }

@@ -7,6 +7,7 @@ import ../rules/tally
 import ../state/desk
 import ../state/following
 import ../state/selection
+import ../state/wiring
 
 const inset = 10
 const meter_width = card_width - 2 * inset
@@ -16,13 +17,13 @@ pub view TableCard(id: TableId, table: Table) {
 
   <g
     class="table-card"
-    class.open={selection.place == Place.table(id)}
+    class.marked={(wiring.target else selection.place) == Place.table(id)}
     role="button"
     tabindex="0"
     aria-label="Edit {table.name} table"
-    on.click={selection.open(:table(id))}
-    on.keydown.enter={selection.open(:table(id))}
-    on.keydown.space.prevent={selection.open(:table(id))}
+    on.click={selection.press_card(:table(id))}
+    on.keydown.enter={selection.press_card(:table(id))}
+    on.keydown.space.prevent={selection.press_card(:table(id))}
     data-name={table.name}
     transform="translate({box.x} {box.y})"
   >
@@ -72,7 +73,7 @@ view BinRow(id: TableId, index: Size, bin: Bin, top: Int) {
     class="bin"
     on.click={
       event.stop_propagation()
-      selection.open_bin(id, index)
+      selection.press_card(:table(id), bin: index)
     }
     class.followed={following.uses_bin(id, index)}
     class.blank={bin.label.is_empty()}
@@ -93,7 +94,27 @@ view BinRow(id: TableId, index: Size, bin: Bin, top: Int) {
     if @overlaps {
       <text class="flag" x={card_width - 17} y="18" data-tip="This bin overlaps another">"⚠"</text>
     }
-    <circle class="outlet" cx={card_width} cy={@height / 2} r="5.5"/>
+    <Ring id={id} index={index} y={@height / 2}/>
+  </g>
+}
+
+// The press is kept from the frame round the diagram, which would take it for a pan.
+view Ring(id: TableId, index: Size, y: Int) {
+  <g
+    class="ring"
+    class.held={wiring.loose is some(wire) and wire.table == id and wire.bin == index}
+    data-bin={index + 1}
+    on.pointerdown={
+      event.stop_propagation()
+      if event.button == 0 { wiring.pick_up(id, index) }
+    }
+    on.pointermove={wiring.drag(event)}
+    on.pointerup={wiring.let_go(event)}
+    on.pointercancel={wiring.cancel()}
+    on.click={event.stop_propagation()}
+  >
+    <circle class="grip" cx={card_width} cy={y} r="13"/>
+    <circle class="outlet" cx={card_width} cy={y} r="5.5"/>
   </g>
 }
 

@@ -1,6 +1,6 @@
 .truck-card { --paint: #1d6b4f; cursor: pointer; outline: none; }
 .truck-card:hover .trailer { stroke: var(--foreground); }
-.truck-card:is(.open, :focus-visible) .trailer { stroke: var(--followed); stroke-width: 3; }
+.truck-card:is(.marked, :focus-visible) .trailer { stroke: var(--followed); stroke-width: 3; }
 .truck-card.strays { --paint: #b32c26; }
 .trailer { fill: var(--paint); }
 .cab { fill: color-mix(in srgb, var(--paint) 75%, black); }

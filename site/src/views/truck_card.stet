@@ -5,6 +5,7 @@ import ../rules/scheme { Place, Truck, TruckId }
 import ../rules/tally
 import ../state/desk
 import ../state/selection
+import ../state/wiring
 
 pub view TruckCard(id: TruckId, truck: Truck) {
   live has_strays = desk.flow.streams.any(it => it.route.outcome == :misdirected(id))
@@ -18,13 +19,13 @@ pub view TruckCard(id: TruckId, truck: Truck) {
 
   <g
     class="truck-card"
-    class.open={selection.place == Place.truck(id)}
+    class.marked={(wiring.target else selection.place) == Place.truck(id)}
     role="button"
     tabindex="0"
     aria-label="Edit {truck.name} truck"
-    on.click={selection.open(:truck(id))}
-    on.keydown.enter={selection.open(:truck(id))}
-    on.keydown.space.prevent={selection.open(:truck(id))}
+    on.click={selection.press_card(:truck(id))}
+    on.keydown.enter={selection.press_card(:truck(id))}
+    on.keydown.space.prevent={selection.press_card(:truck(id))}
     class.strays={@has_strays}
     data-name={truck.name}
     transform="translate({box.x} {box.y})"
