@@ -1,4 +1,5 @@
 // A planner for a mail center's sorting tables.
+import widgets/toasts
 import widgets/tooltips
 import ./state/keys
 import ./views/masthead { Masthead }
@@ -14,6 +15,7 @@ view Page() {
       <Workspace/>
       <Sidebar/>
     </main>
+    <toasts.ToastList/>
     <tooltips.Tooltips/>
   </div>
 }

@@ -73,7 +73,9 @@ pub fn Suggestion.relabelings(self) -> List<Relabeling> {
   steps
 }
 
-// It does nothing to a scheme that has changed since the suggestion was made.
-pub fn Suggestion.apply_to(self, edit scheme: Scheme) {
-  if scheme == @before { scheme = @after }
+// Returns false, and does nothing, if the scheme has changed since the suggestion was made.
+pub fn Suggestion.apply_to(self, edit scheme: Scheme) -> Bool {
+  if scheme != @before { return false }
+  scheme = @after
+  true
 }

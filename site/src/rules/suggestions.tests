@@ -59,7 +59,7 @@ test "a suggestion leaves a scheme alone that has changed since" {
   suggestion = suggest(Flow(scheme))[0]
   scheme.rename(:table(scheme.intake), "Dock")
   renamed = scheme
-  suggestion.apply_to(edit scheme)
+  expect not suggestion.apply_to(edit scheme)
   expect scheme == renamed
 }
 

@@ -1,8 +1,11 @@
-// Puts routes and problems into sentences.
+// Puts routes, problems and suggestions into sentences.
 import ./codes { Range }
+import ./notation
 import ./problems { Problem }
 import ./route { Route }
 import ./scheme { Place, Scheme }
+import ./shortcuts { Mail }
+import ./suggestions { Relabeling }
 
 pub fn counted(count: Int, noun: Str) -> Text {
   "{count.with_commas()} {noun}{if count == 1 { "" } else { "s" }}"
@@ -63,4 +66,17 @@ pub fn explain(scheme: Scheme, problem: Problem) -> Text {
       "Bins {upper + 1} and {lower + 1} at {table} both have it. The page goes by the upper one."
     }
   }
+}
+
+pub fn instruction(scheme: Scheme, step: Relabeling) -> Text {
+  bin = "{scheme.name_of(:table(step.table))}, bin {step.bin + 1}"
+  if step.becomes.is_spare() { return "{bin}: spare" }
+  label = notation.ranges_text(step.becomes.label)
+  place = step.becomes.wire else return "{bin}: {label}"
+  "{bin}: {label} to the {full_name(scheme, place)}"
+}
+
+pub fn displacement(scheme: Scheme, mail: Mail) -> Text {
+  truck = "{scheme.name_of(:truck(mail.truck))} ({counted(mail.parcels, "parcel")})"
+  "The table is full, so {truck} gives up its direct bin and is sorted further on."
 }

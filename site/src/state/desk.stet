@@ -6,6 +6,7 @@ import ../rules/examples
 import ../rules/flow { Flow }
 import ../rules/problems { find }
 import ../rules/scheme { Scheme }
+import ../rules/suggestions { suggest }
 
 var history = undo.History<Scheme>.new(max_steps: 200)
 
@@ -15,6 +16,7 @@ live saved = storage.slot("scheme", examples.december(), on.outside_change: @his
 pub live scheme = @saved.value
 pub live flow = Flow(@scheme)
 pub live problems = find(@flow)
+pub live suggestions = suggest(@flow)
 pub live layout = Layout(@scheme)
 pub live can_undo = @history.can_undo()
 pub live can_redo = @history.can_redo()

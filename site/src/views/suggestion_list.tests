@@ -1,0 +1,52 @@
+import test_tabs { css, open_tab }
+import ../driving { labels, open_with, totals }
+import ../rules/scheme { Scheme }
+
+with test_tabs
+
+test "the best suggestion says what it saves, and what to relabel" {
+  tab = open_tab("/")
+  tab.click("Suggestions (5)")
+  expect tab.texts(css("article h3"))[..2]
+    == ["New York direct from Intake", "Pacific direct from Intake"]
+  best = "article:first-of-type"
+  expect tab.texts(css("{best} p")) == ["070–149 · 6,000 parcels", "Saves 12,000 handlings a shift"]
+  expect tab.texts(css("{best} dt")) == ["East", "Northeast"]
+  expect tab.texts(css("{best} dd")) == ["11,800 → 5,800", "8,000 → 2,000"]
+  expect tab.texts(css("{best} li")) == [
+    "Intake, bin 1: 000–069, 150–399 to the East table",
+    "Intake, bin 4: 070–149 to the New York truck",
+    "East, bin 1: 000–069 to the Northeast table",
+    "Northeast, bin 2: spare",
+  ]
+}
+
+test "applying it does what it said, once, and can be undone" {
+  tab = open_tab("/")
+  tab.click("Suggestions (5)")
+  tab.double_click("Apply to New York")
+  expect labels(tab, "Intake") == ["000–069, 150–399", "400–799", "800–999", "070–149"]
+  expect totals(tab) == ["98,100 codes", "1,000 codes", "400 codes", "500 codes", "1.83× each"]
+  expect tab.is_visible("44,000 handlings") and tab.count(css(".overloaded")) == 0
+  tab.click("Undo")
+  expect tab.is_visible("56,000 handlings")
+}
+
+test "a swap names the truck that loses its bin, and then nothing is left to suggest" {
+  tab = open_tab("/")
+  tab.click("Suggestions (5)")
+  tab.click("Apply to New York")
+  expect tab.texts(css(".swap")) == [
+    "The table is full, so Washington (1,200 parcels) gives up its direct bin and is sorted further on.",
+  ]
+  test_tabs.wait(1s)
+  tab.click("Apply to Boston")
+  expect tab.is_visible("43,400 handlings") and tab.is_visible("Suggestions (0)")
+  expect tab.has_text(css(".suggestions"), "No direct bin was found")
+}
+
+test "without volumes, the page asks for some" {
+  tab = open_with(Scheme())
+  tab.click("Suggestions (0)")
+  expect tab.has_text(css(".suggestions"), "add some expected volumes first")
+}
