@@ -4,6 +4,7 @@ import ../rules/notation
 import ../rules/route { Stop }
 import ../rules/scheme { TableId }
 import ./desk
+import ./navigation
 
 pub var typed = ""
 
@@ -14,7 +15,10 @@ pub live route = @stream?.route
 
 pub fn set_typed(text: Str) { @typed = text }
 
-pub fn follow(chosen: Code) { @typed = notation.code_text(chosen) }
+pub fn follow(chosen: Code) {
+  @typed = notation.code_text(chosen)
+  navigation.show(:floor)
+}
 
 pub fn stop() { @typed = "" }
 

@@ -55,7 +55,7 @@ test "a label that's left half typed goes to its own table, or nowhere" {
 test "a table's name, capacity and bins can be changed" {
   tab = open_tab("/")
   tab.click("Edit East table")
-  tab.type("Parcels a shift", "11,800")
+  tab.type(role(:field, "Capacity"), "11,800")
   tab.type("Name", " ")
   tab.press("enter")
   expect tab.texts(role(:alert)) == ["Give it a name."] and tab.count(css(".overloaded")) == 0

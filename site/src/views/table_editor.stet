@@ -23,10 +23,10 @@ pub view TableEditor(id: TableId, table: Table) {
       />
     </label>
     <label>
-      "Parcels a shift"
+      "Capacity"
       <Entry
         inputmode="numeric"
-        data-tip="How many its sorters can handle"
+        data-tip="How many parcels its sorters can handle in a shift"
         text={table.capacity.with_commas()}
         read={notation.read_parcels}
         on.enter={desk.change(it => it.set_capacity(id, value))}

@@ -1,14 +1,28 @@
-// The main part of the page, with the buttons that add to the floor.
+// The main part of the page, with a tab for each way of looking at the scheme.
 import icons { Icon }
+import widgets/tabs
 import ../rules/scheme { Truck }
 import ../state/desk
+import ../state/navigation { Tab }
 import ../state/selection
 import ./diagram { Diagram }
+import ./ledger { Ledger }
 import ./tracker { Tracker }
+import ./workload { Workload }
 
 pub view Workspace() {
   <section class="workspace sheet">
     <header>
+      <tabs.Tabs
+        id="views"
+        class="view-tabs"
+        aria-label="Views"
+        items={Tab.all}
+        selected={navigation.shown}
+        on.select={navigation.show(value)}
+      >
+        view label(tab) { {tab.label} }
+      </tabs.Tabs>
       <div class="row">
         <button class="small" on.click={add_table()}><Icon name={icons.plus}/>"Add a table"</button>
         <button class="small" on.click={add_truck()}>
@@ -16,8 +30,16 @@ pub view Workspace() {
         </button>
       </div>
     </header>
-    <Diagram/>
-    <Tracker/>
+    <tabs.Panel id="views" class="panel">
+      match navigation.shown {
+        :floor => {
+          <Diagram/>
+          <Tracker/>
+        }
+        :workload => <div class="report"><Workload/></div>
+        :ledger => <div class="report"><Ledger/></div>
+      }
+    </tabs.Panel>
   </section>
 }
 

@@ -1,0 +1,11 @@
+// Which of the workspace's tabs is showing.
+
+pub table Tab | label: Str {
+  floor       | "Floor"
+  workload    | "Workload"
+  ledger      | "Every code"
+}
+
+pub var shown = Tab.floor
+
+pub fn show(tab: Tab) { @shown = tab }

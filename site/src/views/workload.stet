@@ -1,0 +1,109 @@
+// How much each table has to handle, and how often a parcel gets handled.
+import fields
+import extra/data_table
+import ../rules/flow { Flow }
+import ../rules/scheme { TableId }
+import ../rules/tally
+import ../rules/wording { counted }
+import ../state/desk
+import ../state/selection
+
+data Load {
+  id: Int,
+  name: Text,
+  bins_in_use: Int,
+  bins: Int,
+  parcels: Int,
+  capacity: Int,
+  percent: Int?,
+}
+
+Load is fields.Fields
+
+fn loads(flow: Flow) -> List<Load> {
+  flow.scheme.tables.map((id, table) => {
+    parcels = tally.load_at(flow, id)
+    Load {
+      id: Int(id),
+      name: table.name,
+      bins_in_use: table.bins.count(bin => not bin.is_spare()),
+      bins: table.bins.size,
+      parcels,
+      capacity: table.capacity,
+      percent: tally.percent_of_capacity(parcels, table.capacity),
+    }
+  })
+}
+
+pub view Workload() {
+  live columns = [
+    data_table.column("name", "Table"),
+    data_table.column("bins_in_use", "Bins in use", numeric: true),
+    data_table.column("parcels", "Parcels a shift", numeric: true),
+    data_table.column("capacity", "Capacity", numeric: true),
+    data_table.column("percent", "Workload"),
+  ]
+  live table =
+    data_table.table(loads(desk.flow), load => "{load.id}", @columns, default_sort: "-percent")
+
+  <data_table.Table table={@table} label="Workload of each table">
+    view cell(load, field) {
+      match field {
+        "name" => <button class="link" on.click={selection.open(:table(TableId(load.id)))}>
+          {load.name}
+        </button>
+        "bins_in_use" => "{load.bins_in_use} of {load.bins}"
+        "parcels" => "{load.parcels.with_commas()}"
+        "capacity" => "{load.capacity.with_commas()}"
+        else => <Gauge load={load}/>
+      }
+    }
+  </data_table.Table>
+  if @table.page_count > 1 { <data_table.Footer table={@table}/> }
+  <Handlings/>
+}
+
+view Gauge(load: Load) {
+  excess = load.parcels - load.capacity
+
+  <span class="gauge" class.over={excess > 0}>
+    <Bar part={min(load.parcels, load.capacity)} whole={load.capacity}/>
+    <span>
+      if load.percent is some(percent) { "{percent}%" } else { "Closed" }
+      if excess > 0 { ", {excess.with_commas()} too many" }
+    </span>
+  </span>
+}
+
+view Handlings() {
+  live all_parcels = tally.all_parcels(desk.flow)
+  live looping = tally.by_verdict(desk.flow)[Int(tally.Verdict.looping)].parcels
+
+  <h2>"How often a parcel is handled"</h2>
+  if @all_parcels == 0 { <p class="muted">"No parcels are expected yet."</p> }
+  <ul class="handlings">
+    for (times, parcels) in tally.parcels_by_handlings(desk.flow) key times {
+      <li>
+        <b>{counted(times, "time")}</b>
+        <Bar part={parcels} whole={@all_parcels}/>
+        <span>{counted(parcels, "parcel")}</span>
+      </li>
+    }
+    if @looping > 0 {
+      <li data-tone="looping">
+        <b>"Endlessly"</b>
+        <Bar part={@looping} whole={@all_parcels}/>
+        <span>{counted(@looping, "parcel")}</span>
+      </li>
+    }
+  </ul>
+  if @looping > 0 {
+    <p class="muted">
+      "The workloads count a looping parcel just once at each table, so the real ones would be higher."
+    </p>
+  }
+}
+
+view Bar(part: Int, whole: Int) {
+  <span class="bar"><i style.width="{100.0 * F64(part) / F64(max(whole, 1))}%"></i></span>
+}

@@ -1,0 +1,43 @@
+import test_tabs { BrowserTab, css, open_tab, role }
+
+with test_tabs
+
+fn column(tab: BrowserTab, number: Int) -> List<Text> {
+  tab.texts(css("tbody tr > :nth-child({number})"))
+}
+
+test "the workload has the most stretched table first" {
+  tab = open_tab("/")
+  tab.click(role(:tab, "Workload"))
+  expect column(tab, 1) == ["East", "Intake", "Northeast", "West", "Central"]
+  expect column(tab, 2) == ["3 of 3", "3 of 4", "3 of 3", "2 of 3", "2 of 3"]
+  expect column(tab, 3) == ["11,800", "24,000", "8,000", "6,300", "5,900"]
+  expect column(tab, 4) == ["10,000", "30,000", "10,000", "8,000", "8,000"]
+  expect column(tab, 5) == ["118%, 1,800 too many", "80%", "80%", "79%", "74%"]
+  expect tab.texts(css(".handlings b")) == ["2 times", "3 times", "Endlessly"]
+  expect tab.texts(css(".handlings span:not(.bar)"))
+    == ["16,000 parcels", "7,800 parcels", "200 parcels"]
+}
+
+test "a table that can handle nothing is shown as closed" {
+  tab = open_tab("/")
+  tab.click(role(:tab, "Workload"))
+  tab.click("West")
+  tab.type(role(:field, "Capacity"), "0")
+  tab.press("enter")
+  expect column(tab, 5).has("Closed, 6,300 too many")
+}
+
+test "the ledger has every code once, and a row can be followed" {
+  tab = open_tab("/")
+  tab.click(role(:tab, "Every code"))
+  expect column(tab, 1) == [
+    "000–005", "006–009", "010–069", "070–149", "150–269", "270–399", "400–699", "700–799",
+    "800–888", "889–898", "899–994", "995–999",
+  ]
+  expect column(tab, 4).sum(text => text.replace(",", "").to_int() else 0) == 100_000
+  expect [2, 3, 4, 5].map(number => column(tab, number)[9])
+    == ["Misdirected", "Intake → West → Denver", "1,000", "310"]
+  tab.click("889–898")
+  expect tab.value("Follow a code") == "88900" and tab.count(css(".wire.followed")) == 2
+}
