@@ -72,8 +72,8 @@ fn set_up(edit scheme: Scheme, id: TableId, capacity: Parcels, bins: [(Str, Plac
   }
 }
 
-fn volume(name: Str, range: Str, parcels: Parcels) -> Volume {
-  Volume { name, range: ranges(range)[0], parcels }
+fn volume(note: Str, range: Str, parcels: Parcels) -> Volume {
+  Volume { note, range: ranges(range)[0], parcels }
 }
 
 fn ranges(text: Str) -> List<Range> {

@@ -42,7 +42,7 @@ pub fn Sketch.scheme(self) -> Scheme {
   }
 
   scheme.volumes =
-    @volumes.map(((ends, parcels)) => Volume { name: "", range: range_of(ends), parcels })
+    @volumes.map(((ends, parcels)) => Volume { note: "", range: range_of(ends), parcels })
   scheme
 }
 

@@ -85,7 +85,7 @@ fn busy_scheme(sketch: Sketch, spare_at: [samples.OneOfFive]) -> Scheme {
 
   for number in spare_at { scheme.add_bin(TableId(number)) }
   for id in scheme.trucks.keys()[..2] { scheme.set_served(id, [everything]) }
-  scheme.volumes.push(Volume { name: "", range: everything, parcels: 120 })
+  scheme.volumes.push(Volume { note: "", range: everything, parcels: 120 })
   scheme
 }
 

@@ -9,7 +9,7 @@ pub type Parcels = Int
 
 // A shift's parcels for one range, which are spread evenly over its codes. Where two volumes
 // overlap they add up, so a busy city can be laid on top of its region.
-pub data Volume { name: Text, range: Range, parcels: Parcels }
+pub data Volume { note: Text, range: Range, parcels: Parcels }
 Volume is Json
 
 // Rounding the running total, and not each code's share, means that no parcel is lost or made up

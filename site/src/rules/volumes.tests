@@ -1,7 +1,7 @@
 import ./codes { Code }
 
-const region = Volume { name: "Region", range: Range { first: 100, last: 199 }, parcels: 50 }
-const city = Volume { name: "City", range: Range { first: 110, last: 119 }, parcels: 1000 }
+const region = Volume { note: "Region", range: Range { first: 100, last: 199 }, parcels: 50 }
+const city = Volume { note: "City", range: Range { first: 110, last: 119 }, parcels: 1000 }
 
 expect parcels_in([region], Range { first: 0, last: 149 }) == 25
 expect parcels_in([region], Range { first: 200, last: 999 }) == 0

@@ -3,6 +3,7 @@
 pub table Tab | label: Str {
   floor       | "Floor"
   workload    | "Workload"
+  volumes     | "Volumes"
   ledger      | "Every code"
 }
 

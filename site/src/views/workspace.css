@@ -15,7 +15,6 @@ header {
 .panel { display: flex; flex: 1; flex-direction: column; min-height: 0; margin: 0; padding: 0; }
 
 .report {
-  --background: var(--card);
   display: grid;
   grid-auto-rows: max-content;
   grid-template-columns: minmax(0, 1fr);

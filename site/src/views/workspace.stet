@@ -8,6 +8,7 @@ import ../state/selection
 import ./diagram { Diagram }
 import ./ledger { Ledger }
 import ./tracker { Tracker }
+import ./volume_list { VolumeList }
 import ./workload { Workload }
 
 pub view Workspace() {
@@ -37,6 +38,7 @@ pub view Workspace() {
           <Tracker/>
         }
         :workload => <div class="report"><Workload/></div>
+        :volumes => <div class="report"><VolumeList/></div>
         :ledger => <div class="report"><Ledger/></div>
       }
     </tabs.Panel>

@@ -1,0 +1,49 @@
+// Reads expected volumes from a spreadsheet's CSV file, whose columns are codes, parcels and a
+// note.
+import csv
+import unicode
+import ./notation
+import ./volumes { Volume }
+
+pub data BadForecast { reason: Text }
+
+// One bad line refuses the whole file, since half a forecast would give believable, wrong figures.
+pub fn read_forecast(text: Str) -> List<Volume> fails BadForecast {
+  var reader = csv.reader(text, ','), found = List<Volume>()
+  while (reader.next() catch error {
+    fail BadForecast { reason: "It isn't a CSV file: {error}." }
+  }) {
+    if reader.row.all(cell => cell.is_blank())
+        or reader.row_number == 1 and is_heading(reader.row) {
+      continue
+    }
+
+    found.push(read_row(reader.row, reader.line))
+  }
+
+  if found.is_empty() { fail BadForecast { reason: "It has no volumes in it." } }
+  found
+}
+
+fn is_heading(cells: [Text]) -> Bool { not cells[0].bytes.any(byte => byte.is_digit()) }
+
+fn read_row(cells: [Text], line: Int) -> Volume {
+  // Without quotes, 3,600 is two cells, and would be read as 3 parcels.
+  has_split_number =
+    cells.get(2) is some(note) and note.size == 3 and note.parse_digits(10) is not none
+  if cells.size > 3 or has_split_number {
+    fail BadForecast { reason: "Line {line} has too many commas." }
+  }
+
+  read_volume(cells[0], cells.get(1) else "", cells.get(2) else "") catch misread {
+    fail BadForecast { reason: "Line {line}: {misread.advice()}" }
+  }
+}
+
+pub fn read_volume(range: Str, parcels: Str, note: Str) -> Volume {
+  Volume {
+    range: notation.read_range(range),
+    parcels: notation.read_parcels(parcels),
+    note: unicode.trim(note),
+  }
+}

@@ -1,0 +1,162 @@
+// The expected volumes, to edit, add to or import.
+import fields
+import icons { Icon }
+import unicode
+import uploads
+import extra/data_table
+import widgets/toasts
+import ../rules/forecast
+import ../rules/notation
+import ../rules/volumes { Volume }
+import ../rules/wording { counted }
+import ../state/desk
+import ./entry { Entry }
+
+data Line { index: Int, note: Text, first: Text, range: Text, parcels: Int }
+Line is fields.Fields
+
+fn lines(expected: [Volume]) -> List<Line> {
+  List.filled_by(expected.size, index => {
+    Volume { note, range, parcels } = expected[index]
+    Line {
+      index,
+      note,
+      first: notation.code_text(range.first),
+      range: notation.range_text(range),
+      parcels,
+    }
+  })
+}
+
+pub view VolumeList() {
+  live count = desk.scheme.volumes.size
+  live columns = [
+    data_table.column("first", "Codes"),
+    data_table.column("parcels", "Parcels a shift", numeric: true),
+    data_table.column("note", "Note"),
+    data_table.actions_column("Remove"),
+  ]
+
+  // Removing a row renumbers the rest, so the count is in each id, and no row keeps another's
+  // draft.
+  live table = data_table.table(
+    lines(desk.scheme.volumes),
+    line => "{line.index} of {@count}",
+    @columns,
+    default_sort: "first",
+  )
+
+  <header>
+    <p class="muted">
+      "Each row's parcels are spread evenly over its codes, and rows that overlap add up. A forecast is a CSV file of codes, parcels and notes, which replaces these rows."
+    </p>
+    <uploads.FileButton
+      accept=".csv,text/csv"
+      multiple={false}
+      on.files={for file in value { import_forecast(file) }}
+    >
+      <Icon name={icons.upload}/>"Import a forecast"
+    </uploads.FileButton>
+  </header>
+  <NewVolume/>
+  <data_table.Table
+    table={@table}
+    label="Expected volumes"
+    empty="No parcels are expected yet. Add a range above, or import a forecast."
+  >
+    view cell(line, field) { <Cell line={line} field={field}/> }
+  </data_table.Table>
+  if @table.page_count > 1 { <data_table.Footer table={@table}/> }
+}
+
+view Cell(line: Line, field: Str) {
+  fn change(make_change: fn(edit Volume)) {
+    desk.change(it => if edit it.volumes.get(line.index) is some(volume) {
+      make_change(edit volume)
+    })
+  }
+
+  match field {
+    "first" => <Entry
+      class="codes"
+      aria-label="Codes {line.range}"
+      text={line.range}
+      read={notation.read_range}
+      on.enter={change(it => it.range = value)}
+    />
+    "parcels" => <Entry
+      class="parcels"
+      inputmode="numeric"
+      aria-label="Parcels for {line.range}"
+      text={line.parcels.with_commas()}
+      read={notation.read_parcels}
+      on.enter={change(it => it.parcels = value)}
+    />
+    "note" => <input
+      class="note"
+      aria-label="Note for {line.range}"
+      value={line.note}
+      on.change={change(it => it.note = unicode.trim(value))}
+    />
+    else => <button
+      class="ghost icon"
+      aria-label="Remove {line.range}"
+      on.click={desk.change(it => if line.index < it.volumes.size {
+        _ = it.volumes.remove(line.index)
+      })}
+    >
+      <Icon name={icons.trash}/>
+    </button>
+  }
+}
+
+view NewVolume() {
+  var range = ""
+  var parcels = ""
+  var note = ""
+  var advice: Text? = none
+
+  fn add() {
+    volume = forecast.read_volume(@range, @parcels, @note) catch misread {
+      @advice = misread.advice()
+      return
+    }
+
+    desk.change(it => it.volumes.push(volume))
+    (@range, @parcels, @note, @advice) = ("", "", "", none)
+    Window.focus("new-range")
+  }
+
+  <form on.submit={add()}>
+    <input
+      id="new-range"
+      class="codes"
+      aria-label="New codes"
+      placeholder="Codes, as 100-149"
+      required
+      value={edit @range}
+    />
+    <input
+      inputmode="numeric"
+      aria-label="New parcels"
+      placeholder="Parcels"
+      required
+      value={edit @parcels}
+    />
+    <input aria-label="New note" placeholder="Note (optional)" value={edit @note}/>
+    <button><Icon name={icons.plus}/>"Add a range"</button>
+    if @advice is some(advice) { <small class="danger" role="alert">{advice}</small> }
+  </form>
+}
+
+action import_forecast(file: File) {
+  queue if running
+
+  text = await Files.read_text(file) else return toasts.show("That file isn't text.", kind: :error)
+  imported = forecast.read_forecast(text) catch bad {
+    return toasts.show("Nothing was imported. {bad.reason}", kind: :error, duration: 15s)
+  }
+
+  desk.change(it => it.volumes = imported)
+  toasts.show("Imported {counted(imported.size, "range")}.", kind: :success)
+}
