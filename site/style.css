@@ -16,7 +16,9 @@
   --followed: light-dark(#1560c9, #7db3ff);
 }
 
-body { background: var(--paper); }
+@media screen {
+  body { background: var(--paper); }
+}
 
 /* Anything that stands for an outcome takes its color from --tone. */
 [data-tone="delivered"] { --tone: var(--delivered); }

@@ -15,3 +15,9 @@ main > :global(.summary) { grid-column: 1 / -1; }
   .app { height: auto; }
   main { grid-template: none / minmax(0, 1fr); padding: 8px; }
 }
+
+/* A printout has just the tab that's showing. */
+@media print {
+  .app, main { display: block; height: auto; min-height: 0; padding: 0; }
+  .app :global(:is(.masthead, .summary, aside, .tracker)) { display: none; }
+}

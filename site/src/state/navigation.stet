@@ -5,6 +5,7 @@ pub table Tab | label: Str {
   workload    | "Workload"
   volumes     | "Volumes"
   ledger      | "Every code"
+  cards       | "Bin cards"
 }
 
 pub var shown = Tab.floor

@@ -22,3 +22,8 @@ header {
   padding: 14px 18px;
   overflow-y: auto;
 }
+
+@media print {
+  header { display: none; }
+  .workspace, .panel, .report { display: block; overflow: visible; border: 0; }
+}

@@ -5,6 +5,7 @@ import ../rules/scheme { Truck }
 import ../state/desk
 import ../state/navigation { Tab }
 import ../state/selection
+import ./bin_cards { BinCards }
 import ./diagram { Diagram }
 import ./ledger { Ledger }
 import ./tracker { Tracker }
@@ -40,6 +41,7 @@ pub view Workspace() {
         :workload => <div class="report"><Workload/></div>
         :volumes => <div class="report"><VolumeList/></div>
         :ledger => <div class="report"><Ledger/></div>
+        :cards => <div class="report"><BinCards/></div>
       }
     </tabs.Panel>
   </section>

@@ -41,3 +41,16 @@ test "the ledger has every code once, and a row can be followed" {
   tab.click("889–898")
   expect tab.value("Follow a code") == "88900" and tab.count(css(".wire.followed")) == 2
 }
+
+test "each labeled bin has a card, under a warning while there are problems" {
+  tab = open_tab("/")
+  tab.click(role(:tab, "Bin cards"))
+  expect tab.count(css(".bin-card")) == 13
+  northeast = ".cards[aria-label=Northeast]"
+  expect tab.texts(css("{northeast} small"))
+    == ["Northeast · Bin 1", "Northeast · Bin 2", "Northeast · Bin 3"]
+  expect tab.texts(css("{northeast} li")) == ["000–005", "010–069", "070–149", "006–009"]
+  expect tab.texts(css("{northeast} footer"))
+    == ["To the Boston truck", "To the New York truck", "To the East table"]
+  expect tab.is_visible("The scheme still has 4 problems, and so will these cards.")
+}
