@@ -9,6 +9,7 @@ main {
   padding: 12px;
 }
 
+.alert { margin: 12px 12px 0; }
 main > :global(.summary) { grid-column: 1 / -1; }
 
 @media (width < 900px) {

@@ -18,6 +18,7 @@ pub live flow = Flow(@scheme)
 pub live problems = find(@flow)
 pub live suggestions = suggest(@flow)
 pub live layout = Layout(@scheme)
+pub live is_unreadable = @saved.is_unreadable
 pub live can_undo = @history.can_undo()
 pub live can_redo = @history.can_redo()
 

@@ -1,6 +1,7 @@
 // The bar along the top of the page.
 import icons { Icon }
 import ../state/desk
+import ./scheme_menu { SchemeMenu }
 
 pub view Masthead() {
   <header class="masthead">
@@ -24,6 +25,7 @@ pub view Masthead() {
       >
         <Icon name={icons.redo_2}/>
       </button>
+      <SchemeMenu/>
     </div>
   </header>
 }

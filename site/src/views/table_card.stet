@@ -71,6 +71,7 @@ view BinRow(id: TableId, index: Size, bin: Bin, top: Int) {
 
   <g
     class="bin"
+    role="presentation"
     on.click={
       event.stop_propagation()
       selection.press_card(:table(id), bin: index)
@@ -98,10 +99,12 @@ view BinRow(id: TableId, index: Size, bin: Bin, top: Int) {
   </g>
 }
 
-// The press is kept from the frame round the diagram, which would take it for a pan.
+// The press is kept from the frame round the diagram, which would take it for a pan. Someone
+// at a keyboard wires a bin in the editor instead.
 view Ring(id: TableId, index: Size, y: Int) {
   <g
     class="ring"
+    role="presentation"
     class.held={wiring.loose is some(wire) and wire.table == id and wire.bin == index}
     data-bin={index + 1}
     on.pointerdown={
