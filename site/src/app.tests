@@ -1,4 +1,4 @@
-import test_tabs { css, open_tab }
+import test_tabs { css, open_tab, role }
 import ./driving { open_with, totals }
 import ./rules/scheme { Scheme }
 
@@ -28,4 +28,25 @@ test "the ribbon shows each run of codes in its place" {
 test "an empty scheme has every code unassigned" {
   expect totals(open_with(Scheme()))
     == ["0 codes", "0 codes", "0 codes", "100,000 codes", "No parcels"]
+}
+
+test "every tab fits a phone" {
+  tab = open_tab("/")
+  tab.resize(390, 800)
+  tab.click("Edit Central")
+  for name in ["Floor", "Workload", "Volumes", "Every code", "Bin cards"] {
+    tab.click(role(:tab, name))
+    expect not tab.overflows_horizontally(css("html"))
+  }
+}
+
+test "a label in the editor is clear of its field" {
+  tab = open_tab("/")
+  tab.click("Edit Central")
+  expect tab.bounding_box(role(:field, "Name")).y > tab.bounding_box(css(".pair")).y + 12.0
+}
+
+test "nothing that's pressed or typed breaks the page" {
+  set_time_limit(120s)
+  open_tab("/").run_random_steps(120)
 }

@@ -18,6 +18,9 @@ pub fn set_typed(text: Str) { @typed = text }
 pub fn follow(chosen: Code) {
   @typed = notation.code_text(chosen)
   navigation.show(:floor)
+
+  // On a phone, the diagram may be far above the button that was pressed.
+  Window.scroll_into_view("workspace")
 }
 
 pub fn stop() { @typed = "" }

@@ -26,11 +26,11 @@ pub view Editor(place: Place) {
     if place is :truck(id) and desk.scheme.trucks.get(id) is some(truck) {
       <TruckEditor id={id} truck={truck}/>
     }
-    if place is :table(id) { <ProblemsAt id={id}/> }
     if place != :table(desk.scheme.intake) {
       <button class="ghost danger remove" on.click={remove()}>
         "Remove this {wording.kind_of(place)}"
       </button>
     }
+    if place is :table(id) { <ProblemsAt id={id}/> }
   </section>
 }

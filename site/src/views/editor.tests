@@ -99,3 +99,16 @@ test "removing a truck or a table leaves its mail unassigned" {
   tab.click("Remove this table")
   expect totals(tab)[..4] == ["73,500 codes", "1,000 codes", "0 codes", "25,500 codes"]
 }
+
+test "a button stays under the pointer when leaving a field brings up advice, or mends a problem" {
+  for label in ["ann@example.com", "700-799"] {
+    tab = open_tab("/", browser: label)
+    tab.click("Edit Central")
+    before = tab.bounding_box("Remove this table")
+    set_label(tab, 2, label)
+    expect tab.bounding_box("Remove this table") == before
+    tab.type("Label of bin 3", label)
+    tab.click("Remove this table")
+    expect labels(tab, "Central").is_empty()
+  }
+}

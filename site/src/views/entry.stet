@@ -1,8 +1,10 @@
 // A text field for a value that has to be read, such as a label or a number of parcels.
+import page
+import widgets/floating
 import ../rules/notation { Misread }
 
 // It hands its value over at Enter, or when the focus leaves. Text that can't be read stays in the
-// field with some advice under it, and Escape puts back what was there.
+// field with some advice above it, and Escape puts back what was there.
 pub view Entry<T: Owned + Copy>(
   text: Str,
   read: fn(Str) -> T fails Misread,
@@ -11,6 +13,7 @@ pub view Entry<T: Owned + Copy>(
 ) {
   var draft: Text? = none
   var advice: Text? = none
+  var id = page.uuid()
 
   fn discard() { (@draft, @advice) = (none, none) }
 
@@ -43,6 +46,17 @@ pub view Entry<T: Owned + Copy>(
       }
       ...
     />
-    if @advice is some(advice) { <small class="danger" role="alert">{advice}</small> }
+    // The advice can appear just as a button is pressed. It floats, so that the button doesn't
+    // move.
+    if @advice is some(advice) {
+      <floating.Panel
+        id="advice-{@id}"
+        anchor={floating.element_before("advice-{@id}")}
+        placement={floating.Placement { side: :top }}
+        popup_class="advice"
+      >
+        <span role="alert">{advice}</span>
+      </floating.Panel>
+    }
   </span>
 }

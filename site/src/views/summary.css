@@ -29,7 +29,7 @@
   border-radius: 0;
   background: var(--tone);
   color: var(--card);
-  font-size: 11px;
+  font-size: 10.5px;
   line-height: 22px;
   text-align: center;
 }
@@ -42,7 +42,7 @@
   color: var(--foreground);
 }
 
-.run span { display: block; overflow: hidden; text-overflow: ellipsis; white-space: nowrap; }
+.run span { display: block; padding: 0 2px; overflow: hidden; text-overflow: ellipsis; white-space: nowrap; }
 @container (width < 34px) { .run span { visibility: hidden; } }
 
 .pin { position: absolute; z-index: 2; inset-block: -8px -4px; border-left: 2px solid var(--followed); pointer-events: none; }
@@ -56,6 +56,7 @@
 }
 
 @media (width < 700px) {
-  .totals { display: grid; grid-template-columns: 1fr 1fr; }
+  .totals { display: grid; grid-template-columns: repeat(3, auto); gap: 8px; font-size: 12px; }
+  .totals .figure { font-size: 14px; }
   .totals .work { border: 0; padding: 0; }
 }

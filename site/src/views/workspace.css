@@ -27,3 +27,7 @@ header {
   header { display: none; }
   .workspace, .panel, .report { display: block; overflow: visible; border: 0; }
 }
+
+@media (width < 700px) {
+  .view-tabs { gap: 14px; }
+}

@@ -13,7 +13,7 @@ import ./volume_list { VolumeList }
 import ./workload { Workload }
 
 pub view Workspace() {
-  <section class="workspace sheet">
+  <section id="workspace" class="workspace sheet">
     <header>
       <tabs.Tabs
         id="views"
