@@ -1,6 +1,8 @@
 import test_tabs { css, open_tab, role }
 import ./driving { open_with, totals }
-import ./rules/scheme { Scheme }
+import ./rules/codes { Range }
+import ./rules/scheme { Scheme, Truck }
+import ./rules/volumes { Volume }
 
 with test_tabs
 
@@ -49,4 +51,46 @@ test "a label in the editor is clear of its field" {
 test "nothing that's pressed or typed breaks the page" {
   set_time_limit(120s)
   open_tab("/").run_random_steps(120)
+}
+
+fn areas(first: Int, count: Int) -> List<Range> {
+  [Range { first: first * 100, last: (first + count) * 100 - 1 }]
+}
+
+// An intake feeds five tables, which feed twenty-five, which load a hundred trucks. There's a
+// volume for each of the thousand areas.
+fn large_center() -> Scheme {
+  var scheme = Scheme(bin_count: 6)
+  for region in 0..5 {
+    middle = scheme.add_table("Region {region}", bin_count: 6)
+    scheme.set_label(scheme.intake, region, areas(region * 200, 200))
+    scheme.set_wire(scheme.intake, region, :table(middle))
+    for district in 0..5 {
+      (last, first) =
+        (scheme.add_table("District {region}{district}"), region * 200 + district * 40)
+      scheme.set_label(middle, district, areas(first, 40))
+      scheme.set_wire(middle, district, :table(last))
+      for bin in 0..4 {
+        serves = areas(first + bin * 10, 10)
+        scheme.set_label(last, bin, serves)
+        scheme.set_wire(last, bin, :truck(scheme.add_truck(Truck {
+          name: "Route {first + bin * 10}",
+          serves,
+        })))
+      }
+    }
+  }
+
+  scheme.volumes =
+    List.filled_by(1000, area => Volume { note: "", range: areas(area, 1)[0], parcels: area })
+  scheme
+}
+
+test "a large center is worked out too" {
+  set_time_limit(120s)
+  tab = open_with(large_center())
+  expect totals(tab) == ["100,000 codes", "0 codes", "0 codes", "0 codes", "3.00× each"]
+  tab.click("Suggestions (5)")
+  tab.click("Apply to Route 990")
+  expect tab.is_visible("1,478,610 handlings")
 }

@@ -14,7 +14,7 @@ pub view Diagram() {
   live bounds = desk.layout.bounds
 
   <div class="floor">
-    <Zoomable label="Diagram of the floor" fills={true}>
+    <Zoomable label="Diagram of the floor" fills={true} most={16.0}>
       <svg
         id="diagram"
         class.following={following.route is not none}
