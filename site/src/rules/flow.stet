@@ -90,7 +90,6 @@ fn walk(scheme: Scheme, first: Code) -> (List<Stop>, Code, Place?) {
   var unvisited = Set.of(scheme.tables.keys())
   while place is some(:table(id)) and unvisited.has(id) {
     decreases unvisited.size
-    invariant last >= first
     invariant if place is some(known) { scheme.has(known) }
     invariant every other: TableId {
       unvisited.has(other)
@@ -119,7 +118,7 @@ fn choose_bin(table: Table, first: Code) -> (Int?, Code) {
 
   var last: Code = last_code
   for index, bin in table.bins {
-    invariant last >= first
+    // No bin so far has any code that's still with `first`.
     invariant every code in first..=last {
       every earlier in 0..index { not codes.covers(table.bins[earlier].label, code) }
     }

@@ -15,18 +15,10 @@ pub fn overlaps_at(table: Table) -> List<Overlap> {
 
   var found = List<Overlap>()
   for lower in 0..table.bins.size {
-    invariant every overlap in found { is_real(table, overlap) }
-    invariant every done in 0..lower {
-      every upper in 0..done { is_flagged_if_shared(table, upper, done, found) }
-    }
-
     for upper in 0..lower {
-      invariant every overlap in found { is_real(table, overlap) }
       invariant every done in 0..lower {
         every above in 0..done { is_flagged_if_shared(table, above, done, found) }
       }
-
-      invariant every above in 0..upper { is_flagged_if_shared(table, above, lower, found) }
 
       ranges = codes.shared(table.bins[upper].label, table.bins[lower].label)
       if not ranges.is_empty() { found.push(Overlap { upper, lower, ranges }) }

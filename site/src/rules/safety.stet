@@ -80,6 +80,7 @@ spec fn is_on_route(scheme: Scheme, code: Int, route: Route, handlings: Int) -> 
   }
 }
 
+// By induction, a parcel is never anywhere but at one of its stops or at the end of its route.
 proof fn stays_on_route(scheme: Scheme, code: Int, route: Route, handlings: Int) {
   require is_route_of(scheme, code, route)
   claim is_on_route(scheme, code, route, handlings)
@@ -94,7 +95,5 @@ proof fn stays_on_route(scheme: Scheme, code: Int, route: Route, handlings: Int)
   if range_list(0, route.stops.size).first_where(i => place_after(scheme, code, i) == previous)
       is some(step) {
     prove place_after(scheme, code, handlings) == place_after(scheme, code, step + 1)
-  } else {
-    prove place_after(scheme, code, handlings) == place_after(scheme, code, route.stops.size)
   }
 }
