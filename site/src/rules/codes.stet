@@ -16,9 +16,6 @@ pub fn Range.code_count(self) -> Int { @last - @first + 1 }
 
 pub fn covers(ranges: [Range], code: Int) -> Bool { ranges.any(range => range.has(code)) }
 
-// Counts a code twice if two of the ranges have it, which tidied ranges never do.
-pub fn count_codes(ranges: [Range]) -> Int { ranges.sum(range => range.code_count()) }
-
 // How far past `code` one can go without entering or leaving any of the ranges.
 pub fn steady_until(ranges: [Range], code: Code) -> Code {
   claim result >= code

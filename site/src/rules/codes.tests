@@ -26,7 +26,7 @@ test "the first and last codes can be taken away, or be all that's left" {
   middle = [Range { first: 1, last: 99_998 }]
   expect without(everything, ends) == middle
   expect without(everything, middle) == ends
-  expect count_codes(middle) == 99_998
+  expect middle[0].code_count() == 99_998
 }
 
 test "a range is steady up to the next edge" {

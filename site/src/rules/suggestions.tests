@@ -90,8 +90,11 @@ fn busy_scheme(sketch: Sketch, spare_at: [samples.OneOfFive]) -> Scheme {
 }
 
 fn overlapping_codes(scheme: Scheme) -> Int {
-  problems.find(Flow(scheme))
-    .sum(it => if it.fault is :overlap(_, _, _) { codes.count_codes(it.ranges) } else { 0 })
+  problems.find(Flow(scheme)).sum(it => if it.fault is :overlap(_, _, _) {
+    it.ranges.sum(range => range.code_count())
+  } else {
+    0
+  })
 }
 
 test "no suggestion changes an outcome, adds a bin or adds an overlap" (

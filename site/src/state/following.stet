@@ -10,8 +10,7 @@ pub var typed = ""
 
 // Three digits follow the first code of their area.
 pub live code = notation.read_area_or_code(@typed)?.first
-pub live stream = @code.map(it => desk.flow.stream_of(it))
-pub live route = @stream?.route
+pub live route = @code.map(it => desk.flow.stream_of(it).route)
 
 pub fn set_typed(text: Str) { @typed = text }
 
