@@ -18,6 +18,7 @@ test "a truck's card has all that boards it, rightly or not" {
   tab = open_tab("/")
   expect tab.texts(css(".truck-card .load"))
     == ["1,800", "6,000", "1,200", "2,600", "3,900", "2,000", "1,200", "4,950"]
+  expect tab.texts(css("[data-name=Atlanta] .serves")) == ["006–009, 270–399"]
 }
 
 test "each problem is marked where it happens" {
@@ -99,4 +100,13 @@ test "a click on a bin goes to its label" {
   tab = open_tab("/")
   tab.click(css(".label", text: "899–994"))
   expect tab.is_focused("Label of bin 2") and tab.value("Label of bin 2") == "899–994"
+}
+
+test "a table's meter is filled by its share, and only a wire with mail has parcels on it" {
+  tab = open_tab("/")
+  expect tab.attribute(css("[data-name=West] .filled"), "width")?.starts_with("132.") == true
+  expect tab.attribute(css("[data-name=East] .filled"), "width") == "168"
+  tab.click("Edit Central")
+  tab.type("Wire of bin 3", "Boston truck")
+  expect tab.count(css(".wire")) == 14 and tab.count(css(".wire .parcels")) == 11
 }

@@ -13,6 +13,7 @@ test "the best suggestion says what it saves, and what to relabel" {
   expect tab.texts(css("{best} p")) == ["070–149 · 6,000 parcels", "Saves 12,000 handlings a shift"]
   expect tab.texts(css("{best} dt")) == ["East", "Northeast"]
   expect tab.texts(css("{best} dd")) == ["11,800 → 5,800", "8,000 → 2,000"]
+  expect tab.texts(css("{best} .danger")) == ["11,800"]
   expect tab.texts(css("{best} li")) == [
     "Intake, bin 1: 000–069, 150–399 to the East table",
     "Intake, bin 4: 070–149 to the New York truck",

@@ -40,4 +40,5 @@ test "a click on the ribbon follows that run" {
   tab = open_tab("/")
   tab.click(css(".run[data-tone=unassigned]"))
   expect story(tab) == ["99500: Intake → West", "No bin at West has it. Handled 2 times."]
+  expect tab.attribute(css(".pin"), "style") == "left: 99.5%;"
 }

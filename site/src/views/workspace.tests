@@ -17,6 +17,8 @@ test "the workload has the most stretched table first" {
   expect tab.texts(css(".handlings b")) == ["2 times", "3 times", "Endlessly"]
   expect tab.texts(css(".handlings span:not(.bar)"))
     == ["16,000 parcels", "7,800 parcels", "200 parcels"]
+  expect tab.attribute(css(".handlings li:nth-child(2) i"), "style") == "width: 32.5%;"
+  expect tab.attribute(css("tbody tr:nth-child(2) .bar i"), "style") == "width: 80%;"
 }
 
 test "a table that can handle nothing is shown as closed" {
