@@ -2,18 +2,19 @@
 // ring is clicked, and then the place.
 import page
 import ../drawing/layout { Point }
-import ../rules/scheme { Place, Scheme, TableId }
+import ../rules/scheme { Place, TableId }
 import ./desk
 
 // `end` is none until the wire has been dragged away from its ring.
-pub data LooseWire { table: TableId, bin: Size, end: Point? = none }
+pub data LooseWire { table: TableId, bin: Size, bin_count: Int, end: Point? = none }
 
 const drag_distance = 12
 
-var held: (LooseWire, Scheme)? = none
+var held: LooseWire? = none
 
-// A change to the scheme may move or remove the bin, so it makes the wire lapse.
-pub live loose: LooseWire? = if @held is some((wire, scheme)) and scheme == desk.scheme {
+// Removing a bin renumbers the rest, so the wire lapses if its table's bins come or go. It outlasts
+// other changes, since picking it up can be what saves a label that has just been typed.
+pub live loose: LooseWire? = if @held is some(wire) and bins_at(wire.table) == wire.bin_count {
   wire
 } else {
   none
@@ -23,8 +24,10 @@ pub live target: Place? = @loose?.end.map(end => desk.layout.place_at(end)) else
 
 var is_pressed = false
 
+fn bins_at(table: TableId) -> Int? { desk.scheme.tables.get(table)?.bins.size }
+
 pub fn pick_up(table: TableId, bin: Size) {
-  @held = (LooseWire { table, bin }, desk.scheme)
+  @held = LooseWire { table, bin, bin_count: bins_at(table) else return }
   @is_pressed = true
 }
 
@@ -34,9 +37,7 @@ pub fn drag(event: PointerEvent) {
   point = point_under(event) else return
   ring = desk.layout.outlet(desk.scheme, wire.table, wire.bin)
   is_near_ring = (point.x - ring.x).abs() + (point.y - ring.y).abs() < drag_distance
-  if wire.end is not none or not is_near_ring {
-    @held = (LooseWire { ..wire, end: point }, desk.scheme)
-  }
+  if wire.end is not none or not is_near_ring { @held = LooseWire { ..wire, end: point } }
 }
 
 // After a click, and not a drag, the wire stays in hand.

@@ -110,3 +110,11 @@ test "a table's meter is filled by its share, and only a wire with mail has parc
   tab.type("Wire of bin 3", "Boston truck")
   expect tab.count(css(".wire")) == 14 and tab.count(css(".wire .parcels")) == 11
 }
+
+test "a label that has just been typed is kept when its bin is wired by dragging" {
+  tab = open_tab("/")
+  tab.click("Edit West table")
+  tab.type("Label of bin 3", "995-999")
+  tab.drag(ring("West", 3), "Edit Pacific truck")
+  expect wired_to(tab, "West 3") == "Pacific" and totals(tab)[3] == "0 codes"
+}
