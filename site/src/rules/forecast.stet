@@ -10,19 +10,18 @@ pub data BadForecast { reason: Text }
 // One bad line refuses the whole file, since half a forecast would give believable, wrong figures.
 pub fn read_forecast(text: Str) -> List<Volume> fails BadForecast {
   var reader = csv.reader(text, ','), found = List<Volume>()
-  while (reader.next() catch error {
-    fail BadForecast { reason: "It isn't a CSV file: {error}." }
-  }) {
-    if reader.row.all(cell => cell.is_blank())
-        or reader.row_number == 1 and is_heading(reader.row) {
-      continue
-    }
-
+  while next_row(edit reader) {
+    if reader.row.all(cell => cell.is_blank()) { continue }
+    if reader.row_number == 1 and is_heading(reader.row) { continue }
     found.push(read_row(reader.row, reader.line))
   }
 
   if found.is_empty() { fail BadForecast { reason: "It has no volumes in it." } }
   found
+}
+
+fn next_row(edit reader: csv.Reader) -> Bool {
+  reader.next() catch error { fail BadForecast { reason: "It isn't a CSV file: {error}." } }
 }
 
 fn is_heading(cells: [Text]) -> Bool { not cells[0].bytes.any(byte => byte.is_digit()) }

@@ -131,7 +131,8 @@ view Leftovers(id: TableId, top: Int) {
     <g class="leftovers" transform="translate(0 {top - 6})">
       <rect x="12" width={card_width - 24} height="20" rx="10"/>
       <text x={card_width / 2} y="14">
-        "No bin for {notation.range_text(ranges[0])}{if ranges.size > 1 { " +{ranges.size - 1}" } else { "" }}"
+        "No bin for {notation.range_text(ranges[0])}"
+        if ranges.size > 1 { " +{ranges.size - 1}" }
       </text>
     </g>
   }

@@ -43,12 +43,11 @@ pub view Tracker() {
 
 view Story(code: Code, route: Route) {
   verdict = tally.verdict_of(route.outcome)
+  ending = wording.ending(desk.scheme, route, [Range { first: code, last: code }])
 
   <strong data-tone={verdict.name}>
     <VerdictIcon verdict={verdict}/>
     " {notation.code_text(code)}: {wording.path(desk.scheme, route)}"
   </strong>
-  <span>
-    "{wording.ending(desk.scheme, route, [Range { first: code, last: code }])} {wording.times_handled(route)}"
-  </span>
+  <span>"{ending} {wording.times_handled(route)}"</span>
 }
