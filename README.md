@@ -39,7 +39,7 @@ The brief left these open, and this is how they were decided:
 
 ## What's proved
 
-These hold for every scheme. They're about the calculations, and not about what's drawn.
+These hold for every scheme. They're about the calculations, and not about what's drawn. The claims share the one-line definition of whether a range has a code, in codes.stet, so that is only tested.
 
 - Each code is in exactly one of the ranges that are pushed through. That range's tables, bins and outcome are the ones that a single parcel with that code would get, by the plain definition in [route.stet](site/src/rules/route.stet). Working them out always ends, even with loops.
 - A code that's called looping or unassigned never boards a truck, however often it's handled.
