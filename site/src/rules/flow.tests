@@ -1,8 +1,8 @@
-import ./samples { Sketch, sample_codes, walk_slowly }
+import ./samples { Sketch, walk_slowly }
 
 test "pushing ranges agrees with walking each code" (sketch: Sketch) {
   flow = Flow(sketch.scheme())
-  for code in 0..=sample_codes {
+  for code in sketch.spread.probes() {
     expect flow.stream_of(code).route == walk_slowly(flow.scheme, code)
   }
 }

@@ -1,3 +1,5 @@
+import ./samples { Ends, Spread }
+
 fn retyped(text: Str) -> Text { ranges_text(read_ranges(text)) }
 
 expect read_ranges("100-149") == [Range { first: 10_000, last: 14_999 }]
@@ -23,4 +25,13 @@ expect read_parcels("1000000001") fails Misread.not_parcels("1000000001")
 
 test "what's written reads back as the same codes" (ranges: List<Range>) {
   expect read_ranges(ranges_text(ranges)) == codes.tidied(ranges)
+}
+
+test "ranges that end at or beside the edge of an area read back too" (
+  spread: Spread,
+  ends: List<Ends>,
+) {
+  ranges = ends.map(it => spread.range_of(it))
+  expect read_ranges(ranges_text(ranges)) == codes.tidied(ranges)
+  for range in ranges { expect read_range(range_text(range)) == range }
 }

@@ -1,6 +1,6 @@
 import ./examples
 import ./notation
-import ./samples { Sketch, sample_codes, walk_slowly }
+import ./samples { Sketch, walk_slowly }
 import ./scheme { Scheme, Truck }
 import ./wording
 
@@ -38,7 +38,7 @@ test "a code that isn't delivered is in just one problem, and one that is, in no
 ) {
   scheme = sketch.scheme()
   found = strays(Flow(scheme))
-  for code in 0..=sample_codes {
+  for code in sketch.spread.probes() {
     route = walk_slowly(scheme, code)
     faults = found.filter(it => codes.covers(it.ranges, code)).map(it => it.fault)
     expect faults == if route.outcome is :delivered(_) { [] } else { [Fault.stray(route)] }
@@ -49,7 +49,7 @@ test "each pair of bins that share a code is flagged once, at every table" (sket
   scheme = sketch.scheme()
   found = overlapping(Flow(scheme))
   for id, table in scheme.tables {
-    for code in 0..=sample_codes {
+    for code in sketch.spread.probes() {
       holders = table.bins.count(bin => codes.covers(bin.label, code))
       flags = found.count(it => it.table() == id and codes.covers(it.ranges, code))
       expect flags == holders * (holders - 1) / 2

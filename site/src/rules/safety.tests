@@ -1,6 +1,6 @@
 import ./examples
 import ./notation
-import ./samples { Sketch, sample_codes, walk_slowly }
+import ./samples { Sketch, walk_slowly }
 
 fn allows(change: fn(edit Scheme)) -> Bool {
   var changed = examples.december()
@@ -39,7 +39,7 @@ test "a rewired bin is allowed just when no code changes truck" (
   before = sketch.scheme()
   var after = before
   after.set_wire(intake, 0, :truck(TruckId(to)))
-  is_harmless = List.filled_by(sample_codes, code => code).all(code => {
+  is_harmless = sketch.spread.probes().all(code => {
     walk_slowly(before, code).truck() == walk_slowly(after, code).truck()
   })
 

@@ -4,36 +4,89 @@ import ./route { Outcome, Route, Stop }
 import ./scheme { Place, Scheme, TableId, Truck, TruckId }
 import ./volumes { Volume }
 
-// Everything is drawn from a dozen codes, five tables and three trucks, so that things collide.
-pub const sample_codes = 12
+// Everything is drawn from a dozen pieces of code, five tables and three trucks, so that things
+// collide.
+const piece_count = 12
 
-pub type SampleCode = Int where 0 <= it < sample_codes
+pub type Piece = Int where 0 <= it < piece_count
+pub type Area = Int where 1 <= it <= 999
 pub type OneOfFive = Int where 1 <= it <= 5
 pub type OneOfThree = Int where 1 <= it <= 3
-pub type Ends = (SampleCode, SampleCode)
+pub type Ends = (Piece, Piece)
 pub type Target = table(OneOfFive) | truck(OneOfThree) | nowhere
 
+// Where the pieces lie. They're the lowest dozen codes, the highest dozen, the dozen around the
+// start of a three-digit area, or else all 100,000 codes, cut at and beside the edges of some
+// areas.
+pub type Spread = lowest | highest | around(Area) | everywhere
+
+const cuts: List<Int> = [
+  0, 1, 99, 100, 200, 10_000, 10_001, 60_650, 99_899, 99_900, 99_998, 99_999, 100_000,
+]
+
+// The piece after the last one starts just past its end.
+fn Spread.start_of(self, piece: Int) -> Int {
+  match self {
+    :lowest => piece
+    :highest => 100_000 - piece_count + piece
+    :around(area) => area * 100 - piece_count / 2 + piece
+    :everywhere => cuts[piece]
+  }
+}
+
+pub fn Spread.range_of(self, ends: Ends) -> Range {
+  Range { first: @start_of(min(ends.0, ends.1)), last: @start_of(max(ends.0, ends.1) + 1) - 1 }
+}
+
+pub fn Spread.whole(self) -> Range { @range_of((0, piece_count - 1)) }
+
+// The pieces, and any codes below and above them. A sketch treats all the codes of a part alike.
+pub fn Spread.parts(self) -> List<Range> {
+  var parts = List.filled_by(piece_count, piece => @range_of((piece, piece)))
+  if @whole().first > 0 {
+    parts.insert(0, Range { first: 0, last: @whole().first - 1 })
+  }
+
+  if @whole().last < 99_999 { parts.push(Range { first: @whole().last + 1, last: 99_999 }) }
+  parts
+}
+
+// The codes at both ends of each part.
+pub fn Spread.probes(self) -> List<Int> {
+  var probes = List<Int>()
+  for part in @parts() {
+    probes.push(part.first)
+    if part.last > part.first { probes.push(part.last) }
+  }
+
+  probes
+}
+
+test "the parts have each code once" (spread: Spread) {
+  parts = spread.parts()
+  expect parts[0].first == 0 and parts.last()?.last == 99_999
+  for i in 1..parts.size { expect parts[i].first == parts[i - 1].last + 1 }
+  expect Spread.everywhere.whole() == Range { first: 0, last: 99_999 }
+}
+
 pub data Sketch {
+  spread: Spread,
   bins: List<(OneOfFive, Ends, Ends, Target)>,
   served: [Ends; 3],
   volumes: List<(Ends, u16)>,
-}
-
-fn range_of(ends: Ends) -> Range {
-  Range { first: min(ends.0, ends.1), last: max(ends.0, ends.1) }
 }
 
 pub fn Sketch.scheme(self) -> Scheme {
   var scheme = Scheme(bin_count: 0)
   for number in 2..=5 { _ = scheme.add_table("Table {number}", bin_count: 0) }
   for i, ends in @served {
-    _ = scheme.add_truck(Truck { name: "Truck {i + 1}", serves: [range_of(ends)] })
+    _ = scheme.add_truck(Truck { name: "Truck {i + 1}", serves: [@spread.range_of(ends)] })
   }
 
   for (number, some_codes, more_codes, target) in @bins {
     (id, bin) = (TableId(number), scheme.tables[TableId(number)].bins.size)
     scheme.add_bin(id)
-    scheme.set_label(id, bin, [range_of(some_codes), range_of(more_codes)])
+    scheme.set_label(id, bin, [@spread.range_of(some_codes), @spread.range_of(more_codes)])
     scheme.set_wire(id, bin, match target {
       :table(to) => Place.table(TableId(to))
       :truck(to) => Place.truck(TruckId(to))
@@ -42,7 +95,7 @@ pub fn Sketch.scheme(self) -> Scheme {
   }
 
   scheme.volumes =
-    @volumes.map(((ends, parcels)) => Volume { note: "", range: range_of(ends), parcels })
+    @volumes.map(((ends, parcels)) => Volume { note: "", range: @spread.range_of(ends), parcels })
   scheme
 }
 

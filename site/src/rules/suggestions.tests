@@ -1,8 +1,7 @@
-import ./codes
 import ./examples
 import ./notation
 import ./problems
-import ./samples { Sketch, sample_codes, walk_slowly }
+import ./samples { Sketch, walk_slowly }
 import ./scheme { Place, Truck }
 import ./volumes { Volume }
 
@@ -66,7 +65,7 @@ test "a suggestion leaves a scheme alone that has changed since" {
 // A sketch seldom delivers much by itself. So this gives each table a last bin that passes on
 // whatever is left, and has two of the trucks serve every code.
 fn busy_scheme(sketch: Sketch, spare_at: [samples.OneOfFive]) -> Scheme {
-  everything = codes.Range { first: 0, last: sample_codes - 1 }
+  everything = sketch.spread.whole()
   var scheme = sketch.scheme()
   for number in 1..=5 {
     (id, bin) = (TableId(number), scheme.tables[TableId(number)].bins.size)
@@ -103,7 +102,7 @@ test "no suggestion changes an outcome, adds a bin or adds an overlap" (
 ) {
   scheme = busy_scheme(sketch, spare_at)
   for suggestion in suggest(Flow(scheme)) {
-    for code in 0..=sample_codes {
+    for code in sketch.spread.probes() {
       expect walk_slowly(suggestion.after, code).outcome == walk_slowly(scheme, code).outcome
     }
 

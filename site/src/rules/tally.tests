@@ -1,6 +1,5 @@
-import ./codes { Range }
 import ./examples
-import ./samples { Sketch, sample_codes, walk_slowly }
+import ./samples { Sketch, walk_slowly }
 import ./volumes
 
 test "December's totals are those that were worked out by hand" {
@@ -15,13 +14,10 @@ test "December's totals are those that were worked out by hand" {
 
 test "each table's and truck's load is that of the codes that reach it" (sketch: Sketch) {
   flow = Flow(sketch.scheme())
-  walks = List.filled_by(
-    sample_codes,
-    code => (
-      walk_slowly(flow.scheme, code),
-      volumes.parcels_in(flow.scheme.volumes, Range { first: code, last: code }),
-    ),
-  )
+  walks = sketch.spread.parts().map(part => {
+    (walk_slowly(flow.scheme, part.first), volumes.parcels_in(flow.scheme.volumes, part))
+  })
+
   for id, table in flow.scheme.tables {
     expect load_at(flow, id)
       == walks.filter(it => it.0.stops.any(stop => stop.table == id)).sum(it => it.1)
