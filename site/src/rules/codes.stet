@@ -10,9 +10,18 @@ pub type Code = Int where 0 <= it <= last_code
 pub data Range { first: Code, last: Code } where first <= last
 Range is Json
 
-pub fn Range.has(self, code: Int) -> Bool { @first <= code <= @last }
+pub fn Range.has(self, code: Int) -> Bool {
+  // Other claims rest on this, so it has one of its own.
+  claim result == any member in @first..=@last { member == code }
 
-pub fn Range.code_count(self) -> Int { @last - @first + 1 }
+  @first <= code <= @last
+}
+
+pub fn Range.code_count(self) -> Int {
+  claim result == range_list(@first, @last + 1).size
+
+  @last - @first + 1
+}
 
 pub fn covers(ranges: [Range], code: Int) -> Bool { ranges.any(range => range.has(code)) }
 
@@ -52,8 +61,23 @@ pub fn shared(ours: [Range], theirs: [Range]) -> List<Range> {
 
 // The same codes, in order and in as few ranges as possible.
 pub fn tidied(ranges: [Range]) -> List<Range> {
+  claim every code: Int { covers(result, code) == covers(ranges, code) }
+  claim every later in 0..result.size {
+    every earlier in 0..later { result[earlier].last + 1 < result[later].first }
+  }
+
   var tidy = List<Range>()
-  for range in ranges.sorted_by(range => range.first) {
+  sorted = ranges.sorted_by(range => range.first)
+  for done, range in sorted {
+    invariant every code: Int { covers(tidy, code) == covers(sorted[..done], code) }
+    invariant every later in 0..tidy.size {
+      every earlier in 0..later { tidy[earlier].last + 1 < tidy[later].first }
+    }
+
+    invariant every kept in tidy {
+      every next in sorted[done..] { kept.first <= next.first }
+    }
+
     if edit tidy.last() is some(previous) and range.first <= previous.last + 1 {
       previous.last = max(previous.last, range.last)
     } else {

@@ -1,6 +1,6 @@
 // How many parcels are expected for each code.
 import json { Json }
-import ./codes { Range }
+import ./codes { Range, code_count }
 
 pub const max_parcels = 1_000_000_000
 
@@ -11,6 +11,24 @@ pub type Parcels = Int
 // overlap they add up, so a busy city can be laid on top of its region.
 pub data Volume { note: Text, range: Range, parcels: Parcels }
 Volume is Json
+
+// One code's share of the parcels.
+pub spec fn Volume.share_for(self, code: Int) -> Int {
+  // The shares are as even as whole parcels can be, and no other code gets any.
+  claim if @range.has(code) {
+    result - @parcels / @range.code_count() is 0 | 1
+  } else {
+    result == 0
+  }
+
+  if not @range.has(code) { return 0 }
+  (position, count) = (code - @range.first, @range.last - @range.first + 1)
+  @parcels * (position + 1) / count - @parcels * position / count
+}
+
+pub spec fn parcels_for(volumes: [Volume], code: Int) -> Int {
+  volumes.sum(volume => volume.share_for(code))
+}
 
 // Rounding the running total, and not each code's share, means that no parcel is lost or made up
 // however a range is cut.
@@ -25,5 +43,30 @@ pub fn parcels_below(volumes: [Volume], code: Int) -> Int {
 }
 
 pub fn parcels_in(volumes: [Volume], range: Range) -> Int {
+  claim result == range_list(range.first, range.last + 1).sum(code => parcels_for(volumes, code))
+
+  proof shares_add_up(volumes, range.first, range.last + 1)
   parcels_below(volumes, range.last + 1) - parcels_below(volumes, range.first)
+}
+
+proof fn shares_add_up(volumes: [Volume], from: Int, to: Int) {
+  require 0 <= from <= to <= code_count
+  claim range_list(from, to).sum(code => parcels_for(volumes, code))
+    == volumes.sum(volume => volume.parcels_below(to))
+      - volumes.sum(volume => volume.parcels_below(from))
+
+  if from == to { return }
+  shares_add_up(volumes, from, to - 1)
+  a_share_is_one_step(volumes, to - 1)
+}
+
+proof fn a_share_is_one_step(volumes: [Volume], code: Int) {
+  require 0 <= code < code_count
+  claim parcels_for(volumes, code)
+    == volumes.sum(volume => volume.parcels_below(code + 1))
+      - volumes.sum(volume => volume.parcels_below(code))
+
+  prove every volume in volumes {
+    volume.share_for(code) == volume.parcels_below(code + 1) - volume.parcels_below(code)
+  }
 }
