@@ -2,7 +2,7 @@
 import ./codes { Code, Range, code_count, last_code }
 import ./route { Outcome, Route, Stop, bin_for, is_route_of, passes, place_after }
 import ./scheme { Place, Scheme, Table, TableId }
-import ./volumes
+import ./volumes { expected_in, parcels_for }
 
 // Neighboring codes that take the same route.
 pub data Stream { range: Range, route: Route, parcels: Int }
@@ -11,16 +11,25 @@ pub type Flow { pub readonly scheme: Scheme, pub readonly streams: List<Stream> 
   // Every code is in exactly one stream.
   claim every code in 0..code_count { @streams.count(stream => stream.range.has(code)) == 1 }
   claim @streams.sum(stream => stream.range.code_count()) == code_count
+  claim runs_up_to(@streams, code_count)
   // A stream's route and outcome are true of each of its codes.
   claim every stream in @streams { is_true(@scheme, stream) }
   // Every expected parcel is counted once, in the stream that has its code.
-  claim every stream in @streams {
-    stream.parcels == volumes.parcels_in(@scheme.volumes, stream.range)
-  }
+  claim every stream in @streams { stream.parcels == expected_in(@scheme.volumes, stream.range) }
   claim @streams.sum(stream => stream.parcels) == @scheme.volumes.sum(volume => volume.parcels)
 
 pub spec fn is_true(scheme: Scheme, stream: Stream) -> Bool {
   every code in stream.range.first..=stream.range.last { is_route_of(scheme, code, stream.route) }
+}
+
+// Whether the streams follow on from one another, from the first code to just below `end`.
+pub spec fn runs_up_to(streams: [Stream], end: Int) -> Bool {
+  code_after(streams, streams.size) == end
+    and every i, stream in streams { stream.range.first == code_after(streams, i) }
+}
+
+pub spec fn code_after(streams: [Stream], count: Int) -> Int {
+  if 0 < count <= streams.size { streams[count - 1].range.last + 1 } else { 0 }
 }
 
 pub fn Flow.new(take scheme: Scheme) -> Flow {
@@ -29,7 +38,7 @@ pub fn Flow.new(take scheme: Scheme) -> Flow {
 
   var streams = List<Stream>(), first = 0
   while first < code_count {
-    invariant 0 <= first <= code_count
+    invariant 0 <= first <= code_count and runs_up_to(streams, first)
     invariant every code in 0..code_count {
       streams.count(stream => stream.range.has(code)) == if code < first { 1 } else { 0 }
     }
@@ -37,16 +46,19 @@ pub fn Flow.new(take scheme: Scheme) -> Flow {
     invariant streams.sum(stream => stream.range.code_count()) == first
     invariant every stream in streams { is_true(scheme, stream) }
     invariant every stream in streams {
-      stream.parcels == volumes.parcels_in(scheme.volumes, stream.range)
+      stream.parcels == expected_in(scheme.volumes, stream.range)
     }
 
-    invariant streams.sum(stream => stream.parcels) == volumes.parcels_below(scheme.volumes, first)
+    invariant streams.sum(stream => stream.parcels)
+      == range_list(0, first).sum(code => parcels_for(scheme.volumes, code))
 
     stream = stream_from(scheme, first)
+    proof range_list_join(0, first, stream.range.last + 1)
     first = stream.range.last + 1
     streams.push(stream)
   }
 
+  proof volumes.no_parcel_is_lost(scheme.volumes)
   Flow { scheme, streams }
 }
 
@@ -54,7 +66,7 @@ pub fn Flow.new(take scheme: Scheme) -> Flow {
 // left behind for a later stream.
 fn stream_from(scheme: Scheme, first: Code) -> Stream {
   claim result.range.first == first and is_true(scheme, result)
-  claim result.parcels == volumes.parcels_in(scheme.volumes, result.range)
+  claim result.parcels == expected_in(scheme.volumes, result.range)
 
   (stops, last_alike, end) = walk(scheme, first)
   var last = last_alike

@@ -1,13 +1,36 @@
 // The whole run of codes from 00000 to 99999, as it's shown along the top of the page.
 import ./codes { Range, code_count }
-import ./flow { Flow, Stream }
-import ./volumes { Volume }
+import ./flow { Flow, Stream, code_after, is_true, runs_up_to }
+import ./volumes { Volume, expected_in }
 
 // A flow is cut at every label's edge, even where both sides go the same way. This joins those up.
 pub fn runs(flow: Flow) -> List<Stream> {
+  // Every code is on exactly one row, and the rows are in order.
+  claim every code in 0..code_count { result.count(run => run.range.has(code)) == 1 }
+  claim runs_up_to(result, code_count)
+
+  // A row's route and outcome are true of each of its codes, and its parcels are theirs.
+  claim every run in result { is_true(flow.scheme, run) }
+  claim every run in result { run.parcels == expected_in(flow.scheme.volumes, run.range) }
+
+  // No two rows are left that could have been one.
+  claim every i in 1..result.size { result[i - 1].route != result[i].route }
+
   var joined = List<Stream>()
-  for stream in flow.streams {
+  for done, stream in flow.streams {
+    invariant runs_up_to(joined, code_after(flow.streams, done))
+    invariant every code in 0..code_count {
+      joined.count(run => run.range.has(code))
+        == if code < code_after(flow.streams, done) { 1 } else { 0 }
+    }
+
+    invariant every run in joined { is_true(flow.scheme, run) }
+    invariant every run in joined { run.parcels == expected_in(flow.scheme.volumes, run.range) }
+
+    invariant every i in 1..joined.size { joined[i - 1].route != joined[i].route }
+
     if edit joined.last() is some(run) and run.route == stream.route {
+      proof range_list_join(run.range.first, stream.range.first, stream.range.last + 1)
       run.range.last = stream.range.last
       run.parcels += stream.parcels
     } else {
@@ -23,6 +46,14 @@ const codes_a_bar = code_count / bar_count
 
 // The parcels that are expected in each of a row of equal ranges.
 pub fn volume_bars(expected: [Volume]) -> List<Int> {
+  claim result.size == bar_count
+  claim every bar, parcels in result {
+    parcels == expected_in(expected, Range {
+      first: bar * codes_a_bar,
+      last: bar * codes_a_bar + codes_a_bar - 1,
+    })
+  }
+
   List.filled_by(bar_count, bar => {
     volumes.parcels_in(expected, Range {
       first: bar * codes_a_bar,

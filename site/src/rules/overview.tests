@@ -1,6 +1,6 @@
 import ./examples
 import ./notation
-import ./samples { Sketch }
+import ./samples { Sketch, walk_slowly }
 
 test "codes that go the same way are one run, even across another label's edge" {
   var scheme = examples.december()
@@ -21,4 +21,13 @@ test "the runs and the bars have every code and parcel" (sketch: Sketch) {
   expect runs(Flow(scheme)).sum(run => run.range.code_count()) == 100_000
   expect runs(Flow(scheme)).sum(run => run.parcels) == expected
   expect volume_bars(scheme.volumes).sum() == expected
+}
+
+test "each code is on one row, with the route that it takes by itself" (sketch: Sketch) {
+  scheme = sketch.scheme()
+  rows = runs(Flow(scheme))
+  for code in sketch.spread.probes() {
+    routes = rows.filter(run => run.range.first <= code <= run.range.last).map(run => run.route)
+    expect routes == [walk_slowly(scheme, code)]
+  }
 }

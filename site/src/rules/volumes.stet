@@ -30,6 +30,11 @@ pub spec fn parcels_for(volumes: [Volume], code: Int) -> Int {
   volumes.sum(volume => volume.share_for(code))
 }
 
+// A range's parcels, counted one code at a time.
+pub spec fn expected_in(volumes: [Volume], range: Range) -> Int {
+  range_list(range.first, range.last + 1).sum(code => parcels_for(volumes, code))
+}
+
 // Rounding the running total, and not each code's share, means that no parcel is lost or made up
 // however a range is cut.
 fn Volume.parcels_below(self, code: Int) -> Int {
@@ -38,15 +43,22 @@ fn Volume.parcels_below(self, code: Int) -> Int {
   @parcels * (code - @range.first) / @range.code_count()
 }
 
-pub fn parcels_below(volumes: [Volume], code: Int) -> Int {
+fn parcels_below(volumes: [Volume], code: Int) -> Int {
   volumes.sum(volume => volume.parcels_below(code))
 }
 
 pub fn parcels_in(volumes: [Volume], range: Range) -> Int {
-  claim result == range_list(range.first, range.last + 1).sum(code => parcels_for(volumes, code))
+  claim result == expected_in(volumes, range)
 
   proof shares_add_up(volumes, range.first, range.last + 1)
   parcels_below(volumes, range.last + 1) - parcels_below(volumes, range.first)
+}
+
+pub proof fn no_parcel_is_lost(volumes: [Volume]) {
+  claim range_list(0, code_count).sum(code => parcels_for(volumes, code))
+    == volumes.sum(volume => volume.parcels)
+
+  shares_add_up(volumes, 0, code_count)
 }
 
 proof fn shares_add_up(volumes: [Volume], from: Int, to: Int) {
