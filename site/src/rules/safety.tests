@@ -1,6 +1,7 @@
 import ./examples
 import ./notation
 import ./samples { Sketch, walk_slowly }
+import ./scheme { TableId }
 
 fn allows(change: fn(edit Scheme)) -> Bool {
   var changed = examples.december()

@@ -1,4 +1,5 @@
 // Adds up a flow: what becomes of the mail, and how much work it is.
+import ./census { codes_of_streams, ends_with, parcels_of_streams }
 import ./codes { code_count }
 import ./flow { Flow, Stream }
 import ./route { Outcome, Stop }
@@ -22,6 +23,15 @@ pub data Amount { codes: Int = 0, parcels: Int = 0 }
 
 // How much of the mail gets each verdict, in the order of `Verdict.all`.
 pub fn by_verdict(flow: Flow) -> [Amount; 4] {
+  // Each total has just the codes that end up that way, and just their parcels.
+  claim every verdict: Verdict {
+    result[Int(verdict)].codes == census.codes_with(flow.scheme, verdict)
+      and result[Int(verdict)].parcels == census.parcels_with(flow.scheme, verdict)
+  } by {
+    census.verdicts_agree(flow, verdict)
+  }
+
+  // No code or parcel is left out, or counted twice.
   claim result.sum(it => it.codes) == code_count
   claim result.sum(it => it.parcels) == flow.scheme.volumes.sum(volume => volume.parcels)
 
@@ -29,6 +39,11 @@ pub fn by_verdict(flow: Flow) -> [Amount; 4] {
   for done, stream in flow.streams {
     invariant amounts.sum(it => it.codes) == flow.streams[..done].sum(it => it.range.code_count())
     invariant amounts.sum(it => it.parcels) == flow.streams[..done].sum(it => it.parcels)
+    invariant every verdict: Verdict {
+      so_far = amounts[Int(verdict)]
+      so_far.codes == codes_of_streams(flow.streams[..done], it => ends_with(it, verdict))
+        and so_far.parcels == parcels_of_streams(flow.streams[..done], it => ends_with(it, verdict))
+    }
 
     edit amount = amounts[Int(verdict_of(stream.route.outcome))]
     amount.codes += stream.range.code_count()

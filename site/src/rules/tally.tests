@@ -12,6 +12,26 @@ test "December's totals are those that were worked out by hand" {
   expect parcels_by_handlings(flow) == [(2, 16_000), (3, 7800)]
 }
 
+test "each code and its parcels are in the total of its own outcome" (sketch: Sketch) {
+  scheme = sketch.scheme()
+  var expected = [Amount {}; 4]
+  for part in sketch.spread.parts() {
+    edit amount = expected[
+      match walk_slowly(scheme, part.first).outcome {
+        :delivered(_) => 0
+        :misdirected(_) => 1
+        :looping(_) => 2
+        :unassigned => 3
+      }
+    ]
+
+    amount.codes += part.last - part.first + 1
+    amount.parcels += volumes.parcels_in(scheme.volumes, part)
+  }
+
+  expect by_verdict(Flow(scheme)) == expected
+}
+
 test "each table's and truck's load is that of the codes that reach it" (sketch: Sketch) {
   flow = Flow(sketch.scheme())
   walks = sketch.spread.parts().map(part => {

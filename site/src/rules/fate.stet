@@ -1,0 +1,70 @@
+// What becomes of a parcel in the end, said without a route: it's simply handled again and again.
+// The lemmas show that a route, which stops once it has gone round a loop, tells the whole story.
+import ./route { Route, belongs_on, is_route_of, place_after }
+import ./scheme { Place, Scheme, TableId, TruckId }
+import ./tally { Verdict }
+
+// Whether a parcel ever gets onto this truck, however many handlings it takes.
+pub spec fn boards(scheme: Scheme, code: Int, truck: TruckId) -> Bool {
+  any handlings: Int { place_after(scheme, code, handlings) == Place.truck(truck) }
+}
+
+pub spec fn has_verdict(scheme: Scheme, code: Int, verdict: Verdict) -> Bool {
+  match verdict {
+    :delivered => any truck: TruckId {
+      boards(scheme, code, truck) and belongs_on(scheme, truck, code)
+    }
+    :misdirected => any truck: TruckId {
+      boards(scheme, code, truck) and not belongs_on(scheme, truck, code)
+    }
+    :looping => every handlings: Int { place_after(scheme, code, handlings) is some(:table(_)) }
+    :unassigned => any handlings: Int { place_after(scheme, code, handlings) is none }
+  }
+}
+
+// So a code has exactly one of the four verdicts.
+pub proof fn has_only_the_verdict_of_its_route(scheme: Scheme, code: Int, route: Route) {
+  require is_route_of(scheme, code, route)
+  claim every verdict: Verdict {
+    has_verdict(scheme, code, verdict) == (verdict == tally.verdict_of(route.outcome))
+  }
+
+  boards_only_the_truck_of_its_route(scheme, code, route)
+  prove every handlings: Int { is_on_route(scheme, code, route, handlings) } by {
+    stays_on_route(scheme, code, route, handlings)
+  }
+}
+
+// So a code that's called looping or unassigned really never leaves the building.
+pub proof fn boards_only_the_truck_of_its_route(scheme: Scheme, code: Int, route: Route) {
+  require is_route_of(scheme, code, route)
+  claim every truck: TruckId { boards(scheme, code, truck) == (route.truck() == truck) }
+
+  prove every handlings: Int { is_on_route(scheme, code, route, handlings) } by {
+    stays_on_route(scheme, code, route, handlings)
+  }
+}
+
+spec fn is_on_route(scheme: Scheme, code: Int, route: Route, handlings: Int) -> Bool {
+  any step in 0..=route.stops.size {
+    place_after(scheme, code, handlings) == place_after(scheme, code, step)
+  }
+}
+
+// By induction, a parcel is never anywhere but at one of its stops or at the end of its route.
+proof fn stays_on_route(scheme: Scheme, code: Int, route: Route, handlings: Int) {
+  require is_route_of(scheme, code, route)
+  claim is_on_route(scheme, code, route, handlings)
+
+  if handlings <= 0 {
+    prove place_after(scheme, code, handlings) == place_after(scheme, code, 0)
+    return
+  }
+
+  stays_on_route(scheme, code, route, handlings - 1)
+  previous = place_after(scheme, code, handlings - 1)
+  if range_list(0, route.stops.size).first_where(i => place_after(scheme, code, i) == previous)
+      is some(step) {
+    prove place_after(scheme, code, handlings) == place_after(scheme, code, step + 1)
+  }
+}
