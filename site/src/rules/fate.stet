@@ -1,6 +1,6 @@
 // What becomes of a parcel in the end, said without a route: it's simply handled again and again.
 // The lemmas show that a route, which stops once it has gone round a loop, tells the whole story.
-import ./route { Route, belongs_on, is_route_of, place_after }
+import ./route { Route, Stop, belongs_on, bin_for, is_route_of, place_after }
 import ./scheme { Place, Scheme, TableId, TruckId }
 import ./tally { Verdict }
 
@@ -20,6 +20,21 @@ pub spec fn has_verdict(scheme: Scheme, code: Int, verdict: Verdict) -> Bool {
     :looping => every handlings: Int { place_after(scheme, code, handlings) is some(:table(_)) }
     :unassigned => any handlings: Int { place_after(scheme, code, handlings) is none }
   }
+}
+
+pub spec fn is_handled_at(scheme: Scheme, code: Int, id: TableId) -> Bool {
+  any handlings: Int { place_after(scheme, code, handlings) == Place.table(id) }
+}
+
+pub spec fn goes_into(scheme: Scheme, code: Int, id: TableId, bin: Int) -> Bool {
+  is_handled_at(scheme, code, id)
+    and scheme.tables.has(id)
+    and bin_for(scheme.tables[id], code) == bin
+}
+
+// A looping parcel counts once at each table that it reaches.
+pub spec fn times_handled(scheme: Scheme, code: Int) -> Int {
+  scheme.tables.keys().count(id => is_handled_at(scheme, code, id))
 }
 
 // So a code has exactly one of the four verdicts.
@@ -43,6 +58,45 @@ pub proof fn boards_only_the_truck_of_its_route(scheme: Scheme, code: Int, route
   prove every handlings: Int { is_on_route(scheme, code, route, handlings) } by {
     stays_on_route(scheme, code, route, handlings)
   }
+}
+
+pub proof fn is_handled_only_at_its_stops(scheme: Scheme, code: Int, route: Route) {
+  require is_route_of(scheme, code, route)
+  claim every id: TableId { is_handled_at(scheme, code, id) == route.visits(id) }
+  claim every id: TableId {
+    every bin: Int {
+      goes_into(scheme, code, id, bin) == route.stops.has(Stop { table: id, bin })
+    }
+  }
+
+  prove every handlings: Int { is_on_route(scheme, code, route, handlings) } by {
+    stays_on_route(scheme, code, route, handlings)
+  }
+}
+
+pub proof fn is_handled_once_a_stop(scheme: Scheme, code: Int, route: Route) {
+  require is_route_of(scheme, code, route)
+  claim times_handled(scheme, code) == route.stops.size
+
+  is_handled_only_at_its_stops(scheme, code, route)
+  has_a_table_for_each_stop(scheme.tables.keys(), route.stops)
+}
+
+proof fn has_a_table_for_each_stop(ids: [TableId], stops: [Stop]) {
+  require ids.all_distinct(id => id) and stops.all_distinct(stop => stop.table)
+  require every stop in stops { ids.has(stop.table) }
+  claim ids.count(id => stops.any(stop => stop.table == id)) == stops.size
+
+  last = stops.last() else return
+  earlier = stops[..stops.size - 1]
+  has_a_table_for_each_stop(ids, earlier)
+  at = ids.find(last.table) else return
+  count_differs_at(
+    ids,
+    at,
+    id => stops.any(stop => stop.table == id),
+    id => earlier.any(stop => stop.table == id),
+  )
 }
 
 spec fn is_on_route(scheme: Scheme, code: Int, route: Route, handlings: Int) -> Bool {

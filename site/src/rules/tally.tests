@@ -55,5 +55,23 @@ test "each table's and truck's load is that of the codes that reach it" (sketch:
   expect handlings(flow) == flow.scheme.tables.keys().sum(id => load_at(flow, id))
 }
 
+test "the parcels are grouped by how often each is handled, apart from those that loop" (
+  sketch: Sketch,
+) {
+  scheme = sketch.scheme()
+  var expected = List<(Int, Int)>()
+  for times in 1..=5 {
+    parts = sketch.spread.parts().filter(part => {
+      route = walk_slowly(scheme, part.first)
+      route.stops.size == times and route.outcome is not :looping(_)
+    })
+
+    parcels = parts.sum(part => volumes.parcels_in(scheme.volumes, part))
+    if parcels > 0 { expected.push((times, parcels)) }
+  }
+
+  expect parcels_by_handlings(Flow(scheme)) == expected
+}
+
 expect percent_of_capacity(10_001, 10_000) == 101
 expect percent_of_capacity(5, 0) is none
