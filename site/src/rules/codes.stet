@@ -59,21 +59,23 @@ pub fn shared(ours: [Range], theirs: [Range]) -> List<Range> {
   found
 }
 
+// Whether the ranges are in order, with a gap after each.
+pub spec fn is_tidy(ranges: [Range]) -> Bool {
+  every later in 0..ranges.size {
+    every earlier in 0..later { ranges[earlier].last + 1 < ranges[later].first }
+  }
+}
+
 // The same codes, in order and in as few ranges as possible.
 pub fn tidied(ranges: [Range]) -> List<Range> {
   claim every code: Int { covers(result, code) == covers(ranges, code) }
-  claim every later in 0..result.size {
-    every earlier in 0..later { result[earlier].last + 1 < result[later].first }
-  }
+  claim is_tidy(result) and result.is_empty() == ranges.is_empty()
 
   var tidy = List<Range>()
   sorted = ranges.sorted_by(range => range.first)
   for done, range in sorted {
     invariant every code: Int { covers(tidy, code) == covers(sorted[..done], code) }
-    invariant every later in 0..tidy.size {
-      every earlier in 0..later { tidy[earlier].last + 1 < tidy[later].first }
-    }
-
+    invariant is_tidy(tidy) and tidy.is_empty() == (done == 0)
     invariant every kept in tidy {
       every next in sorted[done..] { kept.first <= next.first }
     }

@@ -37,6 +37,14 @@ pub spec fn times_handled(scheme: Scheme, code: Int) -> Int {
   scheme.tables.keys().count(id => is_handled_at(scheme, code, id))
 }
 
+pub proof fn has_one_route(scheme: Scheme, code: Int, route: Route, other: Route) {
+  require is_route_of(scheme, code, route) and is_route_of(scheme, code, other)
+  claim route == other
+
+  is_handled_once_a_stop(scheme, code, route)
+  is_handled_once_a_stop(scheme, code, other)
+}
+
 // So a code has exactly one of the four verdicts.
 pub proof fn has_only_the_verdict_of_its_route(scheme: Scheme, code: Int, route: Route) {
   require is_route_of(scheme, code, route)

@@ -148,9 +148,9 @@ pub fn Flow.stream_of(self, code: Code) -> Stream {
   @streams.first_where(stream => stream.range.has(code)) else panic("every code is in a stream")
 }
 
-pub proof fn has_a_stream(flow: Flow, code: Int) {
+pub proof fn Flow.has_a_stream(self, code: Int) {
   require 0 <= code < code_count
-  claim flow.streams.any(stream => stream.range.has(code))
+  claim @streams.any(stream => stream.range.has(code))
 
-  prove flow.streams.count(stream => stream.range.has(code)) == 1
+  prove @streams.count(stream => stream.range.has(code)) == 1
 }

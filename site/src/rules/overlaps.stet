@@ -12,10 +12,17 @@ pub fn overlaps_at(table: Table) -> List<Overlap> {
 
   // Each flag has just the codes that its two bins share, and there's at least one.
   claim every overlap in result { is_real(table, overlap) }
+  claim result.all_distinct(overlap => (overlap.upper, overlap.lower))
 
   var found = List<Overlap>()
   for lower in 0..table.bins.size {
+    invariant every overlap in found { overlap.lower < lower }
+
     for upper in 0..lower {
+      invariant every overlap in found {
+        overlap.lower < lower or (overlap.lower == lower and overlap.upper < upper)
+      }
+
       invariant every done in 0..lower {
         every above in 0..done { is_flagged_if_shared(table, above, done, found) }
       }
@@ -28,7 +35,7 @@ pub fn overlaps_at(table: Table) -> List<Overlap> {
   found
 }
 
-spec fn is_in_both(table: Table, upper: Int, lower: Int, code: Int) -> Bool {
+pub spec fn is_in_both(table: Table, upper: Int, lower: Int, code: Int) -> Bool {
   0 <= upper < lower < table.bins.size
     and covers(table.bins[upper].label, code)
     and covers(table.bins[lower].label, code)

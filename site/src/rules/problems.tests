@@ -56,3 +56,26 @@ test "each pair of bins that share a code is flagged once, at every table" (sket
     }
   }
 }
+
+test "a bin is marked just when another at its table has one of its codes" (sketch: Sketch) {
+  scheme = sketch.scheme()
+  found = find(Flow(scheme))
+  for id, table in scheme.tables {
+    for index, bin in table.bins {
+      shares_a_code = sketch.spread.probes().any(code => {
+        codes.covers(bin.label, code) and table.bins.count(it => codes.covers(it.label, code)) > 1
+      })
+
+      expect found.any(it => it.is_overlap_of(id, index)) == shares_a_code
+    }
+  }
+}
+
+test "the strays come first, with the most parcels at the top" (sketch: Sketch) {
+  found = find(Flow(sketch.scheme()))
+  for i in 1..found.size {
+    if found[i].fault is :stray(_) {
+      expect found[i - 1].fault is :stray(_) and found[i - 1].parcels >= found[i].parcels
+    }
+  }
+}

@@ -51,8 +51,8 @@ proof fn agreeing_streams_board_alike(before: Flow, after: Flow, code: Int) {
     boards(after.scheme, code, truck) == boards(before.scheme, code, truck)
   }
 
-  flow.has_a_stream(before, code)
-  flow.has_a_stream(after, code)
+  before.has_a_stream(code)
+  after.has_a_stream(code)
   was = before.streams.first_where(stream => stream.range.has(code)) else return
   now = after.streams.first_where(stream => stream.range.has(code)) else return
   fate.boards_only_the_truck_of_its_route(before.scheme, code, was.route)
