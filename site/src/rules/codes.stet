@@ -91,12 +91,24 @@ pub fn tidied(ranges: [Range]) -> List<Range> {
 }
 
 pub fn without(ranges: [Range], removed: [Range]) -> List<Range> {
+  claim every code: Int {
+    covers(result, code) == (covers(ranges, code) and not covers(removed, code))
+  }
+
   tidied(shared(ranges, all_but(removed)))
 }
 
 fn all_but(ranges: [Range]) -> List<Range> {
+  claim every code in 0..code_count { covers(result, code) != covers(ranges, code) }
+
   var gaps = List<Range>(), first = 0
-  for range in tidied(ranges) {
+  tidy = tidied(ranges)
+  for done, range in tidy {
+    invariant first == if done == 0 { 0 } else { tidy[done - 1].last + 1 }
+    invariant every code in 0..code_count {
+      covers(gaps, code) == (code < first and not covers(tidy, code))
+    }
+
     if first < range.first { gaps.push(Range { first, last: range.first - 1 }) }
     first = range.last + 1
   }

@@ -1,60 +1,137 @@
 // The rule that every suggestion has to keep, and the check that decides whether one does.
 import ./codes { Range, code_count }
-import ./fate { boards }
-import ./flow { Flow }
-import ./scheme { Scheme, TruckId }
+import ./fate { boards, has_verdict }
+import ./flow { Flow, Stream }
+import ./overlaps { is_in_both }
+import ./scheme { Scheme, Table, TruckId }
+import ./tally { Verdict, verdict_of }
 
-// No table gains a bin, the trucks serve what they did, and every code boards the truck that it
-// did.
 pub spec fn is_safe(before: Scheme, after: Scheme) -> Bool {
-  after.trucks == before.trucks
-    and (every id, table in after.tables {
-      before.tables.has(id) and table.bins.size == before.tables[id].bins.size
-    })
-    and every code in 0..code_count {
-      every truck: TruckId { boards(after, code, truck) == boards(before, code, truck) }
+  is_the_same_floor(before, after)
+    and (every id, table in before.tables { adds_no_overlap(table, after.tables[id]) })
+    and every code in 0..code_count { ends_alike(before, after, code) }
+}
+
+// Only the bins' labels and wires may differ. So no table or bin comes or goes, and a saving can't
+// come from expecting less mail.
+pub spec fn is_the_same_floor(before: Scheme, after: Scheme) -> Bool {
+  after.intake == before.intake
+    and after.trucks == before.trucks
+    and after.volumes == before.volumes
+    and (every id, _ in after.tables { before.tables.has(id) })
+    and every id, table in before.tables {
+      after.tables.has(id)
+        and after.tables[id].name == table.name
+        and after.tables[id].capacity == table.capacity
+        and after.tables[id].bins.size == table.bins.size
+    }
+}
+
+// Two bins share a code only if those same two did before.
+pub spec fn adds_no_overlap(before: Table, after: Table) -> Bool {
+  every lower in 0..after.bins.size {
+    every upper in 0..lower {
+      every code: Int {
+        if is_in_both(after, upper, lower, code) { is_in_both(before, upper, lower, code) }
+      }
+    }
+  }
+}
+
+// The code boards the truck that it did. If it boarded none, it still loops or is still unassigned.
+pub spec fn ends_alike(before: Scheme, after: Scheme, code: Int) -> Bool {
+  (every truck: TruckId { boards(after, code, truck) == boards(before, code, truck) })
+    and every verdict: Verdict {
+      has_verdict(after, code, verdict) == has_verdict(before, code, verdict)
     }
 }
 
 pub fn check_change(before: Flow, after: Flow) -> Bool {
-  claim if result { is_safe(before.scheme, after.scheme) }
+  claim result == is_safe(before.scheme, after.scheme)
 
-  if after.scheme.trucks != before.scheme.trucks { return false }
-  if not has_the_same_bins(before.scheme, after.scheme) { return false }
-  if not streams_agree(before, after) { return false }
-  prove every code in 0..code_count {
-    every truck: TruckId {
-      boards(after.scheme, code, truck) == boards(before.scheme, code, truck)
+  has_the_same_floor(before.scheme, after.scheme)
+    and before.scheme.tables.all((id, table) => has_no_new_overlap(table, after.scheme.tables[id]))
+    and streams_agree(before, after)
+}
+
+fn has_the_same_floor(before: Scheme, after: Scheme) -> Bool {
+  claim result == is_the_same_floor(before, after)
+
+  if after.intake != before.intake or after.trucks != before.trucks { return false }
+  if after.volumes != before.volumes { return false }
+  if not after.tables.all((id, _) => before.tables.has(id)) { return false }
+  before.tables.all((id, was) => {
+    now = after.tables.get(id) else return false
+    now.name == was.name and now.capacity == was.capacity and now.bins.size == was.bins.size
+  })
+}
+
+fn has_no_new_overlap(before: Table, after: Table) -> Bool {
+  proved require before.bins.size == after.bins.size
+  claim result == adds_no_overlap(before, after)
+
+  for lower in 0..after.bins.size {
+    for upper in 0..lower {
+      if not shares_no_more(before, after, upper, lower) { return false }
     }
-  } by {
-    agreeing_streams_board_alike(before, after, code)
   }
 
   true
 }
 
-fn has_the_same_bins(before: Scheme, after: Scheme) -> Bool {
-  after.tables.all((id, table) => before.tables.get(id)?.bins.size == table.bins.size)
+fn shares_no_more(before: Table, after: Table, upper: Int, lower: Int) -> Bool {
+  proved require 0 <= upper < lower < before.bins.size == after.bins.size
+  claim result == every code: Int {
+    if is_in_both(after, upper, lower, code) { is_in_both(before, upper, lower, code) }
+  }
+
+  was = codes.shared(before.bins[upper].label, before.bins[lower].label)
+  now = codes.shared(after.bins[upper].label, after.bins[lower].label)
+  added = codes.without(now, was)
+  prove added.is_empty() or codes.covers(added, added[0].first)
+  added.is_empty()
 }
 
 fn streams_agree(before: Flow, after: Flow) -> Bool {
-  before.streams.all(was => after.streams.all(now => {
-    are_apart(was.range, now.range) or was.route.truck() == now.route.truck()
-  }))
+  claim result == every code in 0..code_count { ends_alike(before.scheme, after.scheme, code) }
+
+  prove every was in before.streams {
+    every now in after.streams {
+      every code in max(was.range.first, now.range.first)..=min(was.range.last, now.range.last) {
+        ends_alike(before.scheme, after.scheme, code) == agree(was, now)
+      }
+    }
+  } by {
+    fate.boards_only_the_truck_of_its_route(before.scheme, code, was.route)
+    fate.boards_only_the_truck_of_its_route(after.scheme, code, now.route)
+    fate.has_only_the_verdict_of_its_route(before.scheme, code, was.route)
+    fate.has_only_the_verdict_of_its_route(after.scheme, code, now.route)
+  }
+
+  // Two streams that aren't apart both have the later of their first codes.
+  prove every was in before.streams {
+    every now in after.streams {
+      are_apart(was.range, now.range)
+        or agree(was, now)
+          == ends_alike(before.scheme, after.scheme, max(was.range.first, now.range.first))
+    }
+  }
+
+  prove every code in 0..code_count {
+    before.streams.any(it => it.range.has(code)) and after.streams.any(it => it.range.has(code))
+  } by {
+    before.has_a_stream(code)
+    after.has_a_stream(code)
+  }
+
+  before.streams.all(
+    was => after.streams.all(now => are_apart(was.range, now.range) or agree(was, now))
+  )
+}
+
+fn agree(was: Stream, now: Stream) -> Bool {
+  was.route.truck() == now.route.truck()
+    and verdict_of(was.route.outcome) == verdict_of(now.route.outcome)
 }
 
 fn are_apart(a: Range, b: Range) -> Bool { a.last < b.first or b.last < a.first }
-
-proof fn agreeing_streams_board_alike(before: Flow, after: Flow, code: Int) {
-  require 0 <= code < code_count and streams_agree(before, after)
-  claim every truck: TruckId {
-    boards(after.scheme, code, truck) == boards(before.scheme, code, truck)
-  }
-
-  before.has_a_stream(code)
-  after.has_a_stream(code)
-  was = before.streams.first_where(stream => stream.range.has(code)) else return
-  now = after.streams.first_where(stream => stream.range.has(code)) else return
-  fate.boards_only_the_truck_of_its_route(before.scheme, code, was.route)
-  fate.boards_only_the_truck_of_its_route(after.scheme, code, now.route)
-}

@@ -10,6 +10,8 @@ fn allows(change: fn(edit Scheme)) -> Bool {
 }
 
 const intake = TableId(1)
+const east = TableId(2)
+const central = TableId(3)
 const new_york = TruckId(2)
 
 fn send_direct(edit scheme: Scheme, label: Str, others: Str) {
@@ -31,6 +33,46 @@ test "an extra bin, an extra table or a different truck is refused" {
   expect not allows(it => it.add_bin(intake))
   expect not allows(it => _ = it.add_table("Overflow"))
   expect not allows(it => it.set_served(new_york, []))
+}
+
+test "other volumes, another capacity or another name is refused" {
+  expect not allows(it => it.volumes = [])
+  expect not allows(it => it.volumes[3].parcels -= 1)
+  expect not allows(it => it.set_capacity(east, 12_000))
+  expect not allows(it => it.rename(:table(east), "West"))
+}
+
+test "a table can't be removed, or a bin, even if no mail uses it" {
+  var before = examples.december()
+  unused = before.add_table("Overflow")
+  var after = before
+  after.remove(:table(unused))
+  expect not check_change(Flow(before), Flow(after))
+  expect not allows(it => it.remove_bin(intake, 3))
+}
+
+test "mail can't be made to start at another table, though it would skip a handling" {
+  var before = examples.december()
+  dock = before.add_table("Dock")
+  before.set_label(dock, 0, notation.read_ranges("000-999"))
+  before.set_wire(dock, 0, :table(intake))
+  before.set_intake(dock)
+  var after = before
+  after.set_intake(intake)
+  expect not check_change(Flow(before), Flow(after))
+}
+
+test "looping mail can't be dropped on the floor to save its handlings" {
+  expect not allows(it => it.set_label(intake, 0, notation.read_ranges("000-005, 010-399")))
+}
+
+test "a new overlap is refused, even where a larger one goes away" {
+  expect allows(it => it.set_label(central, 1, notation.read_ranges("700-799")))
+  expect not allows(it => it.set_label(central, 1, notation.read_ranges("400, 700-799")))
+  expect not allows(it => {
+    it.set_label(central, 1, notation.read_ranges("700-799"))
+    it.set_label(central, 2, notation.read_ranges("69999"))
+  })
 }
 
 test "a rewired bin is allowed just when no code changes truck" (

@@ -1,6 +1,5 @@
 import ./examples
 import ./notation
-import ./problems
 import ./samples { Sketch, walk_slowly }
 import ./scheme { Place, Truck }
 import ./volumes { Volume }
@@ -88,12 +87,19 @@ fn busy_scheme(sketch: Sketch, spare_at: [samples.OneOfFive]) -> Scheme {
   scheme
 }
 
-fn overlapping_codes(scheme: Scheme) -> Int {
-  problems.find(Flow(scheme)).sum(it => if it.fault is :overlap(_, _, _) {
-    it.ranges.sum(range => range.code_count())
-  } else {
-    0
-  })
+// Each pair of bins that both have the code, as a table, an upper bin and a lower one.
+fn pairs_sharing(scheme: Scheme, code: Int) -> List<(TableId, Int, Int)> {
+  var pairs = List<(TableId, Int, Int)>()
+  for id, table in scheme.tables {
+    has_code = table.bins.map(bin => bin.label.any(range => range.first <= code <= range.last))
+    for lower in 0..has_code.size {
+      for upper in 0..lower {
+        if has_code[upper] and has_code[lower] { pairs.push((id, upper, lower)) }
+      }
+    }
+  }
+
+  pairs
 }
 
 test "no suggestion changes an outcome, adds a bin or adds an overlap" (
@@ -104,15 +110,22 @@ test "no suggestion changes an outcome, adds a bin or adds an overlap" (
   for suggestion in suggest(Flow(scheme)) {
     for code in sketch.spread.probes() {
       expect walk_slowly(suggestion.after, code).outcome == walk_slowly(scheme, code).outcome
+      shared_before = pairs_sharing(scheme, code)
+      expect pairs_sharing(suggestion.after, code).all(pair => shared_before.has(pair))
     }
 
     for id, table in scheme.tables {
       expect suggestion.after.tables[id].bins.size == table.bins.size
     }
 
-    expect overlapping_codes(suggestion.after) <= overlapping_codes(scheme)
     expect suggestion.loads.sum(it => it.before - it.after) == suggestion.handlings_saved
   }
+}
+
+// A mistake in drafting is safe, since the check refuses it, but it would quietly lose suggestions.
+test "no draft is lost to the check" (sketch: Sketch, spare_at: List<samples.OneOfFive>) {
+  flow = Flow(busy_scheme(sketch, spare_at))
+  for draft in shortcuts.drafts(flow) { expect safety.check_change(flow, Flow(draft.scheme)) }
 }
 
 test "with a spare bin at the intake, each truck is offered all that it could save" (
