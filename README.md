@@ -34,7 +34,7 @@ The brief left these open, and this is how they were decided:
 - A code is unassigned if no bin has it, or if its bin isn't wired.
 - A looping parcel counts once at each table on its way, so a loop makes the real workload higher than what's shown.
 - A volume is spread evenly over its codes, in whole parcels. Volumes that overlap add up.
-- A suggestion uses a bin that already goes to the truck, or a spare one, or takes a quieter truck's direct bin and sends that mail further on. It's one step at a time, so following them may not reach the best scheme there is. They're ranked by handlings saved, and not by which table is overloaded.
+- A suggestion uses a bin that already goes to the truck, or a spare one, or takes a quieter truck's direct bin and has that mail sorted at another table. It's one step at a time, so following them may not reach the best scheme there is. They're ranked by handlings saved, and not by which table is overloaded.
 - Undo lasts until the page is closed, or until another tab changes the scheme.
 
 ## What's proved

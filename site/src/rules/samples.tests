@@ -99,6 +99,60 @@ pub fn Sketch.scheme(self) -> Scheme {
   scheme
 }
 
+// A sketch is mostly mistakes. This is a scheme that sorts every piece correctly, with one bin at a
+// table for each place that it sends mail to. So a table is full unless it's in `spare_at`.
+pub data Center { spread: Spread, ways: [Way; 6], spare_at: OneOfFive? }
+
+// After the intake, two pieces pass these tables, leaving out any repeats, and then board the
+// truck.
+pub data Way { tables: [OneOfFive; 3], truck: OneOfFive, parcels: u16 }
+
+pub fn Center.scheme(self) -> Scheme {
+  var scheme = Scheme(bin_count: 0)
+  for number in 2..=5 { _ = scheme.add_table("Table {number}", bin_count: 0) }
+  for number in 1..=5 {
+    _ = scheme.add_truck(Truck { name: "Truck {number}", serves: [] })
+  }
+
+  for i, way in @ways {
+    (range, truck) = (@spread.range_of((2 * i, 2 * i + 1)), TruckId(way.truck))
+    var passed: List<TableId> = [scheme.intake]
+    for number in way.tables {
+      if not passed.has(TableId(number)) { passed.push(TableId(number)) }
+    }
+
+    for step, id in passed {
+      next = if passed.get(step + 1) is some(table) {
+        Place.table(table)
+      } else {
+        Place.truck(truck)
+      }
+
+      send(edit scheme, id, range, next)
+    }
+
+    scheme.set_served(truck, scheme.trucks[truck].serves + [range])
+    scheme.volumes.push(Volume { note: "", range, parcels: way.parcels })
+  }
+
+  if @spare_at is some(number) { scheme.add_bin(TableId(number)) }
+  scheme
+}
+
+fn send(edit scheme: Scheme, id: TableId, range: Range, next: Place) {
+  bin = scheme.tables[id].bins.find_where(it => it.wire == next) else scheme.tables[id].bins.size
+  if bin == scheme.tables[id].bins.size { scheme.add_bin(id) }
+  scheme.set_label(id, bin, scheme.tables[id].bins[bin].label + [range])
+  scheme.set_wire(id, bin, next)
+}
+
+test "a center delivers every piece" (center: Center) {
+  scheme = center.scheme()
+  for code in center.spread.probes().filter(it => center.spread.whole().has(it)) {
+    expect walk_slowly(scheme, code).outcome is :delivered(_)
+  }
+}
+
 pub fn walk_slowly(scheme: Scheme, code: Int) -> Route {
   var stops = List<Stop>(), at = scheme.intake
   loop {

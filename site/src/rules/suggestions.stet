@@ -1,4 +1,5 @@
 // Chooses the shortcuts that save the most work, from those that are safe.
+import ./census
 import ./flow { Flow }
 import ./safety { is_safe }
 import ./scheme { Bin, Scheme, TableId }
@@ -20,10 +21,26 @@ pub type Suggestion {
 }
   claim is_safe(@before, @after)
   claim @handlings_saved > 0
+  claim @handlings_saved == census.handlings(@before) - census.handlings(@after)
+  claim are_the_load_changes(@before, @after, @loads)
+
+// Whether these are just the tables whose loads change, each once and with its true loads.
+spec fn are_the_load_changes(before: Scheme, after: Scheme, loads: [LoadChange]) -> Bool {
+  loads.all_distinct(it => it.table)
+    and (every it in loads {
+      before.tables.has(it.table)
+        and it.before == census.load_at(before, it.table)
+        and it.after == census.load_at(after, it.table)
+    })
+    and every id, _ in before.tables {
+      loads.any(it => it.table == id) == (census.load_at(before, id) != census.load_at(after, id))
+    }
+}
 
 // The best suggestion for each of a few trucks. They're alternatives, and may want the same bin.
 pub fn suggest(flow: Flow) -> List<Suggestion> {
   claim every suggestion in result { identical(suggestion.before, flow.scheme) }
+  claim every i in 1..result.size { result[i - 1].handlings_saved >= result[i].handlings_saved }
 
   var found = List<Suggestion>()
   for draft in shortcuts.drafts(flow).sorted_by(it => -it.likely_saving) {
@@ -52,6 +69,8 @@ fn checked(flow: Flow, draft: Draft) -> Suggestion? {
 }
 
 fn load_changes(flow: Flow, changed: Flow) -> List<LoadChange> {
+  claim are_the_load_changes(flow.scheme, changed.scheme, result)
+
   loads = flow.scheme.tables.keys().map(table => {
     LoadChange { table, before: tally.load_at(flow, table), after: tally.load_at(changed, table) }
   })

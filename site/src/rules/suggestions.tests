@@ -1,8 +1,10 @@
+import ./codes { covers }
 import ./examples
 import ./notation
-import ./samples { Sketch, walk_slowly }
+import ./samples { Center, Sketch, Spread, walk_slowly }
 import ./scheme { Place, Truck }
 import ./volumes { Volume }
+import ./wording
 
 fn offers(scheme: Scheme) -> List<Text> {
   suggest(Flow(scheme)).map(it => {
@@ -126,6 +128,70 @@ test "no suggestion changes an outcome, adds a bin or adds an overlap" (
 test "no draft is lost to the check" (sketch: Sketch, spare_at: List<samples.OneOfFive>) {
   flow = Flow(busy_scheme(sketch, spare_at))
   for draft in shortcuts.drafts(flow) { expect safety.check_change(flow, Flow(draft.scheme)) }
+}
+
+test "no draft for a correct scheme is lost to the check" (center: Center) {
+  flow = Flow(center.scheme())
+  for draft in shortcuts.drafts(flow) { expect safety.check_change(flow, Flow(draft.scheme)) }
+}
+
+// Walks each part of the codes through both schemes, and compares that with what the card says.
+fn expect_a_true_card(suggestion: Suggestion, spread: Spread) {
+  Shortcut { table, mail, displaced } = suggestion.shortcut
+  var saved = 0, direct_parcels = 0, displaced_parcels = 0
+  for part in spread.parts() {
+    (was, now) =
+      (walk_slowly(suggestion.before, part.first), walk_slowly(suggestion.after, part.first))
+    parcels = volumes.parcels_in(suggestion.before.volumes, part)
+    saved += parcels * (was.stops.size - now.stops.size)
+    if covers(mail.ranges, part.first) {
+      direct_parcels += parcels
+      expect was.last_stop().table != table and now.last_stop().table == table
+      expect now.outcome == :delivered(mail.truck)
+    } else if displaced is some(moved) and covers(moved.ranges, part.first) {
+      displaced_parcels += parcels
+      expect was.last_stop().table == table and was.truck() == moved.truck
+      expect now.last_stop().table != table and now.truck() == moved.truck
+    } else {
+      expect now == was
+    }
+  }
+
+  expect saved == suggestion.handlings_saved
+  expect direct_parcels == mail.parcels and displaced_parcels == (displaced?.parcels else 0)
+}
+
+test "a suggestion moves the mail that it names, and no other" (center: Center) {
+  for suggestion in suggest(Flow(center.scheme())) { expect_a_true_card(suggestion, center.spread) }
+}
+
+test "that holds too for a scheme that's full of mistakes" (
+  sketch: Sketch,
+  spare_at: List<samples.OneOfFive>,
+) {
+  for suggestion in suggest(Flow(busy_scheme(sketch, spare_at))) {
+    expect_a_true_card(suggestion, sketch.spread)
+  }
+}
+
+// A generated center found this, when the card still said that such mail is sorted further on.
+test "mail that gives up its bin can be sorted sooner, if it passes the tables the other way round" {
+  ways = [
+    samples.Way { tables: [2, 1, 1], truck: 1, parcels: 0 },
+    samples.Way { tables: [3, 2, 1], truck: 1, parcels: 1 },
+    samples.Way { tables: [1, 2, 3], truck: 2, parcels: 0 },
+    samples.Way { tables: [1, 1, 2], truck: 1, parcels: 0 },
+    samples.Way { tables: [1, 2, 1], truck: 1, parcels: 0 },
+    samples.Way { tables: [3, 2, 1], truck: 2, parcels: 0 },
+  ]
+
+  swap = suggest(Flow(Center { spread: :highest, ways, spare_at: none }.scheme()))[0]
+  expect_a_true_card(swap, :highest)
+  expect wording.path(swap.before, walk_slowly(swap.before, 99_992))
+    == "Intake → Table 2 → Table 3 → Truck 2"
+  expect wording.path(swap.after, walk_slowly(swap.after, 99_992)) == "Intake → Table 2 → Truck 2"
+  expect swap.shortcut.displaced.map(it => wording.displacement(swap.before, it))
+    == "The table is full, so Truck 2 (0 parcels) gives up its direct bin and is sorted at another table."
 }
 
 test "with a spare bin at the intake, each truck is offered all that it could save" (

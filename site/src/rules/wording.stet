@@ -78,5 +78,5 @@ pub fn instruction(scheme: Scheme, step: Relabeling) -> Text {
 
 pub fn displacement(scheme: Scheme, mail: Mail) -> Text {
   truck = "{scheme.name_of(:truck(mail.truck))} ({counted(mail.parcels, "parcel")})"
-  "The table is full, so {truck} gives up its direct bin and is sorted further on."
+  "The table is full, so {truck} gives up its direct bin and is sorted at another table."
 }

@@ -38,7 +38,7 @@ test "a swap names the truck that loses its bin, and then nothing is left to sug
   tab.click("Suggestions (5)")
   tab.click("Apply to New York")
   expect tab.texts(css(".swap")) == [
-    "The table is full, so Washington (1,200 parcels) gives up its direct bin and is sorted further on.",
+    "The table is full, so Washington (1,200 parcels) gives up its direct bin and is sorted at another table.",
   ]
   test_tabs.wait(1s)
   tab.click("Apply to Boston")
