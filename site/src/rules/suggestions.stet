@@ -1,14 +1,14 @@
 // Chooses the shortcuts that save the most work, from those that are safe.
 import ./census
 import ./flow { Flow }
+import ./relabeling { Relabeling }
 import ./safety { is_safe }
-import ./scheme { Bin, Scheme, TableId }
+import ./scheme { Scheme, TableId }
 import ./shortcuts { Draft, Shortcut }
 import ./tally
 
 const most_suggestions = 5
 
-pub data Relabeling { table: TableId, bin: Int, becomes: Bin }
 pub data LoadChange { table: TableId, before: Int, after: Int }
 
 // Only this file can make one, so whatever the page offers has kept the claim.
@@ -80,16 +80,10 @@ fn load_changes(flow: Flow, changed: Flow) -> List<LoadChange> {
 
 // What someone has to do on the floor.
 pub fn Suggestion.relabelings(self) -> List<Relabeling> {
-  var steps = List<Relabeling>()
-  for id, table in @after.tables {
-    for bin, becomes in table.bins {
-      if becomes != @before.tables[id].bins[bin] {
-        steps.push(Relabeling { table: id, bin, becomes })
-      }
-    }
-  }
+  // `is_safe` says that only the bins differ, so these steps give the very scheme that was checked.
+  claim relabeling.are_the_steps(@before, @after, result)
 
-  steps
+  relabeling.steps_between(@before, @after)
 }
 
 // Returns false, and does nothing, if the scheme has changed since the suggestion was made.

@@ -206,3 +206,44 @@ test "with a spare bin at the intake, each truck is offered all that it could sa
     expect offered == delivered.sum(it => it.parcels * (it.route.stops.size - 1))
   }
 }
+
+// Does what a line such as "East, bin 1: 000–069 to the Northeast table" says, from its words
+// alone.
+fn follow_instruction(edit scheme: Scheme, line: Str) {
+  (table, some(rest)) = line.cut_text(", bin ") else panic("it names a table")
+  (number, some(order)) = rest.cut_text(": ") else panic("it names a bin")
+  id = scheme.tables.keys().first_where(it => scheme.tables[it].name == table)
+    else panic("it's there")
+  bin = (number.to_int() else panic("a bin has a number")) - 1
+  (label, place) = order.cut_text(" to the ")
+  scheme.set_label(id, bin, if label == "spare" { [] } else { notation.read_ranges(label) })
+  scheme.set_wire(
+    id,
+    bin,
+    scheme.places().first_where(it => place == wording.full_name(scheme, it)),
+  )
+}
+
+fn expect_true_instructions(scheme: Scheme) {
+  for suggestion in suggest(Flow(scheme)) {
+    var by_hand = scheme
+    for step in reverse suggestion.relabelings() {
+      follow_instruction(edit by_hand, wording.instruction(suggestion.after, step))
+    }
+
+    expect by_hand == suggestion.after
+  }
+}
+
+test "following the written instructions, even from the bottom up, gives the scheme that was checked" (
+  center: Center,
+) {
+  expect_true_instructions(center.scheme())
+}
+
+test "the instructions hold among overlaps and unwired bins" (
+  sketch: Sketch,
+  spare_at: List<samples.OneOfFive>,
+) {
+  expect_true_instructions(busy_scheme(sketch, spare_at))
+}

@@ -2,10 +2,10 @@
 import ./codes { Range }
 import ./notation
 import ./problems { Problem }
+import ./relabeling { Relabeling }
 import ./route { Route }
 import ./scheme { Place, Scheme }
 import ./shortcuts { Mail }
-import ./suggestions { Relabeling }
 
 pub fn counted(count: Int, noun: Str) -> Text {
   "{count.with_commas()} {noun}{if count == 1 { "" } else { "s" }}"
