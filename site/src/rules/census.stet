@@ -72,3 +72,19 @@ pub proof fn loads_add_up_to_the_handlings(scheme: Scheme) {
 spec fn work_for(scheme: Scheme, code: Int, id: TableId) -> Int {
   if is_handled_at(scheme, code, id) { parcels_for(scheme.volumes, code) } else { 0 }
 }
+
+pub proof fn equal_schemes_take_the_same_work(scheme: Scheme, other: Scheme) {
+  require scheme == other
+  claim handlings(scheme) == handlings(other)
+
+  permutation_of_equal_maps(scheme.tables, other.tables)
+  prove is_permutation(scheme.tables.keys(), other.tables.keys())
+  prove every code in 0..code_count {
+    times_handled(scheme, code) == times_handled(other, code)
+  } by {
+    fate.equal_schemes_sort_alike(scheme, other, code)
+    prove every id: TableId {
+      is_handled_at(scheme, code, id) == is_handled_at(other, code, id)
+    }
+  }
+}

@@ -130,3 +130,24 @@ proof fn stays_on_route(scheme: Scheme, code: Int, route: Route, handlings: Int)
     prove place_after(scheme, code, handlings) == place_after(scheme, code, step + 1)
   }
 }
+
+// Equal schemes may list their tables and trucks in different orders, which no parcel notices.
+pub proof fn equal_schemes_sort_alike(scheme: Scheme, other: Scheme, code: Int) {
+  require scheme == other
+  claim every handlings: Int {
+    place_after(scheme, code, handlings) == place_after(other, code, handlings)
+  }
+
+  prove every handlings: Int {
+    place_after(scheme, code, handlings) == place_after(other, code, handlings)
+  } by {
+    stay_together(scheme, other, code, handlings)
+  }
+}
+
+proof fn stay_together(scheme: Scheme, other: Scheme, code: Int, handlings: Int) {
+  require scheme == other
+  claim place_after(scheme, code, handlings) == place_after(other, code, handlings)
+
+  if handlings > 0 { stay_together(scheme, other, code, handlings - 1) }
+}

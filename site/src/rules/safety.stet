@@ -135,3 +135,13 @@ fn agree(was: Stream, now: Stream) -> Bool {
 }
 
 fn are_apart(a: Range, b: Range) -> Bool { a.last < b.first or b.last < a.first }
+
+pub proof fn holds_of_an_equal_scheme(before: Scheme, equal: Scheme, after: Scheme) {
+  require is_safe(before, after) and equal == before
+  claim is_safe(equal, after)
+
+  prove every code in 0..code_count { ends_alike(equal, after, code) } by {
+    fate.equal_schemes_sort_alike(before, equal, code)
+    prove ends_alike(before, equal, code)
+  }
+}

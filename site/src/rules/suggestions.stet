@@ -1,9 +1,12 @@
 // Chooses the shortcuts that save the most work, from those that are safe.
 import ./census
+import ./codes { Code }
+import ./fate { boards }
 import ./flow { Flow }
 import ./relabeling { Relabeling }
+import ./route { belongs_on }
 import ./safety { is_safe }
-import ./scheme { Scheme, TableId }
+import ./scheme { Scheme, TableId, TruckId }
 import ./shortcuts { Draft, Shortcut }
 import ./tally
 
@@ -88,7 +91,29 @@ pub fn Suggestion.relabelings(self) -> List<Relabeling> {
 
 // Returns false, and does nothing, if the scheme has changed since the suggestion was made.
 pub fn Suggestion.apply_to(self, edit scheme: Scheme) -> Bool {
+  claim result == (old scheme == @before)
+  claim identical(scheme, if result { @after } else { old scheme })
+
+  // What was checked and promised holds of the scheme that's really changed.
+  claim if result { is_safe(old scheme, scheme) }
+  claim if result {
+    census.handlings(old scheme) - census.handlings(scheme) == @handlings_saved
+  }
+
   if scheme != @before { return false }
+  proof safety.holds_of_an_equal_scheme(@before, scheme, @after)
+  proof census.equal_schemes_take_the_same_work(@before, scheme)
   scheme = @after
   true
+}
+
+// The brief's own promise, which has to survive any later change to `is_safe`.
+pub proof fn does_no_harm(suggestion: Suggestion, code: Code, truck: TruckId) {
+  claim every id, table in suggestion.after.tables {
+    suggestion.before.tables.has(id) and table.bins.size <= suggestion.before.tables[id].bins.size
+  }
+
+  claim if boards(suggestion.before, code, truck) and belongs_on(suggestion.before, truck, code) {
+    boards(suggestion.after, code, truck) and belongs_on(suggestion.after, truck, code)
+  }
 }

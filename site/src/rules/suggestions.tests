@@ -63,6 +63,15 @@ test "a suggestion leaves a scheme alone that has changed since" {
   expect scheme == renamed
 }
 
+test "a suggestion is applied once, and its alternatives then lapse" {
+  var scheme = examples.december()
+  found = suggest(Flow(scheme))
+  expect found[1].apply_to(edit scheme)
+  for suggestion in found { expect not suggestion.apply_to(edit scheme) }
+  expect scheme == found[1].after
+  expect tally.handlings(Flow(scheme)) == 56_000 - 4950
+}
+
 // A sketch seldom delivers much by itself. So this gives each table a last bin that passes on
 // whatever is left, and has two of the trucks serve every code.
 fn busy_scheme(sketch: Sketch, spare_at: [samples.OneOfFive]) -> Scheme {

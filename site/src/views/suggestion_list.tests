@@ -1,5 +1,5 @@
 import test_tabs { css, open_tab }
-import ../driving { labels, open_with, totals }
+import ../driving { labels, open_with, set_label, totals }
 import ../rules/scheme { Scheme }
 
 with test_tabs
@@ -31,6 +31,20 @@ test "applying it does what it said, once, and can be undone" {
   expect tab.is_visible("44,000 handlings") and tab.count(css(".overloaded")) == 0
   tab.click("Undo")
   expect tab.is_visible("56,000 handlings")
+}
+
+test "applying it keeps what another tab has changed, and that tab then can't apply a rival" {
+  (first, second) = (open_tab("/"), open_tab("/"))
+  first.click("Suggestions (5)")
+  second.click("Suggestions (5)")
+  second.click("Edit West table")
+  set_label(second, 2, "899-999")
+  second.click("Done")
+  first.click("Apply to Pacific")
+  expect labels(second, "Intake") == ["000–399", "400–799", "800–898", "899–999"]
+  expect totals(second)[..4] == ["98,600 codes", "1,000 codes", "400 codes", "0 codes"]
+  expect second.is_visible("50,900 handlings")
+  expect not second.texts(css("article h3")).has("Chicago direct from Intake")
 }
 
 test "a swap names the truck that loses its bin, and then nothing is left to suggest" {
