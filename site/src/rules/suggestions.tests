@@ -48,6 +48,37 @@ test "at a full table, a quiet truck gives up its bin to a busier one" {
   expect offers(swap.after).is_empty()
 }
 
+test "a bin that already goes to the truck takes the rest of its mail" {
+  var scheme = examples.december()
+  scheme.set_label(scheme.intake, 0, notation.read_ranges("000-069, 100-399"))
+  scheme.set_label(scheme.intake, 3, notation.read_ranges("070-099"))
+  scheme.set_wire(scheme.intake, 3, :truck(TruckId(2)))
+  expect offers(scheme)[0] == "100–149 at Intake: 10200"
+  best = suggest(Flow(scheme))[0]
+  expect best.shortcut.displaced is none and steps(best).has("Intake 4: 070–149 to New York")
+}
+
+test "a truck's bin that gets no mail is as good as a spare one" {
+  var scheme = examples.december()
+  scheme.set_wire(scheme.intake, 3, :truck(TruckId(6)))
+  expect offers(scheme)[0] == "070–149 at Intake: 12000"
+  expect suggest(Flow(scheme))[0].shortcut.displaced is none
+}
+
+test "mail that gives up its bin is passed along until a table has room for it" {
+  var ways = [samples.Way { tables: [2, 3, 3], truck: 3, parcels: 0 }; 6]
+  ways[0] = samples.Way { tables: [2, 3, 3], truck: 1, parcels: 1000 }
+  ways[1] = samples.Way { tables: [1, 1, 1], truck: 2, parcels: 10 }
+  scheme = Center { spread: :lowest, ways, spare_at: none }.scheme()
+  expect offers(scheme) == ["00000–00001 at Intake: 1980"]
+  expect steps(suggest(Flow(scheme))[0]) == [
+    "Intake 1: 00002–00011 to Table 2",
+    "Intake 2: 00000–00001 to Truck 1",
+    "Table 2 1: 00002–00011 to Table 3",
+    "Table 3 1: 00002–00003 to Truck 2",
+  ]
+}
+
 test "nothing is suggested when no mail is expected" {
   var scheme = examples.december()
   scheme.volumes = []
