@@ -1,6 +1,7 @@
 import test_tabs { css, open_tab }
 import ../driving { labels, open_with, set_label, totals }
-import ../rules/scheme { Scheme }
+import ../rules/examples
+import ../rules/scheme { Scheme, TableId }
 
 with test_tabs
 
@@ -14,12 +15,29 @@ test "the best suggestion says what it saves, and what to relabel" {
   expect tab.texts(css("{best} dt")) == ["East", "Northeast"]
   expect tab.texts(css("{best} dd")) == ["11,800 → 5,800", "8,000 → 2,000"]
   expect tab.texts(css("{best} .danger")) == ["11,800"]
+  expect tab.texts(css("{best} summary")) == ["4 bins to relabel"]
   expect tab.texts(css("{best} li")) == [
     "Intake, bin 1: 000–069, 150–399 to the East table",
     "Intake, bin 4: 070–149 to the New York truck",
     "East, bin 1: 000–069 to the Northeast table",
     "Northeast, bin 2: spare",
   ]
+}
+
+test "a load is marked just when it's over the table's capacity, before or after" {
+  var scheme = examples.december()
+  scheme.set_capacity(TableId(2), 5799)
+  scheme.set_capacity(TableId(5), 8000)
+  tab = open_with(scheme)
+  tab.click("Suggestions (5)")
+  expect tab.texts(css("article:first-of-type .danger")) == ["11,800", "5,800"]
+}
+
+test "a suggestion's mail can be followed along its present way" {
+  tab = open_tab("/")
+  tab.click("Suggestions (5)")
+  tab.click("Follow Pacific mail")
+  expect tab.texts(css(".tracker strong")) == ["89900: Intake → West → Pacific"]
 }
 
 test "applying it does what it said, once, and can be undone" {
@@ -51,6 +69,8 @@ test "a swap names the truck that loses its bin, and then nothing is left to sug
   tab = open_tab("/")
   tab.click("Suggestions (5)")
   tab.click("Apply to New York")
+  expect tab.texts(css("article h3")) == ["Boston direct from East"]
+  expect tab.texts(css("article dd")) == ["2,000 → 1,400"]
   expect tab.texts(css(".swap")) == [
     "The table is full, so Washington (1,200 parcels) gives up its direct bin and is sorted at another table.",
   ]

@@ -17,11 +17,24 @@ test "the workload has the most stretched table first" {
   expect column(tab, 3) == ["11,800", "24,000", "8,000", "6,300", "5,900"]
   expect column(tab, 4) == ["10,000", "30,000", "10,000", "8,000", "8,000"]
   expect column(tab, 5) == ["118%, 1,800 too many", "80%", "80%", "79%", "74%"]
+  expect tab.texts(css(".gauge.over")) == ["118%, 1,800 too many"]
   expect tab.texts(css(".handlings b")) == ["2 times", "3 times", "Endlessly"]
   expect tab.texts(css(".handlings span:not(.bar)"))
     == ["16,000 parcels", "7,800 parcels", "200 parcels"]
   expect tab.attribute(css(".handlings li:nth-child(2) i"), "style") == "width: 32.5%;"
   expect tab.attribute(css("tbody tr:nth-child(2) .bar i"), "style") == "width: 80%;"
+}
+
+test "a table is overloaded by one parcel too many, and not by just enough" {
+  tab = open_tab("/")
+  tab.click(role(:tab, "Workload"))
+  tab.click("East")
+  tab.type(role(:field, "Capacity"), "11,799")
+  tab.press("enter")
+  expect tab.texts(css(".gauge.over")) == ["101%, 1 too many"]
+  tab.type(role(:field, "Capacity"), "11,800")
+  tab.press("enter")
+  expect column(tab, 5)[0] == "100%" and tab.count(css(".gauge.over")) == 0
 }
 
 test "a table that can handle nothing is shown as closed" {
