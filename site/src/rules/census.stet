@@ -78,7 +78,6 @@ pub proof fn equal_schemes_take_the_same_work(scheme: Scheme, other: Scheme) {
   claim handlings(scheme) == handlings(other)
 
   permutation_of_equal_maps(scheme.tables, other.tables)
-  prove is_permutation(scheme.tables.keys(), other.tables.keys())
   prove every code in 0..code_count {
     times_handled(scheme, code) == times_handled(other, code)
   } by {

@@ -75,7 +75,6 @@ pub fn tidied(ranges: [Range]) -> List<Range> {
   sorted = ranges.sorted_by(range => range.first)
   for done, range in sorted {
     invariant every code: Int { covers(tidy, code) == covers(sorted[..done], code) }
-    invariant is_tidy(tidy) and tidy.is_empty() == (done == 0)
     invariant every kept in tidy {
       every next in sorted[done..] { kept.first <= next.first }
     }

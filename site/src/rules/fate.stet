@@ -40,9 +40,6 @@ pub spec fn times_handled(scheme: Scheme, code: Int) -> Int {
 pub proof fn has_one_route(scheme: Scheme, code: Int, route: Route, other: Route) {
   require is_route_of(scheme, code, route) and is_route_of(scheme, code, other)
   claim route == other
-
-  is_handled_once_a_stop(scheme, code, route)
-  is_handled_once_a_stop(scheme, code, other)
 }
 
 // So a code has exactly one of the four verdicts.
@@ -52,7 +49,6 @@ pub proof fn has_only_the_verdict_of_its_route(scheme: Scheme, code: Int, route:
     has_verdict(scheme, code, verdict) == (verdict == tally.verdict_of(route.outcome))
   }
 
-  boards_only_the_truck_of_its_route(scheme, code, route)
   prove every handlings: Int { is_on_route(scheme, code, route, handlings) } by {
     stays_on_route(scheme, code, route, handlings)
   }

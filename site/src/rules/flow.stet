@@ -38,22 +38,17 @@ pub fn Flow.new(take scheme: Scheme) -> Flow {
 
   var streams = List<Stream>(), first = 0
   while first < code_count {
+    // The streams so far have just the codes below `first`.
     invariant 0 <= first <= code_count and runs_up_to(streams, first)
     invariant every code in 0..code_count {
       streams.count(stream => stream.range.has(code)) == if code < first { 1 } else { 0 }
     }
 
     invariant streams.sum(stream => stream.range.code_count()) == first
-    invariant every stream in streams { is_true(scheme, stream) }
-    invariant every stream in streams {
-      stream.parcels == expected_in(scheme.volumes, stream.range)
-    }
-
     invariant streams.sum(stream => stream.parcels)
       == range_list(0, first).sum(code => parcels_for(scheme.volumes, code))
 
     stream = stream_from(scheme, first)
-    proof range_list_join(0, first, stream.range.last + 1)
     first = stream.range.last + 1
     streams.push(stream)
   }

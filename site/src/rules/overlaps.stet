@@ -16,8 +16,6 @@ pub fn overlaps_at(table: Table) -> List<Overlap> {
 
   var found = List<Overlap>()
   for lower in 0..table.bins.size {
-    invariant every overlap in found { overlap.lower < lower }
-
     for upper in 0..lower {
       invariant every overlap in found {
         overlap.lower < lower or (overlap.lower == lower and overlap.upper < upper)

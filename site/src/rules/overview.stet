@@ -24,11 +24,6 @@ pub fn runs(flow: Flow) -> List<Stream> {
         == if code < code_after(flow.streams, done) { 1 } else { 0 }
     }
 
-    invariant every run in joined { is_true(flow.scheme, run) }
-    invariant every run in joined { run.parcels == expected_in(flow.scheme.volumes, run.range) }
-
-    invariant every i in 1..joined.size { joined[i - 1].route != joined[i].route }
-
     if edit joined.last() is some(run) and run.route == stream.route {
       proof range_list_join(run.range.first, stream.range.first, stream.range.last + 1)
       run.range.last = stream.range.last

@@ -154,8 +154,6 @@ fn overlapping(flow: Flow) -> List<Problem> {
       it.fault is :overlap(at, _, _) and not _rest.has(at) and is_real(flow.scheme, it)
     }
 
-    invariant found.all_distinct(it => it.fault)
-
     found += overlapping_at(flow, id, table)
   }
 

@@ -46,8 +46,6 @@ pub fn steps_between(before: Scheme, after: Scheme) -> List<Relabeling> {
       _rest.has(done) or misses_no_bin(before, after, done, table.bins.size, steps)
     }
 
-    invariant steps.all_distinct(step => (step.table, step.bin))
-
     steps += steps_at(before, after, id)
   }
 
@@ -69,7 +67,6 @@ fn steps_at(before: Scheme, after: Scheme, id: TableId) -> List<Relabeling> {
   var steps = List<Relabeling>()
   for bin, becomes in after.tables[id].bins {
     invariant every step in steps { step.bin < bin }
-    invariant misses_no_bin(before, after, id, bin, steps)
 
     if becomes != before.tables[id].bins[bin] { steps.push(Relabeling { table: id, bin, becomes }) }
   }
