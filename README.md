@@ -35,25 +35,52 @@ The brief left these open, and this is how they were decided:
 - A looping parcel counts once at each table on its way, so a loop makes the real workload higher than what's shown.
 - A volume is spread evenly over its codes, in whole parcels. Volumes that overlap add up.
 - A suggestion uses a bin that already goes to the truck, or a spare one, or takes a quieter truck's direct bin and has that mail sorted at another table. It's one step at a time, so following them may not reach the best scheme there is. They're ranked by handlings saved, and not by which table is overloaded.
+- A suggestion keeps to a table's bins, but may leave it over its capacity, which its card marks in red.
 - Undo lasts until the page is closed, or until another tab changes the scheme.
 
 ## What's proved
 
-These hold for every scheme. They're about the calculations, and not about what's drawn. The claims share the one-line definition of whether a range has a code, in codes.stet, so that is only tested.
+These hold for every scheme. They're about the values that the page is given to draw, and stop short of the drawing. They rest on plain definitions of what happens to one parcel, in [route.stet](site/src/rules/route.stet) and [fate.stet](site/src/rules/fate.stet), and of counting the codes one by one, in [census.stet](site/src/rules/census.stet).
 
-- Each code is in exactly one of the ranges that are pushed through. That range's tables, bins and outcome are the ones that a single parcel with that code would get, by the plain definition in [route.stet](site/src/rules/route.stet). Working them out always ends, even with loops.
-- A code that's called looping or unassigned never boards a truck, however often it's handled.
-- The four totals add up to 100,000 codes, and to all the expected parcels.
-- The search for overlaps at a table finds every pair of bins that share a code, with exactly the codes that they share, and no other pair.
-- A suggestion adds no bin or table, and leaves every code boarding the truck that it did. Each one is checked for this before it's offered. It's the check that's proved, and not the search that drafts them.
+**Every code is accounted for once**
+
+- Each code is on exactly one of the rows that the ribbon and the "Every code" tab are drawn from. That row's tables, bins and outcome are the ones that a single parcel with that code would get, and its parcels are those of its codes. Working out the routes always ends, even with loops.
+- A code has exactly one of the four outcomes. One that's called looping or unassigned never boards a truck, however often it's handled.
+- Each of the four totals has just the codes with that outcome, and just their parcels. Together they have 100,000 codes, and all the expected parcels.
+- A volume's parcels all go to its own codes, whose shares differ by one parcel at most.
+
+**Problems**
+
+- The list has every pair of bins at one table that share a code, and every code that isn't delivered. Each problem is listed once, with just the codes that it affects and their parcels, and there are no others.
+
+**Workloads**
+
+- Each table's, bin's and truck's load is the parcels of just the codes that reach it. The count of handlings is the sum of the tables' loads, in which a looping parcel counts once at each table.
+- The parcels that are handled once, twice and so on are counted truly. A table's percentage is over 100 just when it's overloaded.
+
+**Suggestions**
+
+- A suggestion changes only labels and wires. The tables, their names, capacities and numbers of bins, the intake, the trucks and the volumes stay as they were.
+- Every code keeps its truck and its outcome, and no two bins come to share a code that they didn't before.
+- Those two rules are checked on every suggestion before it's offered. What's proved is that the check accepts just the changes that keep them, and that no suggestion gets past it. The search that drafts them isn't proved.
+- A suggestion saves at least one handling, and exactly as many as it says. It lists just the tables whose loads change, with their true loads before and after.
+- Doing its relabelings gives the scheme that was checked. None is needless, and no bin is named twice.
+- Applying it gives that scheme too, with that saving. If the scheme has changed since the suggestion was made, nothing is applied.
+
+**Editing**
+
 - No wire leads to a table or a truck that isn't there.
 
 ## What's only tested
 
-- That suggestions are found at all, what they save, and that they add no overlap.
-- Reading and writing ranges, sharing a volume among its codes, which total an outcome goes in, the workloads, and gathering the list of problems. The routes, workloads and problems are also compared, on generated schemes, with a slow model that walks one code at a time.
+- That suggestions are found at all, and that a card's heading names the mail that really moves, and the mail that gives up its bin.
+- The wording. A test follows the written relabelings from their words alone. They go by name, so they're ambiguous if two tables or two trucks share one.
+- The order of the problems, and which table and bins each is shown at.
+- Reading and writing ranges, CSV files and saved schemes, and that each edit changes what it should.
 - The layout, in which no cards overlap and no wire crosses a card.
-- All that the page shows and does, including dragging, undo, files and two tabs at once. The largest scheme tried has 31 tables, 100 trucks and 1,000 volumes.
+- All that the page shows and does, including that it draws every row and problem and saves what Apply gives it, and dragging, undo, files and two tabs at once. The largest scheme in the tests has 31 tables, 100 trucks and 1,000 volumes.
+
+The routes, rows, totals, loads, problems and suggestions are also compared with a slow model that walks one code at a time, which would catch a slip in the definitions above. It runs on generated schemes of five tables, whose labels lie at the lowest codes, at the highest, around the edge of a three-digit area, or across all 100,000.
 
 Printing has no test.
 
@@ -61,7 +88,7 @@ Printing has no test.
 
 | In site/src | |
 |-|-|
-| rules/ | Schemes, routes, totals and suggestions, with their claims. Start at route.stet, flow.stet and safety.stet. |
+| rules/ | Schemes, routes, totals and suggestions, with their claims. Start at route.stet, flow.stet and safety.stet. fate.stet, census.stet and adding_up.stet have only definitions and lemmas, and never run. |
 | drawing/ | Where the cards and wires go. |
 | state/ | The saved scheme, its history, and what's selected, followed or being wired. |
 | views/ | The markup, with a style sheet and page tests beside it. |
