@@ -62,7 +62,7 @@ These hold for every scheme. They're about the values that the page is given to 
 
 - A suggestion changes only labels and wires. The tables, their names, capacities and numbers of bins, the intake, the trucks and the volumes stay as they were.
 - Every code keeps its truck and its outcome, and no two bins come to share a code that they didn't before.
-- Those two rules are checked on every suggestion before it's offered. What's proved is that the check accepts just the changes that keep them, and that no suggestion gets past it. The search that drafts them isn't proved.
+- Those two rules are checked on every suggestion before it's offered. What's proved is that the check accepts just the changes that keep them, and that every suggestion has passed it. The search that drafts them isn't proved.
 - A suggestion saves at least one handling, and exactly as many as it says. It lists just the tables whose loads change, with their true loads before and after.
 - Doing its relabelings gives the scheme that was checked. None is needless, and no bin is named twice.
 - Applying it gives that scheme too, with that saving. If the scheme has changed since the suggestion was made, nothing is applied.
