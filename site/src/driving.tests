@@ -5,7 +5,7 @@ import ./rules/scheme { Scheme }
 
 pub fn open_with(scheme: Scheme) -> BrowserTab {
   tab = test_tabs.open_tab("/")
-  tab.store(:local, "scheme", json.encode(scheme))
+  tab.store(:unsent, "scheme", json.encode(scheme))
   tab.reload()
   tab
 }

@@ -10,15 +10,23 @@ import ../rules/suggestions { suggest }
 
 var history = undo.History<Scheme>.new(max_steps: 200)
 
-// Undoing past another tab's change would erase it, so the history starts over there.
-live saved = storage.slot("scheme", examples.december(), on.outside_change: @history.clear())
+// Earlier versions of the page saved here. What they left stands in until the next save.
+live saved_earlier = storage.slot("scheme", examples.december())
+
+// Only :unsent outlasts a crash. Undoing past another tab's change would erase it, so the history
+// starts over there.
+live saved =
+  storage.slot("scheme", @saved_earlier.value, area: :unsent, on.outside_change: @history.clear())
 
 pub live scheme = @saved.value
 pub live flow = Flow(@scheme)
 pub live problems = find(@flow)
 pub live suggestions = suggest(@flow)
 pub live layout = Layout(@scheme)
-pub live is_unreadable = @saved.is_unreadable
+
+pub live is_unreadable =
+  @saved.is_unreadable or (@saved.found is none and @saved_earlier.is_unreadable)
+
 pub live can_undo = @history.can_undo()
 pub live can_redo = @history.can_redo()
 
@@ -29,7 +37,7 @@ pub fn change<R: Owned>(make_change: fn(edit Scheme) -> R) -> R {
   answer = make_change(edit changed)
   if changed != before {
     @history.record(before)
-    @saved.set(changed)
+    save(changed)
   }
 
   answer
@@ -37,12 +45,21 @@ pub fn change<R: Owned>(make_change: fn(edit Scheme) -> R) -> R {
 
 pub fn undo_change() {
   var current = newest()
-  if @history.undo(edit current) { @saved.set(current) }
+  if @history.undo(edit current) { save(current) }
 }
 
 pub fn redo_change() {
   var current = newest()
-  if @history.redo(edit current) { @saved.set(current) }
+  if @history.redo(edit current) { save(current) }
+}
+
+fn save(changed: Scheme) {
+  @saved.set(changed)
+
+  // The areas share their room, so the earlier copy goes once it's no longer the only one.
+  if not @saved.has_failed and @saved_earlier.found is not none {
+    _ = Storage.set(:local, "scheme", none)
+  }
 }
 
 // Another tab may have saved a moment ago.

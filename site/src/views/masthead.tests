@@ -91,7 +91,9 @@ test "starting over asks first if there's work to lose, and can be undone" {
 
 test "the page says so if what was saved can't be read" {
   tab = open_tab("/")
-  tab.store(:local, "scheme", "\{")
+  tab.store(each(test_tabs.TabStorageArea.unsent, :local), "scheme", "\{")
   tab.reload()
   expect tab.has_text(css(".alert"), "couldn't be read") and totals(tab)[0] == "98,100 codes"
+  tab.click("Add a table")
+  expect tab.count(css(".alert")) == 0
 }
