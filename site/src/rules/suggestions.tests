@@ -287,3 +287,37 @@ test "the instructions hold among overlaps and unwired bins" (
 ) {
   expect_true_instructions(busy_scheme(sketch, spare_at))
 }
+
+// The Annex is full, and 000–299 would save a handling with a direct bin there. Its second bin has
+// 300–599 for the Hub.
+fn with_a_full_annex(intake_label: Str, hub_serves: Str) -> Scheme {
+  var scheme = Scheme(bin_count: 1)
+  (annex, last) = (scheme.add_table("Annex", bin_count: 2), scheme.add_table("Last", bin_count: 2))
+  busy = scheme.add_truck(Truck { name: "Busy", serves: notation.read_ranges("000-299") })
+  hub = scheme.add_truck(Truck { name: "Hub", serves: notation.read_ranges(hub_serves) })
+  rest = scheme.add_truck(Truck { name: "Rest", serves: notation.read_ranges("500-999") })
+  bins: List<(TableId, Size, Text, Place)> = [
+    (scheme.intake, 0, intake_label, :table(annex)),
+    (annex, 0, "000-299, 600-999", :table(last)),
+    (annex, 1, "300-599", :truck(hub)),
+    (last, 0, "000-299", :truck(busy)),
+    (last, 1, "500-999", :truck(rest)),
+  ]
+  for (id, bin, label, wire) in bins {
+    scheme.set_label(id, bin, notation.read_ranges(label))
+    scheme.set_wire(id, bin, wire)
+  }
+
+  scheme.volumes = [Volume { note: "", range: notation.read_range("000-299"), parcels: 1000 }]
+  scheme
+}
+
+test "a bin isn't taken while some of its codes are lost before they get there" {
+  expect offers(with_a_full_annex("000-299, 600-999", "300-599")).is_empty()
+  expect offers(with_a_full_annex("00000-59998, 600-999", "300-599")).is_empty()
+  expect offers(with_a_full_annex("000-999", "300-599")) == ["000–299 at Annex: 1000"]
+}
+
+test "misdirected codes aren't taken off the label that would put them right" {
+  expect offers(with_a_full_annex("000-999", "300-499")).is_empty()
+}
