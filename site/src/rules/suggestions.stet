@@ -9,6 +9,7 @@ import ./safety { is_safe }
 import ./scheme { Scheme, TableId, TruckId }
 import ./shortcuts { Draft, Shortcut }
 import ./tally
+import ./undelivered
 
 const most_suggestions = 5
 
@@ -23,6 +24,7 @@ pub type Suggestion {
   pub readonly loads: List<LoadChange>,
 }
   claim is_safe(@before, @after)
+  claim undelivered.are_left_alone(@before, @after)
   claim @handlings_saved > 0
   claim @handlings_saved == census.handlings(@before) - census.handlings(@after)
   claim are_the_load_changes(@before, @after, @loads)
