@@ -4,6 +4,7 @@ import ./codes { Range }
 import ./flow { Flow, Stream }
 import ./route { Stop }
 import ./scheme { Place, Scheme, TableId, TruckId }
+import ./undelivered
 
 // Codes that share a truck.
 pub data Mail { truck: TruckId, ranges: List<Range>, parcels: Int }
@@ -60,7 +61,9 @@ fn drafts_for(flow: Flow, detour: Detour) -> List<Draft> {
 // as far as the first table that has room for it.
 fn swapped(flow: Flow, draft: Draft, bin: Size, onward: [TableId]) -> Draft? {
   Shortcut { table, mail, .. } = draft.shortcut
-  some(:truck(truck)) = draft.scheme.tables[table].bins[bin].wire else return none
+  taken = draft.scheme.tables[table].bins[bin]
+  some(:truck(truck)) = taken.wire else return none
+  if not codes.shared(taken.label, undelivered.codes_in(flow)).is_empty() { return none }
   displaced = mail_of(truck, flow.streams.filter(it => it.route.stops.has(Stop { table, bin })))
   if displaced.parcels >= draft.likely_saving { return none }
 

@@ -64,6 +64,7 @@ fn checked(flow: Flow, draft: Draft) -> Suggestion? {
   changed = Flow(draft.scheme)
   handlings_saved = tally.handlings(flow) - tally.handlings(changed)
   if handlings_saved <= 0 or not safety.check_change(flow, changed) { return none }
+  if not undelivered.check_change(flow, changed.scheme) { return none }
   Suggestion {
     shortcut: draft.shortcut,
     before: flow.scheme,

@@ -165,14 +165,19 @@ test "no suggestion changes an outcome, adds a bin or adds an overlap" (
 }
 
 // A mistake in drafting is safe, since the check refuses it, but it would quietly lose suggestions.
+fn expect_no_lost_draft(flow: Flow) {
+  for draft in shortcuts.drafts(flow) {
+    expect safety.check_change(flow, Flow(draft.scheme))
+    expect undelivered.check_change(flow, draft.scheme)
+  }
+}
+
 test "no draft is lost to the check" (sketch: Sketch, spare_at: List<samples.OneOfFive>) {
-  flow = Flow(busy_scheme(sketch, spare_at))
-  for draft in shortcuts.drafts(flow) { expect safety.check_change(flow, Flow(draft.scheme)) }
+  expect_no_lost_draft(Flow(busy_scheme(sketch, spare_at)))
 }
 
 test "no draft for a correct scheme is lost to the check" (center: Center) {
-  flow = Flow(center.scheme())
-  for draft in shortcuts.drafts(flow) { expect safety.check_change(flow, Flow(draft.scheme)) }
+  expect_no_lost_draft(Flow(center.scheme()))
 }
 
 // Walks each part of the codes through both schemes, and compares that with what the card says.

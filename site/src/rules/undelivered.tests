@@ -1,0 +1,30 @@
+import ./examples
+import ./notation
+import ./scheme { TableId, TruckId }
+
+const west = TableId(4)
+const northeast = TableId(5)
+
+fn allows(change: fn(edit Scheme)) -> Bool {
+  var changed = examples.december()
+  change(edit changed)
+  check_change(Flow(examples.december()), changed)
+}
+
+fn allows_label(id: TableId, bin: Size, label: Str) -> Bool {
+  allows(it => it.set_label(id, bin, notation.read_ranges(label)))
+}
+
+expect notation.ranges_text(codes_in(Flow(examples.december()))) == "006–009, 889–898, 995–999"
+
+test "delivered codes may leave a bin that an undelivered one stays on" {
+  expect allows_label(west, 0, "889-898")
+  expect allows(it => it.set_wire(northeast, 0, :truck(TruckId(2))))
+}
+
+test "a misdirected, looping or unassigned code can't leave a bin, join one or be rewired" {
+  expect not allows_label(west, 0, "80000-89898")
+  expect not allows_label(northeast, 2, "")
+  expect not allows_label(northeast, 1, "070-149, 99999")
+  expect not allows(it => it.set_wire(west, 0, :truck(TruckId(2))))
+}
