@@ -23,3 +23,14 @@ expect refusal("100,\"5").starts_with("It isn't a CSV file")
 
 expect refusal("100,3,600,Manhattan") == "Line 1 has too many commas."
 expect refusal("100,3,600") == "Line 1 has too many commas."
+
+test "a first line that has parcels but no codes isn't taken for a heading" {
+  expect refusal(",9000,Manhattan\n606,70").starts_with("Line 1: ")
+  expect refusal("Manhattan,9000\n606,70").starts_with("Line 1: “Manhattan” isn't a code")
+}
+
+test "parcels that have spilled into the third column aren't taken for a note" {
+  expect refusal("From,To,Parcels\n100,149,3600").starts_with("Line 2 ")
+  expect refusal("100,3,600 ").starts_with("Line 1 ")
+  expect refusal("100,3,600.00").starts_with("Line 1 ")
+}
