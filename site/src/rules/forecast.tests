@@ -34,3 +34,53 @@ test "parcels that have spilled into the third column aren't taken for a note" {
   expect refusal("100,3,600 ").starts_with("Line 1 ")
   expect refusal("100,3,600.00").starts_with("Line 1 ")
 }
+
+type Figure = Int where 0 <= it <= 999_999_999
+type Area = Int where 0 <= it <= 999
+
+// What someone may have put before a line's parcels.
+type Start = area(Area) | range(Area, Area) | two_cells(Area, Area) | name | blank
+
+table Style | comma: Str | quote: Str | tail: Str {
+  plain     | ""         | ""         | ""
+  quoted    | ","        | "\""       | ""
+  unquoted  | ","        | ""         | ""
+  spaced    | ", "       | ""         | " "
+  decimal   | ","        | ""         | ".00"
+}
+
+data Line { start: Start, parcels: Figure, style: Style, has_note: Bool }
+
+fn Line.text(self) -> Text {
+  start = match @start {
+    :area(area) => area.zero_pad(3)
+    :range(from, to) => "{from.zero_pad(3)}-{to.zero_pad(3)}"
+    :two_cells(from, to) => "{from.zero_pad(3)},{to.zero_pad(3)}"
+    :name => "Manhattan"
+    :blank => ""
+  }
+
+  figure = @parcels.with_commas().replace(",", @style.comma) + @style.tail
+  "{start},{@style.quote}{figure}{@style.quote}{if @has_note { ",5th Avenue" } else { "" }}"
+}
+
+fn Line.is_well_written(self) -> Bool {
+  has_codes = @start is :area(_) or (@start is :range(from, to) and from <= to)
+  has_codes and @style is :plain | :quoted
+}
+
+test "a forecast has every line's parcels, or else is refused for a line that's badly written" (
+  line: Line,
+  has_heading: Bool,
+  is_first: Bool,
+) {
+  lines: List<Text> = if is_first { [line.text(), "606,70"] } else { ["606,70", line.text()] }
+  text = "{if has_heading { "Codes,Parcels\n" } else { "" }}{lines.join("\n")}"
+  found = read_forecast(text) catch _ {
+    expect not line.is_well_written()
+    return
+  }
+
+  expect found.map(it => Int(it.parcels))
+    == if is_first { [Int(line.parcels), 70] } else { [70, Int(line.parcels)] }
+}
