@@ -24,14 +24,25 @@ fn next_row(edit reader: csv.Reader) -> Bool {
   reader.next() catch error { fail BadForecast { reason: "It isn't a CSV file: {error}." } }
 }
 
-fn is_heading(cells: [Text]) -> Bool { not cells[0].bytes.any(byte => byte.is_digit()) }
+// A line that has a figure for its parcels is a volume, even if its codes are missing.
+fn is_heading(cells: [Text]) -> Bool {
+  parcels = unicode.trim(cells.get(1) else "")
+  not has_digit(cells[0]) and not has_digit(parcels.first_bytes(1))
+}
+
+fn has_digit(text: Str) -> Bool { text.bytes.any(byte => byte.is_digit()) }
+
+fn is_number(text: Str) -> Bool {
+  has_digit(text) and unicode.trim(text).bytes.all(byte => byte is '0'..='9' | ',' | '.' | ' ')
+}
 
 fn read_row(cells: [Text], line: Int) -> Volume {
-  // Without quotes, 3,600 is two cells, and would be read as 3 parcels.
-  has_split_number =
-    cells.get(2) is some(note) and note.size == 3 and note.parse_digits(10) is not none
-  if cells.size > 3 or has_split_number {
-    fail BadForecast { reason: "Line {line} has too many commas." }
+  // Without quotes, 3,600 is two cells, and would be read as 3 parcels. A range that's written as
+  // 100,149 would be read as 149.
+  if cells.size > 3 or is_number(cells.get(2) else "") {
+    fail BadForecast {
+      reason: "Line {line} has too many commas, or a number for its note. Write it as 100-149,3600,Manhattan.",
+    }
   }
 
   read_volume(cells[0], cells.get(1) else "", cells.get(2) else "") catch misread {

@@ -21,8 +21,10 @@ expect refusal("100,5\nBoston,7").starts_with("Line 2: “Boston”")
 expect refusal("codes,parcels\n") == "It has no volumes in it."
 expect refusal("100,\"5").starts_with("It isn't a CSV file")
 
-expect refusal("100,3,600,Manhattan") == "Line 1 has too many commas."
-expect refusal("100,3,600") == "Line 1 has too many commas."
+expect refusal(each("100,3,600,Manhattan", "100,3,600"))
+  == "Line 1 has too many commas, or a number for its note. Write it as 100-149,3600,Manhattan."
+
+expect refusal("Codes,Parcels in 2026\n100,5,5th Avenue") == "accepted"
 
 test "a first line that has parcels but no codes isn't taken for a heading" {
   expect refusal(",9000,Manhattan\n606,70").starts_with("Line 1: ")
