@@ -112,3 +112,12 @@ test "a button stays under the pointer when leaving a field brings up advice, or
     expect labels(tab, "Central").is_empty()
   }
 }
+
+test "Done doesn't throw away a mistyped label without saying so" {
+  tab = open_tab("/")
+  tab.click("Edit West table")
+  tab.type("Label of bin 1", "800-888, 1234")
+  tab.click("Done")
+  expect labels(tab, "West")[0] == "800–898"
+  expect tab.has_text(css(".toasts"), "“800-888, 1234” wasn't saved. “1234” isn't a code")
+}
