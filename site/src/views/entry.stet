@@ -1,6 +1,7 @@
 // A text field for a value that has to be read, such as a label or a number of parcels.
 import page
 import widgets/floating
+import widgets/toasts
 import ../rules/notation { Misread }
 
 // It hands its value over at Enter, or when the focus leaves. Text that can't be read stays in the
@@ -31,6 +32,15 @@ pub view Entry<T: Owned + Copy>(
     restart on text
 
     discard()
+  }
+
+  // The press that brings up the advice may also take the field away, as one on Done does.
+  task warn_if_unsaved {
+    _exit = on_exit(() => if @draft is some(draft) and @advice is some(advice) {
+      toasts.show("“{draft}” wasn't saved. {advice}", kind: :warning, duration: 15s)
+    })
+
+    await sleep(forever)
   }
 
   <span class="entry">
