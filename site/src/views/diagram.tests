@@ -118,3 +118,22 @@ test "a label that has just been typed is kept when its bin is wired by dragging
   tab.drag(ring("West", 3), "Edit Pacific truck")
   expect wired_to(tab, "West 3") == "Pacific" and totals(tab)[3] == "0 codes"
 }
+
+test "a wire that was dropped when its bin was renumbered doesn't come back on another bin" {
+  tab = open_tab("/")
+  tab.click("Edit East table")
+  tab.click(ring("East", 2))
+  tab.click("Remove bin 1")
+  test_tabs.wait(1s)
+  tab.click("Add a bin")
+  tab.click("Edit Boston truck")
+  expect wired_to(tab, "East 2") == "Atlanta"
+}
+
+test "a wire in hand isn't carried into another scheme" {
+  tab = open_tab("/")
+  tab.click(ring("Intake", 1))
+  tab.click("New")
+  tab.click("An empty floor")
+  expect tab.count(css(".table-card")) == 1 and tab.count(css(".prompt")) == 0
+}
