@@ -1,5 +1,8 @@
+import json
 import test_tabs { BrowserTab, css, open_tab }
-import ../driving { totals }
+import ../driving { open_with, totals }
+import ../rules/examples
+import ../rules/scheme { Scheme, TableId }
 
 with test_tabs
 
@@ -136,4 +139,50 @@ test "a wire in hand isn't carried into another scheme" {
   tab.click("New")
   tab.click("An empty floor")
   expect tab.count(css(".table-card")) == 1 and tab.count(css(".prompt")) == 0
+}
+
+type Interruption = remove_bin | add_bin | undo | redo | other_tab
+
+// Each way of changing East's bins, and then a step that leaves it with three again.
+const there_and_back: List<List<Interruption>> = [
+  [:remove_bin, :add_bin],
+  [:add_bin, :remove_bin],
+  [:remove_bin, :undo],
+  [:undo, :redo],
+  [:other_tab],
+]
+
+fn with_east_reversed() -> Scheme {
+  var scheme = examples.december()
+  for index, bin in examples.december().tables[TableId(2)].bins.reversed() {
+    scheme.set_label(TableId(2), index, bin.label)
+  }
+
+  scheme
+}
+
+test "whatever comes between, a wire is in hand only for the bin that it was picked up from" {
+  set_time_limit(120s)
+  tab = open_with(with_east_reversed())
+  tab.click("New")
+  tab.click("The December example")
+  tab.click("Replace")
+  tab.press_in("Edit East table", "enter")
+  tab.click(css("[data-name=East] .ring[data-bin='3'] .outlet"))
+  expect tab.count(css(".prompt")) == 1
+
+  var is_in_hand = true
+  for interruption in there_and_back[each(0..there_and_back.size)] {
+    match interruption {
+      :remove_bin => tab.press_in("Remove bin 1", "enter")
+      :add_bin => tab.press_in("Add a bin", "enter")
+      :undo => tab.press_in("Done", "ctrl+z")
+      :redo => tab.press_in("Done", "ctrl+y")
+      :other_tab => tab.store(:unsent, "scheme", json.encode(with_east_reversed()))
+    }
+
+    held = tab.texts(css(".bin:has(.held) .label"))
+    expect held.is_empty() or (is_in_hand and held == ["270–399"])
+    is_in_hand = not held.is_empty()
+  }
 }
