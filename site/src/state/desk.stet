@@ -5,18 +5,20 @@ import ../drawing/layout { Layout }
 import ../rules/examples
 import ../rules/flow { Flow }
 import ../rules/problems { find }
-import ../rules/scheme { Scheme }
+import ../rules/scheme { Scheme, TableId }
 import ../rules/suggestions { suggest }
 
 var history = undo.History<Scheme>.new(max_steps: 200)
 
+// Goes up whenever a table's id and a bin's number may have come to mean another bin, or none.
+pub var numbering = 0
+
 // Earlier versions of the page saved here. What they left stands in until the next save.
 live saved_earlier = storage.slot("scheme", examples.december())
 
-// Only :unsent outlasts a crash. Undoing past another tab's change would erase it, so the history
-// starts over there.
+// Only :unsent outlasts a crash.
 live saved =
-  storage.slot("scheme", @saved_earlier.value, area: :unsent, on.outside_change: @history.clear())
+  storage.slot("scheme", @saved_earlier.value, area: :unsent, on.outside_change: start_over())
 
 pub live scheme = @saved.value
 pub live flow = Flow(@scheme)
@@ -36,6 +38,10 @@ pub fn change<R: Owned>(make_change: fn(edit Scheme) -> R) -> R {
   var changed = copy before
   answer = make_change(edit changed)
   if changed != before {
+    if before.tables.any((id, table) => has_fewer_bins(changed, id, table.bins.size)) {
+      @numbering += 1
+    }
+
     @history.record(before)
     save(changed)
   }
@@ -43,14 +49,34 @@ pub fn change<R: Owned>(make_change: fn(edit Scheme) -> R) -> R {
   answer
 }
 
+fn has_fewer_bins(changed: Scheme, id: TableId, count: Int) -> Bool {
+  (changed.tables.get(id)?.bins.size else 0) < count
+}
+
+pub fn replace_scheme(replacement: Scheme) {
+  change(it => it = replacement)
+  @numbering += 1
+}
+
 pub fn undo_change() {
   var current = newest()
-  if @history.undo(edit current) { save(current) }
+  if @history.undo(edit current) { restore(current) }
 }
 
 pub fn redo_change() {
   var current = newest()
-  if @history.redo(edit current) { save(current) }
+  if @history.redo(edit current) { restore(current) }
+}
+
+fn restore(version: Scheme) {
+  @numbering += 1
+  save(version)
+}
+
+// Undoing past another tab's change would erase it, so the history starts over there.
+fn start_over() {
+  @numbering += 1
+  @history.clear()
 }
 
 fn save(changed: Scheme) {

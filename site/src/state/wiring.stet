@@ -6,15 +6,15 @@ import ../rules/scheme { Place, TableId }
 import ./desk
 
 // `end` is none until the wire has been dragged away from its ring.
-pub data LooseWire { table: TableId, bin: Size, bin_count: Int, end: Point? = none }
+pub data LooseWire { table: TableId, bin: Size, numbering: Int, end: Point? = none }
 
 const drag_distance = 12
 
 var held: LooseWire? = none
 
-// Removing a bin renumbers the rest, so the wire lapses if its table's bins come or go. It outlasts
-// other changes, since picking it up can be what saves a label that has just been typed.
-pub live loose: LooseWire? = if @held is some(wire) and bins_at(wire.table) == wire.bin_count {
+// The wire lapses for good once its bin's number may mean another bin. It outlasts other changes,
+// since picking it up can be what saves a label that has just been typed.
+pub live loose: LooseWire? = if @held is some(wire) and wire.numbering == desk.numbering {
   wire
 } else {
   none
@@ -24,10 +24,8 @@ pub live target: Place? = @loose?.end.map(end => desk.layout.place_at(end)) else
 
 var is_pressed = false
 
-fn bins_at(table: TableId) -> Int? { desk.scheme.tables.get(table)?.bins.size }
-
 pub fn pick_up(table: TableId, bin: Size) {
-  @held = LooseWire { table, bin, bin_count: bins_at(table) else return }
+  @held = LooseWire { table, bin, numbering: desk.numbering }
   @is_pressed = true
 }
 

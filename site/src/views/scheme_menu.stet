@@ -58,7 +58,7 @@ action replace_with(replacement: Scheme) {
     }
   }
 
-  desk.change(it => it = replacement)
+  desk.replace_scheme(replacement)
   selection.close()
   following.stop()
   navigation.show(:floor)
