@@ -1,7 +1,8 @@
 import test_tabs { BrowserTab, css, open_tab, role }
 import ../driving { open_with }
 import ../rules/codes { Range }
-import ../rules/scheme { Scheme, Truck }
+import ../rules/examples
+import ../rules/scheme { Scheme, TableId, Truck }
 
 with test_tabs
 
@@ -98,4 +99,14 @@ test "each labeled bin has a card, under a warning while there are problems" {
   expect tab.texts(css("{northeast} footer"))
     == ["To the Boston truck", "To the New York truck", "To the East table"]
   expect tab.is_visible("The scheme still has 4 problems, and so will these cards.")
+}
+
+test "a closed table comes first in the workload if it gets any mail, and last if it doesn't" {
+  var scheme = examples.december()
+  scheme.set_capacity(TableId(3), 0)
+  scheme.set_capacity(TableId(4), 1)
+  scheme.set_capacity(scheme.add_table("Annex"), 0)
+  tab = open_with(scheme)
+  tab.click(role(:tab, "Workload"))
+  expect column(tab, 1) == ["Central", "West", "East", "Intake", "Northeast", "Annex"]
 }
