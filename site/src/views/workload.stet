@@ -8,6 +8,7 @@ import ../rules/wording { counted }
 import ../state/desk
 import ../state/selection
 
+// The rows sort by `strain`, since a closed table has no percentage, however much mail it gets.
 data Load {
   id: Int,
   name: Text,
@@ -16,6 +17,7 @@ data Load {
   parcels: Int,
   capacity: Int,
   percent: Int?,
+  strain: Int,
 }
 
 Load is fields.Fields
@@ -23,6 +25,7 @@ Load is fields.Fields
 fn loads(flow: Flow) -> List<Load> {
   flow.scheme.tables.map((id, table) => {
     parcels = tally.load_at(flow, id)
+    percent = tally.percent_of_capacity(parcels, table.capacity)
     Load {
       id: Int(id),
       name: table.name,
@@ -30,7 +33,8 @@ fn loads(flow: Flow) -> List<Load> {
       bins: table.bins.size,
       parcels,
       capacity: table.capacity,
-      percent: tally.percent_of_capacity(parcels, table.capacity),
+      percent,
+      strain: percent else (if parcels > 0 { Int.max_value() } else { 0 }),
     }
   })
 }
@@ -41,10 +45,10 @@ pub view Workload() {
     data_table.column("bins_in_use", "Bins in use", numeric: true),
     data_table.column("parcels", "Parcels a shift", numeric: true),
     data_table.column("capacity", "Capacity", numeric: true),
-    data_table.column("percent", "Workload"),
+    data_table.column("strain", "Workload"),
   ]
   live table =
-    data_table.table(loads(desk.flow), load => "{load.id}", @columns, default_sort: "-percent")
+    data_table.table(loads(desk.flow), load => "{load.id}", @columns, default_sort: "-strain")
 
   <data_table.Table table={@table} label="Workload of each table">
     view cell(load, field) {
