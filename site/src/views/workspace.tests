@@ -110,3 +110,18 @@ test "a closed table comes first in the workload if it gets any mail, and last i
   tab.click(role(:tab, "Workload"))
   expect column(tab, 1) == ["Central", "West", "East", "Intake", "Northeast", "Annex"]
 }
+
+test "a printout of the bin cards has every card, and none of the page around them" {
+  tab = open_tab("/")
+  tab.click(role(:tab, "Bin cards"))
+  around = [css("h1"), css(".totals"), css("aside"), role(:tab, "Floor"), "Print"]
+  expect around.all(it => tab.is_visible(it))
+  tab.set_printing(true)
+  expect not around.any(it => tab.is_visible(it))
+  expect tab.texts(css(".bin-card")).size == 13
+
+  // On the screen the cards scroll in a panel, which would cut a printout short.
+  (last, sheet) =
+    (tab.bounding_box(css(".cards:last-of-type")), tab.bounding_box(css("#workspace")))
+  expect last.y + last.height <= sheet.y + sheet.height
+}
