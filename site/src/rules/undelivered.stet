@@ -67,9 +67,7 @@ pub fn codes_in(flow: Flow) -> List<Range> {
     fate.has_only_the_verdict_of_its_route(flow.scheme, code, stream.route)
   }
 
-  prove every code in 0..code_count { flow.streams.any(it => it.range.has(code)) } by {
-    flow.has_a_stream(code)
-  }
+  prove every code in 0..code_count { flow.streams.any(it => it.range.has(code)) }
 
   flow.streams.filter(it => it.route.outcome is not :delivered(_)).map(it => it.range)
 }
