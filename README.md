@@ -9,6 +9,16 @@ It has no server, and keeps your scheme in the browser. It's written in Stet, wh
     stet test           # runs the tests, some of them in Chromium
     stet release        # writes the site to site/dist
 
+## Questions for the owner
+
+The brief doesn't settle these, and each can hurt. Each says what the page does today.
+
+1. **May a suggestion overload a table?** It may, if it saves handlings overall, and its card marks the load in red. It can even move a busier truck's mail: one saved 100 handlings by taking a table that can handle 2,500 parcels from 2,000 to 2,900. Such suggestions could be withheld.
+2. **Should suggestions wait until overlaps are mended?** They assume that a sorter uses the upper bin. So one can remove a label further on that the lower bin's mail needed, and a sorter who uses the lower bin then strands that mail.
+3. **Should two trucks, or two tables, be allowed the same name?** They are. The printed cards, the relabelings and the list of wires then say "Chicago truck" for both. The second name could be refused.
+4. **Should a forecast's heading be read?** It's skipped, so columns in the wrong order are refused only if they can't be read. "500,100" is 100 parcels for area 500. Likewise, if a spreadsheet has cut 00601 to 601, that's read as area 601.
+5. **Is a bin spare if it has no label, but is still wired to a table?** It isn't, so it's offered to no truck until it's unwired.
+
 ## Using it
 
 It opens on an example that has one mistake of each kind, and an overloaded table.
@@ -18,7 +28,7 @@ It opens on an example that has one mistake of each kind, and an overloaded tabl
 - **Follow a code** by typing it, or by clicking a problem or the ribbon along the top.
 - **Problems** lists what's wrong. **Suggestions** says what a direct bin would save, and which bins to relabel.
 - The other tabs have the **workload**, the expected **volumes** (which can be imported from CSV), an account of **every code**, and **bin cards** to print.
-- Ctrl+Z undoes a change, and **Download** saves the scheme as a file.
+- **Undo**, or Ctrl+Z outside a text field, takes back a change, and **Download** saves the scheme as a file.
 
 ## The rules
 
@@ -34,9 +44,11 @@ The brief left these open, and this is how they were decided:
 - A code is unassigned if no bin has it, or if its bin isn't wired.
 - A looping parcel counts once at each table on its way, so a loop makes the real workload higher than what's shown.
 - A volume is spread evenly over its codes, in whole parcels. Volumes that overlap add up.
-- A suggestion uses a bin that already goes to the truck, or a spare one, or takes a quieter truck's direct bin and has that mail sorted at another table. It's one step at a time, so following them may not reach the best scheme there is. They're ranked by handlings saved, and not by which table is overloaded.
-- A suggestion keeps to a table's bins, but may leave it over its capacity, which its card marks in red.
-- Undo lasts until the page is closed, or until another tab changes the scheme.
+- A forecast is a UTF-8 file with codes, parcels and an optional note on each line, and one bad line refuses it all. A note can't be a bare number. The first line is a heading if its first cell has no digit and its second doesn't start with one.
+- A suggestion uses a bin that already goes to the truck, or a spare one, or takes another truck's direct bin and has any mail that reached it sorted at another table. It never takes a bin whose label has a code that isn't delivered yet.
+- Up to five suggestions are offered, each for a different truck. They're ranked by handlings saved, and not by which table is overloaded. It's one step at a time, so following them may not reach the best scheme there is.
+- Text that can't be read changes nothing, and if its field goes away, a warning quotes it.
+- Undo goes back 200 steps. It lasts until the page is closed or reloaded, or until another tab changes the scheme.
 
 ## What's proved
 
@@ -51,18 +63,19 @@ These hold for every scheme. They're about the values that the page is given to 
 
 **Problems**
 
-- The list has every pair of bins at one table that share a code, and every code that isn't delivered. Each problem is listed once, with just the codes that it affects and their parcels, and there are no others.
+- The list has every pair of bins at one table that share a code, and every code that isn't delivered. Each problem is listed once, with just the codes that it affects and their parcels, and there are no others. An overlap counts all the parcels for its codes, even those that never reach its table.
 
 **Workloads**
 
 - Each table's, bin's and truck's load is the parcels of just the codes that reach it. The count of handlings is the sum of the tables' loads, in which a looping parcel counts once at each table.
-- The parcels that are handled once, twice and so on are counted truly. A table's percentage is over 100 just when it's overloaded.
+- The parcels that are handled once, twice and so on are counted truly. A table's percentage is over 100 just when it's overloaded. A table with a capacity of 0 has no percentage.
 
 **Suggestions**
 
 - A suggestion changes only labels and wires. The tables, their names, capacities and numbers of bins, the intake, the trucks and the volumes stay as they were.
 - Every code keeps its truck and its outcome, and no two bins come to share a code that they didn't before.
-- Those two rules are checked on every suggestion before it's offered. What's proved is that the check accepts just the changes that keep them, and that every suggestion has passed it. The search that drafts them isn't proved.
+- A code that isn't delivered stays on the very bins that it was on, wired as they were. So a suggestion can't erase a label that it will need once the mistake is mended.
+- Those three rules are checked on every suggestion before it's offered. What's proved is that the check accepts just the changes that keep them, and that every suggestion has passed it. The search that drafts them isn't proved.
 - A suggestion saves at least one handling, and exactly as many as it says. It lists just the tables whose loads change, with their true loads before and after.
 - Doing its relabelings gives the scheme that was checked. None is needless, and no bin is named twice.
 - Applying it gives that scheme too, with that saving. If the scheme has changed since the suggestion was made, nothing is applied.
@@ -74,15 +87,15 @@ These hold for every scheme. They're about the values that the page is given to 
 ## What's only tested
 
 - That suggestions are found at all, and that a card's heading names the mail that really moves, and the mail that gives up its bin.
-- The wording. A test follows the written relabelings from their words alone. They go by name, so they're ambiguous if two tables or two trucks share one.
+- The wording. A test follows the written relabelings from their words alone.
 - The order of the problems, and which table and bins each is shown at.
 - Reading and writing ranges, CSV files and saved schemes, and that each edit changes what it should.
 - The layout, in which no cards overlap and no wire crosses a card.
-- All that the page shows and does, including that it draws every row and problem and saves what Apply gives it, and dragging, undo, files and two tabs at once. The largest scheme in the tests has 31 tables, 100 trucks and 1,000 volumes.
+- All that the page shows and does, including that it draws every row and problem and saves what Apply gives it, and dragging, undo, files, printing and two tabs at once. The largest scheme in the tests has 31 tables, 100 trucks and 1,000 volumes.
 
 The routes, rows, totals, loads, problems and suggestions are also compared with a slow model that walks one code at a time, which would catch a slip in the definitions above. It runs on generated schemes of five tables, whose labels lie at the lowest codes, at the highest, around the edge of a three-digit area, or across all 100,000.
 
-Printing has no test.
+No test kills the browser, or splits a printout into sheets. Both were tried by hand. So was a forecast of 41,700 codes with 100 trucks whose areas are scattered, for which working out the suggestions takes a few seconds.
 
 ## The code
 
