@@ -1,5 +1,6 @@
 // Generated schemes, and a slow model that walks one code at a time, for the other tests to share.
 import ./codes { Range }
+import ./notation
 import ./route { Outcome, Route, Stop }
 import ./scheme { Place, Scheme, TableId, Truck, TruckId }
 import ./volumes { Volume }
@@ -169,4 +170,47 @@ pub fn walk_slowly(scheme: Scheme, code: Int) -> Route {
       none => return Route { stops, outcome: :unassigned }
     }
   }
+}
+
+// Each bin's label, and the name of the table or truck that it's wired to.
+pub type Bins = List<(Text, Text)>
+
+// A floor as someone would describe it. Mail starts at the first table, and each table has just the
+// bins that are listed.
+pub fn floor(trucks: [(Str, Str)], tables: List<(Text, Bins)>, expected: [(Str, u16)]) -> Scheme {
+  var scheme = Scheme(intake_name: tables[0].0, bin_count: 0)
+  for (name, _) in tables[1..] { _ = scheme.add_table(name, bin_count: 0) }
+  for (name, serves) in trucks {
+    _ = scheme.add_truck(Truck { name, serves: notation.read_ranges(serves) })
+  }
+
+  for i, (_, bins) in tables {
+    id = scheme.tables.key_at(i)
+    for bin, (label, to) in bins {
+      scheme.add_bin(id)
+      scheme.set_label(id, bin, notation.read_ranges(label))
+      scheme.set_wire(id, bin, scheme.places().first_where(it => scheme.name_of(it) == to))
+    }
+  }
+
+  for (range, parcels) in expected {
+    scheme.volumes.push(Volume { note: "", range: notation.read_range(range), parcels })
+  }
+
+  scheme
+}
+
+// North handles 2,000 parcels. If Chicago took Boston's bin at the intake, it would handle 2,900.
+pub fn with_north_at(capacity: u16) -> Scheme {
+  var scheme = floor(
+    [("Boston", "000-299"), ("Chicago", "300-599"), ("Pacific", "600-999")],
+    [
+      ("Intake", [("000-199", "Boston"), ("200-999", "North")]),
+      ("North", [("200-299", "Boston"), ("300-999", "South")]),
+      ("South", [("300-599", "Chicago"), ("600-999", "Pacific")]),
+    ],
+    [("000-199", 1900), ("200-299", 1000), ("300-599", 1000)],
+  )
+  scheme.set_capacity(TableId(2), capacity)
+  scheme
 }

@@ -326,3 +326,24 @@ test "a bin isn't taken while some of its codes are lost before they get there" 
 test "misdirected codes aren't taken off the label that would put them right" {
   expect offers(with_a_full_annex("000-999", "300-499")).is_empty()
 }
+
+// Each card's heading and its saving.
+fn headings(scheme: Scheme) -> List<Text> {
+  suggest(Flow(scheme)).map(it => {
+    Shortcut { table, mail, .. } = it.shortcut
+    "{scheme.trucks[mail.truck].name} from {scheme.tables[table].name}: {it.handlings_saved}"
+  })
+}
+
+test "a suggestion may fill a table, but not by one parcel more" {
+  expect headings(samples.with_north_at(2900))
+    == ["Boston from Intake: 1000", "Chicago from Intake: 100"]
+  expect headings(samples.with_north_at(each(2500, 2899))) == ["Boston from Intake: 1000"]
+}
+
+test "a suggestion may lighten an overloaded table, but not add to it" {
+  scheme = samples.with_north_at(500)
+  expect headings(scheme) == ["Boston from Intake: 1000"]
+  expect suggest(Flow(scheme))[0].loads
+    == [LoadChange { table: TableId(2), before: 2000, after: 1000 }]
+}
