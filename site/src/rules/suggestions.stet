@@ -25,9 +25,17 @@ pub type Suggestion {
 }
   claim is_safe(@before, @after)
   claim undelivered.are_left_alone(@before, @after)
+  claim overloads_no_table(@before, @after)
   claim @handlings_saved > 0
   claim @handlings_saved == census.handlings(@before) - census.handlings(@after)
   claim are_the_load_changes(@before, @after, @loads)
+
+// A table that's over its capacity afterward has no more to handle than it had.
+spec fn overloads_no_table(before: Scheme, after: Scheme) -> Bool {
+  every id, table in after.tables {
+    census.load_at(after, id) <= max(table.capacity, census.load_at(before, id))
+  }
+}
 
 // Whether these are just the tables whose loads change, each once and with its true loads.
 spec fn are_the_load_changes(before: Scheme, after: Scheme, loads: [LoadChange]) -> Bool {
