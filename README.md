@@ -13,7 +13,6 @@ It has no server, and keeps your scheme in the browser. It's written in Stet, wh
 
 The brief doesn't settle these, and each can hurt. Each says what the page does today.
 
-1. **May a suggestion overload a table?** It may, if it saves handlings overall, and its card marks the load in red. It can even move a busier truck's mail: one saved 100 handlings by taking a table that can handle 2,500 parcels from 2,000 to 2,900. Such suggestions could be withheld.
 2. **Should suggestions wait until overlaps are mended?** They assume that a sorter uses the upper bin. So one can remove a label further on that the lower bin's mail needed, and a sorter who uses the lower bin then strands that mail.
 3. **Should two trucks, or two tables, be allowed the same name?** They are. The printed cards, the relabelings and the list of wires then say "Chicago truck" for both. The second name could be refused.
 4. **Should a forecast's heading be read?** It's skipped, so columns in the wrong order are refused only if they can't be read. "500,100" is 100 parcels for area 500. Likewise, if a spreadsheet has cut 00601 to 601, that's read as area 601.
@@ -35,6 +34,7 @@ It opens on an example that has one mistake of each kind, and an overloaded tabl
 1. Every code is accounted for exactly once, as delivered, misdirected, looping or unassigned.
 2. Overlapping bins at one table are flagged.
 3. A suggested change never exceeds a table's bins, or alters the truck that a correctly sorted code reaches.
+4. No suggestion overloads a table, or adds to one that's overloaded.
 
 The brief left these open, and this is how they were decided:
 
@@ -46,7 +46,8 @@ The brief left these open, and this is how they were decided:
 - A volume is spread evenly over its codes, in whole parcels. Volumes that overlap add up.
 - A forecast is a UTF-8 file with codes, parcels and an optional note on each line, and one bad line refuses it all. A note can't be a bare number. The first line is a heading if its first cell has no digit and its second doesn't start with one.
 - A suggestion uses a bin that already goes to the truck, or a spare one, or takes another truck's direct bin and has any mail that reached it sorted at another table. It never takes a bin whose label has a code that isn't delivered yet.
-- Up to five suggestions are offered, each for a different truck. They're ranked by handlings saved, and not by which table is overloaded. It's one step at a time, so following them may not reach the best scheme there is.
+- A suggestion that lightens an overloaded table is offered, even if the table stays overloaded.
+- Up to five suggestions are offered, each for a different truck, and one that's withheld takes no place. They're ranked by handlings saved, and not by which table is overloaded. It's one step at a time, so following them may not reach the best scheme there is.
 - Text that can't be read changes nothing, and if its field goes away, a warning quotes it.
 - Undo goes back 200 steps. It lasts until the page is closed or reloaded, or until another tab changes the scheme.
 
@@ -76,6 +77,7 @@ These hold for every scheme. They're about the values that the page is given to 
 - Every code keeps its truck and its outcome, and no two bins come to share a code that they didn't before.
 - A code that isn't delivered stays on the very bins that it was on, wired as they were. So a suggestion can't erase a label that it will need once the mistake is mended.
 - Those three rules are checked on every suggestion before it's offered. What's proved is that the check accepts just the changes that keep them, and that every suggestion has passed it. The search that drafts them isn't proved.
+- Every table whose load rises ends at or under its capacity. That too is checked on every suggestion. That the check withholds no others is only tested.
 - A suggestion saves at least one handling, and exactly as many as it says. It lists just the tables whose loads change, with their true loads before and after.
 - Doing its relabelings gives the scheme that was checked. None is needless, and no bin is named twice.
 - Applying it gives that scheme too, with that saving. If the scheme has changed since the suggestion was made, nothing is applied.

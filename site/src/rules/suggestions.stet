@@ -5,7 +5,7 @@ import ./fate { boards }
 import ./flow { Flow }
 import ./relabeling { Relabeling }
 import ./route { belongs_on }
-import ./safety { is_safe }
+import ./safety { is_safe, is_the_same_floor }
 import ./scheme { Scheme, TableId, TruckId }
 import ./shortcuts { Draft, Shortcut }
 import ./tally
@@ -73,12 +73,14 @@ fn checked(flow: Flow, draft: Draft) -> Suggestion? {
   handlings_saved = tally.handlings(flow) - tally.handlings(changed)
   if handlings_saved <= 0 or not safety.check_change(flow, changed) { return none }
   if not undelivered.check_change(flow, changed.scheme) { return none }
+  loads = load_changes(flow, changed)
+  if not are_bearable(flow.scheme, changed.scheme, loads) { return none }
   Suggestion {
     shortcut: draft.shortcut,
     before: flow.scheme,
     after: changed.scheme,
     handlings_saved,
-    loads: load_changes(flow, changed),
+    loads,
   }
 }
 
@@ -90,6 +92,13 @@ fn load_changes(flow: Flow, changed: Flow) -> List<LoadChange> {
   })
 
   loads.filter(it => it.before != it.after)
+}
+
+fn are_bearable(before: Scheme, after: Scheme, loads: [LoadChange]) -> Bool {
+  proved require is_the_same_floor(before, after) and are_the_load_changes(before, after, loads)
+  claim result == overloads_no_table(before, after)
+
+  loads.all(it => it.after < it.before or it.after <= after.tables[it.table].capacity)
 }
 
 // What someone has to do on the floor.

@@ -347,3 +347,23 @@ test "a suggestion may lighten an overloaded table, but not add to it" {
   expect suggest(Flow(scheme))[0].loads
     == [LoadChange { table: TableId(2), before: 2000, after: 1000 }]
 }
+
+test "a suggestion that's withheld leaves its place to the next" {
+  var scheme = samples.with_north_at(2900)
+  (south, annex) = (TableId(3), scheme.add_table("Annex", bin_count: 5))
+  scheme.set_wire(south, 1, :table(annex))
+  scheme.add_bin(south)
+  for bin in 0..5 {
+    range = notation.read_range("{600 + bin}")
+    truck = scheme.add_truck(Truck { name: "Van {bin + 1}", serves: [range] })
+    scheme.set_label(annex, bin, [range])
+    scheme.set_wire(annex, bin, :truck(truck))
+    scheme.volumes.push(Volume { note: "", range, parcels: 5 - bin })
+  }
+
+  vans: List<Text> = ["Van 1 from South: 5", "Van 2 from South: 4", "Van 3 from South: 3"]
+  scheme.set_capacity(TableId(2), 2915)
+  expect headings(scheme) == ["Boston from Intake: 1000", "Chicago from Intake: 100"] + vans
+  scheme.set_capacity(TableId(2), 2914)
+  expect headings(scheme) == ["Boston from Intake: 1000"] + vans + ["Van 4 from South: 2"]
+}

@@ -1,6 +1,7 @@
 import test_tabs { css, open_tab }
 import ../driving { labels, open_with, set_label, totals }
 import ../rules/examples
+import ../rules/samples
 import ../rules/scheme { Scheme, TableId }
 
 with test_tabs
@@ -84,4 +85,16 @@ test "without volumes, the page asks for some" {
   tab = open_with(Scheme())
   tab.click("Suggestions (0)")
   expect tab.has_text(css(".suggestions"), "add some expected volumes first")
+}
+
+test "a suggestion is offered once its table has the capacity for it" {
+  tab = open_with(samples.with_north_at(2500))
+  tab.click("Suggestions (1)")
+  expect tab.texts(css("article h3")) == ["Boston direct from Intake"]
+  tab.click("Edit North table")
+  tab.type(test_tabs.role(:field, "Capacity"), "2,900")
+  tab.click("Done")
+  expect tab.texts(css("article h3")) == ["Boston direct from Intake", "Chicago direct from Intake"]
+  expect tab.texts(css(".saving"))
+    == ["Saves 1,000 handlings a shift", "Saves 100 handlings a shift"]
 }
