@@ -4,6 +4,7 @@ import ./codes { Range }
 import ./flow { Flow, Stream }
 import ./route { Stop }
 import ./scheme { Place, Scheme, TableId, TruckId }
+import ./tally
 import ./undelivered
 
 // Codes that share a truck.
@@ -51,7 +52,7 @@ fn drafts_for(flow: Flow, detour: Detour) -> List<Draft> {
   onward = tables_after(busiest, detour.table)
   var swaps = List<Draft>()
   for bin in 0..draft.scheme.tables[detour.table].bins.size {
-    if swapped(flow, draft, bin, onward) is some(swap) { swaps.push(swap) }
+    if swapped(flow, detour, draft, bin, onward) is some(swap) { swaps.push(swap) }
   }
 
   swaps
@@ -59,12 +60,13 @@ fn drafts_for(flow: Flow, detour: Detour) -> List<Draft> {
 
 // Takes over another truck's direct bin. That truck's mail goes the way that the busy mail used to,
 // as far as the first table that has room for it.
-fn swapped(flow: Flow, draft: Draft, bin: Size, onward: [TableId]) -> Draft? {
+fn swapped(flow: Flow, detour: Detour, draft: Draft, bin: Size, onward: [TableId]) -> Draft? {
   Shortcut { table, mail, .. } = draft.shortcut
   taken = draft.scheme.tables[table].bins[bin]
   some(:truck(truck)) = taken.wire else return none
   if not codes.shared(taken.label, undelivered.codes_in(flow)).is_empty() { return none }
-  displaced = mail_of(truck, flow.streams.filter(it => it.route.stops.has(Stop { table, bin })))
+  in_bin = flow.streams.filter(it => it.route.stops.has(Stop { table, bin }))
+  displaced = mail_of(truck, in_bin)
   if displaced.parcels >= draft.likely_saving { return none }
 
   var scheme = draft.scheme, from = table, likely_saving = draft.likely_saving
@@ -72,7 +74,9 @@ fn swapped(flow: Flow, draft: Draft, bin: Size, onward: [TableId]) -> Draft? {
   scheme.set_wire(table, bin, :truck(mail.truck))
   if displaced.ranges.is_empty() { return Draft { ..draft, scheme } }
 
+  arriving = in_bin.filter(it => not onward.any(id => it.route.visits(id))).sum(it => it.parcels)
   for next in onward {
+    if is_sure_to_overload(flow, next, arriving, detour.streams + in_bin) { return none }
     if not send(edit scheme, from, displaced.ranges, :table(next)) { return none }
     likely_saving -= displaced.parcels
     if send(edit scheme, next, displaced.ranges, :truck(truck)) {
@@ -83,6 +87,13 @@ fn swapped(flow: Flow, draft: Draft, bin: Size, onward: [TableId]) -> Draft? {
   }
 
   none
+}
+
+// Whether the arriving parcels are too many even if all the mail that moves leaves the table. The
+// check would refuse such a draft too, but on a large floor there are too many to check.
+fn is_sure_to_overload(flow: Flow, id: TableId, arriving: Int, moving: [Stream]) -> Bool {
+  rise = arriving - moving.filter(it => it.route.visits(id)).sum(it => it.parcels)
+  rise > 0 and tally.load_at(flow, id) + rise > flow.scheme.tables[id].capacity
 }
 
 fn mail_of(truck: TruckId, streams: [Stream]) -> Mail {

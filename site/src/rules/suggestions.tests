@@ -367,3 +367,31 @@ test "a suggestion that's withheld leaves its place to the next" {
   scheme.set_capacity(TableId(2), 2914)
   expect headings(scheme) == ["Boston from Intake: 1000"] + vans + ["Van 4 from South: 2"]
 }
+
+fn slow_load(scheme: Scheme, spread: Spread, id: TableId) -> Int {
+  spread.parts()
+    .filter(part => walk_slowly(scheme, part.first).visits(id))
+    .sum(part => volumes.parcels_in(scheme.volumes, part))
+}
+
+test "whatever is suggested on a roomy floor is still suggested just if its tables can bear it" (
+  center: Center,
+) {
+  var roomy = center.scheme()
+  for id in roomy.tables.keys() { roomy.set_capacity(id, volumes.max_parcels) }
+  for suggestion in suggest(Flow(roomy)) {
+    var tight = roomy, rising = List<TableId>()
+    for id, _ in roomy.tables {
+      load = slow_load(suggestion.after, center.spread, id)
+      if load > slow_load(roomy, center.spread, id) { rising.push(id) }
+      tight.set_capacity(id, if rising.has(id) { load } else { 0 })
+    }
+
+    expect suggest(Flow(tight)).any(it => it.shortcut == suggestion.shortcut)
+    for id in rising {
+      var too_tight = tight
+      too_tight.set_capacity(id, tight.tables[id].capacity - 1)
+      expect not suggest(Flow(too_tight)).any(it => it.shortcut == suggestion.shortcut)
+    }
+  }
+}
