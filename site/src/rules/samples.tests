@@ -214,3 +214,16 @@ pub fn with_north_at(capacity: u16) -> Scheme {
   scheme.set_capacity(TableId(2), capacity)
   scheme
 }
+
+// If the intake's second label starts at 400, Chicago's mail is on both of its bins.
+pub fn with_a_second_label(label: Str) -> Scheme {
+  floor(
+    [("Boston", "000-399"), ("Chicago", "400-499"), ("Pacific", "500-999")],
+    [
+      ("Intake", [("000-499", "East"), (label, "West")]),
+      ("East", [("000-399", "Boston"), ("400-499", "West")]),
+      ("West", [("400-499", "Chicago"), ("500-999", "Pacific")]),
+    ],
+    [("400-499", 1000)],
+  )
+}

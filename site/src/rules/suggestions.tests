@@ -395,3 +395,8 @@ test "whatever is suggested on a roomy floor is still suggested just if its tabl
     }
   }
 }
+
+test "mail that's in an overlap gets no direct bin until that's mended" {
+  expect headings(samples.with_a_second_label("400-999")).is_empty()
+  expect headings(samples.with_a_second_label("500-999")) == ["Chicago from East: 1000"]
+}

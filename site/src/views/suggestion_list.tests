@@ -98,3 +98,18 @@ test "a suggestion is offered once its table has the capacity for it" {
   expect tab.texts(css(".saving"))
     == ["Saves 1,000 handlings a shift", "Saves 100 handlings a shift"]
 }
+
+test "a card has just the mail that's outside an overlap, and applying it leaves the overlap" {
+  tab = open_tab("/")
+  tab.click("Suggestions (5)")
+  third = "article:nth-of-type(3)"
+  expect tab.texts(css("{third} h3")) == ["Chicago direct from Intake"]
+  expect tab.texts(css("{third} p")) == ["400–689 · 3,800 parcels", "Saves 3,800 handlings a shift"]
+  expect tab.texts(css("{third} dt")) == ["Central"]
+  expect tab.texts(css("{third} dd")) == ["5,900 → 2,100"]
+  tab.click("Apply to Chicago")
+  expect labels(tab, "Intake") == ["000–399", "690–799", "800–999", "400–689"]
+  expect labels(tab, "Central") == ["690–699", "690–799", "spare"]
+  tab.click("Problems (4)")
+  expect tab.texts(css(".problems [data-tone=overlap] b")) == ["690–699"]
+}
