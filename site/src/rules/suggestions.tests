@@ -400,3 +400,36 @@ test "mail that's in an overlap gets no direct bin until that's mended" {
   expect headings(samples.with_a_second_label("400-999")).is_empty()
   expect headings(samples.with_a_second_label("500-999")) == ["Chicago from East: 1000"]
 }
+
+// A correct scheme, with two more bins that may overlap others. Each has half of some way's codes.
+fn with_stray_bins(center: Center, strays: [Stray; 2]) -> Scheme {
+  var scheme = center.scheme()
+  for stray in strays {
+    (id, bin) = (TableId(stray.table), scheme.tables[TableId(stray.table)].bins.size)
+    scheme.add_bin(id)
+    scheme.set_label(id, bin, [center.spread.range_of((stray.piece, stray.piece))])
+    scheme.set_wire(id, bin, :table(TableId(stray.to)))
+  }
+
+  scheme
+}
+
+data Stray { table: samples.OneOfFive, piece: samples.Piece, to: samples.OneOfFive }
+
+test "a parcel that's put in either bin of an overlap goes the way that it did" (
+  center: Center,
+  strays: [Stray; 2],
+) {
+  scheme = with_stray_bins(center, strays)
+  for suggestion in suggest(Flow(scheme)) {
+    for code in center.spread.probes() {
+      for (id, upper, _) in pairs_sharing(scheme, code) {
+        var before = copy scheme, after = copy suggestion.after
+        expect walk_slowly(after, code) == walk_slowly(before, code)
+        before.set_label(id, upper, [])
+        after.set_label(id, upper, [])
+        expect walk_slowly(after, code) == walk_slowly(before, code)
+      }
+    }
+  }
+}

@@ -3,19 +3,31 @@
 import ./codes { Range, code_count, covers }
 import ./fate { has_verdict }
 import ./flow { Flow }
+import ./overlaps { is_in_both }
 import ./scheme { Bin, Scheme, Table }
 
-// Each code that isn't delivered is on the bins that it was, which are wired as they were.
+// Each code that isn't delivered, or is in an overlap, is on the bins that it was, which are wired
+// as they were.
 pub spec fn are_left_alone(before: Scheme, after: Scheme) -> Bool {
   every id, table in before.tables {
     after.tables.has(id) and changes_only_delivered_codes(before, table, after.tables[id])
   }
 }
 
+// Two bins at some table have the code, whether or not its mail gets there.
+pub spec fn is_in_an_overlap(scheme: Scheme, code: Int) -> Bool {
+  any _, table in scheme.tables {
+    any lower in 0..table.bins.size {
+      any upper in 0..lower { is_in_both(table, upper, lower, code) }
+    }
+  }
+}
+
 spec fn changes_only_delivered_codes(scheme: Scheme, was: Table, now: Table) -> Bool {
   was.bins.size == now.bins.size and every index, bin in was.bins {
     every code in 0..code_count {
-      treat_alike(bin, now.bins[index], code) or has_verdict(scheme, code, :delivered)
+      treat_alike(bin, now.bins[index], code)
+        or (has_verdict(scheme, code, :delivered) and not is_in_an_overlap(scheme, code))
     }
   }
 }
