@@ -13,7 +13,6 @@ It has no server, and keeps your scheme in the browser. It's written in Stet, wh
 
 The brief doesn't settle these, and each can hurt. Each says what the page does today.
 
-2. **Should suggestions wait until overlaps are mended?** They assume that a sorter uses the upper bin. So one can remove a label further on that the lower bin's mail needed, and a sorter who uses the lower bin then strands that mail.
 3. **Should two trucks, or two tables, be allowed the same name?** They are. The printed cards, the relabelings and the list of wires then say "Chicago truck" for both. The second name could be refused.
 4. **Should a forecast's heading be read?** It's skipped, so columns in the wrong order are refused only if they can't be read. "500,100" is 100 parcels for area 500. Likewise, if a spreadsheet has cut 00601 to 601, that's read as area 601.
 5. **Is a bin spare if it has no label, but is still wired to a table?** It isn't, so it's offered to no truck until it's unwired.
@@ -35,17 +34,18 @@ It opens on an example that has one mistake of each kind, and an overloaded tabl
 2. Overlapping bins at one table are flagged.
 3. A suggested change never exceeds a table's bins, or alters the truck that a correctly sorted code reaches.
 4. No suggestion overloads a table, or adds to one that's overloaded.
+5. No suggestion changes the bins or wires of a code that's in an overlap.
 
 The brief left these open, and this is how they were decided:
 
 - Codes have five digits, and all mail starts at one table.
-- Where bins overlap, the upper one gets the mail. Every figure and suggestion assumes so, though a real sorter might not.
+- Where bins overlap, the upper one gets the mail. Every figure assumes so, though a real sorter might not. So a suggestion leaves those codes alone at every table, even if their mail never reaches the overlap. The rest of that truck's mail can still get a direct bin, and the card names and counts only what moves.
 - A truck lists the codes that it serves, and any other code that boards it is misdirected. Two trucks may serve the same code.
 - A code is unassigned if no bin has it, or if its bin isn't wired.
 - A looping parcel counts once at each table on its way, so a loop makes the real workload higher than what's shown.
 - A volume is spread evenly over its codes, in whole parcels. Volumes that overlap add up.
 - A forecast is a UTF-8 file with codes, parcels and an optional note on each line, and one bad line refuses it all. A note can't be a bare number. The first line is a heading if its first cell has no digit and its second doesn't start with one.
-- A suggestion uses a bin that already goes to the truck, or a spare one, or takes another truck's direct bin and has any mail that reached it sorted at another table. It never takes a bin whose label has a code that isn't delivered yet.
+- A suggestion uses a bin that already goes to the truck, or a spare one, or takes another truck's direct bin and has any mail that reached it sorted at another table. It never takes a bin whose label has a code that isn't delivered yet, or is in an overlap.
 - A suggestion that lightens an overloaded table is offered, even if the table stays overloaded.
 - Up to five suggestions are offered, each for a different truck, and one that's withheld takes no place. They're ranked by handlings saved, and not by which table is overloaded. It's one step at a time, so following them may not reach the best scheme there is.
 - Text that can't be read changes nothing, and if its field goes away, a warning quotes it.
@@ -75,7 +75,7 @@ These hold for every scheme. They're about the values that the page is given to 
 
 - A suggestion changes only labels and wires. The tables, their names, capacities and numbers of bins, the intake, the trucks and the volumes stay as they were.
 - Every code keeps its truck and its outcome, and no two bins come to share a code that they didn't before.
-- A code that isn't delivered stays on the very bins that it was on, wired as they were. So a suggestion can't erase a label that it will need once the mistake is mended.
+- A code that isn't delivered, or that two bins share at any table, stays on the very bins that it was on at every table, wired as they were. So a suggestion can't erase a label that it will need once the mistake is mended, or if a sorter uses the lower bin.
 - Those three rules are checked on every suggestion before it's offered. What's proved is that the check accepts just the changes that keep them, and that every suggestion has passed it. The search that drafts them isn't proved.
 - Every table whose load rises ends at or under its capacity. That too is checked on every suggestion. That the check withholds no others is only tested.
 - A suggestion saves at least one handling, and exactly as many as it says. It lists just the tables whose loads change, with their true loads before and after.

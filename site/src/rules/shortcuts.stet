@@ -5,7 +5,8 @@ import ./flow { Flow, Stream }
 import ./route { Stop }
 import ./scheme { Place, Scheme, TableId, TruckId }
 import ./tally
-import ./undelivered
+import ./unsettled
+import ./volumes
 
 // Codes that share a truck.
 pub data Mail { truck: TruckId, ranges: List<Range>, parcels: Int }
@@ -15,16 +16,19 @@ pub data Shortcut { table: TableId, mail: Mail, displaced: Mail? = none }
 
 pub data Draft { shortcut: Shortcut, scheme: Scheme, likely_saving: Int }
 
-// Correctly sorted mail for one truck, which a table passes on to other tables.
+// Settled mail for one truck, which a table passes on to other tables.
 data Detour { table: TableId, truck: TruckId, streams: List<Stream> }
 
 pub fn drafts(flow: Flow) -> List<Draft> {
-  detours(flow).flat_map(detour => drafts_for(flow, detour)).filter(it => it.likely_saving > 0)
+  left_alone = unsettled.codes_in(flow)
+  detours(flow, left_alone)
+    .flat_map(detour => drafts_for(flow, left_alone, detour))
+    .filter(it => it.likely_saving > 0)
 }
 
-fn detours(flow: Flow) -> List<Detour> {
+fn detours(flow: Flow, left_alone: [Range]) -> List<Detour> {
   var streams = Map<(TableId, TruckId), List<Stream>>()
-  for stream in flow.streams {
+  for stream in flow.streams.flat_map(it => parts_outside(flow, it, left_alone)) {
     :delivered(truck) = stream.route.outcome else continue
     for stop in stream.route.stops[..stream.route.stops.size - 1] {
       streams.get_or_insert((stop.table, truck), []).push(stream)
@@ -34,7 +38,18 @@ fn detours(flow: Flow) -> List<Detour> {
   streams.map((key, passing) => Detour { table: key.0, truck: key.1, streams: passing })
 }
 
-fn drafts_for(flow: Flow, detour: Detour) -> List<Draft> {
+// An overlap changes no route, so it may have just some of a stream's codes.
+fn parts_outside(flow: Flow, stream: Stream, ranges: [Range]) -> List<Stream> {
+  inside = codes.shared([stream.range], ranges)
+  if inside.is_empty() { return [stream] }
+  codes.without([stream.range], inside).map(range => Stream {
+    ..stream,
+    range,
+    parcels: volumes.parcels_in(flow.scheme.volumes, range),
+  })
+}
+
+fn drafts_for(flow: Flow, left_alone: [Range], detour: Detour) -> List<Draft> {
   shortcut = Shortcut { table: detour.table, mail: mail_of(detour.truck, detour.streams) }
   likely_saving = detour.streams.sum(it => it.parcels * tables_after(it, detour.table).size)
 
@@ -51,7 +66,8 @@ fn drafts_for(flow: Flow, detour: Detour) -> List<Draft> {
   busiest = detour.streams.max_by(it => it.parcels) else panic("a detour has a stream")
   onward = tables_after(busiest, detour.table)
   var swaps = List<Draft>()
-  for bin in 0..draft.scheme.tables[detour.table].bins.size {
+  for bin, taken in draft.scheme.tables[detour.table].bins {
+    if not codes.shared(taken.label, left_alone).is_empty() { continue }
     if swapped(flow, detour, draft, bin, onward) is some(swap) { swaps.push(swap) }
   }
 
@@ -62,9 +78,7 @@ fn drafts_for(flow: Flow, detour: Detour) -> List<Draft> {
 // as far as the first table that has room for it.
 fn swapped(flow: Flow, detour: Detour, draft: Draft, bin: Size, onward: [TableId]) -> Draft? {
   Shortcut { table, mail, .. } = draft.shortcut
-  taken = draft.scheme.tables[table].bins[bin]
-  some(:truck(truck)) = taken.wire else return none
-  if not codes.shared(taken.label, undelivered.codes_in(flow)).is_empty() { return none }
+  some(:truck(truck)) = draft.scheme.tables[table].bins[bin].wire else return none
   in_bin = flow.streams.filter(it => it.route.stops.has(Stop { table, bin }))
   displaced = mail_of(truck, in_bin)
   if displaced.parcels >= draft.likely_saving { return none }
@@ -75,8 +89,9 @@ fn swapped(flow: Flow, detour: Detour, draft: Draft, bin: Size, onward: [TableId
   if displaced.ranges.is_empty() { return Draft { ..draft, scheme } }
 
   arriving = in_bin.filter(it => not onward.any(id => it.route.visits(id))).sum(it => it.parcels)
+  moving = detour.streams + in_bin
   for next in onward {
-    if is_sure_to_overload(flow, next, arriving, detour.streams + in_bin) { return none }
+    if is_sure_to_overload(flow, next, arriving, moving) { return none }
     if not send(edit scheme, from, displaced.ranges, :table(next)) { return none }
     likely_saving -= displaced.parcels
     if send(edit scheme, next, displaced.ranges, :truck(truck)) {

@@ -9,7 +9,7 @@ import ./safety { is_safe, is_the_same_floor }
 import ./scheme { Scheme, TableId, TruckId }
 import ./shortcuts { Draft, Shortcut }
 import ./tally
-import ./undelivered
+import ./unsettled
 
 const most_suggestions = 5
 
@@ -24,7 +24,7 @@ pub type Suggestion {
   pub readonly loads: List<LoadChange>,
 }
   claim is_safe(@before, @after)
-  claim undelivered.are_left_alone(@before, @after)
+  claim unsettled.are_left_alone(@before, @after)
   claim overloads_no_table(@before, @after)
   claim @handlings_saved > 0
   claim @handlings_saved == census.handlings(@before) - census.handlings(@after)
@@ -72,7 +72,7 @@ fn checked(flow: Flow, draft: Draft) -> Suggestion? {
   changed = Flow(draft.scheme)
   handlings_saved = tally.handlings(flow) - tally.handlings(changed)
   if handlings_saved <= 0 or not safety.check_change(flow, changed) { return none }
-  if not undelivered.check_change(flow, changed.scheme) { return none }
+  if not unsettled.check_change(flow, changed.scheme) { return none }
   loads = load_changes(flow, changed)
   if not are_bearable(flow.scheme, changed.scheme, loads) { return none }
   Suggestion {

@@ -24,7 +24,7 @@ test "the spare bin is offered to the ranges that save most" {
   expect offers(examples.december()) == [
     "070–149 at Intake: 12000",
     "899–994 at Intake: 4950",
-    "400–699 at Intake: 3900",
+    "400–689 at Intake: 3800",
     "000–005, 010–069 at Intake: 3600",
     "270–399 at Intake: 2600",
   ]
@@ -110,8 +110,9 @@ fn busy_scheme(sketch: Sketch, spare_at: [samples.OneOfFive]) -> Scheme {
   var scheme = sketch.scheme()
   for number in 1..=5 {
     (id, bin) = (TableId(number), scheme.tables[TableId(number)].bins.size)
+    left = codes.without([everything], scheme.tables[id].bins.flat_map(it => it.label))
     scheme.add_bin(id)
-    scheme.set_label(id, bin, [everything])
+    scheme.set_label(id, bin, left)
     scheme.set_wire(
       id,
       bin,
@@ -168,7 +169,7 @@ test "no suggestion changes an outcome, adds a bin or adds an overlap" (
 fn expect_no_lost_draft(flow: Flow) {
   for draft in shortcuts.drafts(flow) {
     expect safety.check_change(flow, Flow(draft.scheme))
-    expect undelivered.check_change(flow, draft.scheme)
+    expect unsettled.check_change(flow, draft.scheme)
   }
 }
 
@@ -239,16 +240,22 @@ test "mail that gives up its bin can be sorted sooner, if it passes the tables t
     == "The table is full, so Truck 2 (0 parcels) gives up its direct bin and is sorted at another table."
 }
 
-test "with a spare bin at the intake, each truck is offered all that it could save" (
+test "with a spare bin at the intake, each truck is offered all that it could save outside overlaps" (
   sketch: Sketch,
 ) {
   scheme = busy_scheme(sketch, [1])
-  flow = Flow(scheme)
-  found = suggest(flow)
+  found = suggest(Flow(scheme))
   for id, _ in scheme.trucks {
-    delivered = flow.streams.filter(it => it.route.outcome == :delivered(id))
     offered = found.filter(it => it.shortcut.mail.truck == id).sum(it => it.handlings_saved)
-    expect offered == delivered.sum(it => it.parcels * (it.route.stops.size - 1))
+    expect offered == sketch.spread.parts().sum(part => {
+      route = walk_slowly(scheme, part.first)
+      can_move = route.outcome == :delivered(id) and pairs_sharing(scheme, part.first).is_empty()
+      if can_move {
+        volumes.parcels_in(scheme.volumes, part) * (route.stops.size - 1)
+      } else {
+        0
+      }
+    })
   }
 }
 
@@ -432,4 +439,13 @@ test "a parcel that's put in either bin of an overlap goes the way that it did" 
       }
     }
   }
+}
+
+test "beside an overlap no draft is lost, and a card names just the mail that moves" (
+  center: Center,
+  strays: [Stray; 2],
+) {
+  flow = Flow(with_stray_bins(center, strays))
+  expect_no_lost_draft(flow)
+  for suggestion in suggest(flow) { expect_a_true_card(suggestion, center.spread) }
 }

@@ -19,7 +19,7 @@ pub view SuggestionList() {
       </p>
     } else {
       <p class="empty">
-        "No direct bin was found that would save work with the bins that you have."
+        "No direct bin was found that would save work with the bins that you have. None is offered that would overload a table, or move a code that has a problem."
       </p>
     }
     for rank, suggestion in desk.suggestions key suggestion.shortcut.mail.truck {

@@ -113,3 +113,14 @@ test "a card has just the mail that's outside an overlap, and applying it leaves
   tab.click("Problems (4)")
   expect tab.texts(css(".problems [data-tone=overlap] b")) == ["690–699"]
 }
+
+test "an overlap holds back a suggestion until it's mended, and the page says that it may" {
+  tab = open_with(samples.with_a_second_label("400-999"))
+  tab.click("Suggestions (0)")
+  expect tab.has_text(css(".suggestions"), "or move a code that has a problem")
+  tab.click("Edit Intake table")
+  set_label(tab, 2, "500-999")
+  tab.click("Done")
+  expect tab.texts(css("article h3")) == ["Chicago direct from East"]
+  expect tab.texts(css(".saving")) == ["Saves 1,000 handlings a shift"]
+}
