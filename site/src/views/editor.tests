@@ -121,3 +121,39 @@ test "Done doesn't throw away a mistyped label without saying so" {
   expect labels(tab, "West")[0] == "800–898"
   expect tab.has_text(css(".toasts"), "“800-888, 1234” wasn't saved. “1234” isn't a code")
 }
+
+fn rename(tab: test_tabs.BrowserTab, place: Str, name: Str) {
+  tab.press_in("Edit {place}", "enter")
+  tab.type("Name", name)
+  tab.press("enter")
+}
+
+test "a name that another of its kind has is refused, whatever its capitals and outer spaces" {
+  tab = open_tab("/")
+  rename(tab, "Dallas truck", " chicago ")
+  expect tab.texts(role(:alert)) == ["The name “chicago” is taken by another truck."]
+  expect tab.texts(css(".editor h2")) == ["Dallas truck"] and tab.value("Name") == " chicago "
+  tab.press("escape")
+  rename(tab, "West table", "EAST")
+  expect tab.texts(role(:alert)) == ["The name “EAST” is taken by another table."]
+  tab.click("Done")
+  expect tab.has_text(css(".toasts"), "“EAST” wasn't saved.") and tab.is_disabled("Undo")
+}
+
+test "a table may have a truck's name, and a name's capitals may change" {
+  tab = open_tab("/")
+  rename(tab, "West table", "Chicago")
+  expect tab.texts(css(".editor h2")) == ["Chicago table"]
+  rename(tab, "Chicago truck", "CHICAGO")
+  expect tab.texts(css(".editor h2")) == ["CHICAGO truck"] and tab.count(role(:alert)) == 0
+}
+
+test "an added table or truck gets a name that isn't taken" {
+  tab = open_tab("/")
+  rename(tab, "West table", "table 1")
+  rename(tab, "Dallas truck", "DOCK 1")
+  tab.click("Add a table")
+  expect tab.value("Name") == "Table 2"
+  tab.click("Add a truck")
+  expect tab.value("Name") == "Dock 2"
+}

@@ -1,5 +1,7 @@
+import json
 import test_tabs { css, open_tab }
 import ../driving { labels, set_label, totals }
+import ../rules/examples
 
 with test_tabs
 
@@ -96,4 +98,26 @@ test "the page says so if what was saved can't be read" {
   expect tab.has_text(css(".alert"), "couldn't be read") and totals(tab)[0] == "98,100 codes"
   tab.click("Add a table")
   expect tab.count(css(".alert")) == 0
+}
+
+// The example as JSON, with other names for Dallas and Denver, which come after Chicago.
+fn with_trucks_named(dallas: Str, denver: Str) -> Text {
+  json.encode(examples.december()).replace("Dallas", dallas).replace("Denver", denver)
+}
+
+test "twins in a file or an older save are numbered, and nothing else changes" {
+  (tab, twins) = (open_tab("/"), with_trucks_named("Chicago", "Chicago 2"))
+  match each(none, some(test_tabs.TabStorageArea.unsent), some(:local)) {
+    some(area) => {
+      tab.store(area, "scheme", twins)
+      tab.reload()
+    }
+    none => {
+      tab.add_file("twins.json", "application/json", twins.bytes)
+      tab.type(css(".masthead input[type=file]"), "twins.json")
+    }
+  }
+
+  tab.click("Download")
+  expect tab.downloads()[0].body.utf8_lossy() == with_trucks_named("Chicago 3", "Chicago 2")
 }
