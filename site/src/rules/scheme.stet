@@ -1,5 +1,6 @@
 // A sort scheme: the tables, their bins, the trucks, and the mail that's expected.
 import json { Json }
+import unicode
 import ./codes { Range }
 import ./volumes { Parcels, Volume }
 
@@ -45,6 +46,13 @@ pub type Scheme {
   claim every _, table in @tables {
     every bin in table.bins { can_reach(bin.wire, @tables, @trucks) }
   }
+  // No two tables have the same name, and no two trucks do, whatever the capitals or outer spaces.
+  claim every id, table in @tables {
+    every other_id, other in @tables { id == other_id or not are_alike(table.name, other.name) }
+  }
+  claim every id, truck in @trucks {
+    every other_id, other in @trucks { id == other_id or not are_alike(truck.name, other.name) }
+  }
 
 pub Scheme is Json
 
@@ -55,6 +63,8 @@ fn can_reach(wire: Place?, tables: Map<TableId, Table>, trucks: Map<TruckId, Tru
     none => true
   }
 }
+
+fn are_alike(name: Str, other: Str) -> Bool { unicode.name_key(name) == unicode.name_key(other) }
 
 pub fn Scheme.new(intake_name: Str = "Intake", bin_count: Size = usual_bin_count) -> Scheme {
   var tables = Map<TableId, Table>()
