@@ -13,7 +13,6 @@ It has no server, and keeps your scheme in the browser. It's written in Stet, wh
 
 The brief doesn't settle these, and each can hurt. Each says what the page does today.
 
-3. **Should two trucks, or two tables, be allowed the same name?** They are. The printed cards, the relabelings and the list of wires then say "Chicago truck" for both. The second name could be refused.
 4. **Should a forecast's heading be read?** It's skipped, so columns in the wrong order are refused only if they can't be read. "500,100" is 100 parcels for area 500. Likewise, if a spreadsheet has cut 00601 to 601, that's read as area 601.
 5. **Is a bin spare if it has no label, but is still wired to a table?** It isn't, so it's offered to no truck until it's unwired.
 
@@ -35,6 +34,7 @@ It opens on an example that has one mistake of each kind, and an overloaded tabl
 3. A suggested change never exceeds a table's bins, or alters the truck that a correctly sorted code reaches.
 4. No suggestion overloads a table, or adds to one that's overloaded.
 5. No suggestion changes the bins or wires of a code that's in an overlap.
+6. No two tables have the same name, and no two trucks do.
 
 The brief left these open, and this is how they were decided:
 
@@ -48,6 +48,8 @@ The brief left these open, and this is how they were decided:
 - A suggestion uses a bin that already goes to the truck, or a spare one, or takes another truck's direct bin and has any mail that reached it sorted at another table. It never takes a bin whose label has a code that isn't delivered yet, or is in an overlap.
 - A suggestion that lightens an overloaded table is offered, even if the table stays overloaded.
 - Up to five suggestions are offered, each for a different truck, and one that's withheld takes no place. They're ranked by handlings saved, and not by which table is overloaded. It's one step at a time, so following them may not reach the best scheme there is.
+- Names are compared without their capitals, or spaces at their ends. A name that's taken is refused, and an added table or truck gets one that isn't. A table and a truck may share a name.
+- A saved scheme or a file that has twin names still opens. The first keeps its name, and each later one gets a space and the lowest number, from 2, that makes a name that no other of its kind has.
 - Text that can't be read changes nothing, and if its field goes away, a warning quotes it.
 - Undo goes back 200 steps. It lasts until the page is closed or reloaded, or until another tab changes the scheme.
 
@@ -85,6 +87,7 @@ These hold for every scheme. They're about the values that the page is given to 
 **Editing**
 
 - No wire leads to a table or a truck that isn't there.
+- No two tables have the same name, and no two trucks do, after any edit or in any scheme that's opened. Which names count as the same rests on Stet's `unicode.name_key`.
 
 ## What's only tested
 
@@ -92,6 +95,7 @@ These hold for every scheme. They're about the values that the page is given to 
 - The wording. A test follows the written relabelings from their words alone.
 - The order of the problems, and which table and bins each is shown at.
 - Reading and writing ranges, CSV files and saved schemes, and that each edit changes what it should.
+- That a name is refused only if it's taken, which number a twin gets, and that the rest of its scheme opens as it was.
 - The layout, in which no cards overlap and no wire crosses a card.
 - All that the page shows and does, including that it draws every row and problem and saves what Apply gives it, and dragging, undo, files, printing and two tabs at once. The largest scheme in the tests has 31 tables, 100 trucks and 1,000 volumes.
 

@@ -2,11 +2,17 @@
 // hundred codes, so "100" is 10000 to 10099.
 import unicode
 import ./codes { Code, Range }
+import ./naming
 import ./volumes { Parcels, max_parcels }
 
 const area_size = 100
 
-pub type Misread = not_a_code(Text) | backwards(Text) | not_parcels(Text) | no_name
+pub type Misread =
+  | not_a_code(Text)
+  | backwards(Text)
+  | not_parcels(Text)
+  | no_name
+  | taken(name: Text, kind: Text)
 
 pub fn Misread.advice(self) -> Text {
   match self {
@@ -15,6 +21,7 @@ pub fn Misread.advice(self) -> Text {
     :backwards(text) => "“{text}” runs backwards. Put the lower code first."
     :not_parcels(text) => "“{text}” isn't a whole number from 0 to {max_parcels.with_commas()}."
     :no_name => "Give it a name."
+    :taken(name, kind) => "The name “{name}” is taken by another {kind}."
   }
 }
 
@@ -55,9 +62,11 @@ pub fn read_parcels(text: Str) -> Parcels fails Misread {
   Parcels.of(number) else fail Misread.not_parcels(typed)
 }
 
-pub fn read_name(text: Str) -> Text fails Misread {
+// `taken` has the names of the others of its kind.
+pub fn read_name(text: Str, kind: Str, taken: [Text]) -> Text fails Misread {
   name = unicode.trim(text)
   if name.is_empty() { fail Misread.no_name }
+  if naming.is_taken(name, taken) { fail Misread.taken(name, kind) }
   name
 }
 

@@ -39,7 +39,7 @@ test "other volumes, another capacity or another name is refused" {
   expect not allows(it => it.volumes = [])
   expect not allows(it => it.volumes[3].parcels -= 1)
   expect not allows(it => it.set_capacity(east, 12_000))
-  expect not allows(it => it.rename(:table(east), "West"))
+  expect not allows(it => _ = it.rename(:table(east), "Seaboard"))
 }
 
 test "a table can't be removed, or a bin, even if no mail uses it" {

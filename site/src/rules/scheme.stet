@@ -1,7 +1,7 @@
 // A sort scheme: the tables, their bins, the trucks, and the mail that's expected.
 import json { Json }
-import unicode
 import ./codes { Range }
+import ./naming { are_alike }
 import ./volumes { Parcels, Volume }
 
 pub type TableId = distinct Int
@@ -54,7 +54,45 @@ pub type Scheme {
     every other_id, other in @trucks { id == other_id or not are_alike(truck.name, other.name) }
   }
 
+// A scheme as it's saved. One from an earlier version of the page may have twin names.
+pub data Saved {
+  intake: TableId,
+  tables: Map<TableId, Table>,
+  trucks: Map<TruckId, Truck>,
+  volumes: List<Volume>,
+}
+
 pub Scheme is Json
+
+pub Scheme is StandIn {
+  fn stand_in(self) -> Saved {
+    Saved { intake: @intake, tables: @tables, trucks: @trucks, volumes: @volumes }
+  }
+
+  fn from_stand_in(take saved: Saved) -> Scheme? {
+    (tables, trucks) = (tables_apart(saved.tables), trucks_apart(saved.trucks))
+    is_wired_well =
+      tables.all((_, table) => table.bins.all(bin => can_reach(bin.wire, tables, trucks)))
+    if not tables.has(saved.intake) or not is_wired_well { return none }
+    Scheme { intake: saved.intake, tables, trucks, volumes: saved.volumes }
+  }
+}
+
+fn tables_apart(take tables: Map<TableId, Table>) -> Map<TableId, Table> {
+  for i, name in naming.without_twins(tables.values().map(it => it.name)) {
+    tables.value_at(i).name = name
+  }
+
+  tables
+}
+
+fn trucks_apart(take trucks: Map<TruckId, Truck>) -> Map<TruckId, Truck> {
+  for i, name in naming.without_twins(trucks.values().map(it => it.name)) {
+    trucks.value_at(i).name = name
+  }
+
+  trucks
+}
 
 fn can_reach(wire: Place?, tables: Map<TableId, Table>, trucks: Map<TruckId, Truck>) -> Bool {
   match wire {
@@ -63,8 +101,6 @@ fn can_reach(wire: Place?, tables: Map<TableId, Table>, trucks: Map<TruckId, Tru
     none => true
   }
 }
-
-fn are_alike(name: Str, other: Str) -> Bool { unicode.name_key(name) == unicode.name_key(other) }
 
 pub fn Scheme.new(intake_name: Str = "Intake", bin_count: Size = usual_bin_count) -> Scheme {
   var tables = Map<TableId, Table>()
@@ -87,22 +123,31 @@ pub fn Scheme.name_of(self, place: Place) -> Text {
 
 // Gives a name such as "Table 2".
 pub fn Scheme.unused_name(self, word: Str) -> Text {
-  names = @places().map(place => @name_of(place))
-  var number = 1
-  while names.has("{word} {number}") { number += 1 }
-  "{word} {number}"
+  naming.numbered(word, 1, @places().map(place => @name_of(place)))
 }
+
+// The names that this place can't have, which are those of the others of its kind.
+pub fn Scheme.rival_names(self, place: Place) -> List<Text> {
+  match place {
+    :table(own) => @tables.keys().filter(id => id != own).map(id => @tables[id].name)
+    :truck(own) => @trucks.keys().filter(id => id != own).map(id => @trucks[id].name)
+  }
+}
+
+// These two add a number to a name that's taken.
 
 pub fn Scheme.add_table(edit self, name: Str, bin_count: Size = usual_bin_count) -> TableId {
   var id = TableId(1)
   while @tables.has(id) { id = TableId(Int(id) + 1) }
-  @tables[id] = Table(name, bin_count: bin_count)
+  free_name = naming.set_apart(name, @tables.values().map(it => it.name))
+  @tables[id] = Table(free_name, bin_count: bin_count)
   id
 }
 
 pub fn Scheme.add_truck(edit self, take truck: Truck) -> TruckId {
   var id = TruckId(1)
   while @trucks.has(id) { id = TruckId(Int(id) + 1) }
+  truck.name = naming.set_apart(truck.name, @trucks.values().map(it => it.name))
   @trucks[id] = truck
   id
 }
@@ -110,11 +155,15 @@ pub fn Scheme.add_truck(edit self, take truck: Truck) -> TruckId {
 // The changes below do nothing if what they name isn't there, since Undo or another tab may have
 // removed it while it was being edited.
 
-pub fn Scheme.rename(edit self, place: Place, name: Str) {
+// Returns false, and does nothing, if the name is taken.
+pub fn Scheme.rename(edit self, place: Place, name: Str) -> Bool {
+  if naming.is_taken(name, @rival_names(place)) { return false }
   match place {
     :table(id) => if edit @tables.get(id) is some(table) { table.name = name }
     :truck(id) => if edit @trucks.get(id) is some(truck) { truck.name = name }
   }
+
+  true
 }
 
 pub fn Scheme.set_intake(edit self, id: TableId) {
@@ -151,7 +200,12 @@ pub fn Scheme.remove(edit self, place: Place) {
   if place == :table(@intake) { return }
   @unwire(place)
   match place {
-    :table(gone) => @tables.retain((id, _) => id != gone)
+    :table(gone) => {
+      spec unwired = @tables
+      @tables.retain((id, _) => id != gone)
+      prove every id, table in @tables { unwired.has(id) and table == unwired[id] }
+      prove every id, _ in unwired { id == gone or @tables.has(id) }
+    }
     :truck(gone) => @trucks.retain((id, _) => id != gone)
   }
 }

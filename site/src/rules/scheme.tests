@@ -25,7 +25,7 @@ test "a change to something that has gone does nothing" {
   scheme.set_wire(scheme.intake, 0, :table(TableId(9)))
   scheme.set_label(scheme.intake, 4, northeast)
   scheme.remove_bin(scheme.intake, 4)
-  scheme.rename(:truck(TruckId(1)), "Boston")
+  _ = scheme.rename(:truck(TruckId(1)), "Boston")
   scheme.set_intake(TableId(9))
   expect scheme == Scheme()
 }
@@ -36,4 +36,23 @@ test "a saved scheme reads back, unless a wire leads nowhere" {
   saved = json.encode(scheme)
   expect json.try_decode<Scheme>(saved) == scheme
   expect json.try_decode<Scheme>(saved.replace(`"table":2`, `"table":3`)) is none
+}
+
+test "a taken name is refused to a rename, and numbered for what's added" {
+  var scheme = Scheme()
+  (east, truck) =
+    (scheme.add_table("intake"), scheme.add_truck(Truck { name: "Intake", serves: [] }))
+  _ = scheme.add_truck(Truck { name: "INTAKE", serves: [] })
+  expect not scheme.rename(:table(east), "Intake ") and not scheme.rename(:truck(truck), "intake 2")
+  expect scheme.places().map(it => scheme.name_of(it))
+    == ["Intake", "intake 2", "Intake", "INTAKE 2"]
+}
+
+// The page wrote this before it kept names apart. The first table isn't the one with the lowest id.
+const with_twin_tables = `{"intake":1,"tables":[[2,{"name":"East","bins":[{"label":[{"first":0,"last":99}],"wire":{"truck":1}}],"capacity":5}],[1,{"name":"east","bins":[{"label":[],"wire":{"table":2}}],"capacity":6}]],"trucks":[[1,{"name":"East","serves":[{"first":7,"last":8}]}]],"volumes":[{"note":"east","range":{"first":1,"last":2},"parcels":3}]}`
+
+test "a scheme with twin tables is read, and written as it was but for the later name" {
+  expect json.encode(json.decode<Scheme>(with_twin_tables))
+    == with_twin_tables.replace(`"name":"east"`, `"name":"east 2"`)
+  expect json.try_decode<Scheme>(with_twin_tables.replace(`"intake":1`, `"intake":3`)) is none
 }

@@ -88,7 +88,7 @@ test "nothing is suggested when no mail is expected" {
 test "a suggestion leaves a scheme alone that has changed since" {
   var scheme = examples.december()
   suggestion = suggest(Flow(scheme))[0]
-  scheme.rename(:table(scheme.intake), "Dock")
+  expect scheme.rename(:table(scheme.intake), "Dock")
   renamed = scheme
   expect not suggestion.apply_to(edit scheme)
   expect scheme == renamed

@@ -157,3 +157,13 @@ test "an added table or truck gets a name that isn't taken" {
   tab.click("Add a truck")
   expect tab.value("Name") == "Dock 2"
 }
+
+test "two tabs can't give two trucks one name" {
+  (first, second) = (open_tab("/"), open_tab("/"))
+  first.click("Edit Dallas truck")
+  first.type("Name", "Texas")
+  rename(second, "Denver truck", "Texas")
+  first.press("enter")
+  expect first.texts(role(:alert)) == ["The name “Texas” is taken by another truck."]
+  expect second.count("Edit Texas truck") == 1 and second.count("Edit Dallas truck") == 1
+}

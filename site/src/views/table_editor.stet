@@ -6,6 +6,7 @@ import ../rules/tally
 import ../rules/wording
 import ../state/desk
 import ./entry { Entry }
+import ./name_field { NameField }
 
 pub view TableEditor(id: TableId, table: Table) {
   fn add_bin() {
@@ -14,14 +15,7 @@ pub view TableEditor(id: TableId, table: Table) {
   }
 
   <div class="pair">
-    <label>
-      "Name"
-      <Entry
-        text={table.name}
-        read={notation.read_name}
-        on.enter={desk.change(it => it.rename(:table(id), value))}
-      />
-    </label>
+    <NameField place={:table(id)} name={table.name}/>
     <label>
       "Capacity"
       <Entry

@@ -3,16 +3,10 @@ import ../rules/notation
 import ../rules/scheme { Truck, TruckId }
 import ../state/desk
 import ./entry { Entry }
+import ./name_field { NameField }
 
 pub view TruckEditor(id: TruckId, truck: Truck) {
-  <label>
-    "Name"
-    <Entry
-      text={truck.name}
-      read={notation.read_name}
-      on.enter={desk.change(it => it.rename(:truck(id), value))}
-    />
-  </label>
+  <NameField place={:truck(id)} name={truck.name}/>
   <label>
     "Codes that it serves"
     <Entry
