@@ -26,6 +26,21 @@ expect refusal(each("100,3,600,Manhattan", "100,3,600"))
 
 expect refusal("Codes,Parcels in 2026\n100,5,5th Avenue") == "accepted"
 
+test "a spreadsheet's blank lines, empty cells and heading are passed over" {
+  expect read_forecast("\nZIP3,Parcels,,\n606,70,,\n889,5,Nevada,\n") == [
+    Volume { note: "", range: Range { first: 60_600, last: 60_699 }, parcels: 70 },
+    Volume { note: "Nevada", range: Range { first: 88_900, last: 88_999 }, parcels: 5 },
+  ]
+}
+
+test "a bad line isn't let off by blank lines or empty cells" {
+  expect refusal("100,3,600,,").starts_with("Line 1 has too many commas")
+  expect refusal("100,3,,Manhattan").starts_with("Line 1 has too many commas")
+  expect refusal("\n,,\nManhattan,9000,,\n606,70").starts_with("Line 3: “Manhattan” isn't a code")
+  expect refusal(" 10,lots\n606,70").starts_with("Line 1: “10” isn't a code")
+  expect refusal("\nZIP3,Parcels\nZIP3,Parcels\n606,70").starts_with("Line 3: “ZIP3” isn't a code")
+}
+
 test "a first line that has parcels but no codes isn't taken for a heading" {
   expect refusal(",9000,Manhattan\n606,70").starts_with("Line 1: ")
   expect refusal("Manhattan,9000\n606,70").starts_with("Line 1: “Manhattan” isn't a code")

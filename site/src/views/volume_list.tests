@@ -40,3 +40,20 @@ test "a forecast replaces the volumes, and a bad one changes nothing" {
   tab.type(css(".report input[type=file]"), "good.csv")
   expect parcels(tab) == ["70 parcels", "5 parcels", "0 parcels", "0 parcels"]
 }
+
+test "a forecast is imported as a spreadsheet writes it" {
+  tab = open_volumes()
+  tab.add_file("sheet.csv", "text/csv", "\r\nZIP3,Parcels,,\r\n606,70,,\r\n889,5,Nevada,\r\n".bytes)
+  tab.type(css(".report input[type=file]"), "sheet.csv")
+  expect tab.has_text(css(".toasts"), "Imported 2 ranges.")
+  expect parcels(tab) == ["70 parcels", "5 parcels", "0 parcels", "0 parcels"]
+}
+
+test "a forecast that isn't UTF-8 is refused, with a way forward" {
+  windows_1252 = concat(["950,70,San Jos".bytes, [0xe9]])
+  utf_16 = concat([[0xff, 0xfe], "950,70".bytes.flat_map(byte => [byte, 0])])
+  tab = open_volumes()
+  tab.add_file("sheet.csv", "text/csv", each(windows_1252, utf_16))
+  tab.type(css(".report input[type=file]"), "sheet.csv")
+  expect tab.has_text(css(".toasts"), "save it as CSV UTF-8") and tab.is_disabled("Undo")
+}
