@@ -101,3 +101,36 @@ test "a forecast has every line's parcels, or else is refused for a line that's 
   expect found.map(it => Int(it.parcels))
     == if is_first { [Int(line.parcels), 70] } else { [70, Int(line.parcels)] }
 }
+
+type Few = Int where 0 <= it <= 4
+
+// What a spreadsheet puts round the figures, none of which means anything.
+data Padding { blank_lines: Few, empty_cells: Few, is_crlf: Bool }
+
+fn Padding.around(self, line: Str) -> Text {
+  end = "{",".repeat(@empty_cells)}{if @is_crlf { "\r\n" } else { "\n" }}"
+  "{end.repeat(@blank_lines)}{line}{end}"
+}
+
+table Heading | text: Str {
+  missing     | ""
+  words       | "Codes,Parcels"
+  with_digits | "ZIP3,Parcels in 2026"
+  title       | "December 2026"
+  wide        | "\"Area, 3 digits\", Parcels,Note,2025"
+}
+
+fn read_or_none(text: Str) -> List<Volume>? {
+  read_forecast(text) catch _ { none }
+}
+
+test "a heading, blank lines and empty cells change neither the volumes nor what's refused" (
+  heading: Heading,
+  lines: [Line; 2],
+  padding: [Padding; 3],
+) {
+  padded = padding[0].around(heading.text)
+    + padding[1].around(lines[0].text())
+    + padding[2].around(lines[1].text())
+  expect read_or_none(padded) == read_or_none("{lines[0].text()}\n{lines[1].text()}")
+}
