@@ -9,13 +9,6 @@ It has no server, and keeps your scheme in the browser. It's written in Stet, wh
     stet test           # runs the tests, some of them in Chromium
     stet release        # writes the site to site/dist
 
-## Questions for the owner
-
-The brief doesn't settle these, and each can hurt. Each says what the page does today.
-
-4. **Should a forecast's heading be read?** It's skipped, so columns in the wrong order are refused only if they can't be read. "500,100" is 100 parcels for area 500. Likewise, if a spreadsheet has cut 00601 to 601, that's read as area 601.
-5. **Is a bin spare if it has no label, but is still wired to a table?** It isn't, so it's offered to no truck until it's unwired.
-
 ## Using it
 
 It opens on an example that has one mistake of each kind, and an overloaded table.
@@ -36,7 +29,7 @@ It opens on an example that has one mistake of each kind, and an overloaded tabl
 5. No suggestion changes the bins or wires of a code that's in an overlap.
 6. No two tables have the same name, and no two trucks do.
 
-The brief left these open, and this is how they were decided:
+Its other rules and limits:
 
 - Codes have five digits, and all mail starts at one table.
 - Where bins overlap, the upper one gets the mail. Every figure assumes so, though a real sorter might not. So a suggestion leaves those codes alone at every table, even if their mail never reaches the overlap. The rest of that truck's mail can still get a direct bin, and the card names and counts only what moves.
@@ -44,10 +37,13 @@ The brief left these open, and this is how they were decided:
 - A code is unassigned if no bin has it, or if its bin isn't wired.
 - A looping parcel counts once at each table on its way, so a loop makes the real workload higher than what's shown.
 - A volume is spread evenly over its codes, in whole parcels. Volumes that overlap add up.
-- A forecast is a UTF-8 file with codes, parcels and an optional note on each line, and one bad line refuses it all. A note can't be a bare number. The first line is a heading if its first cell has no digit and its second doesn't start with one.
+- A forecast is a UTF-8 file with codes, parcels and an optional note on each line, and one bad line refuses it all. A note can't be a bare number. Blank lines, and empty cells at the end of a line, are ignored. The first line that isn't blank is a heading if neither of its first two cells starts with a digit.
+- A heading's words aren't read. The columns are always codes, parcels and note, and three digits always mean an area. So "500,100" is 100 parcels for area 500, and if a spreadsheet has cut 00601 to 601, that's area 601.
+- A bin is spare only if it has no label and no wire. One that's wired to a table isn't, even with no label.
 - A suggestion uses a bin that already goes to the truck, or a spare one, or takes another truck's direct bin and has any mail that reached it sorted at another table. It never takes a bin whose label has a code that isn't delivered yet, or is in an overlap.
 - A suggestion that lightens an overloaded table is offered, even if the table stays overloaded.
 - Up to five suggestions are offered, each for a different truck, and one that's withheld takes no place. They're ranked by handlings saved, and not by which table is overloaded. It's one step at a time, so following them may not reach the best scheme there is.
+- On the largest floors, suggestions may take a few seconds.
 - Names are compared without their capitals, or spaces at their ends. A name that's taken is refused, and an added table or truck gets one that isn't. A table and a truck may share a name.
 - A saved scheme or a file that has twin names still opens. The first keeps its name, and each later one gets a space and the lowest number, from 2, that makes a name that no other of its kind has.
 - Text that can't be read changes nothing, and if its field goes away, a warning quotes it.

@@ -9,11 +9,13 @@ pub data BadForecast { reason: Text }
 
 // One bad line refuses the whole file, since half a forecast would give believable, wrong figures.
 pub fn read_forecast(text: Str) -> List<Volume> fails BadForecast {
-  var reader = csv.reader(text, ','), found = List<Volume>()
+  var reader = csv.reader(text, ','), found = List<Volume>(), is_first = true
   while next_row(edit reader) {
-    if reader.row.all(cell => cell.is_blank()) { continue }
-    if reader.row_number == 1 and is_heading(reader.row) { continue }
-    found.push(read_row(reader.row, reader.line))
+    // A spreadsheet pads each line with empty cells, to the width of the longest.
+    last = reader.row.find_last_where(cell => not cell.is_blank()) else continue
+    cells = reader.row[..last + 1]
+    if not (is_first and is_heading(cells)) { found.push(read_row(cells, reader.line)) }
+    is_first = false
   }
 
   if found.is_empty() { fail BadForecast { reason: "It has no volumes in it." } }
@@ -26,9 +28,10 @@ fn next_row(edit reader: csv.Reader) -> Bool {
 
 // A line that has a figure for its parcels is a volume, even if its codes are missing.
 fn is_heading(cells: [Text]) -> Bool {
-  parcels = unicode.trim(cells.get(1) else "")
-  not has_digit(cells[0]) and not has_digit(parcels.first_bytes(1))
+  not starts_with_a_digit(cells[0]) and not starts_with_a_digit(cells.get(1) else "")
 }
+
+fn starts_with_a_digit(cell: Str) -> Bool { has_digit(unicode.trim(cell).first_bytes(1)) }
 
 fn has_digit(text: Str) -> Bool { text.bytes.any(byte => byte.is_digit()) }
 

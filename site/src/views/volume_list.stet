@@ -152,11 +152,13 @@ view NewVolume() {
 action import_forecast(file: File) {
   queue if running
 
-  text = await Files.read_text(file) else return toasts.show("That file isn't text.", kind: :error)
-  imported = forecast.read_forecast(text) catch bad {
-    return toasts.show("Nothing was imported. {bad.reason}", kind: :error, duration: 15s)
-  }
-
+  text = await Files.read_text(file)
+    else return refuse("That file isn't UTF-8 text. In your spreadsheet, save it as CSV UTF-8.")
+  imported = forecast.read_forecast(text) catch bad { return refuse(bad.reason) }
   desk.change(it => it.volumes = imported)
   toasts.show("Imported {counted(imported.size, "range")}.", kind: :success)
+}
+
+fn refuse(reason: Str) {
+  toasts.show("Nothing was imported. {reason}", kind: :error, duration: 15s)
 }
