@@ -1,4 +1,9 @@
+import json
 import test_tabs { BrowserTab, css, open_tab, role }
+import ../rules/examples
+import ../rules/notation
+import ../rules/scheme { Scheme }
+import ../rules/volumes { Volume }
 
 with test_tabs
 
@@ -56,4 +61,22 @@ test "a forecast that isn't UTF-8 is refused, with a way forward" {
   tab.add_file("sheet.csv", "text/csv", each(windows_1252, utf_16))
   tab.type(css(".report input[type=file]"), "sheet.csv")
   expect tab.has_text(css(".toasts"), "save it as CSV UTF-8") and tab.is_disabled("Undo")
+}
+
+fn saved_volumes(tab: BrowserTab) -> List<Volume> {
+  json.decode<Scheme>(tab.stored(:unsent, "scheme") else "").volumes
+}
+
+test "Remove works on another row while new codes are still being typed" {
+  tab = open_volumes()
+  tab.type("Codes 006–009", "980")
+
+  // Asking for a box moves the test to Chromium. The simulated browser's click can't miss.
+  _ = tab.bounding_box("Remove 150–269")
+  tab.click("Remove 150–269")
+  var expected = examples.december().volumes
+  expected[0] = Volume { note: "Puerto Rico", range: notation.read_range("980"), parcels: 200 }
+  expect expected.remove(4).note == "Mid-Atlantic"
+  expect saved_volumes(tab) == expected
+  expect tab.value("Note for 980") == "Puerto Rico" and tab.count(css("tbody tr")) == 13
 }
