@@ -8,7 +8,7 @@ fn fields() -> List<(Text, Text, List<Text>)> {
     ("Edit West table", "Label of bin 1", ["Done", "Add a bin", "Remove bin 3", "Add a truck"]),
     ("Edit West table", role(:field, "Capacity"), ["Done", "Edit East table"]),
     ("Edit Boston truck", "Codes that it serves", ["Done", "Edit West table"]),
-    (role(:tab, "Volumes"), "Codes 006–009", [role(:tab, "Floor"), "Remove 150–269"]),
+    (role(:tab, "Volumes"), "Codes 006–009", [role(:tab, "Floor"), "Remove 010–069"]),
     (role(:tab, "Volumes"), "Parcels for 006–009", [role(:tab, "Workload")]),
   ]
 }

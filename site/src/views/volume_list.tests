@@ -80,3 +80,54 @@ test "Remove works on another row while new codes are still being typed" {
   expect saved_volumes(tab) == expected
   expect tab.value("Note for 980") == "Puerto Rico" and tab.count(css("tbody tr")) == 13
 }
+
+// The example's volumes, sorted by a column, with text typed that will move Puerto Rico's row
+// past the Mid-Atlantic's.
+fn with_a_row_about_to_move(column: Int) -> BrowserTab {
+  tab = test_tabs.open_blank_tab()
+  tab.add_touch_screen()
+  tab.visit("/")
+  tab.click(role(:tab, "Volumes"))
+  (heading, field, typed) = [
+    ("Codes", "Codes 006–009", "980"),
+    ("Parcels a shift", "Parcels for 006–009", "9000"),
+    ("Note", "Note for 006–009", "Antilles"),
+  ][column]
+  if column > 0 { tab.click(css("th button", text: heading)) }
+  tab.type(field, typed)
+  tab
+}
+
+test "whatever the rows are sorted by, a press saves what's typed and lands on its own row" {
+  set_time_limit(120s)
+  tab = with_a_row_about_to_move(each(0..3))
+  before = tab.bounding_box("Remove 150–269")
+  match each("click", "tap", "double click") {
+    "click" => tab.click("Remove 150–269")
+    "tap" => tab.tap("Remove 150–269")
+    else => {
+      tab.double_click("Parcels for 150–269")
+      expect tab.is_focused("Parcels for 150–269") and tab.bounding_box("Remove 150–269") == before
+      tab.click("Remove 150–269")
+    }
+  }
+
+  (saved, example) = (saved_volumes(tab), examples.december().volumes)
+  expect saved[0] != example[0] and saved[1..] == example[1..4] + example[5..]
+}
+
+fn last_row(tab: BrowserTab) -> Text? {
+  tab.attribute(css("tbody tr:last-child button"), "aria-label")
+}
+
+test "a changed row is sorted into place at Enter, at Tab or after a click" {
+  tab = open_volumes()
+  tab.type("Codes 006–009", "999")
+  match each("enter", "tab", "heading", "remove") {
+    "heading" => tab.click(css("h1"))
+    "remove" => tab.click("Remove 150–269")
+    key => tab.press(key)
+  }
+
+  expect last_row(tab) == "Remove 999"
+}

@@ -125,3 +125,15 @@ test "a printout of the bin cards has every card, and none of the page around th
     (tab.bounding_box(css(".cards:last-of-type")), tab.bounding_box(css("#workspace")))
   expect last.y + last.height <= sheet.y + sheet.height
 }
+
+test "a press on a table's row saves the capacity that's being typed, and opens that table" {
+  tab = open_tab("/")
+  tab.click(role(:tab, "Workload"))
+  tab.click("East")
+  tab.type(role(:field, "Capacity"), "99,000")
+  before = tab.bounding_box("West")
+  tab.click("West")
+  expect tab.texts(css(".editor h2")) == ["West table"] and tab.bounding_box("West").y < before.y
+  expect column(tab, 1) == ["Intake", "Northeast", "West", "Central", "East"]
+  expect column(tab, 4)[4] == "99,000"
+}
