@@ -47,6 +47,7 @@ Its other rules and limits:
 - Names are compared without their capitals, or spaces at their ends. A name that's taken is refused, and an added table or truck gets one that isn't. A table and a truck may share a name.
 - A saved scheme or a file that has twin names still opens. The first keeps its name, and each later one gets a space and the lowest number, from 2, that makes a name that no other of its kind has.
 - Text that can't be read changes nothing, and if its field goes away, a warning quotes it.
+- When a click saves a field, the volumes and the workload keep their order until the click is over, so it lands on the row that was pressed. The volumes also keep it while you click from field to field, and are sorted again at Enter, Tab or any other click.
 - Undo goes back 200 steps. It lasts until the page is closed or reloaded, or until another tab changes the scheme.
 
 ## What's proved
@@ -105,7 +106,7 @@ No test kills the browser, or splits a printout into sheets. Both were tried by 
 |-|-|
 | rules/ | Schemes, routes, totals and suggestions, with their claims. Start at route.stet, flow.stet and safety.stet. fate.stet, census.stet and adding_up.stet have only definitions and lemmas, and never run. |
 | drawing/ | Where the cards and wires go. |
-| state/ | The saved scheme, its history, and what's selected, followed or being wired. |
+| state/ | The saved scheme, its history, what's selected, followed or being wired, and the order that rows keep during a click. |
 | views/ | The markup, with a style sheet and page tests beside it. |
 
 It uses Stet's look, data_table, zoomable, undo, tabs, menus, dialog, toasts, tooltips, floating, shortcuts, uploads and icons. These parts were left out:

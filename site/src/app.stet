@@ -4,13 +4,20 @@ import widgets/toasts
 import widgets/tooltips
 import ./state/desk
 import ./state/keys
+import ./state/row_order
 import ./views/masthead { Masthead }
 import ./views/sidebar { Sidebar }
 import ./views/summary { Summary }
 import ./views/workspace { Workspace }
 
 view Page() {
-  <div class="app" on.keydown={keys.press(event)}>
+  <div
+    class="app"
+    role="presentation"
+    on.keydown={keys.press(event)}
+    on.keyup={if event.key is "Enter" | "Tab" { row_order.let_go() }}
+    on.click={row_order.let_go()}
+  >
     <Masthead/>
     if desk.is_unreadable {
       <p class="alert warning" role="alert">

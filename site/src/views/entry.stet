@@ -3,6 +3,7 @@ import page
 import widgets/floating
 import widgets/toasts
 import ../rules/notation { Misread }
+import ../state/row_order
 
 // It hands its value over at Enter, or when the focus leaves. Text that can't be read stays in the
 // field with some advice above it, and Escape puts back what was there.
@@ -25,6 +26,7 @@ pub view Entry<T: Owned + Copy>(
     }
 
     discard()
+    row_order.hold()
     on.enter(entered)
   }
 

@@ -10,21 +10,17 @@ import ../rules/notation
 import ../rules/volumes { Volume }
 import ../rules/wording { counted }
 import ../state/desk
+import ../state/row_order
 import ./entry { Entry }
 
-data Line { index: Int, note: Text, first: Text, range: Text, parcels: Int }
+// What a row is sorted by.
+data Line { index: Int, note: Text, first: Text, parcels: Int }
 Line is fields.Fields
 
 fn lines(expected: [Volume]) -> List<Line> {
   List.filled_by(expected.size, index => {
     Volume { note, range, parcels } = expected[index]
-    Line {
-      index,
-      note,
-      first: notation.code_text(range.first),
-      range: notation.range_text(range),
-      parcels,
-    }
+    Line { index, note, first: notation.code_text(range.first), parcels }
   })
 }
 
@@ -40,7 +36,7 @@ pub view VolumeList() {
   // Removing a row renumbers the rest, so the count is in each id, and no row keeps another's
   // draft.
   live table = data_table.table(
-    lines(desk.scheme.volumes),
+    lines(row_order.flow.scheme.volumes),
     line => "{line.index} of {@count}",
     @columns,
     default_sort: "first",
@@ -64,46 +60,56 @@ pub view VolumeList() {
     label="Expected volumes"
     empty="No parcels are expected yet. Add a range above, or import a forecast."
   >
-    view cell(line, field) { <Cell line={line} field={field}/> }
+    view cell(line, field) {
+      if desk.scheme.volumes.get(line.index) is some(volume) {
+        <Cell index={line.index} volume={volume} field={field}/>
+      }
+    }
   </data_table.Table>
   if @table.page_count > 1 { <data_table.Footer table={@table}/> }
 }
 
-view Cell(line: Line, field: Str) {
+// A click on a field is kept from the page, which would sort the rows before a double click's
+// second half.
+view Cell(index: Int, volume: Volume, field: Str) {
+  live range = notation.range_text(volume.range)
+
   fn change(make_change: fn(edit Volume)) {
-    desk.change(it => if edit it.volumes.get(line.index) is some(volume) {
-      make_change(edit volume)
-    })
+    desk.change(it => if edit it.volumes.get(index) is some(newest) { make_change(edit newest) })
   }
 
   match field {
     "first" => <Entry
       class="codes"
-      aria-label="Codes {line.range}"
-      text={line.range}
+      aria-label="Codes {@range}"
+      text={@range}
       read={notation.read_range}
+      on.click={event.stop_propagation()}
       on.enter={change(it => it.range = value)}
     />
     "parcels" => <Entry
       class="parcels"
       inputmode="numeric"
-      aria-label="Parcels for {line.range}"
-      text={line.parcels.with_commas()}
+      aria-label="Parcels for {@range}"
+      text={volume.parcels.with_commas()}
       read={notation.read_parcels}
+      on.click={event.stop_propagation()}
       on.enter={change(it => it.parcels = value)}
     />
     "note" => <input
       class="note"
-      aria-label="Note for {line.range}"
-      value={line.note}
-      on.change={change(it => it.note = unicode.trim(value))}
+      aria-label="Note for {@range}"
+      value={volume.note}
+      on.click={event.stop_propagation()}
+      on.change={
+        row_order.hold()
+        change(it => it.note = unicode.trim(value))
+      }
     />
     else => <button
       class="ghost icon"
-      aria-label="Remove {line.range}"
-      on.click={desk.change(it => if line.index < it.volumes.size {
-        _ = it.volumes.remove(line.index)
-      })}
+      aria-label="Remove {@range}"
+      on.click={desk.change(it => if index < it.volumes.size { _ = it.volumes.remove(index) })}
     >
       <Icon name={icons.trash}/>
     </button>

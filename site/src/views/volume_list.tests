@@ -131,3 +131,14 @@ test "a changed row is sorted into place at Enter, at Tab or after a click" {
 
   expect last_row(tab) == "Remove 999"
 }
+
+test "while the rows keep their order, they show what was saved and what another tab adds" {
+  (first, second) = (open_volumes(), open_volumes())
+  first.type("Codes 006–009", "999")
+  first.click("Note for 150–269")
+  expect first.value("Note for 999") == "Puerto Rico" and last_row(first) == "Remove 995–999"
+  second.type("New codes", "500")
+  second.type("New parcels", "25")
+  second.press("enter")
+  expect first.value("Parcels for 500") == "25" and last_row(first) == "Remove 999"
+}

@@ -6,6 +6,7 @@ import ../rules/scheme { TableId }
 import ../rules/tally
 import ../rules/wording { counted }
 import ../state/desk
+import ../state/row_order
 import ../state/selection
 
 // The rows sort by `strain`, since a closed table has no percentage, however much mail it gets.
@@ -47,11 +48,13 @@ pub view Workload() {
     data_table.column("capacity", "Capacity", numeric: true),
     data_table.column("strain", "Workload"),
   ]
+  live latest = loads(desk.flow)
   live table =
-    data_table.table(loads(desk.flow), load => "{load.id}", @columns, default_sort: "-strain")
+    data_table.table(loads(row_order.flow), load => "{load.id}", @columns, default_sort: "-strain")
 
   <data_table.Table table={@table} label="Workload of each table">
-    view cell(load, field) {
+    view cell(row, field) {
+      load = @latest.first_where(it => it.id == row.id) else return
       match field {
         "name" => <button class="link" on.click={selection.open(:table(TableId(load.id)))}>
           {load.name}
