@@ -48,6 +48,7 @@ Its other rules and limits:
 - A saved scheme or a file that has twin names still opens. The first keeps its name, and each later one gets a space and the lowest number, from 2, that makes a name that no other of its kind has.
 - Text that can't be read changes nothing, and if its field goes away, a warning quotes it.
 - When a click saves a field, the volumes and the workload keep their order until the click is over, so it lands on the row that was pressed. The volumes also keep it while you click from field to field, and are sorted again at Enter, Tab or any other click.
+- On the "Every code" tab, a click that saves a label can miss, if the new label adds or removes a row above it.
 - Undo goes back 200 steps. It lasts until the page is closed or reloaded, or until another tab changes the scheme.
 
 ## What's proved
