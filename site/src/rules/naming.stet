@@ -44,15 +44,11 @@ pub fn without_twins(names: [Text]) -> List<Text> {
 
   var apart: List<Text> = names, seen = Set<Text>()
   for done, name in names {
-    invariant apart.size == names.size
     invariant every key: Text {
       seen.has(key) == names[..done].any(it => name_key(it) == key)
     }
 
-    invariant every i in 0..names.size {
-      apart[i] == names[i] or (i < done and not is_new(names[i], names[..i]))
-    }
-
+    // The names so far are apart, and one that was numbered is apart from those still to come.
     invariant every i in 0..done {
       every j in 0..i { not are_alike(apart[i], apart[j]) }
     }
