@@ -28,6 +28,9 @@ It opens on an example that has one mistake of each kind, and an overloaded tabl
 4. No suggestion overloads a table, or adds to one that's overloaded.
 5. No suggestion changes the bins or wires of a code that's in an overlap.
 6. No two tables have the same name, and no two trucks do.
+7. After a plan is applied, every code that a truck serves is delivered, none loops or is misdirected, and no bins overlap.
+8. A plan changes only labels and wires, and never the truck of a code that's delivered today.
+9. Apply gives exactly the scheme and figures that were previewed. A plan made for a scheme that has since changed is never applied.
 
 Its other rules and limits:
 
@@ -44,12 +47,24 @@ Its other rules and limits:
 - A suggestion that lightens an overloaded table is offered, even if the table stays overloaded.
 - Up to five suggestions are offered, each for a different truck, and one that's withheld takes no place. They're ranked by handlings saved, and not by which table is overloaded. It's one step at a time, so following them may not reach the best scheme there is.
 - On the largest floors, suggestions may take a few seconds.
-- Names are compared without their capitals, or spaces at their ends. A name that's taken is refused, and an added table or truck gets one that isn't. A table and a truck may share a name.
+- Names are compared without their capitals, or spaces at their ends, and a run of spaces of any kind counts as one. A name that's taken is refused, and an added table or truck gets one that isn't. A table and a truck may share a name.
 - A saved scheme or a file that has twin names still opens. The first keeps its name, and each later one gets a space and the lowest number, from 2, that makes a name that no other of its kind has.
+- When there are no problems, the Problems panel names any overloaded tables in place of celebrating. They aren't counted as problems.
+- A floor that's too large to read whole opens at full size, with the intake in view. It stays that way through edits until you zoom or pan, and starts over when a scheme is opened or a plan applied.
 - Text that can't be read changes nothing, and if its field goes away, a warning quotes it.
 - When a click saves a field, the volumes and the workload keep their order until the click is over, so it lands on the row that was pressed. The volumes also keep it while you click from field to field, and are sorted again at Enter, Tab or any other click.
 - On the "Every code" tab, a click that saves a label can miss, if the new label adds or removes a row above it.
 - Undo goes back 200 steps. It lasts until the page is closed or reloaded, or until another tab changes the scheme.
+
+### Plans
+
+- A code that's delivered today keeps its truck. Any other goes to the truck that serves the fewest codes, among those that serve it, or on a tie to the one added first. A code that no truck serves goes on no label, so it's handled once, at the intake.
+- Each truck that gets codes has exactly one bin, even if no parcels are expected. Each table in use, except the intake, is fed by exactly one bin. A label has just the codes that pass through its bin, and every other bin is spare.
+- Unlike a suggestion, a plan relabels undelivered and overlapping codes too, and it may overload a table, with a warning.
+- The better plan has fewer parcels over capacity, summed over the tables, then fewer handlings, and then fewer tables in use. A table is in use if any code reaches it.
+- **The plan is the best possible** on a floor of up to five tables and eight trucks, and on any floor where each table could handle all the parcels. **Elsewhere it may fall short,** and overload a table when some other plan wouldn't.
+- The same scheme always gets the same plan.
+- No plan is offered if no truck serves any code, or the bins are too few. Nor is one that's no better than today's scheme, if that has no problems except unassigned codes that no truck serves.
 
 ## What's proved
 
