@@ -1,5 +1,8 @@
-// Keeps names apart. Two count as the same if only their capitals or outer spaces differ.
-import unicode { name_key }
+// Keeps names apart. Two count as the same if only their capitals, their outer spaces or the
+// lengths of their runs of spaces differ.
+import unicode
+
+fn name_key(name: Str) -> Text { unicode.name_key(unicode.words(name).join(" ")) }
 
 pub spec fn are_alike(name: Str, other: Str) -> Bool { name_key(name) == name_key(other) }
 

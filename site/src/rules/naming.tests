@@ -9,16 +9,23 @@ expect without_twins([]).is_empty()
 expect is_taken("SAN JOSÉ\u{a0}", ["Reno", "San José"])
 expect not is_taken("San Jose", ["Reno", "San José"])
 
+expect is_taken("New  York", ["New York"]) and is_taken("New York", ["new \u{a0}\tyork"])
+expect not is_taken("NewYork", ["New York"])
+
+expect without_twins(["New York", "New  York", "New York   2"])
+  == ["New York", "New  York 3", "New York   2"]
+
 table Name | text: Str {
   plain    | "Dock"
   capitals | "DOCK"
   spaced   | " dock "
   second   | "dock 2"
+  wide     | "dock  2"
   third    | "Dock 3"
   other    | "East"
 }
 
-fn key(name: Str) -> Text { name.trim().lower_ascii() }
+fn key(name: Str) -> Text { name.trim().lower_ascii().replace("  ", " ") }
 
 test "a later twin gets the lowest number that no other name has" (drawn: List<Name>) {
   names: List<Text> = drawn.map(it => Text(it.text))

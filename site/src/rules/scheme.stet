@@ -46,7 +46,7 @@ pub type Scheme {
   claim every _, table in @tables {
     every bin in table.bins { can_reach(bin.wire, @tables, @trucks) }
   }
-  // No two tables have the same name, and no two trucks do, whatever the capitals or outer spaces.
+  // No two tables have the same name, and no two trucks do, whatever the capitals or spacing.
   claim every id, table in @tables {
     every other_id, other in @tables { id == other_id or not are_alike(table.name, other.name) }
   }

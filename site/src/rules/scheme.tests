@@ -56,3 +56,9 @@ test "a scheme with twin tables is read, and written as it was but for the later
     == with_twin_tables.replace(`"name":"east"`, `"name":"east 2"`)
   expect json.try_decode<Scheme>(with_twin_tables.replace(`"intake":1`, `"intake":3`)) is none
 }
+
+test "a scheme that was saved when a run of spaces made a name different still opens" {
+  earlier = with_twin_tables.replace(`"name":"East","bins"`, `"name":"Far East","bins"`)
+  expect json.encode(json.decode<Scheme>(earlier.replace(`"name":"east"`, `"name":"Far  East"`)))
+    == earlier.replace(`"name":"east"`, `"name":"Far  East 2"`)
+}

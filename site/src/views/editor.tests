@@ -140,6 +140,12 @@ test "a name that another of its kind has is refused, whatever its capitals and 
   expect tab.has_text(css(".toasts"), "“EAST” wasn't saved.") and tab.is_disabled("Undo")
 }
 
+test "a name is refused if it only has a longer run of spaces than another" {
+  tab = open_tab("/")
+  rename(tab, "Dallas truck", "New  York")
+  expect tab.has_text(role(:alert), "is taken by another truck.") and tab.is_disabled("Undo")
+}
+
 test "a table may have a truck's name, and a name's capitals may change" {
   tab = open_tab("/")
   rename(tab, "West table", "Chicago")
