@@ -18,6 +18,12 @@ pub spec fn load_at(scheme: Scheme, id: TableId) -> Int {
   parcels_of_codes(scheme, code => is_handled_at(scheme, code, id))
 }
 
+// How many more parcels a table gets than it can handle.
+pub spec fn excess_at(scheme: Scheme, id: TableId) -> Int {
+  table = scheme.tables.get(id) else return 0
+  max(load_at(scheme, id) - table.capacity, 0)
+}
+
 pub spec fn load_in_bin(scheme: Scheme, id: TableId, bin: Int) -> Int {
   parcels_of_codes(scheme, code => goes_into(scheme, code, id, bin))
 }

@@ -73,6 +73,12 @@ pub fn load_at(flow: Flow, id: TableId) -> Int {
   parcels_where(flow, it => it.route.visits(id))
 }
 
+pub fn excess_at(flow: Flow, id: TableId) -> Int {
+  claim result == census.excess_at(flow.scheme, id)
+
+  max(load_at(flow, id) - flow.scheme.tables[id].capacity, 0)
+}
+
 pub fn load_in_bin(flow: Flow, id: TableId, bin: Int) -> Int {
   claim result == census.load_in_bin(flow.scheme, id, bin) by {
     adding_up.bin_loads_agree(flow, id, bin)

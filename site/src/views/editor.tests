@@ -20,7 +20,8 @@ test "December's four problems can be mended" {
   expect tab.count(css(".editor .badge")) == 2
   set_label(tab, 2, "700-799")
   tab.click("Done")
-  expect tab.is_visible("Every code reaches its truck")
+  expect tab.is_visible("Problems (0)")
+  expect tab.texts(css(".overloads .alert")) == ["East is overloaded, by 1,800 parcels."]
   tab.reload()
   expect totals(tab) == ["100,000 codes", "0 codes", "0 codes", "0 codes", "2.33× each"]
 }

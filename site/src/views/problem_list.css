@@ -17,3 +17,4 @@ b { display: block; }
 .all-clear :global(svg) { width: 44px; height: 44px; color: var(--tone); }
 .all-clear h2 { margin: 0; }
 .problems:empty { display: none; }
+.overloads { display: grid; gap: 10px; }

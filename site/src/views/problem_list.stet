@@ -3,6 +3,7 @@ import icons { Icon }
 import ../rules/notation
 import ../rules/problems { Problem }
 import ../rules/scheme { Place, TableId }
+import ../rules/tally
 import ../rules/wording { counted }
 import ../state/desk
 import ../state/following
@@ -10,16 +11,34 @@ import ../state/selection
 import ./summary { VerdictIcon }
 
 pub view ProblemList() {
-  if desk.problems.is_empty() {
+  if desk.problems.is_empty() { <NoProblems/> }
+  <ul class="problems" tabindex="-1">
+    for problem in desk.problems key problem.fault { <ProblemCard problem={problem}/> }
+  </ul>
+}
+
+view NoProblems() {
+  live overloaded = desk.scheme.tables.keys().filter(id => tally.excess_at(desk.flow, id) > 0)
+
+  if @overloaded.is_empty() {
     <div class="all-clear" data-tone="delivered">
       <Icon name={icons.party_popper}/>
       <h2>"Every code reaches its truck"</h2>
       <p class="muted">"Nothing is misdirected, looping or unassigned, and no bins overlap."</p>
     </div>
+  } else {
+    <div class="overloads">
+      <p class="muted">"The sorting has no mistakes, but there's too much of it."</p>
+      for id in @overloaded key id { <Overload id={id}/> }
+    </div>
   }
-  <ul class="problems" tabindex="-1">
-    for problem in desk.problems key problem.fault { <ProblemCard problem={problem}/> }
-  </ul>
+}
+
+view Overload(id: TableId) {
+  table = desk.scheme.tables.get(id) else return
+  excess = counted(tally.excess_at(desk.flow, id), "parcel")
+
+  <p class="alert warning">"{table.name} is overloaded, by {excess}."</p>
 }
 
 pub view ProblemsAt(id: TableId) {

@@ -1,7 +1,8 @@
 import test_tabs { css, role }
 import ../driving { open_with }
 import ../rules/notation
-import ../rules/scheme { Scheme, Truck }
+import ../rules/samples
+import ../rules/scheme { Scheme, TableId, Truck }
 
 with test_tabs
 
@@ -43,4 +44,19 @@ test "a problem shows all of its ranges, and an unwired bin's codes aren't said 
     "90000–99998 Bin 2 at Annex isn't wired to anything.",
   ]
   expect tab.texts(css(".leftovers")) == ["No bin for 00000 +2"]
+}
+
+test "overloaded tables are named in place of the celebration, and aren't counted as problems" {
+  var scheme = samples.with_north_at(1999)
+  scheme.set_capacity(scheme.intake, 1000)
+  scheme.set_capacity(TableId(3), 1000)
+  tab = open_with(scheme)
+  expect tab.is_visible("Problems (0)") and tab.count(css(".all-clear")) == 0
+  expect tab.texts(css(".overloads .alert"))
+    == ["Intake is overloaded, by 2,900 parcels.", "North is overloaded, by 1 parcel."]
+}
+
+test "a table that's just full doesn't stop the celebration" {
+  tab = open_with(samples.with_north_at(2000))
+  expect tab.count(css(".all-clear")) == 1 and tab.count(css(".overloads")) == 0
 }
