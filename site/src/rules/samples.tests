@@ -227,3 +227,12 @@ pub fn with_a_second_label(label: Str) -> Scheme {
     [("400-499", 1000)],
   )
 }
+
+// Three trucks serve 600–609, and none serves 900–999. Only 605 is delivered.
+pub fn with_a_hub() -> Scheme {
+  floor(
+    [("Hub", "000-899"), ("Chicago", "600-609"), ("Relief", "600-609")],
+    [("Intake", [("605", "Hub"), ("", ""), ("", ""), ("", "")])],
+    [("000-999", 1000)],
+  )
+}
