@@ -54,7 +54,7 @@ pub fn check_change(before: Flow, after: Flow) -> Bool {
     and streams_agree(before, after)
 }
 
-fn has_the_same_floor(before: Scheme, after: Scheme) -> Bool {
+pub fn has_the_same_floor(before: Scheme, after: Scheme) -> Bool {
   claim result == is_the_same_floor(before, after)
 
   if after.intake != before.intake or after.trucks != before.trucks { return false }
@@ -134,7 +134,7 @@ fn agree(was: Stream, now: Stream) -> Bool {
     and verdict_of(was.route.outcome) == verdict_of(now.route.outcome)
 }
 
-fn are_apart(a: Range, b: Range) -> Bool { a.last < b.first or b.last < a.first }
+pub fn are_apart(a: Range, b: Range) -> Bool { a.last < b.first or b.last < a.first }
 
 pub proof fn holds_of_an_equal_scheme(before: Scheme, equal: Scheme, after: Scheme) {
   require is_safe(before, after) and equal == before

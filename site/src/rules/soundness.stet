@@ -1,0 +1,140 @@
+// The rules that every plan has to keep, and the checks that decide whether one does.
+import ./codes { Range, code_count, covers, last_code }
+import ./fate { boards, has_verdict }
+import ./flow { Flow, Stream }
+import ./overlaps { is_in_both }
+import ./route { belongs_on }
+import ./safety
+import ./scheme { Scheme, Table, TruckId }
+
+pub spec fn is_served(scheme: Scheme, code: Int) -> Bool {
+  any _, truck in scheme.trucks { covers(truck.serves, code) }
+}
+
+// The scheme has no problems, except unassigned codes that no truck serves.
+pub spec fn is_sound(scheme: Scheme) -> Bool {
+  (every code in 0..code_count { ends_well(scheme, code) })
+    and every _, table in scheme.tables { has_no_overlap(table) }
+}
+
+spec fn ends_well(scheme: Scheme, code: Int) -> Bool {
+  has_verdict(scheme, code, :delivered)
+    or (has_verdict(scheme, code, :unassigned) and not is_served(scheme, code))
+}
+
+spec fn has_no_overlap(table: Table) -> Bool {
+  every lower in 0..table.bins.size {
+    every upper in 0..lower {
+      every code: Int { not is_in_both(table, upper, lower, code) }
+    }
+  }
+}
+
+pub spec fn keeps_deliveries(before: Scheme, after: Scheme) -> Bool {
+  every code in 0..code_count { keeps_its_truck(before, after, code) }
+}
+
+spec fn keeps_its_truck(before: Scheme, after: Scheme, code: Int) -> Bool {
+  every truck: TruckId {
+    if boards(before, code, truck) and belongs_on(before, truck, code) {
+      boards(after, code, truck)
+    }
+  }
+}
+
+pub fn unserved_codes(scheme: Scheme) -> List<Range> {
+  claim every code in 0..code_count { covers(result, code) != is_served(scheme, code) }
+  claim codes.is_tidy(result)
+
+  codes.without([Range { first: 0, last: last_code }], served_codes(scheme))
+}
+
+fn served_codes(scheme: Scheme) -> List<Range> {
+  claim every code: Int { covers(result, code) == is_served(scheme, code) }
+
+  codes.tidied(scheme.trucks.values().flat_map(truck => truck.serves))
+}
+
+pub fn check(flow: Flow) -> Bool {
+  claim result == is_sound(flow.scheme)
+
+  streams_end_well(flow) and flow.scheme.tables.all((_, table) => is_free_of_overlaps(table))
+}
+
+fn is_free_of_overlaps(table: Table) -> Bool {
+  claim result == has_no_overlap(table)
+
+  found = overlaps.overlaps_at(table)
+  prove found.is_empty() or covers(found[0].ranges, found[0].ranges[0].first)
+  found.is_empty()
+}
+
+fn streams_end_well(flow: Flow) -> Bool {
+  claim result == every code in 0..code_count { ends_well(flow.scheme, code) }
+
+  prove every code in 0..code_count { flow.streams.any(it => it.range.has(code)) } by {
+    flow.has_a_stream(code)
+  }
+
+  served = served_codes(flow.scheme)
+  flow.streams.all(stream => stream_ends_well(flow.scheme, served, stream))
+}
+
+fn stream_ends_well(scheme: Scheme, served: [Range], stream: Stream) -> Bool {
+  proved require flow.is_true(scheme, stream)
+  proved require every code: Int { covers(served, code) == is_served(scheme, code) }
+  claim result == every code in stream.range.first..=stream.range.last { ends_well(scheme, code) }
+
+  prove every code in stream.range.first..=stream.range.last {
+    has_verdict(scheme, code, :delivered) == (stream.route.outcome is :delivered(_))
+      and has_verdict(scheme, code, :unassigned) == (stream.route.outcome is :unassigned)
+  } by {
+    fate.has_only_the_verdict_of_its_route(scheme, code, stream.route)
+  }
+
+  if stream.route.outcome is :delivered(_) { return true }
+  missed = codes.shared([stream.range], served)
+  prove missed.is_empty() or covers(missed, missed[0].first)
+  stream.route.outcome is :unassigned and missed.is_empty()
+}
+
+pub fn check_deliveries(before: Flow, after: Flow) -> Bool {
+  claim result == keeps_deliveries(before.scheme, after.scheme)
+
+  prove every was in before.streams {
+    every now in after.streams {
+      every code in max(was.range.first, now.range.first)..=min(was.range.last, now.range.last) {
+        keeps_its_truck(before.scheme, after.scheme, code) == goes_on_arriving(was, now)
+      }
+    }
+  } by {
+    fate.boards_only_the_truck_of_its_route(before.scheme, code, was.route)
+    fate.boards_only_the_truck_of_its_route(after.scheme, code, now.route)
+  }
+
+  // Two streams that aren't apart both have the later of their first codes.
+  prove every was in before.streams {
+    every now in after.streams {
+      safety.are_apart(was.range, now.range)
+        or goes_on_arriving(was, now)
+          == keeps_its_truck(before.scheme, after.scheme, max(was.range.first, now.range.first))
+    }
+  }
+
+  prove every code in 0..code_count {
+    before.streams.any(it => it.range.has(code)) and after.streams.any(it => it.range.has(code))
+  } by {
+    before.has_a_stream(code)
+    after.has_a_stream(code)
+  }
+
+  before.streams.all(
+    was => after.streams.all(
+      now => safety.are_apart(was.range, now.range) or goes_on_arriving(was, now)
+    )
+  )
+}
+
+fn goes_on_arriving(was: Stream, now: Stream) -> Bool {
+  was.route.outcome is not :delivered(_) or now.route.truck() == was.route.truck()
+}
