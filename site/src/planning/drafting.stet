@@ -2,19 +2,17 @@
 // the draft.
 import ../rules/codes { Range }
 import ../rules/flow { Flow }
+import ../rules/plans { Refusal }
 import ../rules/scheme { Bin, Place, Scheme, TableId }
 import ../rules/volumes
 import ./destinations
 import ./search
 import ./trees { Floor, Room }
 
-// `too_few_bins` has how many more are needed.
-pub type Obstacle = nothing_served | too_few_bins(Int)
-
-pub fn draft(flow: Flow) -> Scheme fails Obstacle {
+pub fn draft(flow: Flow) -> Scheme fails Refusal {
   today = flow.scheme
   trucks = destinations.codes_by_truck(flow)
-  if trucks.is_empty() { fail Obstacle.nothing_served }
+  if trucks.is_empty() { fail Refusal.nothing_served }
 
   tables = [today.intake] + today.tables.keys().filter(id => id != today.intake)
   floor = Floor {
@@ -24,7 +22,7 @@ pub fn draft(flow: Flow) -> Scheme fails Obstacle {
     parcels: trucks.map(((_, ranges)) => ranges.sum(it => volumes.parcels_in(today.volumes, it))),
   }
 
-  if floor.bins_lacking() > 0 { fail Obstacle.too_few_bins(floor.bins_lacking()) }
+  if floor.bins_lacking() > 0 { fail Refusal.too_few_bins(floor.bins_lacking()) }
 
   // The codes that each table sends to each place.
   var sent = List.filled(tables.size, Map<Place, List<Range>>())

@@ -44,12 +44,12 @@ test "a tie goes by when the trucks were added, and not by their ids or how they
 
 test "there's no draft without a served code, or with too few bins" {
   var scheme = Scheme(bin_count: 0)
-  expect draft(Flow(scheme)) fails Obstacle.nothing_served
+  expect draft(Flow(scheme)) fails Refusal.nothing_served
   truck = scheme.add_truck(Truck { name: "Hub", serves: [] })
-  expect draft(Flow(scheme)) fails Obstacle.nothing_served
+  expect draft(Flow(scheme)) fails Refusal.nothing_served
   scheme.set_served(truck, notation.read_ranges("605"))
   _ = scheme.add_table("Annex")
-  expect draft(Flow(scheme)) fails Obstacle.too_few_bins(1)
+  expect draft(Flow(scheme)) fails Refusal.too_few_bins(1)
 }
 
 // The truck that the ticket gives a code.
@@ -67,8 +67,8 @@ fn truck_slowly(scheme: Scheme, spread: Spread, code: Int) -> TruckId? {
 
 fn check_draft(take today: Scheme, spread: Spread) {
   var scheme = today
-  drafted = draft(Flow(scheme)) catch obstacle {
-    :too_few_bins(count) = obstacle else panic("these trucks serve codes")
+  drafted = draft(Flow(scheme)) catch refusal {
+    :too_few_bins(count) = refusal else panic("these trucks serve codes")
     for _ in 0..count { scheme.add_bin(scheme.intake) }
     draft(Flow(scheme))
   }

@@ -52,6 +52,26 @@ pub proof fn table_loads_agree(flow: Flow, id: TableId) {
   picks_agree(flow, it => it.route.visits(id), code => is_handled_at(flow.scheme, code, id))
 }
 
+pub proof fn uses_agree(flow: Flow, id: TableId) {
+  claim census.is_in_use(flow.scheme, id) == flow.streams.any(it => it.route.visits(id))
+
+  prove every stream in flow.streams {
+    every code in stream.range.first..=stream.range.last {
+      is_handled_at(flow.scheme, code, id) == stream.route.visits(id)
+    }
+  } by {
+    fate.is_handled_only_at_its_stops(flow.scheme, code, stream.route)
+  }
+
+  prove every stream in flow.streams {
+    is_handled_at(flow.scheme, stream.range.first, id) == stream.route.visits(id)
+  }
+
+  prove every code in 0..code_count { flow.streams.any(it => it.range.has(code)) } by {
+    flow.has_a_stream(code)
+  }
+}
+
 pub proof fn bin_loads_agree(flow: Flow, id: TableId, bin: Int) {
   claim census.load_in_bin(flow.scheme, id, bin)
     == parcels_of_streams(flow.streams, it => it.route.stops.has(Stop { table: id, bin }))

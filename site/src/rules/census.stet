@@ -24,6 +24,17 @@ pub spec fn excess_at(scheme: Scheme, id: TableId) -> Int {
   max(load_at(scheme, id) - table.capacity, 0)
 }
 
+pub spec fn excess(scheme: Scheme) -> Int { scheme.tables.keys().sum(id => excess_at(scheme, id)) }
+
+// Some code reaches it, though perhaps no parcels are expected.
+pub spec fn is_in_use(scheme: Scheme, id: TableId) -> Bool {
+  any code in 0..code_count { is_handled_at(scheme, code, id) }
+}
+
+pub spec fn tables_in_use(scheme: Scheme) -> Int {
+  scheme.tables.keys().count(id => is_in_use(scheme, id))
+}
+
 pub spec fn load_in_bin(scheme: Scheme, id: TableId, bin: Int) -> Int {
   parcels_of_codes(scheme, code => goes_into(scheme, code, id, bin))
 }

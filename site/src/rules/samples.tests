@@ -1,9 +1,10 @@
 // Generated schemes, and a slow model that walks one code at a time, for the other tests to share.
 import ./codes { Range }
+import ./examples
 import ./notation
 import ./route { Outcome, Route, Stop }
 import ./scheme { Place, Scheme, TableId, Truck, TruckId }
-import ./volumes { Volume }
+import ./volumes { Parcels, Volume }
 
 // Everything is drawn from a dozen pieces of code, five tables and three trucks, so that things
 // collide.
@@ -235,4 +236,31 @@ pub fn with_a_hub() -> Scheme {
     [("Intake", [("605", "Hub"), ("", ""), ("", ""), ("", "")])],
     [("000-999", 1000)],
   )
+}
+
+// The example, with this capacity at every table but the intake.
+pub fn december_at(capacity: Parcels) -> Scheme {
+  var scheme = examples.december()
+  for table in 2..=5 { scheme.set_capacity(TableId(table), capacity) }
+  scheme
+}
+
+pub fn december_with_just_east() -> Scheme {
+  var scheme = examples.december()
+  for table in 3..=5 { scheme.remove(:table(TableId(table))) }
+  scheme
+}
+
+// Tables with so many spare bins, of which the first is the intake. Truck n serves area n.
+pub fn unwired(bins: [Int], capacity: Parcels, trucks: Int, parcels: fn(Int) -> Int) -> Scheme {
+  var scheme = Scheme(bin_count: bins[0])
+  for i, count in bins[1..] { _ = scheme.add_table("Table {i + 1}", bin_count: count) }
+  for id in scheme.tables.keys() { scheme.set_capacity(id, capacity) }
+  for n in 1..=trucks {
+    range = Range { first: n * 100, last: n * 100 + 99 }
+    _ = scheme.add_truck(Truck { name: "Truck {n}", serves: [range] })
+    scheme.volumes.push(Volume { note: "", range, parcels: parcels(n) })
+  }
+
+  scheme
 }

@@ -79,6 +79,19 @@ pub fn excess_at(flow: Flow, id: TableId) -> Int {
   max(load_at(flow, id) - flow.scheme.tables[id].capacity, 0)
 }
 
+// The parcels over capacity, at all the tables.
+pub fn excess(flow: Flow) -> Int {
+  claim result == census.excess(flow.scheme)
+
+  flow.scheme.tables.keys().sum(id => excess_at(flow, id))
+}
+
+pub fn is_in_use(flow: Flow, id: TableId) -> Bool {
+  claim result == census.is_in_use(flow.scheme, id) by { adding_up.uses_agree(flow, id) }
+
+  flow.streams.any(it => it.route.visits(id))
+}
+
 pub fn load_in_bin(flow: Flow, id: TableId, bin: Int) -> Int {
   claim result == census.load_in_bin(flow.scheme, id, bin) by {
     adding_up.bin_loads_agree(flow, id, bin)
