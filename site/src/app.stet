@@ -6,6 +6,7 @@ import ./state/desk
 import ./state/keys
 import ./state/row_order
 import ./views/masthead { Masthead }
+import ./views/plan_preview { PlanPreview }
 import ./views/sidebar { Sidebar }
 import ./views/summary { Summary }
 import ./views/workspace { Workspace }
@@ -29,6 +30,7 @@ view Page() {
       <Workspace/>
       <Sidebar/>
     </main>
+    <PlanPreview/>
     <dialog.ConfirmDialog/>
     <toasts.ToastList/>
     <tooltips.Tooltips/>

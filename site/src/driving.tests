@@ -22,3 +22,8 @@ pub fn set_label(tab: BrowserTab, bin: Int, label: Str) {
   tab.type("Label of bin {bin}", label)
   tab.press("enter")
 }
+
+pub fn open_preview(tab: BrowserTab) {
+  tab.click("Plan the floor")
+  expect test_tabs.becomes_true(10s, () => tab.count(css(".preview .working")) == 0)
+}

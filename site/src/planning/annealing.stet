@@ -62,7 +62,8 @@ fn draw_move(rewiring: Rewiring, edit dice: Dice) -> Move {
   }
 }
 
-// Park and Miller's generator. Unlike `random`, it needs no 64-bit numbers, which are slow in a page.
+// Park and Miller's generator. Unlike `random`, it needs no 64-bit numbers, which are slow in a
+// page.
 type Dice { state: Int = 1 }
 
 const dice_modulus = 2_147_483_647

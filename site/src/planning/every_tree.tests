@@ -27,10 +27,7 @@ pub fn with_capacity(take floor: Floor, capacity: Int) -> Floor {
 
 // A truck serves each area from 1 up, and the tables are all alike.
 pub fn even_floor(tables: Size, room: Room, trucks: Size, parcels: fn(Int) -> Int) -> Floor {
-  Floor {
-    tables: List.filled(tables, room),
-    parcels: List.filled_by(trucks, i => parcels(i + 1)),
-  }
+  Floor { tables: List.filled(tables, room), parcels: List.filled_by(trucks, i => parcels(i + 1)) }
 }
 
 // It's none if a table has too few bins for the tree, or can't be reached from the intake.

@@ -107,6 +107,10 @@ pub fn load_on(flow: Flow, id: TruckId) -> Int {
   parcels_where(flow, it => it.route.truck() == id)
 }
 
+pub fn gets_codes(flow: Flow, id: TruckId) -> Bool {
+  flow.streams.any(it => it.route.truck() == id)
+}
+
 // How many parcels are handled once, twice and so on, leaving out those that loop.
 pub fn parcels_by_handlings(flow: Flow) -> List<(Int, Int)> {
   claim every row in result { row.1 == census.parcels_handled(flow.scheme, row.0) } by {

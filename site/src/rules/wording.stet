@@ -1,11 +1,14 @@
-// Puts routes, problems and suggestions into sentences.
+// Puts routes, problems, suggestions and plans into sentences.
 import ./codes { Range }
+import ./flow { Flow }
 import ./notation
+import ./plans { Refusal }
 import ./problems { Problem }
 import ./relabeling { Relabeling }
 import ./route { Route }
 import ./scheme { Place, Scheme }
 import ./shortcuts { Mail }
+import ./tally
 
 pub fn counted(count: Int, noun: Str) -> Text {
   "{count.with_commas()} {noun}{if count == 1 { "" } else { "s" }}"
@@ -79,4 +82,29 @@ pub fn instruction(scheme: Scheme, step: Relabeling) -> Text {
 pub fn displacement(scheme: Scheme, mail: Mail) -> Text {
   truck = "{scheme.name_of(:truck(mail.truck))} ({counted(mail.parcels, "parcel")})"
   "The table is full, so {truck} gives up its direct bin and is sorted at another table."
+}
+
+// A warning for a planned flow that overloads at least one table.
+pub fn overloads(flow: Flow) -> Text {
+  tables =
+    flow.scheme.tables.map((id, it) => (it.name, tally.excess_at(flow, id))).filter(it => it.1 > 0)
+  excess = counted(tally.excess(flow), "parcel")
+  if tables.size == 1 { return "{tables[0].0} would be over capacity, by {excess}." }
+  shares = tables.map(((name, parcels)) => "{name} by {parcels.with_commas()}").join(", ")
+  "{tables.size} tables would be over capacity, by {excess} in all: {shares}."
+}
+
+pub fn refusal(scheme: Scheme, reason: Refusal) -> Text {
+  match reason {
+    :nothing_served =>
+      "No truck serves any code yet. Add a truck, and give it the codes that it serves."
+    :too_few_bins(count) => {
+      intake = scheme.tables[scheme.intake]
+      needed = "{counted(count, "more bin")} {if count == 1 { "is" } else { "are" }} needed"
+      elsewhere = if intake.bins.is_empty() { "" } else { " or any table that already has bins" }
+      "The bins are too few to give each truck one. {needed}, at {intake.name}{elsewhere}."
+    }
+    :no_better =>
+      "Nothing better than today's scheme was found, and it has no mistakes that a plan could mend."
+  }
 }

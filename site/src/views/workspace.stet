@@ -4,6 +4,7 @@ import widgets/tabs
 import ../rules/scheme { Truck }
 import ../state/desk
 import ../state/navigation { Tab }
+import ../state/planner
 import ../state/selection
 import ./bin_cards { BinCards }
 import ./diagram { Diagram }
@@ -29,6 +30,9 @@ pub view Workspace() {
         <button class="small" on.click={add_table()}><Icon name={icons.plus}/>"Add a table"</button>
         <button class="small" on.click={add_truck()}>
           <Icon name={icons.truck}/>"Add a truck"
+        </button>
+        <button class="small primary" on.click={planner.plan_the_floor()}>
+          <Icon name={icons.wand_sparkles}/>"Plan the floor"
         </button>
       </div>
     </header>

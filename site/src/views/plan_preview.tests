@@ -1,0 +1,141 @@
+import json
+import test_tabs { BrowserTab, css, open_tab, role }
+import ../driving { labels, open_preview, open_with, totals }
+import ../rules/examples
+import ../rules/samples
+import ../rules/scheme { Scheme }
+
+with test_tabs
+
+const nothing_better =
+  "Nothing better than today's scheme was found, and it has no mistakes that a plan could mend."
+
+fn texts(tab: BrowserTab, selector: Str) -> List<Text> { tab.texts(css(".preview {selector}")) }
+
+fn reason(tab: BrowserTab) -> Text {
+  expect not tab.is_visible("Apply")
+  texts(tab, ".reason")[0]
+}
+
+fn saved(tab: BrowserTab) -> Scheme? { json.try_decode<Scheme>(try tab.stored(:unsent, "scheme")) }
+
+test "December's plan is previewed, applied, and taken back by one Undo" {
+  set_time_limit(120s)
+  tab = open_tab("/")
+  open_preview(tab)
+  expect texts(tab, ".handlings") == ["56,000 → 36,580 handlings a shift"]
+  expect texts(tab, ".left-out") == ["2 tables aren't needed: Central, West"]
+  expect texts(tab, "tbody td").chunks(4).map(row => row.join(" ")) == [
+    "Intake 30,000 24,000 24,000", "East 10,000 11,800 8,690", "Central 8,000 5,900 0",
+    "West 8,000 6,300 0", "Northeast 10,000 8,000 3,890",
+  ]
+  expect texts(tab, ".danger") == ["11,800"] and texts(tab, ".alert").is_empty()
+  expect texts(tab, "h3") == ["13 bins to relabel"] and texts(tab, ".steps li").size == 13
+  expect texts(tab, ".steps li")[..2] == [
+    "Intake, bin 1: 000–069, 150–399, 700–888 to the East table",
+    "Intake, bin 2: 070–149 to the New York truck",
+  ]
+  expect texts(tab, ".steps li").has("West, bin 2: spare") and saved(tab) is none
+
+  tab.click("Apply")
+  expect totals(tab)[..4] == ["100,000 codes", "0 codes", "0 codes", "0 codes"]
+  expect tab.is_visible("36,580 handlings") and tab.count(css(".preview")) == 0
+  expect tab.is_visible("Problems (0)") and tab.is_visible("Suggestions (0)")
+  expect labels(tab, "Intake") == ["000–069, 150–399", "700–888", "070–149", "400–699", "889–999"]
+
+  open_preview(tab)
+  expect reason(tab) == nothing_better
+  tab.click("Close")
+  tab.click("Undo")
+  expect saved(tab) == examples.december() and tab.is_disabled("Undo")
+}
+
+test "a plan that overloads says by how much, and can still be applied" {
+  tab = open_with(samples.december_at(5000))
+  open_preview(tab)
+  expect texts(tab, ".alert")
+    == ["2 tables would be over capacity, by 2,590 parcels in all: East by 1,790, Central by 800."]
+  tab.click("Apply")
+  expect tab.is_visible("36,590 handlings") and tab.count(css(".overloaded")) == 2
+}
+
+test "the intake's overload is warned of too" {
+  var scheme = examples.december()
+  scheme.set_capacity(scheme.intake, 23_999)
+  tab = open_with(scheme)
+  open_preview(tab)
+  expect texts(tab, ".alert") == ["Intake would be over capacity, by 1 parcel."]
+}
+
+test "the preview says why there's no plan" {
+  var binless = samples.december_with_just_east()
+  for _ in 0..4 { binless.remove_bin(binless.intake, 0) }
+  (scheme, expected) = each(
+    (Scheme(), "No truck serves any code yet. Add a truck, and give it the codes that it serves."),
+    (
+      samples.december_with_just_east(),
+      "The bins are too few to give each truck one. 2 more bins are needed, at Intake or any table that already has bins.",
+    ),
+    (binless, "The bins are too few to give each truck one. 6 more bins are needed, at Intake."),
+  )
+  tab = open_with(scheme)
+  open_preview(tab)
+  expect reason(tab) == expected
+}
+
+test "the preview lists the trucks with no codes, and the codes with no truck" {
+  tab = open_with(samples.with_a_hub())
+  open_preview(tab)
+  expect texts(tab, ".left-out")
+    == ["1 truck gets no codes: Relief", "No truck serves these codes: 900–999 (100 parcels)"]
+  tab.click("Apply")
+  expect tab.texts(css(".problems p")) == ["900–999 No bin at Intake has it."]
+  open_preview(tab)
+  expect reason(tab) == nothing_better
+}
+
+test "closing the preview changes nothing" {
+  tab = open_tab("/")
+  open_preview(tab)
+  if each(true, false) { tab.click("Close") } else { tab.press("escape") }
+  expect tab.count(css(".preview")) == 0 and tab.is_disabled("Undo") and saved(tab) is none
+}
+
+test "the page's shortcuts don't reach behind the preview" {
+  tab = open_tab("/")
+  tab.click("Add a table")
+  open_preview(tab)
+  tab.press("ctrl+z")
+  expect tab.is_visible("Apply") and tab.count(css(".table-card")) == 6
+  tab.press("escape")
+  expect tab.count(css(".preview")) == 0 and tab.count(css(".editor")) == 1
+}
+
+test "a plan can't be applied once another tab has changed the scheme" {
+  set_time_limit(120s)
+  (first, second) = (open_tab("/"), open_tab("/"))
+  open_preview(first)
+  second.click(role(:tab, "Volumes"))
+  second.type("Parcels for 100–102", "100")
+  second.press("enter")
+  expect reason(first) == "The scheme has changed since this was worked out, so it's out of date."
+
+  first.click("Plan again")
+  expect test_tabs.becomes_true(10s, () => first.is_visible("Apply"))
+  first.click("Apply")
+  expect saved(first)?.volumes[3].parcels == 100 and totals(second)[0] == "100,000 codes"
+
+  first.press_in("Edit Intake table", "enter")
+  first.type(role(:field, "Capacity"), "1,000")
+  first.click("Done")
+  expect first.is_visible("Problems (0)") and first.count(css(".all-clear")) == 0
+  expect first.texts(css(".overloads .alert")) == ["Intake is overloaded, by 19,500 parcels."]
+}
+
+test "a field that has just been typed in is part of the plan" {
+  tab = open_tab("/")
+  tab.press_in("Edit Intake table", "enter")
+  tab.type(role(:field, "Capacity"), "1,000")
+  open_preview(tab)
+  expect texts(tab, ".alert") == ["Intake would be over capacity, by 23,000 parcels."]
+}
