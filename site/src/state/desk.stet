@@ -4,6 +4,7 @@ import extra/undo
 import ../drawing/layout { Layout }
 import ../rules/examples
 import ../rules/flow { Flow }
+import ../rules/plans { Plan }
 import ../rules/problems { find }
 import ../rules/scheme { Scheme, TableId }
 import ../rules/suggestions { suggest }
@@ -12,6 +13,9 @@ var history = undo.History<Scheme>.new(max_steps: 200)
 
 // Goes up whenever a table's id and a bin's number may have come to mean another bin, or none.
 pub var numbering = 0
+
+// Goes up when the whole floor is laid out afresh, by opening a scheme or applying a plan.
+pub var fresh_starts = 0
 
 // Earlier versions of the page saved here. What they left stands in until the next save.
 live saved_earlier = storage.slot("scheme", examples.december())
@@ -56,6 +60,14 @@ fn has_fewer_bins(changed: Scheme, id: TableId, count: Int) -> Bool {
 pub fn replace_scheme(replacement: Scheme) {
   change(it => it = replacement)
   @numbering += 1
+  @fresh_starts += 1
+}
+
+// Returns false, and does nothing, if the scheme has changed since the plan was made.
+pub fn apply_plan(plan: Plan) -> Bool {
+  is_applied = change(it => plan.apply_to(edit it))
+  if is_applied { @fresh_starts += 1 }
+  is_applied
 }
 
 pub fn undo_change() {

@@ -1,4 +1,5 @@
-// The plan that's being previewed. It's worked out only when it's asked for, so editing is no slower.
+// The plan that's being previewed. It's worked out only when it's asked for, so editing is no
+// slower.
 import ../rules/plans { Plan, Refusal }
 import ../rules/scheme { Scheme }
 import ./desk
@@ -28,7 +29,7 @@ pub action plan_the_floor() {
 
 // Returns false if the scheme has changed since the plan was made.
 pub fn apply(plan: Plan) -> Bool {
-  is_applied = desk.change(it => plan.apply_to(edit it))
+  is_applied = desk.apply_plan(plan)
   if is_applied { close() }
   is_applied
 }

@@ -46,3 +46,8 @@ svg { display: block; width: 100%; height: 100%; padding-bottom: 24px; user-sele
 @media (width < 900px) {
   .floor { flex: none; height: min(80vw, 70dvh); }
 }
+
+/* Paper can't be panned, so it gets the whole floor. */
+@media print {
+  .floor :global(.zoomable-picture) { scale: none !important; translate: none !important; }
+}

@@ -1,5 +1,8 @@
 // The floor: tables on the left, trucks on the right, and the wires between them.
+import page
 import extra/zoomable { Zoomable }
+import extra/zoomable/zoom { Zoom }
+import ../drawing/framing { Frame }
 import ../drawing/layout { Wire }
 import ../drawing/paths
 import ../rules/route { Stop }
@@ -10,11 +13,45 @@ import ../state/wiring
 import ./table_card { TableCard }
 import ./truck_card { TruckCard }
 
+// This is the padding that diagram.css puts below the picture.
+const button_room = 24.0
+
 pub view Diagram() {
+  var frame: Frame? = none
+  var view_now = Zoom()
+  var view_at_opening = Zoom()
   live bounds = desk.layout.bounds
+  live intake = desk.layout.boxes[:table(desk.scheme.intake)]
+  live opening = @frame.map(it => framing.opening_zoom(@bounds, @intake, it)) else Zoom()
+
+  task measure {
+    run while framing.is_large(@bounds)
+
+    await page.watch_rect(".floor", found => if found is some(box) and box.height > button_room {
+      @frame = Frame { width: box.width, height: box.height - button_room, margin: button_room }
+    })
+  }
+
+  // The view keeps up with edits and with the window, until someone zooms or pans.
+  task open_readably {
+    restart on @opening
+
+    if @view_now == @view_at_opening { (@view_now, @view_at_opening) = (@opening, @opening) }
+  }
+
+  task start_over {
+    restart on desk.fresh_starts
+
+    (@view_now, @view_at_opening) = (@opening, @opening)
+  }
 
   <div class="floor">
-    <Zoomable label="Diagram of the floor" fills={true} most={16.0}>
+    <Zoomable
+      label="Diagram of the floor"
+      fills={true}
+      zoom={edit @view_now}
+      most={max(16.0, 2.0 * @opening.scale)}
+    >
       <svg
         id="diagram"
         class.following={following.route is not none}
