@@ -3,7 +3,7 @@ import ../rules/codes { Range }
 import ../rules/flow { Flow }
 import ../rules/scheme { Truck, TruckId }
 
-// Has just the trucks that get codes, in the order that they were added.
+// Has just the trucks that get codes, in the order of their first codes.
 pub fn codes_by_truck(flow: Flow) -> List<(TruckId, List<Range>)> {
   trucks = flow.scheme.trucks
   var given = Map.of(trucks.keys(), id => (id, List<Range>())), left = List<Range>()
@@ -17,11 +17,11 @@ pub fn codes_by_truck(flow: Flow) -> List<(TruckId, List<Range>)> {
 
   // The sort is stable, so a tie goes to the truck that was added first.
   for id in trucks.keys().sorted_by(it => served_count(trucks[it])) {
-    given[id] = codes.tidied(given[id] + codes.shared(left, trucks[id].serves))
+    given[id].extend(codes.shared(left, trucks[id].serves))
     left = codes.without(left, trucks[id].serves)
   }
 
-  given.into_list().filter(((_, ranges)) => not ranges.is_empty())
+  given.map((id, ranges) => (id, codes.tidied(ranges))).filter(it => not it.1.is_empty()).sorted_by(it => it.1[0].first)
 }
 
 // In a file, a truck's ranges may overlap.

@@ -28,6 +28,11 @@ test "December's busiest trucks go direct, and a wire that's still wanted stays 
   expect bins_at(drafted, 3) == ["", "", ""] and bins_at(drafted, 4) == ["", "", ""]
 }
 
+test "among plans that tie, neighboring areas share a table" {
+  expect bins_at(draft(Flow(samples.unwired([3; 4], 10_000, 9, n => 100 + n))), 1)
+    == ["001–003 to Table 1", "004–006 to Table 2", "007–009 to Table 3"]
+}
+
 test "a delivered code keeps its truck, and another goes to the first of those that serve fewest" {
   expect bins_at(draft(Flow(samples.with_a_hub())), 1)
     == ["000–599, 605, 610–899 to Hub", "600–604, 606–609 to Chicago", "", ""]

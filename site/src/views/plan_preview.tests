@@ -54,7 +54,7 @@ test "a plan that overloads says by how much, and can still be applied" {
   tab = open_with(samples.december_at(5000))
   open_preview(tab)
   expect texts(tab, ".alert")
-    == ["2 tables would be over capacity, by 2,590 parcels in all: East by 1,790, Central by 800."]
+    == ["2 tables would be over capacity, by 2,590 parcels in all: East by 800, Central by 1,790."]
   tab.click("Apply")
   expect tab.is_visible("36,590 handlings") and tab.count(css(".overloaded")) == 2
 }
