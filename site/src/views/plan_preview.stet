@@ -53,6 +53,7 @@ view Proposal(plan: Plan) {
     <p class="alert warning">{wording.overloads(plan.after)}</p>
   }
   <LeftOut plan={plan}/>
+  <h3>"Parcels at each table"</h3>
   <Loads plan={plan}/>
   <h3>"{counted(@steps.size, "bin")} to relabel"</h3>
   <ul class="steps">
@@ -101,8 +102,8 @@ view Loads(plan: Plan) {
   live columns = [
     data_table.column("name", "Table"),
     data_table.column("capacity", "Capacity", numeric: true),
-    data_table.column("before", "Parcels now", numeric: true),
-    data_table.column("after", "With the plan", numeric: true),
+    data_table.column("before", "Now", numeric: true),
+    data_table.column("after", "Planned", numeric: true),
   ]
   live loads = plan.after.scheme.tables.map((id, it) => Load {
     name: it.name,

@@ -30,7 +30,7 @@ test "December's plan is previewed, applied, and taken back by one Undo" {
     "West 8,000 6,300 0", "Northeast 10,000 8,000 3,890",
   ]
   expect texts(tab, ".danger") == ["11,800"] and texts(tab, ".alert").is_empty()
-  expect texts(tab, "h3") == ["13 bins to relabel"] and texts(tab, ".steps li").size == 13
+  expect texts(tab, "h3")[1] == "13 bins to relabel" and texts(tab, ".steps li").size == 13
   expect texts(tab, ".steps li")[..2] == [
     "Intake, bin 1: 000–069, 150–399, 700–888 to the East table",
     "Intake, bin 2: 070–149 to the New York truck",
@@ -138,4 +138,23 @@ test "a field that has just been typed in is part of the plan" {
   tab.type(role(:field, "Capacity"), "1,000")
   open_preview(tab)
   expect texts(tab, ".alert") == ["Intake would be over capacity, by 23,000 parcels."]
+}
+
+test "the preview fits a phone, with every column in sight" {
+  tab = open_tab("/")
+  tab.resize(390, 800)
+  open_preview(tab)
+  (last, body) = (
+    tab.bounding_box(css(".preview tbody tr:first-child td:last-child")),
+    tab.bounding_box(css(".preview")),
+  )
+  expect last.x + last.width <= body.x + body.width <= 390.0
+  expect tab.bounding_box("Apply").y < 780.0
+}
+
+test "a large floor that's short of capacity is planned too" {
+  set_time_limit(120s)
+  tab = open_with(samples.unwired([5; 30], 68_000, 100, n => n * n))
+  open_preview(tab)
+  expect texts(tab, ".alert") == ["Intake would be over capacity, by 270,350 parcels."]
 }
