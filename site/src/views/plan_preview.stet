@@ -100,10 +100,10 @@ Load is fields.Fields
 view Loads(plan: Plan) {
   var query = Query { page_size: 100 }
   live columns = [
-    data_table.column("name", "Table"),
-    data_table.column("capacity", "Capacity", numeric: true),
-    data_table.column("before", "Now", numeric: true),
-    data_table.column("after", "Planned", numeric: true),
+    data_table.column("name", "Table", sortable: false),
+    data_table.column("capacity", "Capacity", sortable: false, numeric: true),
+    data_table.column("before", "Now", sortable: false, numeric: true),
+    data_table.column("after", "Planned", sortable: false, numeric: true),
   ]
   live loads = plan.after.scheme.tables.map((id, it) => Load {
     name: it.name,

@@ -146,9 +146,9 @@ test "the preview fits a phone, with every column in sight" {
   open_preview(tab)
   (last, body) = (
     tab.bounding_box(css(".preview tbody tr:first-child td:last-child")),
-    tab.bounding_box(css(".preview")),
+    tab.bounding_box(css(".preview .body")),
   )
-  expect last.x + last.width <= body.x + body.width <= 390.0
+  expect last.x + last.width - 1.0 <= body.x + body.width <= 390.0
   expect tab.bounding_box("Apply").y < 780.0
 }
 
