@@ -20,8 +20,8 @@ const cooling = 0.87
 
 // The work is counted in moves and not in time, so that every machine finds the same tree.
 const least_moves_a_round = 100_000
-const moves_a_node = 5000
-const most_moves_a_round = 800_000
+const moves_a_node = 4000
+const most_moves_a_round = 620_000
 
 // Returns the best tree that it comes across, which is never worse than `start`.
 pub fn improved(floor: Floor, start: Tree) -> Tree {
@@ -62,19 +62,22 @@ fn draw_move(rewiring: Rewiring, edit dice: Dice) -> Move {
   }
 }
 
-// Park and Miller's generator. Unlike `random`, it needs no 64-bit numbers, which are slow in a
-// page.
-type Dice { state: Int = 1 }
+// Marsaglia's xorshift. Unlike `random`, it needs no 64-bit numbers, which are slow in a page.
+type Dice { state: u32 = 2_463_534_242 }
 
-const dice_modulus = 2_147_483_647
+const dice_sides = 1 << 30
 
-fn Dice.below(edit self, count: Int) -> Int {
-  @state = @state * 48_271 % dice_modulus
-  @state % count
+fn Dice.roll(edit self) -> Int {
+  @state ^= @state <<% 13
+  @state ^= @state >> 17
+  @state ^= @state <<% 5
+  Int(@state >> 2)
 }
+
+fn Dice.below(edit self, count: Int) -> Int { @roll() % count }
 
 // A number from 0 to 1.
 fn Dice.mostly_small(edit self) -> F64 {
-  fraction = F64(@below(dice_modulus)) / F64(dice_modulus)
+  fraction = F64(@roll()) / F64(dice_sides)
   fraction * fraction
 }
