@@ -27,7 +27,8 @@ pub fn opening_zoom(bounds: Box, intake: Box, frame: Frame) -> Zoom {
   fit = frame.fit(bounds)
   if not is_large(bounds) or fit >= least_readable { return Zoom() }
 
-  // All of these are measured from the middle of the diagram. (x, y) goes in the middle of the view.
+  // All of these are measured from the middle of the diagram. (x, y) goes in the middle of the
+  // view.
   left = F64(intake.x - bounds.x - clearance) - F64(bounds.width) / 2.0
   top = F64(intake.y - bounds.y - clearance) - F64(bounds.height) / 2.0
   whole_height = frame.height + frame.margin

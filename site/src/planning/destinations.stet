@@ -21,7 +21,10 @@ pub fn codes_by_truck(flow: Flow) -> List<(TruckId, List<Range>)> {
     left = codes.without(left, trucks[id].serves)
   }
 
-  given.map((id, ranges) => (id, codes.tidied(ranges))).filter(it => not it.1.is_empty()).sorted_by(it => it.1[0].first)
+  given
+    .map((id, ranges) => (id, codes.tidied(ranges)))
+    .filter(it => not it.1.is_empty())
+    .sorted_by(it => it.1[0].first)
 }
 
 // In a file, a truck's ranges may overlap.

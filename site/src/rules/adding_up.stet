@@ -72,6 +72,26 @@ pub proof fn uses_agree(flow: Flow, id: TableId) {
   }
 }
 
+pub proof fn boardings_agree(flow: Flow, id: TruckId) {
+  claim census.gets_codes(flow.scheme, id) == flow.streams.any(it => it.route.truck() == id)
+
+  prove every stream in flow.streams {
+    every code in stream.range.first..=stream.range.last {
+      boards(flow.scheme, code, id) == (stream.route.truck() == id)
+    }
+  } by {
+    fate.boards_only_the_truck_of_its_route(flow.scheme, code, stream.route)
+  }
+
+  prove every stream in flow.streams {
+    boards(flow.scheme, stream.range.first, id) == (stream.route.truck() == id)
+  }
+
+  prove every code in 0..code_count { flow.streams.any(it => it.range.has(code)) } by {
+    flow.has_a_stream(code)
+  }
+}
+
 pub proof fn bin_loads_agree(flow: Flow, id: TableId, bin: Int) {
   claim census.load_in_bin(flow.scheme, id, bin)
     == parcels_of_streams(flow.streams, it => it.route.stops.has(Stop { table: id, bin }))

@@ -43,6 +43,10 @@ pub spec fn load_on(scheme: Scheme, id: TruckId) -> Int {
   parcels_of_codes(scheme, code => boards(scheme, code, id))
 }
 
+pub spec fn gets_codes(scheme: Scheme, id: TruckId) -> Bool {
+  any code in 0..code_count { boards(scheme, code, id) }
+}
+
 pub spec fn handlings(scheme: Scheme) -> Int {
   range_list(0, code_count)
     .sum(code => times_handled(scheme, code) * parcels_for(scheme.volumes, code))

@@ -92,6 +92,10 @@ pub proof fn does_no_harm(plan: Plan, code: Code, truck: TruckId) {
     boards(plan.after.scheme, code, truck)
   }
 
+  prove if belongs_on(plan.before.scheme, truck, code) {
+    belongs_on(plan.after.scheme, truck, code) and soundness.is_served(plan.after.scheme, code)
+  }
+
   plan.after.has_a_stream(code)
   stream = plan.after.streams.first_where(it => it.range.has(code)) else return
   fate.has_only_the_verdict_of_its_route(plan.after.scheme, code, stream.route)

@@ -108,6 +108,8 @@ pub fn load_on(flow: Flow, id: TruckId) -> Int {
 }
 
 pub fn gets_codes(flow: Flow, id: TruckId) -> Bool {
+  claim result == census.gets_codes(flow.scheme, id) by { adding_up.boardings_agree(flow, id) }
+
   flow.streams.any(it => it.route.truck() == id)
 }
 
