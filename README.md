@@ -1,6 +1,6 @@
 # Holiday Mail Sort Scheme
 
-A page for planning a mail center's temporary sorting tables. You label each table's bins with ranges of postal codes, and wire each bin to another table or to a truck. The page follows all 100,000 codes, finds those that go nowhere, circle back or board the wrong truck, shows each table's workload, and suggests which busy ranges deserve a direct bin.
+A page for planning a mail center's temporary sorting tables. You label each table's bins with ranges of postal codes, and wire each bin to another table or to a truck. The page follows all 100,000 codes, finds those that go nowhere, circle back or board the wrong truck, shows each table's workload, and suggests which busy ranges deserve a direct bin. It can also plan every label and wire for you.
 
 It has no server, and keeps your scheme in the browser. It's written in Stet, whose pages are experimental, and it has only been tried in Chromium.
 
@@ -17,6 +17,7 @@ It opens on an example that has one mistake of each kind, and an overloaded tabl
 - **Drag from a bin's ring** to wire it, or click the ring and then the place, or choose in the editor.
 - **Follow a code** by typing it, or by clicking a problem or the ribbon along the top.
 - **Problems** lists what's wrong. **Suggestions** says what a direct bin would save, and which bins to relabel.
+- **Plan the floor** works out every label and wire from the tables, trucks and volumes, and previews them. Nothing changes until Apply, and one Undo takes it all back.
 - The other tabs have the **workload**, the expected **volumes** (which can be imported from CSV), an account of **every code**, and **bin cards** to print.
 - **Undo**, or Ctrl+Z outside a text field, takes back a change, and **Download** saves the scheme as a file.
 
@@ -50,7 +51,7 @@ Its other rules and limits:
 - Names are compared without their capitals, or spaces at their ends, and a run of spaces of any kind counts as one. A name that's taken is refused, and an added table or truck gets one that isn't. A table and a truck may share a name.
 - A saved scheme or a file that has twin names still opens. The first keeps its name, and each later one gets a space and the lowest number, from 2, that makes a name that no other of its kind has.
 - When there are no problems, the Problems panel names any overloaded tables in place of celebrating. They aren't counted as problems.
-- A floor that's too large to read whole opens at full size, with the intake in view. It stays that way through edits until you zoom or pan, and starts over when a scheme is opened or a plan applied.
+- A floor that's too large to read whole opens at full size, with the intake in view. It stays that way through edits until you zoom or pan, and starts over when a scheme is opened, a plan is applied or you come back to the Floor tab. **Show all** fits it in the frame, and so does a printout. A floor about the example's size always opens whole, even on a phone.
 - Text that can't be read changes nothing, and if its field goes away, a warning quotes it.
 - When a click saves a field, the volumes and the workload keep their order until the click is over, so it lands on the row that was pressed. The volumes also keep it while you click from field to field, and are sorted again at Enter, Tab or any other click.
 - On the "Every code" tab, a click that saves a label can miss, if the new label adds or removes a row above it.
@@ -62,8 +63,10 @@ Its other rules and limits:
 - Each truck that gets codes has exactly one bin, even if no parcels are expected. Each table in use, except the intake, is fed by exactly one bin. A label has just the codes that pass through its bin, and every other bin is spare.
 - Unlike a suggestion, a plan relabels undelivered and overlapping codes too, and it may overload a table, with a warning.
 - The better plan has fewer parcels over capacity, summed over the tables, then fewer handlings, and then fewer tables in use. A table is in use if any code reaches it.
-- **The plan is the best possible** on a floor of up to five tables and eight trucks, and on any floor where each table could handle all the parcels. **Elsewhere it may fall short,** and overload a table when some other plan wouldn't.
-- The same scheme always gets the same plan.
+- **The plan is the best possible** on a floor of up to five tables and eight trucks, and on any floor where each table could handle all the parcels. **Elsewhere it may fall short,** with more handlings than it needs, or an overload that some other plan would avoid. There it's the best of up to three million trials. On made-up floors of 30 tables and 100 trucks, that avoided every overload when each table had 1% to spare, and about half the time left a few parcels over when they had nothing to spare.
+- The same scheme always gets the same plan. Among plans that tie, it keeps neighboring codes at one table where the capacities make that easy, and a bin keeps its wire if that's still wanted. It doesn't seek the fewest relabelings.
+- Planning 30 tables and 100 trucks takes up to about two seconds, during which the page waits.
+- If another tab changes the scheme, an open preview is withdrawn, and offers to plan again.
 - No plan is offered if no truck serves any code, or the bins are too few. Nor is one that's no better than today's scheme, if that has no problems except unassigned codes that no truck serves.
 
 ## What's proved
@@ -97,32 +100,44 @@ These hold for every scheme. They're about the values that the page is given to 
 - Doing its relabelings gives the scheme that was checked. None is needless, and no bin is named twice.
 - Applying it gives that scheme too, with that saving. If the scheme has changed since the suggestion was made, nothing is applied.
 
+**Plans**
+
+- After a plan, every code that a truck serves is delivered, every other is unassigned, and no two bins at a table share a code.
+- A plan changes only labels and wires, and a code that's delivered today keeps its truck.
+- Those two rules are checked on every plan, and one that failed would be an error and not an offer. What's proved is that the checks accept just the plans that keep them, and that every plan has passed. The search that drafts it isn't proved.
+- A plan that's offered is better than today's scheme, unless that has a problem other than unassigned codes that no truck serves.
+- The handlings, loads, parcels over capacity, unneeded tables, trucks with no codes and unserved codes are worked out truly from a scheme. That the preview shows each from the right scheme is only tested.
+- Doing a plan's relabelings gives the scheme that was checked, and so does Apply. If the scheme has changed since the plan was made, nothing is applied.
+
 **Editing**
 
 - No wire leads to a table or a truck that isn't there.
-- No two tables have the same name, and no two trucks do, after any edit or in any scheme that's opened. Which names count as the same rests on Stet's `unicode.name_key`.
+- No two tables have the same name, and no two trucks do, after any edit or in any scheme that's opened. Which names count as the same rests on Stet's `unicode.name_key` and `unicode.words`.
 
 ## What's only tested
 
 - That suggestions are found at all, and that a card's heading names the mail that really moves, and the mail that gives up its bin.
+- That a plan is the best possible. Both exact searches are compared with trying every tree, on generated floors of five tables and up to eight trucks. On larger floors there are only the ticket's cases, and a few that are built to have a plan with no overload.
+- Which truck a plan gives an undelivered code, that each truck and table has one bin with just its codes, that a plan is refused only for the reason given, and how many bins are lacking.
 - The wording. A test follows the written relabelings from their words alone.
 - The order of the problems, and which table and bins each is shown at.
 - Reading and writing ranges, CSV files and saved schemes, and that each edit changes what it should.
 - That a name is refused only if it's taken, which number a twin gets, and that the rest of its scheme opens as it was.
-- The layout, in which no cards overlap and no wire crosses a card.
+- The layout, in which no cards overlap and no wire crosses a card, and the size that it opens at.
 - All that the page shows and does, including that it draws every row and problem and saves what Apply gives it, and dragging, undo, files, printing and two tabs at once. The largest scheme in the tests has 31 tables, 100 trucks and 1,000 volumes.
 
 The routes, rows, totals, loads, problems and suggestions are also compared with a slow model that walks one code at a time, which would catch a slip in the definitions above. It runs on generated schemes of five tables, whose labels lie at the lowest codes, at the highest, around the edge of a three-digit area, or across all 100,000.
 
-No test kills the browser, or splits a printout into sheets. Both were tried by hand. So was a forecast of 41,700 codes with 100 trucks whose areas are scattered, for which working out the suggestions takes a few seconds.
+No test kills the browser, or splits a printout into sheets. Both were tried by hand. So was a forecast of 41,700 codes with 100 trucks whose areas are scattered, for which working out the suggestions takes a few seconds, and a plan about two.
 
 ## The code
 
 | In site/src | |
 |-|-|
-| rules/ | Schemes, routes, totals and suggestions, with their claims. Start at route.stet, flow.stet and safety.stet. fate.stet, census.stet and adding_up.stet have only definitions and lemmas, and never run. |
-| drawing/ | Where the cards and wires go. |
-| state/ | The saved scheme, its history, what's selected, followed or being wired, and the order that rows keep during a click. |
+| rules/ | Schemes, routes, totals, suggestions and plans, with their claims. Start at route.stet, flow.stet, safety.stet and plans.stet. fate.stet, census.stet and adding_up.stet have only definitions and lemmas, and never run. |
+| planning/ | The search for a plan, which isn't proved. Start at drafting.stet and search.stet. |
+| drawing/ | Where the cards and wires go, and how far the diagram is zoomed when it opens. |
+| state/ | The saved scheme, its history, what's selected, followed, being wired or previewed, and the order that rows keep during a click. |
 | views/ | The markup, with a style sheet and page tests beside it. |
 
 It uses Stet's look, data_table, zoomable, undo, tabs, menus, dialog, toasts, tooltips, floating, shortcuts, uploads and icons. These parts were left out:
