@@ -66,10 +66,6 @@ pub proof fn uses_agree(flow: Flow, id: TableId) {
   prove every stream in flow.streams {
     is_handled_at(flow.scheme, stream.range.first, id) == stream.route.visits(id)
   }
-
-  prove every code in 0..code_count { flow.streams.any(it => it.range.has(code)) } by {
-    flow.has_a_stream(code)
-  }
 }
 
 pub proof fn boardings_agree(flow: Flow, id: TruckId) {
@@ -85,10 +81,6 @@ pub proof fn boardings_agree(flow: Flow, id: TruckId) {
 
   prove every stream in flow.streams {
     boards(flow.scheme, stream.range.first, id) == (stream.route.truck() == id)
-  }
-
-  prove every code in 0..code_count { flow.streams.any(it => it.range.has(code)) } by {
-    flow.has_a_stream(code)
   }
 }
 

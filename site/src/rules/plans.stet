@@ -99,5 +99,4 @@ pub proof fn does_no_harm(plan: Plan, code: Code, truck: TruckId) {
   plan.after.has_a_stream(code)
   stream = plan.after.streams.first_where(it => it.range.has(code)) else return
   fate.has_only_the_verdict_of_its_route(plan.after.scheme, code, stream.route)
-  fate.boards_only_the_truck_of_its_route(plan.after.scheme, code, stream.route)
 }

@@ -72,9 +72,7 @@ fn is_free_of_overlaps(table: Table) -> Bool {
 fn streams_end_well(flow: Flow) -> Bool {
   claim result == every code in 0..code_count { ends_well(flow.scheme, code) }
 
-  prove every code in 0..code_count { flow.streams.any(it => it.range.has(code)) } by {
-    flow.has_a_stream(code)
-  }
+  prove every code in 0..code_count { flow.streams.any(it => it.range.has(code)) }
 
   served = served_codes(flow.scheme)
   flow.streams.all(stream => stream_ends_well(flow.scheme, served, stream))
