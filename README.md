@@ -66,7 +66,7 @@ Its other rules and limits:
 - **The plan is the best possible** on a floor of up to five tables and eight trucks, and on any floor where each table could handle all the parcels. **Elsewhere it may fall short,** with more handlings than it needs, or an overload that some other plan would avoid. There it's the best of up to three million trials. On made-up floors of 30 tables and 100 trucks, that avoided every overload when each table had 1% to spare, and about half the time left a few parcels over when they had nothing to spare.
 - The same scheme always gets the same plan. Among plans that tie, it keeps neighboring codes at one table where the capacities make that easy, and a bin keeps its wire if that's still wanted. It doesn't seek the fewest relabelings.
 - Planning 30 tables and 100 trucks takes up to about two seconds, during which the page waits.
-- If another tab changes the scheme, an open preview is withdrawn, and offers to plan again.
+- If another tab changes the scheme, an open preview is withdrawn, and offers to plan again. It comes back if that change is undone.
 - No plan is offered if no truck serves any code, or the bins are too few. Nor is one that's no better than today's scheme, if that has no problems except unassigned codes that no truck serves.
 
 ## What's proved

@@ -158,3 +158,19 @@ test "a large floor that's short of capacity is planned too" {
   open_preview(tab)
   expect texts(tab, ".alert") == ["Intake would be over capacity, by 270,350 parcels."]
 }
+
+test "a double click opens the preview once, and applies it once" {
+  tab = open_tab("/")
+  tab.resize(1440, 900)
+
+  // Asking for a size moves the test to Chromium, where the second click lands on the dialog.
+  expect tab.bounding_box("Plan the floor").width > 0.0
+  tab.double_click("Plan the floor")
+  expect test_tabs.becomes_true(10s, () => tab.is_visible("Apply"))
+  test_tabs.wait(1s)
+  tab.double_click("Apply")
+  expect tab.is_visible("36,580 handlings") and tab.count(css(".preview, .editor")) == 0
+  test_tabs.wait(1s)
+  tab.click("Undo")
+  expect tab.is_visible("56,000 handlings") and tab.is_disabled("Undo")
+}
