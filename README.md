@@ -32,6 +32,8 @@ It opens on an example that has one mistake of each kind, and an overloaded tabl
 7. After a plan is applied, every code that a truck serves is delivered, none loops or is misdirected, and no bins overlap.
 8. A plan changes only labels and wires, and never the truck of a code that's delivered today.
 9. Apply gives exactly the scheme and figures that were previewed. A plan made for a scheme that has since changed is never applied.
+10. Shortening a plan's labels changes no table's load, and not the count of handlings.
+11. The shorter labels are the scheme's real ones: the preview, the diagram, the editor, the bin cards and a download all have the same.
 
 Its other rules and limits:
 
@@ -39,6 +41,7 @@ Its other rules and limits:
 - Where bins overlap, the upper one gets the mail. Every figure assumes so, though a real sorter might not. So a suggestion leaves those codes alone at every table, even if their mail never reaches the overlap. The rest of that truck's mail can still get a direct bin, and the card names and counts only what moves.
 - A truck lists the codes that it serves, and any other code that boards it is misdirected. Two trucks may serve the same code.
 - A code is unassigned if no bin has it, or if its bin isn't wired.
+- The ribbon has the color of its codes' outcome, however narrow the runs are. One that isn't delivered is widened, and drawn over its neighbors.
 - A looping parcel counts once at each table on its way, so a loop makes the real workload higher than what's shown.
 - A volume is spread evenly over its codes, in whole parcels. Volumes that overlap add up.
 - A forecast is a UTF-8 file with codes, parcels and an optional note on each line, and one bad line refuses it all. A note can't be a bare number. Blank lines, and empty cells at the end of a line, are ignored. The first line that isn't blank is a heading if neither of its first two cells starts with a digit.
@@ -59,8 +62,13 @@ Its other rules and limits:
 
 ### Plans
 
-- A code that's delivered today keeps its truck. Any other goes to the truck that serves the fewest codes, among those that serve it, or on a tie to the one added first. A code that no truck serves goes on no label, so it's handled once, at the intake.
-- Each truck that gets codes has exactly one bin, even if no parcels are expected. Each table in use, except the intake, is fed by exactly one bin. A label has just the codes that pass through its bin, and every other bin is spare.
+- A code that's delivered today keeps its truck. Any other goes to the truck that serves the fewest codes, among those that serve it, or on a tie to the one added first. A code that no truck serves stays unassigned, and any parcels that are expected for it are handled once, at the intake.
+- Each truck that gets codes has exactly one bin, even if no parcels are expected. Each table in use, except the intake, is fed by exactly one bin. Every other bin is spare.
+- A label has the codes that its bin's trucks get, and is then shortened. At every table, including the intake, two successive ranges are joined across the gap between them if no parcel for the gap's codes is expected at that table. Each gap is filled whole or left whole, and a label never grows past its first or last code. So a label may have codes that don't pass through its bin, or that no truck serves.
+- **Rule 7 outranks that,** so two kinds of gap are left, though no parcel is expected:
+  - One with a code that's on another bin at that table, since the two bins would overlap.
+  - One on a truck's bin whose codes can reach that table, since they would be misdirected. No truck serves such codes, and no parcel is expected for them anywhere. The tables on the way still join across them, so they end up unassigned at the truck's table.
+- Shorter labels don't make a plan better, so none is offered for their sake alone. Labels that are typed, opened from a file or written by a suggestion aren't shortened.
 - Unlike a suggestion, a plan relabels undelivered and overlapping codes too, and it may overload a table, with a warning.
 - The better plan has fewer parcels over capacity, summed over the tables, then fewer handlings, and then fewer tables in use. A table is in use if any code reaches it.
 - **The plan is the best possible** on a floor of up to five tables and eight trucks, and on any floor where each table could handle all the parcels. **Elsewhere it may fall short,** with more handlings than it needs, or an overload that some other plan would avoid. There it's the best of up to three million trials. On made-up floors of 30 tables and 100 trucks, that avoided every overload when each table had 1% to spare, and about half the time left a few parcels over when they had nothing to spare.
