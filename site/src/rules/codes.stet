@@ -97,6 +97,11 @@ pub fn without(ranges: [Range], removed: [Range]) -> List<Range> {
   tidied(shared(ranges, all_but(removed)))
 }
 
+// The codes that are missing between the first and the last, with a range for each whole gap.
+pub fn gaps_in(ranges: [Range]) -> List<Range> {
+  all_but(ranges).filter(gap => gap.first > 0 and gap.last < last_code)
+}
+
 fn all_but(ranges: [Range]) -> List<Range> {
   claim every code in 0..code_count { covers(result, code) != covers(ranges, code) }
 

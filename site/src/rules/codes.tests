@@ -29,6 +29,13 @@ test "the first and last codes can be taken away, or be all that's left" {
   expect middle[0].code_count() == 99_998
 }
 
+test "the gaps lie between the ranges, and not before or after them" {
+  expect gaps_in([]).is_empty() and gaps_in(ranges_of([(1, 5), (6, 9)])).is_empty()
+  expect gaps_in(ranges_of([(12, 20), (1, 5), (7, 9)])) == ranges_of([(6, 6), (10, 11)])
+  expect gaps_in([Range { first: 0, last: 0 }, Range { first: 99_999, last: 99_999 }])
+    == [Range { first: 1, last: 99_998 }]
+}
+
 test "a range is steady up to the next edge" {
   ranges = [Range { first: 10, last: 19 }, Range { first: 15, last: 30 }]
   expect steady_until(ranges, 0) == 9
