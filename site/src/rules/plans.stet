@@ -8,6 +8,7 @@ import ./relabeling { Relabeling }
 import ./route { belongs_on }
 import ./safety { is_the_same_floor }
 import ./scheme { Scheme, TruckId }
+import ./shortening
 import ./soundness { is_sound, keeps_deliveries }
 import ./tally
 
@@ -34,7 +35,7 @@ spec fn ranks_above(scheme: Scheme, other: Scheme) -> Bool {
 pub fn Plan.new(before: Flow) -> Plan fails Refusal {
   claim if succeeds { identical(result.before, before) }
 
-  after = Flow(drafting.draft(before))
+  after = Flow(shortening.shortened(Flow(drafting.draft(before))))
   is_safe = safety.has_the_same_floor(before.scheme, after.scheme)
     and soundness.check(after)
     and soundness.check_deliveries(before, after)

@@ -238,6 +238,16 @@ pub fn with_a_hub() -> Scheme {
   )
 }
 
+// Intake and Side have two spare bins each. The trucks are City, Hills and Coast.
+pub fn two_tables(served: [Str], expected: [(Str, u16)]) -> Scheme {
+  spare: Bins = [("", ""), ("", "")]
+  floor(
+    [("City", served[0]), ("Hills", served[1]), ("Coast", served[2])],
+    [("Intake", spare), ("Side", spare)],
+    expected,
+  )
+}
+
 // The example, with this capacity at every table but the intake.
 pub fn december_at(capacity: Parcels) -> Scheme {
   var scheme = examples.december()

@@ -1,21 +1,12 @@
 import ../planning/drafting
 import ./notation
-import ./samples { OneOfFive, Spread, walk_slowly }
+import ./plans { Plan }
+import ./samples { OneOfFive, Spread, two_tables, walk_slowly }
 import ./scheme { Truck, TruckId }
 import ./tally
 import ./wording
 
-// Intake and Side have two spare bins each. The trucks are City, Hills and Coast.
-fn two_tables(served: [Str], expected: [(Str, u16)]) -> Scheme {
-  spare: samples.Bins = [("", ""), ("", "")]
-  samples.floor(
-    [("City", served[0]), ("Hills", served[1]), ("Coast", served[2])],
-    [("Intake", spare), ("Side", spare)],
-    expected,
-  )
-}
-
-fn planned(scheme: Scheme) -> Scheme { shortened(Flow(drafting.draft(Flow(scheme)))) }
+fn planned(scheme: Scheme) -> Scheme { Plan(Flow(scheme)).after.scheme }
 
 // Each table's bins, as "label to place".
 fn bins(scheme: Scheme) -> List<Text> {

@@ -1,9 +1,10 @@
 import json
 import test_tabs { BrowserTab, css, open_tab, role }
-import ../driving { labels, open_preview, open_with, totals }
+import ../driving { labels, open_preview, open_with, set_label, totals }
+import ../rules/codes { Range }
 import ../rules/examples
 import ../rules/samples
-import ../rules/scheme { Scheme }
+import ../rules/scheme { Scheme, TableId }
 
 with test_tabs
 
@@ -30,7 +31,7 @@ test "December's plan is previewed, applied, and taken back by one Undo" {
     "West 8,000 6,300 0", "Northeast 10,000 8,000 3,890",
   ]
   expect texts(tab, ".danger") == ["11,800"] and texts(tab, ".alert").is_empty()
-  expect texts(tab, "h3")[1] == "13 bins to relabel" and texts(tab, ".steps li").size == 13
+  expect texts(tab, "h3")[1] == "14 bins to relabel" and texts(tab, ".steps li").size == 14
   expect texts(tab, ".steps li")[..2] == [
     "Intake, bin 1: 000–069, 150–399, 700–888 to the East table",
     "Intake, bin 2: 070–149 to the New York truck",
@@ -48,6 +49,62 @@ test "December's plan is previewed, applied, and taken back by one Undo" {
   tab.click("Close")
   tab.click("Undo")
   expect saved(tab) == examples.december() and tab.is_disabled("Undo")
+}
+
+test "the preview, the diagram, the editor, the cards and a download have the shorter labels" {
+  set_time_limit(120s)
+  tab = open_tab("/")
+  open_preview(tab)
+  for step in [
+    "East, bin 1: 000–005, 010–269, 800–888 to the Northeast table",
+    "East, bin 3: 006–009, 270–399 to the Atlanta truck",
+    "Northeast, bin 1: 000–069 to the Boston truck",
+  ] {
+    expect texts(tab, ".steps li").has(step)
+  }
+
+  tab.click("Apply")
+  expect labels(tab, "Northeast")[0] == "000–069"
+  tab.type("Follow a code", "00601")
+  expect tab.texts(css(".tracker strong")) == ["00601: Intake → East → Atlanta"]
+  tab.press_in("Edit Northeast table", "enter")
+  expect tab.value("Label of bin 1") == "000–069"
+  tab.click(role(:tab, "Bin cards"))
+  expect tab.texts(css(".cards[aria-label=Northeast] .bin-card:first-child li")) == ["000–069"]
+  tab.click("Download")
+  downloaded = json.decode<Scheme>(tab.downloads()[0].text())
+  expect downloaded.tables[TableId(5)].bins[0].label == [Range { first: 0, last: 6999 }]
+  expect downloaded == saved(tab)
+}
+
+test "a typed label keeps its ranges, and no plan is offered just to shorten it" {
+  set_time_limit(120s)
+  tab = open_tab("/")
+  open_preview(tab)
+  tab.click("Apply")
+  tab.press_in("Edit Northeast table", "enter")
+  set_label(tab, 1, "000-005, 010-069")
+  expect labels(tab, "Northeast")[0] == "000–005, 010–069"
+  open_preview(tab)
+  expect reason(tab) == nothing_better
+}
+
+test "the preview still lists a code that's on a label, but that no truck serves" {
+  tab = open_with(
+    samples.two_tables(
+      ["300-399", "200-212", "214-268"],
+      [("300-399", 2000), ("200-212", 300), ("214-268", 200)],
+    )
+  )
+  open_preview(tab)
+  expect texts(tab, ".steps li")[0] == "Intake, bin 1: 200–268 to the Side table"
+  expect texts(tab, ".left-out")
+    == ["No truck serves these codes: 000–199, 213, 269–299, 400–999 (0 parcels)"]
+  tab.click("Apply")
+  expect tab.texts(css(".problems p"))
+    == ["000–199, 269–299, 400–999 No bin at Intake has it.", "213 No bin at Side has it."]
+  open_preview(tab)
+  expect reason(tab) == nothing_better
 }
 
 test "a plan that overloads says by how much, and can still be applied" {
