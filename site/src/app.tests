@@ -1,6 +1,7 @@
 import test_tabs { css, open_tab, role }
-import ./driving { open_with, totals }
+import ./driving { open_preview, open_with, totals }
 import ./rules/codes { Range }
+import ./rules/samples
 import ./rules/scheme { Scheme, Truck }
 import ./rules/volumes { Volume }
 
@@ -25,6 +26,30 @@ test "the ribbon shows each run of codes in its place" {
 
   // The tallest bar is 100–109, which has Manhattan.
   expect tab.attribute(css(".ribbon rect[height='100']"), "x") == "10"
+}
+
+test "the ribbon divides wide runs" {
+  tab = open_tab("/")
+  tab.resize(1440, 900)
+
+  // Nine runs are delivered, and only 000–005 is narrow.
+  expect tab.bounding_boxes(css(".run .divider")).size == 8
+}
+
+test "narrow runs side by side are drawn as delivered, with no dividers to blot them out" {
+  set_time_limit(120s)
+  tab = open_with(samples.unwired([5; 30], 1_000_000, 100, n => n * n))
+  tab.resize(1440, 900)
+  open_preview(tab)
+  tab.click("Apply")
+  expect tab.is_visible("909,194 handlings")
+  (ribbon, runs) =
+    (tab.bounding_box(css(".runs")), tab.bounding_boxes(css(".run[data-tone=delivered]")))
+  expect runs.size == 100 and not tab.is_visible(css(".run .divider"))
+  for i, run in runs {
+    expect (run.x - ribbon.x - ribbon.width * F64(i + 1) / 1000.0).abs() < 0.1
+    expect (run.width - ribbon.width / 1000.0).abs() < 0.1
+  }
 }
 
 test "an empty scheme has every code unassigned" {

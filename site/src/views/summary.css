@@ -15,7 +15,15 @@
 .totals .work { --tone: var(--foreground); border-left: 1px solid var(--border); padding-left: 22px; }
 
 .ribbon svg { display: block; width: 100%; height: 30px; fill: var(--kraft); }
-.runs { position: relative; height: 22px; margin-top: 2px; }
+
+/* A delivered run may be too narrow to draw at all, so its color lies behind them all. */
+.runs {
+  --pale: color-mix(in srgb, var(--delivered) 22%, var(--card));
+  position: relative;
+  height: 22px;
+  margin-top: 2px;
+  background: var(--pale);
+}
 
 /* A single stray code still has to show, so it's widened and drawn over its neighbors. */
 .run {
@@ -37,10 +45,13 @@
 .run[data-tone="delivered"] {
   z-index: 0;
   min-width: 0;
-  background: color-mix(in srgb, var(--tone) 22%, var(--card));
-  box-shadow: inset -1px 0 var(--card);
+  background: var(--pale);
   color: var(--foreground);
 }
+
+/* A narrow run has no divider, which would blot out its color. */
+.divider { position: absolute; inset: 0 0 0 auto; width: 1px; background: var(--card); }
+@container (width < 6px) { .divider { display: none; } }
 
 .run span { display: block; padding: 0 2px; overflow: hidden; text-overflow: ellipsis; white-space: nowrap; }
 @container (width < 34px) { .run span { visibility: hidden; } }

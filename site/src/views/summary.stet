@@ -103,6 +103,7 @@ view Run(run: Stream) {
         {@verdict.label}
       }
     </span>
+    if @verdict == :delivered { <i class="divider"></i> }
   </button>
 }
 
