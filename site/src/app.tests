@@ -28,12 +28,17 @@ test "the ribbon shows each run of codes in its place" {
   expect tab.attribute(css(".ribbon rect[height='100']"), "x") == "10"
 }
 
-test "the ribbon divides wide runs" {
+test "wide runs are divided from their neighbors, even a narrow one" {
+  set_time_limit(120s)
   tab = open_tab("/")
   tab.resize(1440, 900)
+  open_preview(tab)
+  tab.click("Apply")
 
-  // Nine runs are delivered, and only 000–005 is narrow.
-  expect tab.bounding_boxes(css(".run .divider")).size == 8
+  // Of the ten runs, only the second, 006–009, is narrow.
+  (runs, dividers) = (tab.bounding_boxes(css(".run")), tab.bounding_boxes(css(".run .divider")))
+  expect runs.size == 10 and dividers.size == 9
+  expect dividers[1].x == runs[2].x - 1.0 and dividers[1].width == runs[2].width + 1.0
 }
 
 test "narrow runs side by side are drawn as delivered, with no dividers to blot them out" {

@@ -49,9 +49,9 @@
   color: var(--foreground);
 }
 
-/* A narrow run has no divider, which would blot out its color. */
-.divider { position: absolute; inset: 0 0 0 auto; width: 1px; background: var(--card); }
-@container (width < 6px) { .divider { display: none; } }
+/* Lines would blot out a row of narrow runs, so only wide ones draw them, on both their sides. */
+.divider { position: absolute; inset: 0 0 0 -1px; border-inline: 1px solid var(--card); pointer-events: none; }
+@container (width < 4px) { .divider { display: none; } }
 
 .run span { display: block; padding: 0 2px; overflow: hidden; text-overflow: ellipsis; white-space: nowrap; }
 @container (width < 34px) { .run span { visibility: hidden; } }
