@@ -35,7 +35,7 @@ spec fn ranks_above(scheme: Scheme, other: Scheme) -> Bool {
 pub fn Plan.new(before: Flow) -> Plan fails Refusal {
   claim if succeeds { identical(result.before, before) }
 
-  after = Flow(shortening.shortened(Flow(drafting.draft(before))))
+  after = Flow(shortening.shortened(drafting.draft(before)))
   is_safe = safety.has_the_same_floor(before.scheme, after.scheme)
     and soundness.check(after)
     and soundness.check_deliveries(before, after)

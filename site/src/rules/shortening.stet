@@ -1,15 +1,14 @@
 // Joins the ranges on a plan's labels, so that a sorter has fewer to read.
-import ./codes { Range }
-import ./flow { Flow }
+import ./codes { Range, last_code }
 import ./scheme { Bin, Scheme, TableId }
 import ./soundness
 import ./volumes { Volume }
 
 // In a draft, each label has just the codes that its bin's trucks get.
-pub fn shortened(draft: Flow) -> Scheme {
-  unserved = soundness.unserved_codes(draft.scheme)
-  var scheme = draft.scheme
-  for id, table in draft.scheme.tables {
+pub fn shortened(draft: Scheme) -> Scheme {
+  unserved = soundness.unserved_codes(draft)
+  var scheme = draft
+  for id, table in draft.tables {
     for index, bin in table.bins {
       scheme.set_label(id, index, shorter_label(draft, unserved, id, bin))
     }
@@ -18,10 +17,10 @@ pub fn shortened(draft: Flow) -> Scheme {
   scheme
 }
 
-fn shorter_label(draft: Flow, unserved: [Range], id: TableId, bin: Bin) -> List<Range> {
-  expected = draft.scheme.volumes
-  labeled = draft.scheme.tables[id].bins.flat_map(it => it.label)
-  arriving = draft.streams.filter(it => it.route.visits(id)).map(it => it.range)
+fn shorter_label(draft: Scheme, unserved: [Range], id: TableId, bin: Bin) -> List<Range> {
+  expected = draft.volumes
+  labeled = draft.tables[id].bins.flat_map(it => it.label)
+  arriving = codes_sent_to(draft, id)
   filled = codes.gaps_in(bin.label).filter(gap => {
     would_overlap = not codes.shared([gap], labeled).is_empty()
     not would_overlap
@@ -30,6 +29,12 @@ fn shorter_label(draft: Flow, unserved: [Range], id: TableId, bin: Bin) -> List<
   })
 
   codes.tidied(bin.label + filled)
+}
+
+fn codes_sent_to(scheme: Scheme, id: TableId) -> List<Range> {
+  if id == scheme.intake { return [Range { first: 0, last: last_code }] }
+  bins = scheme.tables.values().flat_map(it => it.bins)
+  bins.filter(it => it.wire == :table(id)).flat_map(it => it.label)
 }
 
 // A gap with no served code and no parcel is filled at every table on the way. So its codes get as

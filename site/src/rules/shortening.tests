@@ -1,4 +1,5 @@
 import ../planning/drafting
+import ./flow { Flow }
 import ./notation
 import ./plans { Plan }
 import ./samples { OneOfFive, Spread, two_tables, walk_slowly }
@@ -141,7 +142,7 @@ test "labels are as short as the rules allow, and take the same work" (
 
   var expected = copy draft.scheme
   shorten_slowly(edit expected, spread, expected.intake)
-  after = Flow(shortened(draft))
+  after = Flow(shortened(draft.scheme))
   expect after.scheme == expected
   expect tally.handlings(after) == tally.handlings(draft)
   for id in expected.tables.keys() {
