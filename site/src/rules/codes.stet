@@ -97,13 +97,36 @@ pub fn without(ranges: [Range], removed: [Range]) -> List<Range> {
   tidied(shared(ranges, all_but(removed)))
 }
 
+pub spec fn is_in_a_gap(ranges: [Range], code: Int) -> Bool {
+  not covers(ranges, code)
+    and ranges.any(range => range.last < code)
+    and ranges.any(range => range.first > code)
+}
+
 // The codes that are missing between the first and the last, with a range for each whole gap.
 pub fn gaps_in(ranges: [Range]) -> List<Range> {
-  all_but(ranges).filter(gap => gap.first > 0 and gap.last < last_code)
+  claim every code: Int { covers(result, code) == is_in_a_gap(ranges, code) }
+  claim is_tidy(result)
+
+  missing = all_but(ranges)
+
+  // What's missing ends only at a range, or at the first or last code of all.
+  prove every gap in missing {
+    not covers(missing, gap.first - 1) and not covers(missing, gap.last + 1)
+  }
+
+  prove every gap in missing { gap.first == 0 or covers(ranges, gap.first - 1) }
+  prove every gap in missing { gap.last == last_code or covers(ranges, gap.last + 1) }
+  prove every gap in missing {
+    every range in ranges { not gap.has(range.first) and not gap.has(range.last) }
+  }
+
+  missing.filter(gap => gap.first > 0 and gap.last < last_code)
 }
 
 fn all_but(ranges: [Range]) -> List<Range> {
   claim every code in 0..code_count { covers(result, code) != covers(ranges, code) }
+  claim is_tidy(result)
 
   var gaps = List<Range>(), first = 0
   tidy = tidied(ranges)

@@ -1,40 +1,105 @@
 // Joins the ranges on a plan's labels, so that a sorter has fewer to read.
-import ./codes { Range, last_code }
-import ./scheme { Bin, Scheme, TableId }
+import ./census
+import ./codes { Range, code_count, covers, last_code }
+import ./fate { is_handled_at }
+import ./route { bin_for, next_place, place_after }
+import ./safety { is_the_same_floor }
+import ./scheme { Bin, Place, Scheme, TableId }
 import ./soundness
-import ./volumes { Volume }
+import ./volumes { Volume, parcels_for }
+
+spec fn is_shortened(draft: Scheme, scheme: Scheme) -> Bool {
+  is_the_same_floor(draft, scheme)
+    and scheme.tables.keys() == draft.tables.keys()
+    and every id, table in draft.tables {
+      every index, was in table.bins {
+        now = scheme.tables[id].bins[index]
+        now.wire == was.wire and only_fills_gaps(draft, id, was.label, now.label)
+      }
+    }
+}
+
+// The label keeps its codes. Any that it gains lie between two of them, and no parcel for those is
+// expected at its table.
+spec fn only_fills_gaps(draft: Scheme, id: TableId, was: [Range], now: [Range]) -> Bool {
+  every code in 0..code_count {
+    if covers(now, code) != covers(was, code) {
+      codes.is_in_a_gap(was, code)
+        and not (is_handled_at(draft, code, id) and parcels_for(draft.volumes, code) != 0)
+    }
+  }
+}
 
 // In a draft, each label has just the codes that its bin's trucks get.
 pub fn shortened(draft: Scheme) -> Scheme {
+  claim is_shortened(draft, result)
+
+  // Nobody has more or less work for it.
+  claim every id: TableId { census.load_at(result, id) == census.load_at(draft, id) }
+  claim census.handlings(result) == census.handlings(draft)
+
   unserved = soundness.unserved_codes(draft)
   var scheme = draft
   for id, table in draft.tables {
+    invariant is_shortened(draft, scheme)
+
     for index, bin in table.bins {
+      invariant is_shortened(draft, scheme)
+
       scheme.set_label(id, index, shorter_label(draft, unserved, id, bin))
     }
   }
 
+  proof takes_the_same_work(draft, scheme)
   scheme
 }
 
 fn shorter_label(draft: Scheme, unserved: [Range], id: TableId, bin: Bin) -> List<Range> {
-  expected = draft.volumes
+  claim only_fills_gaps(draft, id, bin.label, result)
+
   labeled = draft.tables[id].bins.flat_map(it => it.label)
   arriving = codes_sent_to(draft, id)
   filled = codes.gaps_in(bin.label).filter(gap => {
     would_overlap = not codes.shared([gap], labeled).is_empty()
     not would_overlap
-      and have_no_parcels(expected, codes.shared([gap], arriving))
-      and not would_misdirect(expected, unserved, bin, gap)
+      and have_no_parcels(draft.volumes, codes.shared([gap], arriving))
+      and not would_misdirect(draft.volumes, unserved, bin, gap)
   })
 
   codes.tidied(bin.label + filled)
 }
 
 fn codes_sent_to(scheme: Scheme, id: TableId) -> List<Range> {
+  claim every code in 0..code_count {
+    if is_handled_at(scheme, code, id) { covers(result, code) }
+  }
+
   if id == scheme.intake { return [Range { first: 0, last: last_code }] }
   bins = scheme.tables.values().flat_map(it => it.bins)
-  bins.filter(it => it.wire == :table(id)).flat_map(it => it.label)
+  sent = bins.filter(it => it.wire == :table(id)).flat_map(it => it.label)
+  prove every _, table in scheme.tables {
+    every bin in table.bins { bins.has(bin) }
+  }
+
+  prove every bin in bins {
+    every code: Int {
+      if bin.wire == :table(id) and covers(bin.label, code) { covers(sent, code) }
+    }
+  }
+
+  prove every code: Int {
+    every from: TableId {
+      if next_place(scheme, from, code) == Place.table(id) { covers(sent, code) }
+    }
+  }
+
+  prove every code: Int {
+    every handlings: Int {
+      if place_after(scheme, code, handlings) == Place.table(id) { covers(sent, code) }
+    }
+  }
+
+  sent
 }
 
 // A gap with no served code and no parcel is filled at every table on the way. So its codes get as
@@ -44,5 +109,54 @@ fn would_misdirect(expected: [Volume], unserved: [Range], bin: Bin, gap: Range) 
 }
 
 fn have_no_parcels(expected: [Volume], ranges: [Range]) -> Bool {
+  claim result == every code: Int { not covers(ranges, code) or parcels_for(expected, code) == 0 }
+
+  prove every range in ranges {
+    every code in range.first..=range.last {
+      0 <= parcels_for(expected, code) <= volumes.expected_in(expected, range)
+    }
+  } by {
+    volumes.a_code_has_no_more_than_its_range(expected, range, code)
+  }
+
   ranges.all(range => volumes.parcels_in(expected, range) == 0)
+}
+
+proof fn takes_the_same_work(draft: Scheme, scheme: Scheme) {
+  require is_shortened(draft, scheme)
+  claim every id: TableId { census.load_at(scheme, id) == census.load_at(draft, id) }
+  claim census.handlings(scheme) == census.handlings(draft)
+
+  prove every code in 0..code_count {
+    every handlings: Int {
+      parcels_for(draft.volumes, code) == 0
+        or place_after(scheme, code, handlings) == place_after(draft, code, handlings)
+    }
+  } by {
+    parcels_keep_their_way(draft, scheme, code, handlings)
+  }
+
+  prove every id: TableId { census.load_at(scheme, id) == census.load_at(draft, id) }
+
+  census.loads_add_up_to_the_handlings(draft)
+  census.loads_add_up_to_the_handlings(scheme)
+}
+
+// By induction, an expected parcel only meets labels that treat it as they did.
+proof fn parcels_keep_their_way(draft: Scheme, scheme: Scheme, code: Int, handlings: Int) {
+  require is_shortened(draft, scheme) and 0 <= code < code_count
+  claim parcels_for(draft.volumes, code) == 0
+    or place_after(scheme, code, handlings) == place_after(draft, code, handlings)
+
+  if handlings <= 0 or parcels_for(draft.volumes, code) == 0 { return }
+  parcels_keep_their_way(draft, scheme, code, handlings - 1)
+  some(:table(id)) = place_after(draft, code, handlings - 1) else return
+  was = draft.tables.get(id) else return
+  prove is_handled_at(draft, code, id)
+  prove every index, bin in was.bins {
+    covers(scheme.tables[id].bins[index].label, code) == covers(bin.label, code)
+  }
+
+  prove bin_for(scheme.tables[id], code) == bin_for(was, code)
+  prove next_place(scheme, id, code) == next_place(draft, id, code)
 }

@@ -61,6 +61,19 @@ pub proof fn no_parcel_is_lost(volumes: [Volume]) {
   shares_add_up(volumes, 0, code_count)
 }
 
+pub proof fn a_code_has_no_more_than_its_range(volumes: [Volume], range: Range, code: Int) {
+  require range.has(code)
+  claim 0 <= parcels_for(volumes, code) <= expected_in(volumes, range)
+
+  prove every other: Int { parcels_for(volumes, other) >= 0 }
+
+  sum_without(
+    range_list(range.first, range.last + 1),
+    code - range.first,
+    it => parcels_for(volumes, it),
+  )
+}
+
 proof fn shares_add_up(volumes: [Volume], from: Int, to: Int) {
   require 0 <= from <= to <= code_count
   claim range_list(from, to).sum(code => parcels_for(volumes, code))
