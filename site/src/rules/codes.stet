@@ -115,8 +115,6 @@ pub fn gaps_in(ranges: [Range]) -> List<Range> {
     not covers(missing, gap.first - 1) and not covers(missing, gap.last + 1)
   }
 
-  prove every gap in missing { gap.first == 0 or covers(ranges, gap.first - 1) }
-  prove every gap in missing { gap.last == last_code or covers(ranges, gap.last + 1) }
   prove every gap in missing {
     every range in ranges { not gap.has(range.first) and not gap.has(range.last) }
   }

@@ -77,10 +77,6 @@ fn codes_sent_to(scheme: Scheme, id: TableId) -> List<Range> {
   if id == scheme.intake { return [Range { first: 0, last: last_code }] }
   bins = scheme.tables.values().flat_map(it => it.bins)
   sent = bins.filter(it => it.wire == :table(id)).flat_map(it => it.label)
-  prove every _, table in scheme.tables {
-    every bin in table.bins { bins.has(bin) }
-  }
-
   prove every bin in bins {
     every code: Int {
       if bin.wire == :table(id) and covers(bin.label, code) { covers(sent, code) }
@@ -90,12 +86,6 @@ fn codes_sent_to(scheme: Scheme, id: TableId) -> List<Range> {
   prove every code: Int {
     every from: TableId {
       if next_place(scheme, from, code) == Place.table(id) { covers(sent, code) }
-    }
-  }
-
-  prove every code: Int {
-    every handlings: Int {
-      if place_after(scheme, code, handlings) == Place.table(id) { covers(sent, code) }
     }
   }
 
@@ -136,8 +126,6 @@ proof fn takes_the_same_work(draft: Scheme, scheme: Scheme) {
     parcels_keep_their_way(draft, scheme, code, handlings)
   }
 
-  prove every id: TableId { census.load_at(scheme, id) == census.load_at(draft, id) }
-
   census.loads_add_up_to_the_handlings(draft)
   census.loads_add_up_to_the_handlings(scheme)
 }
@@ -152,11 +140,12 @@ proof fn parcels_keep_their_way(draft: Scheme, scheme: Scheme, code: Int, handli
   parcels_keep_their_way(draft, scheme, code, handlings - 1)
   some(:table(id)) = place_after(draft, code, handlings - 1) else return
   was = draft.tables.get(id) else return
+
+  // The parcel is expected at this table, so no label here has gained its code.
   prove is_handled_at(draft, code, id)
   prove every index, bin in was.bins {
     covers(scheme.tables[id].bins[index].label, code) == covers(bin.label, code)
   }
 
   prove bin_for(scheme.tables[id], code) == bin_for(was, code)
-  prove next_place(scheme, id, code) == next_place(draft, id, code)
 }

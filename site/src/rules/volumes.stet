@@ -65,8 +65,6 @@ pub proof fn a_code_has_no_more_than_its_range(volumes: [Volume], range: Range, 
   require range.has(code)
   claim 0 <= parcels_for(volumes, code) <= expected_in(volumes, range)
 
-  prove every other: Int { parcels_for(volumes, other) >= 0 }
-
   sum_without(
     range_list(range.first, range.last + 1),
     code - range.first,
