@@ -1,9 +1,11 @@
+import json
 import ../planning/drafting
 import ./flow { Flow }
 import ./notation
 import ./plans { Plan }
 import ./samples { OneOfFive, Spread, two_tables, walk_slowly }
 import ./scheme { Truck, TruckId }
+import ./suggestions
 import ./tally
 import ./wording
 
@@ -87,6 +89,21 @@ test "a truck's bin joins across the unserved codes that can't reach it" {
   expect bins(plan) == ["200, 202, 206–207 to Side; 204 to City", "200–206 to Hills; 207 to Coast"]
   expect ending(plan, 20_100) == "No bin at Intake has it."
   expect ending(plan, 20_300) == "No bin at Intake has it."
+}
+
+test "a file's labels aren't shortened, and neither are a suggestion's" {
+  scheme = samples.floor(
+    [("City", "101"), ("Hills", "100, 102"), ("Coast", "103")],
+    [
+      ("Intake", [("101", "City"), ("100, 102-103", "Side")]),
+      ("Side", [("100, 102", "Annex"), ("103", "Coast")]),
+      ("Annex", [("100, 102", "Hills")]),
+    ],
+    [("100", 100), ("101", 2000)],
+  )
+  expect json.decode<Scheme>(json.encode(scheme)) == scheme
+  expect bins(suggestions.suggest(Flow(scheme))[0].after)[1] == "100, 102 to Hills; 103 to Coast"
+  expect bins(shortened(scheme))[1] == "100–102 to Annex; 103 to Coast"
 }
 
 // Who serves a piece of code, and whether any parcels are expected for it.
