@@ -69,11 +69,12 @@ Its other rules and limits:
   - One with a code that's on another bin at that table, since the two bins would overlap.
   - One on a truck's bin whose codes can reach that table, since they would be misdirected. No truck serves such codes, and no parcel is expected for them anywhere. The tables on the way still join across them, so they end up unassigned at the truck's table.
 - Shorter labels don't make a plan better, so none is offered for their sake alone. Labels that are typed, opened from a file or written by a suggestion aren't shortened.
+- A suggestion treats a shortened label like any other. If it takes a bin's mail away, the codes that filled the gaps stay behind, so the bin isn't spare, and a suggestion that needs it isn't offered. Planning again has no such limit.
 - Unlike a suggestion, a plan relabels undelivered and overlapping codes too, and it may overload a table, with a warning.
 - The better plan has fewer parcels over capacity, summed over the tables, then fewer handlings, and then fewer tables in use. A table is in use if any code reaches it.
 - **The plan is the best possible** on a floor of up to five tables and eight trucks, and on any floor where each table could handle all the parcels. **Elsewhere it may fall short,** with more handlings than it needs, or an overload that some other plan would avoid. There it's the best of up to three million trials. On made-up floors of 30 tables and 100 trucks, that avoided every overload when each table had 1% to spare, and about half the time left a few parcels over when they had nothing to spare.
 - The same scheme always gets the same plan. Among plans that tie, it keeps neighboring codes at one table where the capacities make that easy, and a bin keeps its wire if that's still wanted. It doesn't seek the fewest relabelings.
-- Planning 30 tables and 100 trucks takes up to about two seconds, during which the page waits.
+- Planning 30 tables and 100 trucks takes up to about two seconds, or three with tens of thousands of volumes, during which the page waits.
 - If another tab changes the scheme, an open preview is withdrawn, and offers to plan again. It comes back if that change is undone.
 - No plan is offered if no truck serves any code, or the bins are too few. Nor is one that's no better than today's scheme, if that has no problems except unassigned codes that no truck serves.
 
@@ -113,6 +114,7 @@ These hold for every scheme. They're about the values that the page is given to 
 - After a plan, every code that a truck serves is delivered, every other is unassigned, and no two bins at a table share a code.
 - A plan changes only labels and wires, and a code that's delivered today keeps its truck.
 - Those two rules are checked on every plan, and one that failed would be an error and not an offer. What's proved is that the checks accept just the plans that keep them, and that every plan has passed. The search that drafts it isn't proved.
+- Shortening the labels changes no table's load, and not the count of handlings. It changes no wire and takes no code off a label. Any code that a label gains lies between two that it had, and no parcel for that code is expected at its table. Which gaps get filled is only tested.
 - A plan that's offered is better than today's scheme, unless that has a problem other than unassigned codes that no truck serves.
 - The handlings, loads, parcels over capacity, unneeded tables, trucks with no codes and unserved codes are worked out truly from a scheme. That the preview shows each from the right scheme is only tested.
 - Doing a plan's relabelings gives the scheme that was checked, and so does Apply. If the scheme has changed since the plan was made, nothing is applied.
@@ -126,7 +128,8 @@ These hold for every scheme. They're about the values that the page is given to 
 
 - That suggestions are found at all, and that a card's heading names the mail that really moves, and the mail that gives up its bin.
 - That a plan is the best possible. Both exact searches are compared with trying every tree, on generated floors of five tables and up to eight trucks. On larger floors there are only the ticket's cases, and a few that are built to have a plan with no overload.
-- Which truck a plan gives an undelivered code, that each truck and table has one bin with just its codes, that a plan is refused only for the reason given, and how many bins are lacking.
+- Which truck a plan gives an undelivered code, that each truck and table has one bin, which has just its codes until it's shortened, that a plan is refused only for the reason given, and how many bins are lacking.
+- That a plan's labels are shortened, a whole gap at a time and wherever the rules allow, and that no others are. That's compared with trying each gap in turn, on generated floors of five tables and five trucks.
 - The wording. A test follows the written relabelings from their words alone.
 - The order of the problems, and which table and bins each is shown at.
 - Reading and writing ranges, CSV files and saved schemes, and that each edit changes what it should.
@@ -136,7 +139,7 @@ These hold for every scheme. They're about the values that the page is given to 
 
 The routes, rows, totals, loads, problems and suggestions are also compared with a slow model that walks one code at a time, which would catch a slip in the definitions above. It runs on generated schemes of five tables, whose labels lie at the lowest codes, at the highest, around the edge of a three-digit area, or across all 100,000.
 
-No test kills the browser, or splits a printout into sheets. Both were tried by hand. So was a forecast of 41,700 codes with 100 trucks whose areas are scattered, for which working out the suggestions takes a few seconds, and a plan about two.
+No test kills the browser, splits a printout into sheets, or reads the ribbon's pixels. All three were tried by hand. So was a forecast of 41,700 codes with 100 trucks whose areas are scattered, for which working out the suggestions takes a few seconds, and a plan two or three.
 
 ## The code
 
