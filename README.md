@@ -80,54 +80,61 @@ Its other rules and limits:
 
 ## What's proved
 
-These hold for every scheme. They're about the values that the page is given to draw, and stop short of the drawing. They rest on plain definitions of what happens to one parcel, in [route.stet](site/src/rules/route.stet) and [fate.stet](site/src/rules/fate.stet), and of counting the codes one by one, in [census.stet](site/src/rules/census.stet).
+These hold for every scheme. They rest on plain definitions of what happens to one parcel, in [route.stet](site/src/rules/route.stet) and [fate.stet](site/src/rules/fate.stet), and of counting the codes one by one, in [census.stet](site/src/rules/census.stet). They have three limits:
+
+- They're about the figures and lists that the page is given to draw. Reading what you type or import is only tested, and so is what appears on the screen or on paper.
+- They assume that where bins overlap, the upper one gets the mail.
+- The searches for suggestions and plans aren't proved. Their rules are checked on every one, and what's proved is that the checks are right, and that nothing is offered without passing them. That a good one is found, or any at all, is only tested.
 
 **Every code is accounted for once**
 
-- Each code is on exactly one of the rows that the ribbon and the "Every code" tab are drawn from. That row's tables, bins and outcome are the ones that a single parcel with that code would get, and its parcels are those of its codes. Working out the routes always ends, even with loops.
+- Each code is on exactly one of the rows that the ribbon and the "Every code" tab are drawn from. The row has the tables, bins and outcome that a parcel with that code would get, and the parcels that are expected for its codes.
+- Working out the routes always ends, even with loops.
 - A code has exactly one of the four outcomes. One that's called looping or unassigned never boards a truck, however often it's handled.
 - Each of the four totals has just the codes with that outcome, and just their parcels. Together they have 100,000 codes, and all the expected parcels.
 - A volume's parcels all go to its own codes, whose shares differ by one parcel at most.
 
 **Problems**
 
-- The list has every pair of bins at one table that share a code, and every code that isn't delivered. Each problem is listed once, with just the codes that it affects and their parcels, and there are no others. An overlap counts all the parcels for its codes, even those that never reach its table.
+- The list has every pair of bins at one table that share a code, every code that isn't delivered, and nothing else.
+- Each problem is listed once, with just the codes that it affects and their parcels. An overlap counts all the parcels for its codes, even those that never reach its table.
 
 **Workloads**
 
-- Each table's, bin's and truck's load is the parcels of just the codes that reach it. The count of handlings is the sum of the tables' loads, in which a looping parcel counts once at each table.
-- The parcels that are handled once, twice and so on are counted truly. A table's percentage is over 100 just when it's overloaded. A table with a capacity of 0 has no percentage.
+- The load of each table, bin and truck is the parcels of just the codes that reach it. The count of handlings is the sum of the tables' loads, in which a looping parcel counts once at each table.
+- The counts of parcels that are handled once, twice and so on are right. They leave out the parcels that loop.
+- A table's percentage is over 100 just when it's overloaded. A table with a capacity of 0 has no percentage.
 
 **Suggestions**
 
-- A suggestion changes only labels and wires. The tables, their names, capacities and numbers of bins, the intake, the trucks and the volumes stay as they were.
+- A suggestion changes only labels and wires, so it never needs an extra bin.
 - Every code keeps its truck and its outcome, and no two bins come to share a code that they didn't before.
-- A code that isn't delivered, or that two bins share at any table, stays on the very bins that it was on at every table, wired as they were. So a suggestion can't erase a label that it will need once the mistake is mended, or if a sorter uses the lower bin.
-- Those three rules are checked on every suggestion before it's offered. What's proved is that the check accepts just the changes that keep them, and that every suggestion has passed it. The search that drafts them isn't proved.
-- Every table whose load rises ends at or under its capacity. That too is checked on every suggestion. That the check withholds no others is only tested.
+- A code that isn't delivered, or is in an overlap at any table, stays on the same bins at every table, and those bins keep their wires.
+- Every table whose load rises ends at or under its capacity.
 - A suggestion saves at least one handling, and exactly as many as it says. It lists just the tables whose loads change, with their true loads before and after.
-- Doing its relabelings gives the scheme that was checked. None is needless, and no bin is named twice.
-- Applying it gives that scheme too, with that saving. If the scheme has changed since the suggestion was made, nothing is applied.
 
 **Plans**
 
 - After a plan, every code that a truck serves is delivered, every other is unassigned, and no two bins at a table share a code.
 - A plan changes only labels and wires, and a code that's delivered today keeps its truck.
-- Those two rules are checked on every plan, and one that failed would be an error and not an offer. What's proved is that the checks accept just the plans that keep them, and that every plan has passed. The search that drafts it isn't proved.
-- Shortening the labels changes no table's load, and not the count of handlings. It changes no wire and takes no code off a label. Any code that a label gains lies between two that it had, and no parcel for that code is expected at its table. Which gaps get filled is only tested.
-- A plan that's offered is better than today's scheme, unless that has a problem other than unassigned codes that no truck serves.
-- The handlings, loads, parcels over capacity, unneeded tables, trucks with no codes and unserved codes are worked out truly from a scheme. That the preview shows each from the right scheme is only tested.
-- Doing a plan's relabelings gives the scheme that was checked, and so does Apply. If the scheme has changed since the plan was made, nothing is applied.
+- If today's scheme has no problems, a plan is offered only if it's [better](#plans). Unassigned codes that no truck serves don't count as problems here. A plan that mends a problem may take more handlings than today's scheme, or overload a table.
+- Shortening a plan's labels changes no table's load, and not the count of handlings. It changes no wire and takes no code off a label. Any code that a label gains lies between two that it had, and no parcel for that code is expected at its table. Which gaps get filled is only tested.
+- A scheme's handlings, loads, parcels over capacity, unneeded tables, trucks with no codes and unserved codes are worked out correctly. That the preview takes each from the right scheme, today's or the planned one, is only tested.
+
+**Applying a suggestion or a plan**
+
+- Apply gives the very scheme that was checked, and so does working through the list of bins to relabel. That list has only bins that change, and names each once.
+- If the scheme has changed since the suggestion or plan was made, nothing is applied.
 
 **Editing**
 
 - No wire leads to a table or a truck that isn't there.
-- No two tables have the same name, and no two trucks do, after any edit or in any scheme that's opened. Which names count as the same rests on Stet's `unicode.name_key` and `unicode.words`.
+- No two tables have the same name, and no two trucks do, after any edit or in any scheme that's opened. That names count as the same when only their capitals or spacing differ is only tested.
 
 ## What's only tested
 
-- That suggestions are found at all, and that a card's heading names the mail that really moves, and the mail that gives up its bin.
-- That a plan is the best possible. Both exact searches are compared with trying every tree, on generated floors of five tables and up to eight trucks. On larger floors there are only the ticket's cases, and a few that are built to have a plan with no overload.
+- That suggestions are found at all, that none is withheld for an overload that it wouldn't cause, and that a card's heading names the mail that really moves, and the mail that gives up its bin.
+- That a plan is the best possible, among those that give each truck one bin. Both exact searches are compared with trying every tree, on generated floors of five tables and up to eight trucks. On larger floors there are only the ticket's cases, and a few that are built to have a plan with no overload.
 - Which truck a plan gives an undelivered code, that each truck and table has one bin, which has just its codes until it's shortened, that a plan is refused only for the reason given, and how many bins are lacking.
 - That a plan's labels are shortened, a whole gap at a time and wherever the rules allow, and that no others are. That's compared with trying each gap in turn, on generated floors of five tables and five trucks.
 - The wording. A test follows the written relabelings from their words alone.
