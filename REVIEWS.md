@@ -43,3 +43,37 @@ And two that README.md doesn't mention:
 
 - **A long bin card prints across sheets.** One of 43 ranges took three, with the bin's name only on the first and its destination only on the last. No range was lost.
 - **A large forecast can fill the browser's storage.** 41,700 lines with 73-character notes import, and the page warns that it couldn't save. Later edits are then lost at a reload. With 22-character notes it fits.
+
+## 2027-01-09, second review, at c3c2707
+
+I drove the built page in Chromium, where the first review hadn't. I didn't retry its three bugs, and the code hasn't changed since.
+
+- **Plans on larger floors.** 123 floors of 4 to 7 tables and 9 or 10 trucks, with tight capacities, matched an exact search for overload and handlings. 55 floors of up to 30 tables and 100 trucks, with ample capacity, matched a separate model. Another 32 were rightly refused for too few bins.
+- **Suggestions that might be missed.** On 300 random floors, a model found 1,125 direct bins that need no swap. Each was offered, matched by a better one for its truck, or outside the top five.
+- **Speed.** Seven floors whose trucks serve whole areas, with up to 100 tables, 300 trucks or 41,700 volumes, took under two seconds for each step.
+- I also tried an emulated touch screen, Ctrl+Z after 13 kinds of change, 200 steps of Undo with 41,700 volumes, Back and Forward, a frozen tab, blocked storage, a killed browser, odd names and numbers, 18 more forecasts, and printing the preview and most tabs.
+
+### Bugs, worst first
+
+**1. On a touch screen, a wire can't be dragged unless the diagram is zoomed in, and trying can leave the page.**
+
+- Input: open the example with a touch screen, at 1180×820 or 390×844, and don't zoom. Drag a finger from the ring of West's bin 3 to the Pacific truck.
+- Right: the bin is wired to Pacific. README.md and the page's own hint both say "Drag from a bin's ring to wire it".
+- Seen: the wire is dropped as the finger moves, nothing is wired, and nothing says so. Chromium takes the drag for a swipe. With its swipe to go back left on, a drag from Intake's bin 4 to Dallas at 1180×820 went back to the previous page. Forward brought the scheme back. Two taps do work, and so does a drag after Zoom in. The touches were emulated, and I had no real device.
+
+**2. A printed preview of a large plan cuts the last digit off every planned load.**
+
+- Input: the floor of the ticket's case 7. Click Plan the floor, and print the page with the preview open, on Letter or A4. I printed to PDF.
+- Right: the figures that the preview has. Intake is planned for 338,350 parcels, and three of the small tables for 650, 204 and 30. Someone could well print this, since it's the only list of the bins to relabel.
+- Seen: the Planned column reads `338,35`, `65`, `20` and `3`, and is blank where it should be 0. So a load under 1,000 looks like a true figure a tenth the size. The list of bins isn't cut off, and the example's one-sheet preview prints correctly.
+
+### For the owner to decide
+
+I saw each of these. README.md gives or implies the first three.
+
+- **Tab can carry a volume off the page while it's being edited.** Import 40 volumes, for areas 100 to 139. Change 103 to 950, press Tab, and type new parcels. The row has gone to page 2, so the typing goes nowhere, and the old figure stays.
+- **A click on "Every code" can do nothing.** In the example, type `150-199` as East's second label, and click the row 400–699. The label is saved, and no code is followed.
+- **A large floor's view doesn't go to what's chosen.** In case 7's plan, follow 00100, or give the last truck the keyboard's focus. That truck stays far out of sight.
+- **A reload drops what's being typed, with no warning.** Type 25000 as East's capacity and reload without leaving the field. It's still 10,000. Text that can't be read goes the same way.
+- **Different names can look the same.** The trucks "Los Angeles AM" and "Los Angeles PM" are both "Los Angeles…" in the diagram, where wires are dragged to them. And "East" with a pasted zero-width space is accepted beside "East", and looks the same in the wire menus too.
+- **The page is wider than a phone that has a touch screen.** At 360 or 390 pixels it's 408 wide, and the New button is partly off the edge.
