@@ -1,5 +1,7 @@
 #!/usr/bin/env python3
 """Prints bin cards, and reads the sheets."""
+import itertools
+import random
 import re
 import sys
 
@@ -23,19 +25,65 @@ def the_example_takes_five_sheets():
             assert "".join(sum(sheets, [])) == re.sub("\n+", "", on_screen), sheets
 
 
-def a_long_card_is_whole(count):
-    label = [floors.areas(20 * i, 20 * i + 9) for i in range(count)]
-    ranges = [f"{20 * i:03}–{20 * i + 9:03}" for i in range(count)]
+def written(codes):
+    digits = 3 if codes[0] % 100 == 0 and codes[1] % 100 == 99 else 5
+    return "–".join(dict.fromkeys(f"{code:05}"[:digits] for code in codes))
+
+
+def check_cards(tables, trucks):
+    """No two bins may have the same range, so that each tells whose card it's on."""
     with chromium.open_tab() as tab:
-        tab.open_scheme(floors.scheme([("Intake", [(label, 1)])], [("North", label)]))
+        tab.open_scheme(floors.scheme(tables, [(name, []) for name in trucks]))
         for size in PAPERS:
             sheets = printed(tab, size)
-            assert [run for sheet in sheets for run in sheet if "–" in run] == ranges, sheets
-            for number, sheet in enumerate(sheets, 1):
-                assert "Intake · Bin 1" in sheet and "To the North truck" in sheet, sheet
-                assert len(sheets) == 1 or f"{number} of {len(sheets)}" in sheet, sheet
+            assert not any(paper.SPOILED in run for sheet in sheets for run in sheet), sheets
+
+            table_on = {}
+            for table, bins in tables:
+                for number, (label, truck) in enumerate(bins, 1):
+                    destination = f"To the {trucks[truck - 1]} truck" if truck else "Not wired"
+                    names = [f"{table} · Bin {number}", destination]
+                    for sheet in check_card(sheets, [written(it) for it in label], names):
+                        assert table_on.setdefault(sheet, table) == table, "two tables share a sheet"
+            assert len(table_on) == len(sheets), "a sheet has no codes"
+
+
+def check_card(sheets, ranges, names):
+    """Returns the numbers of the sheets that the card is on."""
+    assert [run for sheet in sheets for run in sheet if run in ranges] == ranges, (ranges, sheets)
+    used = [i for i, sheet in enumerate(sheets) if any(run in ranges for run in sheet)]
+    for part, i in enumerate(used, 1):
+        for words in names + ([f"{part} of {len(used)}"] if len(used) > 1 else []):
+            assert paper.says(sheets[i], words), (words, sheets[i])
+    return used
+
+
+def the_tickets_cards_are_whole():
+    label = [floors.areas(20 * i, 20 * i + 9) for i in range(43)]
+    codes = [(code, code) for code in range(90_000, 90_400, 2)]
+    for labels in [[label[:18]], [label], [codes], [label, codes]]:
+        check_cards([("Intake", [(it, 1) for it in labels])], ["North"])
+
+
+def any_card_is_whole(seed):
+    """Labels of every length up to 60, with the widest ranges too, under short and long names."""
+    draw = random.Random(seed)
+    starts = iter(range(0, 100_000, 50))
+
+    def label(count):
+        return [(first, first + draw.choice([0, 25])) for first in itertools.islice(starts, count)]
+
+    def name(number):
+        word = draw.choice(["Dock", "Northeastern", "WWWWWWW", "W" * 30])
+        return f"{number} " + (f"{word} " * 30)[:draw.choice([4, 4, 20, 60, 120])].strip()
+
+    lengths = draw.sample(range(1, 61), 60)
+    check_cards([(name(i), [(label(lengths.pop()), draw.choice([None, *range(1, 9)]))
+                            for _ in range(4)]) for i in range(15)],
+                [name(i) for i in range(8)])
 
 
 the_example_takes_five_sheets()
-a_long_card_is_whole(18)
-a_long_card_is_whole(43)
+the_tickets_cards_are_whole()
+for seed in range(2):
+    any_card_is_whole(seed)

@@ -38,6 +38,11 @@ def sheets_of(pdf):
             for page in pages_under(head_of(catalog, "Pages"))]
 
 
+def says(runs, words):
+    """Whether the runs have these words, wherever their lines break."""
+    return "".join(words.split()) in "".join("".join(runs).split())
+
+
 def letters_of(character_map):
     letters = {}
     for line in character_map.partition("endcodespacerange")[2].splitlines():
