@@ -7,6 +7,7 @@ It has no server, and keeps your scheme in the browser. It's written in Stet, wh
     stet run --watch    # serves it at http://127.0.0.1:8080 (needs Node 22.15 or later)
     stet prove          # proves the claims
     stet test           # runs the tests, some of them in Chromium
+    stet test --scripts # also runs the scripts in test/ (needs Python 3.10 or later)
     stet release        # writes the site to site/dist
 
 ## Using it
@@ -34,6 +35,7 @@ It opens on an example that has one mistake of each kind, and an overloaded tabl
 9. Apply gives exactly the scheme and figures that were previewed. A plan made for a scheme that has since changed is never applied.
 10. Shortening a plan's labels changes no table's load, and not the count of handlings.
 11. The shorter labels are the scheme's real ones: the preview, the diagram, the editor, the bin cards and a download all have the same.
+12. A printed bin card has every code that it has on the screen, with none cut off or covered.
 
 Its other rules and limits:
 
@@ -55,6 +57,7 @@ Its other rules and limits:
 - A saved scheme or a file that has twin names still opens. The first keeps its name, and each later one gets a space and the lowest number, from 2, that makes a name that no other of its kind has.
 - When there are no problems, the Problems panel names any overloaded tables in place of celebrating. They aren't counted as problems.
 - A floor that's too large to read whole opens at full size, with the intake in view. It stays that way through edits until you zoom or pan, and starts over when a scheme is opened, a plan is applied or you come back to the Floor tab. **Show all** fits it in the frame, and so does a printout. A floor about the example's size always opens whole, even on a phone.
+- Printouts are made for Letter or A4, upright, and each table's cards start a new sheet. A card of more than about 13 ranges is printed in two columns, and one of more than about 26 in parts, a sheet each, which name the table, the bin and where it goes, and say which part they are. Long names leave room for fewer ranges, and names of several hundred letters may not fit a sheet at all.
 - Text that can't be read changes nothing, and if its field goes away, a warning quotes it.
 - When a click saves a field, the volumes and the workload keep their order until the click is over, so it lands on the row that was pressed. The volumes also keep it while you click from field to field, and are sorted again at Enter, Tab or any other click.
 - On the "Every code" tab, a click that saves a label can miss, if the new label adds or removes a row above it.
@@ -146,7 +149,9 @@ These hold for every scheme. They rest on plain definitions of what happens to o
 
 The routes, rows, totals, loads, problems and suggestions are also compared with a slow model that walks one code at a time, which would catch a slip in the definitions above. It runs on generated schemes of five tables, whose labels lie at the lowest codes, at the highest, around the edge of a three-digit area, or across all 100,000.
 
-No test kills the browser, splits a printout into sheets, or reads the ribbon's pixels. All three were tried by hand. So was a forecast of 41,700 codes with 100 trucks whose areas are scattered, for which working out the suggestions takes a few seconds, and a plan two or three.
+The scripts in test/ print bin cards to PDF in Chromium, and read each sheet for letters that are cut off or covered.
+
+No test kills the browser or reads the ribbon's pixels. Both were tried by hand. So was a forecast of 41,700 codes with 100 trucks whose areas are scattered, for which working out the suggestions takes a few seconds, and a plan two or three.
 
 ## The code
 
@@ -154,7 +159,7 @@ No test kills the browser, splits a printout into sheets, or reads the ribbon's 
 |-|-|
 | rules/ | Schemes, routes, totals, suggestions and plans, with their claims. Start at route.stet, flow.stet, safety.stet and plans.stet. fate.stet, census.stet and adding_up.stet have only definitions and lemmas, and never run. |
 | planning/ | The search for a plan, which isn't proved. Start at drafting.stet and search.stet. |
-| drawing/ | Where the cards and wires go, and how far the diagram is zoomed when it opens. |
+| drawing/ | Where the cards and wires go, how far the diagram is zoomed when it opens, and how a bin card is split into sheets. |
 | state/ | The saved scheme, its history, what's selected, followed, being wired or previewed, and the order that rows keep during a click. |
 | views/ | The markup, with a style sheet and page tests beside it. |
 

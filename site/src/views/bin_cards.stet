@@ -1,5 +1,6 @@
 // A card for each labeled bin, to print and tape up for the sorters.
 import icons { Icon }
+import ../drawing/printing { PrintedCard }
 import ../rules/notation
 import ../rules/scheme { Bin, Table }
 import ../rules/wording { counted }
@@ -32,18 +33,29 @@ pub view BinCards() {
   }
 }
 
+// On paper each part is a card of its own, and on the screen they run together.
 view BinCard(table: Table, number: Int, bin: Bin) {
-  <article class="bin-card" class.departs={bin.wire is some(:truck(_))}>
-    <small>"{table.name} · Bin {number}"</small>
-    <ul class="codes">
-      for i, range in bin.label key i { <li>{notation.range_text(range)}</li> }
-    </ul>
-    <footer>
-      if bin.wire is some(place) {
-        "To the {wording.full_name(desk.scheme, place)}"
-      } else {
-        "Not wired"
-      }
-    </footer>
+  live heading = "{table.name} · Bin {number}"
+  live destination =
+    bin.wire.map(place => "To the {wording.full_name(desk.scheme, place)}") else "Not wired"
+  live card = PrintedCard(bin.label, @heading + @destination)
+
+  <article
+    class="bin-card"
+    class.departs={bin.wire is some(:truck(_))}
+    class.two-columns={@card.is_wide}
+  >
+    for index, part in @card.parts key index {
+      <div class="part">
+        <small>{@heading}</small>
+        if @card.parts.size > 1 {
+          <b class="part-number">"{index + 1} of {@card.parts.size}"</b>
+        }
+        <ul class="codes">
+          for i, range in part key i { <li>{notation.range_text(range)}</li> }
+        </ul>
+        <footer>{@destination}</footer>
+      </div>
+    }
   </article>
 }
