@@ -138,6 +138,9 @@ class Tab:
         self.wait_for("[aria-label=Undo]:enabled")
 
     def print_to_pdf(self, paper):
+        # A dialog fades in, and nobody could print it before that's over.
+        self.run("""Promise.allSettled(document.getAnimations()
+            .filter(it => it.effect.getTiming().iterations < Infinity).map(it => it.finished))""")
         width, height = {"Letter": (8.5, 11), "A4": (8.27, 11.69)}[paper]
         pdf = self.send("Page.printToPDF", paperWidth=width, paperHeight=height)
         return base64.b64decode(pdf["data"])

@@ -23,3 +23,7 @@ def scheme(tables, trucks, volumes=()):
         "volumes": [{"note": "", "range": written([codes])[0], "parcels": parcels}
                     for codes, parcels in volumes],
     }
+
+
+def spare_tables(count=30):
+    return [(f"Table {i}" if i else "Intake", [([], None)] * 5) for i in range(count)]
