@@ -1,21 +1,26 @@
 #!/usr/bin/env python3
 """Prints plans' previews, and reads the sheets."""
+import random
 import sys
 
 sys.dont_write_bytecode = True
 from support import chromium, floors, paper
 
 
-def check_preview(scheme, expected=()):
+def check_preview(scheme, expected, behind="Floor"):
     with chromium.open_tab() as tab:
         tab.open_scheme(scheme)
+        tab.click(behind)
         tab.click("Plan the floor")
         tab.wait_for(".preview .steps")
         on_screen = tab.texts(".preview :is(p, h3, tr, li)")
         for size in ["Letter", "A4"]:
-            runs = sum(paper.sheets_of(tab.print_to_pdf(size)), [])
+            sheets = paper.sheets_of(tab.print_to_pdf(size))
+            runs = sum(sheets, [])
             for words in [*expected, *on_screen]:
                 assert paper.says(runs, words), f"“{words}” isn't whole on {size}"
+            assert not any(paper.SPOILED in run for run in runs), "something else is under it"
+            assert all(sheets), "a sheet is blank"
 
 
 def the_tickets_preview_is_whole():
@@ -29,4 +34,22 @@ def the_tickets_preview_is_whole():
          "124 bins to relabel"])
 
 
+def any_preview_is_whole(table_count, behind):
+    """Long names, the widest figures and labels of many lines, over any of the page's tabs."""
+    draw = random.Random(table_count)
+
+    def name(number):
+        return f"{number} " + draw.choice(["Dock", "Northeastern " * 9, "W" * 70]).strip()
+
+    codes = [(code, code) for code in draw.sample(range(100_000), 400)]
+    shares = [codes[i::table_count] for i in range(table_count)]
+    tables = [(name(i), [(share, None)] * 4) for i, share in enumerate(shares)]
+    trucks = [(name(i), share) for i, share in enumerate(shares)]
+    volumes = [(it, draw.choice([0, 7, 1_000_000_000])) for it in codes]
+    check_preview(floors.scheme(tables, trucks, volumes),
+                  [f"{table} 1,000,000" for table, _ in tables], behind)
+
+
 the_tickets_preview_is_whole()
+for table_count, behind in [(2, "Bin cards"), (9, "Volumes"), (40, "Every code"), (110, "Workload")]:
+    any_preview_is_whole(table_count, behind)
