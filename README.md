@@ -35,7 +35,7 @@ It opens on an example that has one mistake of each kind, and an overloaded tabl
 9. Apply gives exactly the scheme and figures that were previewed. A plan made for a scheme that has since changed is never applied.
 10. Shortening a plan's labels changes no table's load, and not the count of handlings.
 11. The shorter labels are the scheme's real ones: the preview, the diagram, the editor, the bin cards and a download all have the same.
-12. A printed bin card has every code that it has on the screen, with none cut off or covered.
+12. A printed bin card or preview has every code and figure that it has on the screen, with none cut off or covered.
 
 Its other rules and limits:
 
@@ -78,6 +78,7 @@ Its other rules and limits:
 - **The plan is the best possible** on a floor of up to five tables and eight trucks, and on any floor where each table could handle all the parcels. **Elsewhere it may fall short,** with more handlings than it needs, or an overload that some other plan would avoid. There it's the best of up to three million trials. On made-up floors of 30 tables and 100 trucks, that avoided every overload when each table had 1% to spare, and about half the time left a few parcels over when they had nothing to spare.
 - The same scheme always gets the same plan. Among plans that tie, it keeps neighboring codes at one table where the capacities make that easy, and a bin keeps its wire if that's still wanted. It doesn't seek the fewest relabelings.
 - Planning 30 tables and 100 trucks takes up to about two seconds, or three with tens of thousands of volumes, during which the page waits.
+- The preview lists every table on one page, however many there are. While it's open, a printout has just the preview.
 - If another tab changes the scheme, an open preview is withdrawn, and offers to plan again. It comes back if that change is undone.
 - No plan is offered if no truck serves any code, or the bins are too few. Nor is one that's no better than today's scheme, if that has no problems except unassigned codes that no truck serves.
 
@@ -149,7 +150,7 @@ These hold for every scheme. They rest on plain definitions of what happens to o
 
 The routes, rows, totals, loads, problems and suggestions are also compared with a slow model that walks one code at a time, which would catch a slip in the definitions above. It runs on generated schemes of five tables, whose labels lie at the lowest codes, at the highest, around the edge of a three-digit area, or across all 100,000.
 
-The scripts in test/ print bin cards to PDF in Chromium, and read each sheet for letters that are cut off or covered.
+The scripts in test/ print bin cards and previews to PDF in Chromium, and read each sheet for letters that are cut off or covered.
 
 No test kills the browser or reads the ribbon's pixels. Both were tried by hand. So was a forecast of 41,700 codes with 100 trucks whose areas are scattered, for which working out the suggestions takes a few seconds, and a plan two or three.
 

@@ -17,8 +17,9 @@ main > :global(.summary) { grid-column: 1 / -1; }
   main { grid-template: none / minmax(0, 1fr); padding: 8px; }
 }
 
-/* A printout has just the tab that's showing. */
+/* A printout has just the tab that's showing, or else the preview. */
 @media print {
   .app, main { display: block; height: auto; min-height: 0; padding: 0; }
   .app :global(:is(.masthead, .summary, aside, .tracker)) { display: none; }
+  .app:has(> :global(.preview)) main { display: none; }
 }

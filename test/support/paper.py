@@ -7,6 +7,7 @@ import re
 import zlib
 
 SPOILED = "▯"
+UNMOVED = (1, 0, 0, 1, 0, 0)
 TOKEN = re.compile(r"<<.*?>>|<[0-9A-F]*>|[^\s<]+", re.S)
 
 
@@ -87,7 +88,7 @@ def overlap(a, b):
 
 
 def read_sheet(commands, fonts):
-    matrix, clip, saved = (1, 0, 0, 1, 0, 0), (0, 0, 1e9, 1e9), []
+    matrix, clip, saved = UNMOVED, (0, 0, 1e9, 1e9), []
     operands, path, runs, letters = [], [], [], []
 
     def cover(box):
@@ -125,7 +126,9 @@ def read_sheet(commands, fonts):
                     box = box_round([start, -0.1 * size, x, 0.7 * size], times(line, matrix))
                     is_whole = all(abs(a - b) < 0.5 for a, b in zip(box, common(box, clip)))
                     runs[-1].append({"box": box, "text": text_of[glyph] if is_whole else SPOILED})
-                    letters.append(runs[-1][-1])
+            case "ET":
+                cover(box_round([n for it in runs[-1] for n in it["box"]], UNMOVED))
+                letters += runs[-1]
         operands = []
 
     return ["".join(letter["text"] for letter in run) for run in runs]

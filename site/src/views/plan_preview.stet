@@ -98,7 +98,6 @@ data Load { name: Text, capacity: Int, before: Int, after: Int }
 Load is fields.Fields
 
 view Loads(plan: Plan) {
-  var query = Query { page_size: 100 }
   live columns = [
     data_table.column("name", "Table", sortable: false),
     data_table.column("capacity", "Capacity", sortable: false, numeric: true),
@@ -112,13 +111,14 @@ view Loads(plan: Plan) {
     after: tally.load_at(plan.after, id),
   })
 
+  // All the rows are on one page, since a printout would leave out any other.
   live table =
-    data_table.table(@loads, load => load.name, @columns, query: @query, on.query: @query = value)
+    data_table.table(@loads, load => load.name, @columns, query: Query { page_size: @loads.size })
 
   <data_table.Table table={@table} label="Load of each table" cards={false}>
     view cell(load, field) {
       match field {
-        "name" => "{load.name}"
+        "name" => <span class="name">{load.name}</span>
         "capacity" => "{load.capacity.with_commas()}"
         else => {
           parcels = if field == "before" { load.before } else { load.after }
@@ -127,5 +127,4 @@ view Loads(plan: Plan) {
       }
     }
   </data_table.Table>
-  if @table.page_count > 1 { <data_table.Footer table={@table}/> }
 }
