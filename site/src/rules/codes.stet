@@ -25,21 +25,45 @@ pub fn Range.code_count(self) -> Int {
 
 pub fn covers(ranges: [Range], code: Int) -> Bool { ranges.any(range => range.has(code)) }
 
-// How far past `code` one can go without entering or leaving any of the ranges.
-pub fn steady_until(ranges: [Range], code: Code) -> Code {
-  claim result >= code
-  claim every other in code..=result { covers(ranges, other) == covers(ranges, code) }
+// A list may have tens of thousands of ranges, so one that's asked about again and again is tidied
+// once, and then searched by halves.
+pub type CodeSet { pub readonly ranges: List<Range> }
+  claim is_tidy(@ranges)
 
-  var end: Code = last_code
-  for range in ranges {
-    if code < range.first {
-      end = min(end, range.first - 1)
-    } else if code <= range.last {
-      end = min(end, range.last)
-    }
+pub fn CodeSet.new(ranges: [Range]) -> CodeSet {
+  claim every code: Int { covers(result.ranges, code) == covers(ranges, code) }
+
+  CodeSet { ranges: tidied(ranges) }
+}
+
+// How many of its ranges end before the code.
+fn CodeSet.count_below(self, code: Int) -> Int {
+  claim 0 <= result <= @ranges.size
+  claim every i, range in @ranges { (range.last < code) == (i < result) }
+
+  @ranges.partition_point(range => range.last < code)
+}
+
+// Whether it has any of the range's codes.
+pub fn CodeSet.meets(self, range: Range) -> Bool {
+  claim result == any code in range.first..=range.last { covers(@ranges, code) }
+
+  @ranges.get(@count_below(range.first)) is some(next) and next.first <= range.last
+}
+
+// Those of the range's codes that it has.
+pub fn CodeSet.within(self, range: Range) -> List<Range> {
+  claim every code: Int {
+    covers(result, code) == (range.has(code) and covers(@ranges, code))
   }
 
-  end
+  var found = List<Range>()
+  for next in @ranges[@count_below(range.first)..] {
+    if next.first > range.last { break }
+    found.push(Range { first: max(next.first, range.first), last: min(next.last, range.last) })
+  }
+
+  found
 }
 
 // The codes that are in both sets.
@@ -48,12 +72,11 @@ pub fn shared(ours: [Range], theirs: [Range]) -> List<Range> {
     covers(result, code) == (covers(ours, code) and covers(theirs, code))
   }
 
+  (fewer, more) = if ours.size <= theirs.size { (ours, theirs) } else { (theirs, ours) }
+  set = CodeSet(fewer)
   var found = List<Range>()
-  for our in ours {
-    for their in theirs {
-      (first, last) = (max(our.first, their.first), min(our.last, their.last))
-      if first <= last { found.push(Range { first, last }) }
-    }
+  for range in more {
+    if set.meets(range) { found += set.within(range) }
   }
 
   found

@@ -36,9 +36,13 @@ test "the gaps lie between the ranges, and not before or after them" {
     == [Range { first: 1, last: 99_998 }]
 }
 
-test "a range is steady up to the next edge" {
-  ranges = [Range { first: 10, last: 19 }, Range { first: 15, last: 30 }]
-  expect steady_until(ranges, 0) == 9
-  expect steady_until(ranges, 15) == 19
-  expect steady_until(ranges, 31) == 99_999
+test "two lists share just the codes that both have" (
+  a: List<(Small, Small)>,
+  b: List<(Small, Small)>,
+) {
+  (ours, theirs) = (ranges_of(a), ranges_of(b))
+  both = shared(ours, theirs)
+  for code in 0..=21 {
+    expect covers(both, code) == (covers(ours, code) and covers(theirs, code))
+  }
 }

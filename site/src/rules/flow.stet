@@ -1,5 +1,6 @@
 // Pushes every postal code through a scheme, a whole range at a time.
 import ./codes { Code, Range, code_count, last_code }
+import ./lookups { Lookup, Lookups, are_the_labels }
 import ./route { Outcome, Route, Stop, bin_for, is_route_of, passes, place_after }
 import ./scheme { Place, Scheme, Table, TableId }
 import ./volumes { expected_in, parcels_for }
@@ -36,6 +37,7 @@ pub fn Flow.new(take scheme: Scheme) -> Flow {
   claim identical(result.scheme, scheme)
   claim terminates
 
+  lookups = Lookups(scheme)
   var streams = List<Stream>(), first = 0
   while first < code_count {
     // The streams so far have just the codes below `first`.
@@ -48,7 +50,7 @@ pub fn Flow.new(take scheme: Scheme) -> Flow {
     invariant streams.sum(stream => stream.parcels)
       == range_list(0, first).sum(code => parcels_for(scheme.volumes, code))
 
-    stream = stream_from(scheme, first)
+    stream = stream_from(scheme, lookups, first)
     first = stream.range.last + 1
     streams.push(stream)
   }
@@ -59,17 +61,18 @@ pub fn Flow.new(take scheme: Scheme) -> Flow {
 
 // Follows all the codes from `first` up. Wherever some of them would part from `first`, they're
 // left behind for a later stream.
-fn stream_from(scheme: Scheme, first: Code) -> Stream {
+fn stream_from(scheme: Scheme, lookups: Lookups, first: Code) -> Stream {
+  proved require lookups.are_of(scheme)
   claim result.range.first == first and is_true(scheme, result)
   claim result.parcels == expected_in(scheme.volumes, result.range)
 
-  (stops, last_alike, end) = walk(scheme, first)
+  (stops, last_alike, end) = walk(scheme, lookups, first)
   var last = last_alike
   outcome: Outcome = match end {
     some(:truck(id)) => {
-      serves = scheme.trucks[id].serves
-      last = min(last, codes.steady_until(serves, first))
-      if codes.covers(serves, first) { :delivered(id) } else { :misdirected(id) }
+      serves = lookups.served[id]
+      last = min(last, serves.steady_until(first))
+      if serves.has(first) { :delivered(id) } else { :misdirected(id) }
     }
     some(:table(id)) => :looping(id)
     none => :unassigned
@@ -85,7 +88,8 @@ fn stream_from(scheme: Scheme, first: Code) -> Stream {
 
 // Returns the stops that `first` makes, the last code that makes the same ones, and where they
 // lead.
-fn walk(scheme: Scheme, first: Code) -> (List<Stop>, Code, Place?) {
+fn walk(scheme: Scheme, lookups: Lookups, first: Code) -> (List<Stop>, Code, Place?) {
+  proved require lookups.are_of(scheme)
   claim result.1 >= first
   claim every code in first..=result.1 {
     passes(scheme, code, result.0) and place_after(scheme, code, result.0.size) == result.2
@@ -108,7 +112,7 @@ fn walk(scheme: Scheme, first: Code) -> (List<Stop>, Code, Place?) {
     }
 
     table = scheme.tables[id]
-    (bin, last_alike) = choose_bin(table, first)
+    (bin, last_alike) = choose_bin(table, lookups.labels[id], first)
     last = min(last, last_alike)
     stops.push(Stop { table: id, bin })
     _ = unvisited.swap_remove(id)
@@ -119,19 +123,20 @@ fn walk(scheme: Scheme, first: Code) -> (List<Stop>, Code, Place?) {
 }
 
 // Returns the bin for `first`, and how far the codes after it are sure to get the same one.
-fn choose_bin(table: Table, first: Code) -> (Int?, Code) {
+fn choose_bin(table: Table, labels: [Lookup], first: Code) -> (Int?, Code) {
+  proved require are_the_labels(labels, table)
   claim result.1 >= first
   claim every code in first..=result.1 { bin_for(table, code) == result.0 }
 
   var last: Code = last_code
-  for index, bin in table.bins {
+  for index, label in labels {
     // No bin so far has any code that's still with `first`.
     invariant every code in first..=last {
       every earlier in 0..index { not codes.covers(table.bins[earlier].label, code) }
     }
 
-    last = min(last, codes.steady_until(bin.label, first))
-    if codes.covers(bin.label, first) { return (index, last) }
+    last = min(last, label.steady_until(first))
+    if label.has(first) { return (index, last) }
   }
 
   (none, last)
