@@ -4,7 +4,6 @@ import ../rules/codes { Range }
 import ../rules/flow { Flow }
 import ../rules/plans { Refusal }
 import ../rules/scheme { Bin, Place, Scheme, TableId }
-import ../rules/volumes
 import ./destinations
 import ./search
 import ./trees { Floor, Room }
@@ -19,7 +18,7 @@ pub fn draft(flow: Flow) -> Scheme fails Refusal {
     tables: tables.map(id => {
       Room { bins: today.tables[id].bins.size, capacity: today.tables[id].capacity }
     }),
-    parcels: trucks.map(((_, ranges)) => ranges.sum(it => volumes.parcels_in(today.volumes, it))),
+    parcels: trucks.map(((_, ranges)) => ranges.sum(it => flow.expected.parcels_in(it))),
   }
 
   if floor.bins_lacking() > 0 { fail Refusal.too_few_bins(floor.bins_lacking()) }

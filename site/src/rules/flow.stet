@@ -3,12 +3,18 @@ import ./codes { Code, Range, code_count, last_code }
 import ./lookups { Lookup, Lookups, are_the_labels }
 import ./route { Outcome, Route, Stop, bin_for, is_route_of, passes, place_after }
 import ./scheme { Place, Scheme, Table, TableId }
+import ./volume_index { VolumeIndex }
 import ./volumes { expected_in, parcels_for }
 
 // Neighboring codes that take the same route.
 pub data Stream { range: Range, route: Route, parcels: Int }
 
-pub type Flow { pub readonly scheme: Scheme, pub readonly streams: List<Stream> }
+pub type Flow {
+  pub readonly scheme: Scheme,
+  pub readonly expected: VolumeIndex,
+  pub readonly streams: List<Stream>,
+}
+  claim @expected.volumes == @scheme.volumes
   // Every code is in exactly one stream.
   claim every code in 0..code_count { @streams.count(stream => stream.range.has(code)) == 1 }
   claim @streams.sum(stream => stream.range.code_count()) == code_count
@@ -37,7 +43,7 @@ pub fn Flow.new(take scheme: Scheme) -> Flow {
   claim identical(result.scheme, scheme)
   claim terminates
 
-  lookups = Lookups(scheme)
+  (lookups, expected) = (Lookups(scheme), VolumeIndex(scheme.volumes))
   var streams = List<Stream>(), first = 0
   while first < code_count {
     // The streams so far have just the codes below `first`.
@@ -50,19 +56,19 @@ pub fn Flow.new(take scheme: Scheme) -> Flow {
     invariant streams.sum(stream => stream.parcels)
       == range_list(0, first).sum(code => parcels_for(scheme.volumes, code))
 
-    stream = stream_from(scheme, lookups, first)
+    stream = stream_from(scheme, lookups, expected, first)
     first = stream.range.last + 1
     streams.push(stream)
   }
 
   proof volumes.no_parcel_is_lost(scheme.volumes)
-  Flow { scheme, streams }
+  Flow { scheme, expected, streams }
 }
 
 // Follows all the codes from `first` up. Wherever some of them would part from `first`, they're
 // left behind for a later stream.
-fn stream_from(scheme: Scheme, lookups: Lookups, first: Code) -> Stream {
-  proved require lookups.are_of(scheme)
+fn stream_from(scheme: Scheme, lookups: Lookups, expected: VolumeIndex, first: Code) -> Stream {
+  proved require lookups.are_of(scheme) and expected.volumes == scheme.volumes
   claim result.range.first == first and is_true(scheme, result)
   claim result.parcels == expected_in(scheme.volumes, result.range)
 
@@ -79,11 +85,7 @@ fn stream_from(scheme: Scheme, lookups: Lookups, first: Code) -> Stream {
   }
 
   range = Range { first, last }
-  Stream {
-    range,
-    route: Route { stops, outcome },
-    parcels: volumes.parcels_in(scheme.volumes, range),
-  }
+  Stream { range, route: Route { stops, outcome }, parcels: expected.parcels_in(range) }
 }
 
 // Returns the stops that `first` makes, the last code that makes the same ones, and where they

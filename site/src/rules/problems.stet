@@ -179,11 +179,7 @@ fn problem(flow: Flow, take fault: Fault, ranges: [Range]) -> Problem {
   claim result.parcels == result.ranges.sum(range => expected_in(flow.scheme.volumes, range))
 
   tidy = codes.tidied(ranges)
-  Problem {
-    fault,
-    ranges: tidy,
-    parcels: tidy.sum(it => volumes.parcels_in(flow.scheme.volumes, it)),
-  }
+  Problem { fault, ranges: tidy, parcels: tidy.sum(it => flow.expected.parcels_in(it)) }
 }
 
 proof fn is_in_a_stream_with_its_route(flow: Flow, code: Int, route: Route) {

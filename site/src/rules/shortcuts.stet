@@ -6,7 +6,6 @@ import ./route { Stop }
 import ./scheme { Place, Scheme, TableId, TruckId }
 import ./tally
 import ./unsettled
-import ./volumes
 
 // Codes that share a truck.
 pub data Mail { truck: TruckId, ranges: List<Range>, parcels: Int }
@@ -45,7 +44,7 @@ fn parts_outside(flow: Flow, stream: Stream, ranges: [Range]) -> List<Stream> {
   codes.without([stream.range], inside).map(range => Stream {
     ..stream,
     range,
-    parcels: volumes.parcels_in(flow.scheme.volumes, range),
+    parcels: flow.expected.parcels_in(range),
   })
 }
 

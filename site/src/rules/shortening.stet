@@ -1,12 +1,13 @@
 // Joins the ranges on a plan's labels, so that a sorter has fewer to read.
 import ./census
-import ./codes { Range, code_count, covers, last_code }
+import ./codes { CodeSet, Range, code_count, covers, last_code }
 import ./fate { is_handled_at }
 import ./route { bin_for, next_place, place_after }
 import ./safety { is_the_same_floor }
 import ./scheme { Bin, Place, Scheme, TableId }
 import ./soundness
-import ./volumes { Volume, parcels_for }
+import ./volume_index { VolumeIndex }
+import ./volumes { parcels_for }
 
 spec fn is_shortened(draft: Scheme, scheme: Scheme) -> Bool {
   is_the_same_floor(draft, scheme)
@@ -38,7 +39,7 @@ pub fn shortened(draft: Scheme) -> Scheme {
   claim every id: TableId { census.load_at(result, id) == census.load_at(draft, id) }
   claim census.handlings(result) == census.handlings(draft)
 
-  unserved = soundness.unserved_codes(draft)
+  (expected, unserved) = (VolumeIndex(draft.volumes), Set.of(soundness.unserved_codes(draft)))
   var scheme = draft
   for id, table in draft.tables {
     invariant is_shortened(draft, scheme)
@@ -46,7 +47,7 @@ pub fn shortened(draft: Scheme) -> Scheme {
     for index, bin in table.bins {
       invariant is_shortened(draft, scheme)
 
-      scheme.set_label(id, index, shorter_label(draft, unserved, id, bin))
+      scheme.set_label(id, index, shorter_label(draft, expected, unserved, id, bin))
     }
   }
 
@@ -54,16 +55,23 @@ pub fn shortened(draft: Scheme) -> Scheme {
   scheme
 }
 
-fn shorter_label(draft: Scheme, unserved: [Range], id: TableId, bin: Bin) -> List<Range> {
+fn shorter_label(
+  draft: Scheme,
+  expected: VolumeIndex,
+  unserved: Set<Range>,
+  id: TableId,
+  bin: Bin,
+) -> List<Range> {
+  proved require expected.volumes == draft.volumes
   claim only_fills_gaps(draft, id, bin.label, result)
 
-  labeled = draft.tables[id].bins.flat_map(it => it.label)
-  arriving = codes_sent_to(draft, id)
+  labeled = CodeSet(draft.tables[id].bins.flat_map(it => it.label))
+  arriving = CodeSet(codes_sent_to(draft, id))
   filled = codes.gaps_in(bin.label).filter(gap => {
-    would_overlap = not codes.shared([gap], labeled).is_empty()
+    would_overlap = labeled.meets(gap)
     not would_overlap
-      and have_no_parcels(draft.volumes, codes.shared([gap], arriving))
-      and not would_misdirect(draft.volumes, unserved, bin, gap)
+      and have_no_parcels(expected, arriving.within(gap))
+      and not would_misdirect(expected, unserved, bin, gap)
   })
 
   codes.tidied(bin.label + filled)
@@ -94,22 +102,24 @@ fn codes_sent_to(scheme: Scheme, id: TableId) -> List<Range> {
 
 // A gap with no served code and no parcel is filled at every table on the way. So its codes get as
 // far as the truck's bin, and have to be stopped there.
-fn would_misdirect(expected: [Volume], unserved: [Range], bin: Bin, gap: Range) -> Bool {
+fn would_misdirect(expected: VolumeIndex, unserved: Set<Range>, bin: Bin, gap: Range) -> Bool {
   bin.wire is some(:truck(_)) and unserved.has(gap) and have_no_parcels(expected, [gap])
 }
 
-fn have_no_parcels(expected: [Volume], ranges: [Range]) -> Bool {
-  claim result == every code: Int { not covers(ranges, code) or parcels_for(expected, code) == 0 }
+fn have_no_parcels(expected: VolumeIndex, ranges: [Range]) -> Bool {
+  claim result == every code: Int {
+    not covers(ranges, code) or parcels_for(expected.volumes, code) == 0
+  }
 
   prove every range in ranges {
     every code in range.first..=range.last {
-      0 <= parcels_for(expected, code) <= volumes.expected_in(expected, range)
+      0 <= parcels_for(expected.volumes, code) <= volumes.expected_in(expected.volumes, range)
     }
   } by {
-    volumes.a_code_has_no_more_than_its_range(expected, range, code)
+    volumes.a_code_has_no_more_than_its_range(expected.volumes, range, code)
   }
 
-  ranges.all(range => volumes.parcels_in(expected, range) == 0)
+  ranges.all(range => expected.parcels_in(range) == 0)
 }
 
 proof fn takes_the_same_work(draft: Scheme, scheme: Scheme) {

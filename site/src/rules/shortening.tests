@@ -117,7 +117,7 @@ fn deep_floor(spread: Spread, lots: [Lot]) -> Scheme {
   for piece, lot in lots {
     range = spread.range_of((piece, piece))
     if lot.is_busy {
-      scheme.volumes.push(Volume { note: "", range, parcels: 1 + piece })
+      scheme.volumes.push(volumes.Volume { note: "", range, parcels: 1 + piece })
     }
 
     truck = TruckId(lot.truck else continue)

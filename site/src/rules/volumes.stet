@@ -37,13 +37,13 @@ pub spec fn expected_in(volumes: [Volume], range: Range) -> Int {
 
 // Rounding the running total, and not each code's share, means that no parcel is lost or made up
 // however a range is cut.
-fn Volume.parcels_below(self, code: Int) -> Int {
+pub fn Volume.parcels_below(self, code: Int) -> Int {
   if code <= @range.first { return 0 }
   if code > @range.last { return @parcels }
   @parcels * (code - @range.first) / @range.code_count()
 }
 
-fn parcels_below(volumes: [Volume], code: Int) -> Int {
+pub fn parcels_below(volumes: [Volume], code: Int) -> Int {
   volumes.sum(volume => volume.parcels_below(code))
 }
 
@@ -72,7 +72,7 @@ pub proof fn a_code_has_no_more_than_its_range(volumes: [Volume], range: Range, 
   )
 }
 
-proof fn shares_add_up(volumes: [Volume], from: Int, to: Int) {
+pub proof fn shares_add_up(volumes: [Volume], from: Int, to: Int) {
   require 0 <= from <= to <= code_count
   claim range_list(from, to).sum(code => parcels_for(volumes, code))
     == volumes.sum(volume => volume.parcels_below(to))

@@ -7,7 +7,6 @@ import ../rules/notation
 import ../rules/plans { Plan }
 import ../rules/soundness
 import ../rules/tally
-import ../rules/volumes
 import ../rules/wording { counted }
 import ../state/planner
 
@@ -86,7 +85,7 @@ view LeftOut(plan: Plan) {
     </p>
   }
   if not @unserved.is_empty() {
-    parcels = @unserved.sum(it => volumes.parcels_in(@scheme.volumes, it))
+    parcels = @unserved.sum(it => plan.after.expected.parcels_in(it))
     <p class="left-out">
       <b>"No truck serves these codes:"</b>
       " {notation.ranges_text(@unserved)} ({counted(parcels, "parcel")})"
