@@ -23,6 +23,8 @@ pub fn Range.code_count(self) -> Int {
   @last - @first + 1
 }
 
+pub spec fn are_apart(a: Range, b: Range) -> Bool { a.last < b.first or b.last < a.first }
+
 pub fn covers(ranges: [Range], code: Int) -> Bool { ranges.any(range => range.has(code)) }
 
 // A list may have tens of thousands of ranges, so one that's asked about again and again is tidied

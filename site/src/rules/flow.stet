@@ -1,5 +1,5 @@
 // Pushes every postal code through a scheme, a whole range at a time.
-import ./codes { Code, Range, code_count, last_code }
+import ./codes { Code, Range, are_apart, code_count, last_code }
 import ./lookups { Lookup, Lookups, are_the_labels }
 import ./route { Outcome, Route, Stop, bin_for, is_route_of, passes, place_after }
 import ./scheme { Place, Scheme, Table, TableId }
@@ -18,7 +18,7 @@ pub type Flow {
   // Every code is in exactly one stream.
   claim every code in 0..code_count { @streams.count(stream => stream.range.has(code)) == 1 }
   claim @streams.sum(stream => stream.range.code_count()) == code_count
-  claim runs_up_to(@streams, code_count)
+  claim runs_up_to(@streams, code_count) and are_in_order(@streams)
   // A stream's route and outcome are true of each of its codes.
   claim every stream in @streams { is_true(@scheme, stream) }
   // Every expected parcel is counted once, in the stream that has its code.
@@ -35,6 +35,12 @@ pub spec fn runs_up_to(streams: [Stream], end: Int) -> Bool {
     and every i, stream in streams { stream.range.first == code_after(streams, i) }
 }
 
+spec fn are_in_order(streams: [Stream]) -> Bool {
+  every later in 0..streams.size {
+    every earlier in 0..later { streams[earlier].range.last < streams[later].range.first }
+  }
+}
+
 pub spec fn code_after(streams: [Stream], count: Int) -> Int {
   if 0 < count <= streams.size { streams[count - 1].range.last + 1 } else { 0 }
 }
@@ -48,6 +54,7 @@ pub fn Flow.new(take scheme: Scheme) -> Flow {
   while first < code_count {
     // The streams so far have just the codes below `first`.
     invariant 0 <= first <= code_count and runs_up_to(streams, first)
+    invariant are_in_order(streams) and streams.all(stream => stream.range.last < first)
     invariant every code in 0..code_count {
       streams.count(stream => stream.range.has(code)) == if code < first { 1 } else { 0 }
     }
@@ -148,6 +155,16 @@ pub fn Flow.stream_of(self, code: Code) -> Stream {
   claim is_route_of(@scheme, code, result.route)
 
   @streams.first_where(stream => stream.range.has(code)) else panic("every code is in a stream")
+}
+
+// The streams that have any of the range's codes.
+pub fn Flow.streams_in(self, range: Range) -> [Stream] {
+  claim every stream in result { @streams.has(stream) and not are_apart(stream.range, range) }
+  claim every stream in @streams { are_apart(stream.range, range) or result.has(stream) }
+
+  from = @streams.partition_point(stream => stream.range.last < range.first)
+  to = @streams.partition_point(stream => stream.range.first <= range.last)
+  @streams[from..to]
 }
 
 pub proof fn Flow.has_a_stream(self, code: Int) {

@@ -31,3 +31,12 @@ test "a bin that's wired to its own table loops" {
   expect flow.stream_of(99_999).route.outcome == :looping(scheme.intake)
   expect flow.stream_of(99_998).route.outcome == :unassigned
 }
+
+test "a range's streams are just those that have any of its codes" (
+  sketch: Sketch,
+  ends: samples.Ends,
+) {
+  (flow, range) = (Flow(sketch.scheme()), sketch.spread.range_of(ends))
+  expect flow.streams_in(range)
+    == flow.streams.filter(it => it.range.first <= range.last and range.first <= it.range.last)
+}

@@ -1,5 +1,5 @@
 // The rule that every suggestion has to keep, and the check that decides whether one does.
-import ./codes { Range, code_count }
+import ./codes { are_apart, code_count }
 import ./fate { boards, has_verdict }
 import ./flow { Flow, Stream }
 import ./overlaps { is_in_both }
@@ -124,17 +124,13 @@ fn streams_agree(before: Flow, after: Flow) -> Bool {
     after.has_a_stream(code)
   }
 
-  before.streams.all(
-    was => after.streams.all(now => are_apart(was.range, now.range) or agree(was, now))
-  )
+  before.streams.all(was => after.streams_in(was.range).all(now => agree(was, now)))
 }
 
 fn agree(was: Stream, now: Stream) -> Bool {
   was.route.truck() == now.route.truck()
     and verdict_of(was.route.outcome) == verdict_of(now.route.outcome)
 }
-
-pub fn are_apart(a: Range, b: Range) -> Bool { a.last < b.first or b.last < a.first }
 
 pub proof fn holds_of_an_equal_scheme(before: Scheme, equal: Scheme, after: Scheme) {
   require is_safe(before, after) and equal == before

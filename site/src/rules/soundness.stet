@@ -1,10 +1,9 @@
 // The rules that every plan has to keep, and the checks that decide whether one does.
-import ./codes { Range, code_count, covers, last_code }
+import ./codes { CodeSet, Range, are_apart, code_count, covers, last_code }
 import ./fate { boards, has_verdict }
 import ./flow { Flow, Stream }
 import ./overlaps { is_in_both }
 import ./route { belongs_on }
-import ./safety
 import ./scheme { Scheme, Table, TruckId }
 
 pub spec fn is_served(scheme: Scheme, code: Int) -> Bool {
@@ -46,13 +45,13 @@ pub fn unserved_codes(scheme: Scheme) -> List<Range> {
   claim every code in 0..code_count { covers(result, code) != is_served(scheme, code) }
   claim codes.is_tidy(result)
 
-  codes.without([Range { first: 0, last: last_code }], served_codes(scheme))
+  codes.without([Range { first: 0, last: last_code }], served_codes(scheme).ranges)
 }
 
-fn served_codes(scheme: Scheme) -> List<Range> {
-  claim every code: Int { covers(result, code) == is_served(scheme, code) }
+fn served_codes(scheme: Scheme) -> CodeSet {
+  claim every code: Int { covers(result.ranges, code) == is_served(scheme, code) }
 
-  codes.tidied(scheme.trucks.values().flat_map(truck => truck.serves))
+  CodeSet(scheme.trucks.values().flat_map(truck => truck.serves))
 }
 
 pub fn check(flow: Flow) -> Bool {
@@ -78,9 +77,9 @@ fn streams_end_well(flow: Flow) -> Bool {
   flow.streams.all(stream => stream_ends_well(flow.scheme, served, stream))
 }
 
-fn stream_ends_well(scheme: Scheme, served: [Range], stream: Stream) -> Bool {
+fn stream_ends_well(scheme: Scheme, served: CodeSet, stream: Stream) -> Bool {
   proved require flow.is_true(scheme, stream)
-  proved require every code: Int { covers(served, code) == is_served(scheme, code) }
+  proved require every code: Int { covers(served.ranges, code) == is_served(scheme, code) }
   claim result == every code in stream.range.first..=stream.range.last { ends_well(scheme, code) }
 
   prove every code in stream.range.first..=stream.range.last {
@@ -91,9 +90,7 @@ fn stream_ends_well(scheme: Scheme, served: [Range], stream: Stream) -> Bool {
   }
 
   if stream.route.outcome is :delivered(_) { return true }
-  missed = codes.shared([stream.range], served)
-  prove missed.is_empty() or covers(missed, missed[0].first)
-  stream.route.outcome is :unassigned and missed.is_empty()
+  stream.route.outcome is :unassigned and not served.meets(stream.range)
 }
 
 pub fn check_deliveries(before: Flow, after: Flow) -> Bool {
@@ -113,7 +110,7 @@ pub fn check_deliveries(before: Flow, after: Flow) -> Bool {
   // Two streams that aren't apart both have the later of their first codes.
   prove every was in before.streams {
     every now in after.streams {
-      safety.are_apart(was.range, now.range)
+      are_apart(was.range, now.range)
         or goes_on_arriving(was, now)
           == keeps_its_truck(before.scheme, after.scheme, max(was.range.first, now.range.first))
     }
@@ -126,11 +123,7 @@ pub fn check_deliveries(before: Flow, after: Flow) -> Bool {
     after.has_a_stream(code)
   }
 
-  before.streams.all(
-    was => after.streams.all(
-      now => safety.are_apart(was.range, now.range) or goes_on_arriving(was, now)
-    )
-  )
+  before.streams.all(was => after.streams_in(was.range).all(now => goes_on_arriving(was, now)))
 }
 
 fn goes_on_arriving(was: Stream, now: Stream) -> Bool {
