@@ -1,6 +1,6 @@
 // Drafts ways to give a busy range a direct bin. Nothing here is trusted: suggestions.stet checks a
 // draft before anyone sees it.
-import ./codes { Range }
+import ./codes { CodeSet, Range }
 import ./flow { Flow, Stream }
 import ./route { Stop }
 import ./scheme { Place, Scheme, TableId, TruckId }
@@ -18,14 +18,31 @@ pub data Draft { shortcut: Shortcut, scheme: Scheme, likely_saving: Int }
 // Settled mail for one truck, which a table passes on to other tables.
 data Detour { table: TableId, truck: TruckId, streams: List<Stream> }
 
+// What every draft asks about today's flow, which is worked out just once. `ending_at` has the
+// streams by their last stops.
+data Survey { left_alone: CodeSet, loads: Map<TableId, Int>, ending_at: Map<Stop, List<Stream>> }
+
 pub fn drafts(flow: Flow) -> List<Draft> {
-  left_alone = unsettled.codes_in(flow)
-  detours(flow, left_alone)
-    .flat_map(detour => drafts_for(flow, left_alone, detour))
+  survey = survey_of(flow)
+  detours(flow, survey.left_alone)
+    .flat_map(detour => drafts_for(flow, survey, detour))
     .filter(it => it.likely_saving > 0)
 }
 
-fn detours(flow: Flow, left_alone: [Range]) -> List<Detour> {
+fn survey_of(flow: Flow) -> Survey {
+  var ending_at = Map<Stop, List<Stream>>()
+  for stream in flow.streams {
+    ending_at.get_or_insert(stream.route.last_stop(), []).push(stream)
+  }
+
+  Survey {
+    left_alone: CodeSet(unsettled.codes_in(flow)),
+    loads: Map.of(flow.scheme.tables.keys(), id => (id, tally.load_at(flow, id))),
+    ending_at,
+  }
+}
+
+fn detours(flow: Flow, left_alone: CodeSet) -> List<Detour> {
   var streams = Map<(TableId, TruckId), List<Stream>>()
   for stream in flow.streams.flat_map(it => parts_outside(flow, it, left_alone)) {
     :delivered(truck) = stream.route.outcome else continue
@@ -38,8 +55,8 @@ fn detours(flow: Flow, left_alone: [Range]) -> List<Detour> {
 }
 
 // An overlap changes no route, so it may have just some of a stream's codes.
-fn parts_outside(flow: Flow, stream: Stream, ranges: [Range]) -> List<Stream> {
-  inside = codes.shared([stream.range], ranges)
+fn parts_outside(flow: Flow, stream: Stream, left_alone: CodeSet) -> List<Stream> {
+  inside = left_alone.within(stream.range)
   if inside.is_empty() { return [stream] }
   codes.without([stream.range], inside).map(range => Stream {
     ..stream,
@@ -48,15 +65,17 @@ fn parts_outside(flow: Flow, stream: Stream, ranges: [Range]) -> List<Stream> {
   })
 }
 
-fn drafts_for(flow: Flow, left_alone: [Range], detour: Detour) -> List<Draft> {
+fn drafts_for(flow: Flow, survey: Survey, detour: Detour) -> List<Draft> {
   shortcut = Shortcut { table: detour.table, mail: mail_of(detour.truck, detour.streams) }
   likely_saving = detour.streams.sum(it => it.parcels * tables_after(it, detour.table).size)
 
   // The tables further on no longer need these codes, which may free their bins.
-  var scheme = flow.scheme
+  var scheme = flow.scheme, unneeded = Map<TableId, List<Range>>()
   for stream in detour.streams {
-    for id in tables_after(stream, detour.table) { withdraw(edit scheme, id, [stream.range]) }
+    for id in tables_after(stream, detour.table) { unneeded.get_or_insert(id, []).push(stream.range) }
   }
+
+  for id, ranges in unneeded { withdraw(edit scheme, id, ranges) }
 
   has_room = send(edit scheme, detour.table, shortcut.mail.ranges, :truck(detour.truck))
   draft = Draft { shortcut, scheme, likely_saving }
@@ -66,8 +85,8 @@ fn drafts_for(flow: Flow, left_alone: [Range], detour: Detour) -> List<Draft> {
   onward = tables_after(busiest, detour.table)
   var swaps = List<Draft>()
   for bin, taken in draft.scheme.tables[detour.table].bins {
-    if not codes.shared(taken.label, left_alone).is_empty() { continue }
-    if swapped(flow, detour, draft, bin, onward) is some(swap) { swaps.push(swap) }
+    if taken.label.any(range => survey.left_alone.meets(range)) { continue }
+    if swapped(flow, survey, detour, draft, bin, onward) is some(swap) { swaps.push(swap) }
   }
 
   swaps
@@ -75,10 +94,10 @@ fn drafts_for(flow: Flow, left_alone: [Range], detour: Detour) -> List<Draft> {
 
 // Takes over another truck's direct bin. That truck's mail goes the way that the busy mail used to,
 // as far as the first table that has room for it.
-fn swapped(flow: Flow, detour: Detour, draft: Draft, bin: Size, onward: [TableId]) -> Draft? {
+fn swapped(flow: Flow, survey: Survey, detour: Detour, draft: Draft, bin: Size, onward: [TableId]) -> Draft? {
   Shortcut { table, mail, .. } = draft.shortcut
   some(:truck(truck)) = draft.scheme.tables[table].bins[bin].wire else return none
-  in_bin = flow.streams.filter(it => it.route.stops.has(Stop { table, bin }))
+  in_bin = survey.ending_at.get(Stop { table, bin }) else []
   displaced = mail_of(truck, in_bin)
   if displaced.parcels >= draft.likely_saving { return none }
 
@@ -90,7 +109,7 @@ fn swapped(flow: Flow, detour: Detour, draft: Draft, bin: Size, onward: [TableId
   arriving = in_bin.filter(it => not onward.any(id => it.route.visits(id))).sum(it => it.parcels)
   moving = detour.streams + in_bin
   for next in onward {
-    if is_sure_to_overload(flow, next, arriving, moving) { return none }
+    if is_sure_to_overload(flow, survey, next, arriving, moving) { return none }
     if not send(edit scheme, from, displaced.ranges, :table(next)) { return none }
     likely_saving -= displaced.parcels
     if send(edit scheme, next, displaced.ranges, :truck(truck)) {
@@ -105,9 +124,9 @@ fn swapped(flow: Flow, detour: Detour, draft: Draft, bin: Size, onward: [TableId
 
 // Whether the arriving parcels are too many even if all the mail that moves leaves the table. The
 // check would refuse such a draft too, but on a large floor there are too many to check.
-fn is_sure_to_overload(flow: Flow, id: TableId, arriving: Int, moving: [Stream]) -> Bool {
+fn is_sure_to_overload(flow: Flow, survey: Survey, id: TableId, arriving: Int, moving: [Stream]) -> Bool {
   rise = arriving - moving.filter(it => it.route.visits(id)).sum(it => it.parcels)
-  rise > 0 and tally.load_at(flow, id) + rise > flow.scheme.tables[id].capacity
+  rise > 0 and survey.loads[id] + rise > flow.scheme.tables[id].capacity
 }
 
 fn mail_of(truck: TruckId, streams: [Stream]) -> Mail {
