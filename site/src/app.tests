@@ -57,6 +57,26 @@ test "narrow runs side by side are drawn as delivered, with no dividers to blot 
   }
 }
 
+test "a crowded ribbon keeps its wide runs, and the last of each outcome in each area" {
+  // The truck gets the even codes up to 01198, and serves all of those but 00650.
+  even_codes = List.filled_by(600, i => Range { first: 2 * i, last: 2 * i })
+  var scheme = Scheme()
+  scheme.set_label(scheme.intake, 0, even_codes)
+  north =
+    scheme.add_truck(Truck { name: "North", serves: even_codes.filter(it => it.first != 650) })
+  scheme.set_wire(scheme.intake, 0, :truck(north))
+
+  tab = open_with(scheme)
+  expect ["delivered", "misdirected", "unassigned"].map(
+    tone => tab.count(css(".run[data-tone={tone}]"))
+  ) == [12, 1, 12]
+  expect tab.attribute(css(".run[data-tone=misdirected]"), "style") == "left: 0.65%; width: 0.001%;"
+  expect tab.attribute(css(".run:last-child"), "data-tip")
+    == "01199–99999: No bin at Intake has it."
+  tab.type("Follow a code", "00002")
+  expect tab.texts(css(".tracker strong")) == ["00002: Intake → North"]
+}
+
 test "an empty scheme has every code unassigned" {
   expect totals(open_with(Scheme()))
     == ["0 codes", "0 codes", "0 codes", "100,000 codes", "No parcels"]

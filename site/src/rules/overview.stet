@@ -1,6 +1,7 @@
 // The whole run of codes from 00000 to 99999, as it's shown along the top of the page.
 import ./codes { Range, code_count }
 import ./flow { Flow, Stream, code_after, is_true, runs_up_to }
+import ./tally { Verdict, verdict_of }
 import ./volumes { Volume, expected_in }
 
 // A flow is cut at every label's edge, even where both sides go the same way. This joins those up.
@@ -34,6 +35,28 @@ pub fn runs(flow: Flow) -> List<Stream> {
   }
 
   joined
+}
+
+const most_runs_drawn = 1000
+
+// A hundred codes take about one pixel of the ribbon.
+const codes_a_pixel = 100
+
+// Tens of thousands of runs would take many seconds to draw, and nearly all would be covered. So
+// where there are many, this keeps just the top one of each color that starts in each pixel.
+pub fn runs_to_draw(all: [Stream]) -> List<Stream> {
+  claim every drawn in result { all.has(drawn) }
+  claim every run in all { result.any(drawn => pixel_and_color(drawn) == pixel_and_color(run)) }
+  claim if all.size <= most_runs_drawn { result == all }
+
+  if all.size <= most_runs_drawn { return all }
+  var on_top = Map<(Int, Verdict), Stream>()
+  for run in all { on_top[pixel_and_color(run)] = run }
+  on_top.values().sorted_by(run => run.range.first)
+}
+
+fn pixel_and_color(run: Stream) -> (Int, Verdict) {
+  (run.range.first / codes_a_pixel, verdict_of(run.route.outcome))
 }
 
 pub const bar_count = 100

@@ -10,12 +10,14 @@ import ../state/desk
 import ../state/following
 
 pub view Summary() {
+  live runs = overview.runs_to_draw(overview.runs(desk.flow))
+
   <section class="summary sheet" aria-label="Summary">
     <Totals/>
     <div class="ribbon">
       <VolumeBars/>
       <div class="runs">
-        for run in overview.runs(desk.flow) key run.range.first { <Run run={run}/> }
+        for run in @runs key run.range.first { <Run run={run}/> }
         if following.code is some(code) {
           <i class="pin" style.left="{percent_of_codes(code)}%"></i>
         }
