@@ -50,7 +50,9 @@ fn CodeSet.count_below(self, code: Int) -> Int {
 pub fn CodeSet.meets(self, range: Range) -> Bool {
   claim result == any code in range.first..=range.last { covers(@ranges, code) }
 
-  @ranges.get(@count_below(range.first)) is some(next) and next.first <= range.last
+  next = @ranges.get(@count_below(range.first)) else return false
+  prove covers(@ranges, max(next.first, range.first))
+  next.first <= range.last
 }
 
 // Those of the range's codes that it has.
@@ -77,7 +79,11 @@ pub fn shared(ours: [Range], theirs: [Range]) -> List<Range> {
   (fewer, more) = if ours.size <= theirs.size { (ours, theirs) } else { (theirs, ours) }
   set = CodeSet(fewer)
   var found = List<Range>()
-  for range in more {
+  for done, range in more {
+    invariant every code: Int {
+      covers(found, code) == (covers(more[..done], code) and covers(fewer, code))
+    }
+
     if set.meets(range) { found += set.within(range) }
   }
 

@@ -104,6 +104,7 @@ fn walk(scheme: Scheme, lookups: Lookups, first: Code) -> (List<Stop>, Code, Pla
     passes(scheme, code, result.0) and place_after(scheme, code, result.0.size) == result.2
   }
 
+  claim if result.2 is some(place) { scheme.has(place) }
   claim if result.2 is some(:table(id)) { result.0.any(stop => stop.table == id) }
 
   var stops = List<Stop>(), last: Code = last_code, place: Place? = :table(scheme.intake)

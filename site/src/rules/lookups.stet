@@ -59,11 +59,30 @@ pub spec fn Lookups.are_of(self, scheme: Scheme) -> Bool {
 pub fn Lookups.new(scheme: Scheme) -> Lookups {
   claim result.are_of(scheme)
 
-  Lookups {
-    labels: Map.of(
-      scheme.tables.keys(),
-      id => (id, scheme.tables[id].bins.map(it => Lookup(it.label))),
-    ),
-    served: Map.of(scheme.trucks.keys(), id => (id, Lookup(scheme.trucks[id].serves))),
+  var labels = Map<TableId, List<Lookup>>(), served = Map<TruckId, Lookup>()
+  for id, table in scheme.tables {
+    invariant every done, it in scheme.tables {
+      _rest.has(done) or (labels.has(done) and are_the_labels(labels[done], it))
+    }
+
+    labels[id] = labels_of(table)
   }
+
+  for id, truck in scheme.trucks {
+    invariant every done, it in scheme.trucks {
+      _rest.has(done) or (served.has(done) and served[done].is_of(it.serves))
+    }
+
+    served[id] = Lookup(truck.serves)
+  }
+
+  Lookups { labels, served }
+}
+
+fn labels_of(table: Table) -> List<Lookup> {
+  claim are_the_labels(result, table)
+
+  var labels = List<Lookup>()
+  for bin in table.bins { labels.push(Lookup(bin.label)) }
+  labels
 }

@@ -46,12 +46,21 @@ const codes_a_pixel = 100
 // where there are many, this keeps just the top one of each color that starts in each pixel.
 pub fn runs_to_draw(all: [Stream]) -> List<Stream> {
   claim every drawn in result { all.has(drawn) }
-  claim every run in all { result.any(drawn => pixel_and_color(drawn) == pixel_and_color(run)) }
+  claim every run in all {
+    result.any(drawn => pixel_and_color(drawn) == pixel_and_color(run))
+  }
+
   claim if all.size <= most_runs_drawn { result == all }
 
   if all.size <= most_runs_drawn { return all }
   var on_top = Map<(Int, Verdict), Stream>()
-  for run in all { on_top[pixel_and_color(run)] = run }
+  for done, run in all {
+    invariant every key, top in on_top { all.has(top) and pixel_and_color(top) == key }
+    invariant every earlier in all[..done] { on_top.has(pixel_and_color(earlier)) }
+
+    on_top[pixel_and_color(run)] = run
+  }
+
   on_top.values().sorted_by(run => run.range.first)
 }
 

@@ -58,11 +58,8 @@ fn detours(flow: Flow, left_alone: CodeSet) -> List<Detour> {
 fn parts_outside(flow: Flow, stream: Stream, left_alone: CodeSet) -> List<Stream> {
   inside = left_alone.within(stream.range)
   if inside.is_empty() { return [stream] }
-  codes.without([stream.range], inside).map(range => Stream {
-    ..stream,
-    range,
-    parcels: flow.expected.parcels_in(range),
-  })
+  codes.without([stream.range], inside)
+    .map(range => Stream { ..stream, range, parcels: flow.expected.parcels_in(range) })
 }
 
 fn drafts_for(flow: Flow, survey: Survey, detour: Detour) -> List<Draft> {
@@ -72,7 +69,9 @@ fn drafts_for(flow: Flow, survey: Survey, detour: Detour) -> List<Draft> {
   // The tables further on no longer need these codes, which may free their bins.
   var scheme = flow.scheme, unneeded = Map<TableId, List<Range>>()
   for stream in detour.streams {
-    for id in tables_after(stream, detour.table) { unneeded.get_or_insert(id, []).push(stream.range) }
+    for id in tables_after(stream, detour.table) {
+      unneeded.get_or_insert(id, []).push(stream.range)
+    }
   }
 
   for id, ranges in unneeded { withdraw(edit scheme, id, ranges) }
@@ -94,7 +93,14 @@ fn drafts_for(flow: Flow, survey: Survey, detour: Detour) -> List<Draft> {
 
 // Takes over another truck's direct bin. That truck's mail goes the way that the busy mail used to,
 // as far as the first table that has room for it.
-fn swapped(flow: Flow, survey: Survey, detour: Detour, draft: Draft, bin: Size, onward: [TableId]) -> Draft? {
+fn swapped(
+  flow: Flow,
+  survey: Survey,
+  detour: Detour,
+  draft: Draft,
+  bin: Size,
+  onward: [TableId],
+) -> Draft? {
   Shortcut { table, mail, .. } = draft.shortcut
   some(:truck(truck)) = draft.scheme.tables[table].bins[bin].wire else return none
   in_bin = survey.ending_at.get(Stop { table, bin }) else []
@@ -124,7 +130,13 @@ fn swapped(flow: Flow, survey: Survey, detour: Detour, draft: Draft, bin: Size, 
 
 // Whether the arriving parcels are too many even if all the mail that moves leaves the table. The
 // check would refuse such a draft too, but on a large floor there are too many to check.
-fn is_sure_to_overload(flow: Flow, survey: Survey, id: TableId, arriving: Int, moving: [Stream]) -> Bool {
+fn is_sure_to_overload(
+  flow: Flow,
+  survey: Survey,
+  id: TableId,
+  arriving: Int,
+  moving: [Stream],
+) -> Bool {
   rise = arriving - moving.filter(it => it.route.visits(id)).sum(it => it.parcels)
   rise > 0 and survey.loads[id] + rise > flow.scheme.tables[id].capacity
 }

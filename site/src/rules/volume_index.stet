@@ -49,10 +49,22 @@ fn tree_of(expected: [Volume], first: Int, last: Int) -> Tree {
   at = first + (last - first) / 2
   low = expected.filter(it => it.range.last < at)
   high = expected.filter(it => it.range.first > at)
+  across = expected.filter(it => it.range.has(at))
+  prove every code: Int {
+    expected.sum(it => it.parcels_below(code))
+      == low.sum(it => it.parcels_below(code))
+        + across.sum(it => it.parcels_below(code))
+        + high.sum(it => it.parcels_below(code))
+  } by {
+    filter_sum(expected, it => it.range.last < at, it => it.parcels_below(code))
+    filter_sum(expected, it => it.range.has(at), it => it.parcels_below(code))
+    filter_sum(expected, it => it.range.first > at, it => it.parcels_below(code))
+  }
+
   :split(Split {
     at,
     low: tree_of(low, first, at - 1),
-    across: expected.filter(it => it.range.has(at)),
+    across,
     high: tree_of(high, at + 1, last),
     low_parcels: low.sum(it => it.parcels),
   })
