@@ -81,10 +81,52 @@ test "a drag that ends nowhere, on its own table or after Escape changes nothing
   expect tab.is_disabled("Undo") and tab.count(css(".loose, .editor, .prompt")) == 0
 }
 
-test "a wire can be plugged in with two taps" {
+fn open_with_touch(width: Int, height: Int) -> BrowserTab {
   tab = test_tabs.open_blank_tab()
   tab.add_touch_screen()
+  tab.resize(width, height)
   tab.visit("/")
+  tab
+}
+
+// In the page's own pixels, which stay the same as it scrolls.
+fn middle_of(tab: BrowserTab, target: Str) -> (F64, F64) {
+  (box, page) = (tab.bounding_box(target), tab.bounding_box(css(".app")))
+  (box.x + box.width / 2.0 - page.x, box.y + box.height / 2.0 - page.y)
+}
+
+fn slide_finger(tab: BrowserTab, from: (F64, F64), to: (F64, F64)) {
+  tab.finger_down(css(".app"), from.0, from.1)
+  tab.finger_move(css(".app"), to.0, to.1)
+  tab.finger_up()
+}
+
+fn drag_finger(tab: BrowserTab, from: Str, to: Str) {
+  slide_finger(tab, middle_of(tab, from), middle_of(tab, to))
+}
+
+test "a finger drags a wire, and the page stays where it is" {
+  set_time_limit(120s)
+  (width, height) = each((1180, 820), (390, 844))
+  tab = open_with_touch(width, height)
+  before = tab.bounding_box(css(".floor"))
+  drag_finger(tab, ring("West", 3), "Edit Pacific truck")
+  expect wired_to(tab, "West 3") == "Pacific"
+  drag_finger(tab, ring("Northeast", 3), "Edit Atlanta truck")
+  expect totals(tab)[0] == "98,500 codes" and totals(tab)[2] == "0 codes"
+  expect tab.bounding_box(css(".floor")) == before
+}
+
+test "a swipe that doesn't start on a ring scrolls the page, even with a wire in hand" {
+  tab = open_with_touch(390, 844)
+  if each(false, true) { tab.tap(ring("West", 3)) }
+  (x, y) = middle_of(tab, css("[data-name=East] .name"))
+  slide_finger(tab, (x, y), (x, y - 200.0))
+  expect tab.bounding_box(css(".app")).y < -50.0 and tab.is_disabled("Undo")
+}
+
+test "a wire can be plugged in with two taps" {
+  tab = open_with_touch(1280, 800)
   tab.tap(ring("West", 3))
   expect tab.has_text(css(".prompt"), "Click a table or a truck for bin 3.")
   tab.tap("Edit Pacific truck")
