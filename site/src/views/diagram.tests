@@ -117,6 +117,52 @@ test "a finger drags a wire, and the page stays where it is" {
   expect tab.bounding_box(css(".floor")) == before
 }
 
+// The middles of the matches that show in the diagram's frame, clear of its buttons.
+fn middles_in_view(tab: BrowserTab, target: Str) -> List<(F64, F64)> {
+  (floor, page) = (tab.bounding_box(css(".floor")), tab.bounding_box(css(".app")))
+  tab.bounding_boxes(target)
+    .map(box => (box.x + box.width / 2.0, box.y + box.height / 2.0))
+    .filter(
+      ((x, y)) => 5.0 < x - floor.x < floor.width - 5.0 and 5.0 < y - floor.y < floor.height - 60.0
+    )
+    .map(((x, y)) => (x - page.x, y - page.y))
+}
+
+test "at any zoom and in any direction, a finger wires just as the mouse does" {
+  set_time_limit(240s)
+  (width, height) = each((1180, 820), (390, 844))
+  tab = open_with_touch(width, height)
+  if each(false, true) { tab.click("Zoom in") }
+  test_tabs.wait(1s)
+  (rings, cards) = (middles_in_view(tab, css(".ring")), middles_in_view(tab, css("#diagram .name")))
+  before = tab.bounding_box(css("#diagram"))
+
+  var wired = 0
+  for i, from in rings {
+    to = cards[i * 5 % cards.size]
+    slide_finger(tab, from, to)
+    expect tab.bounding_box(css("#diagram")) == before
+    by_finger = take_back(tab)
+
+    tab.point_at(css(".app"), from.0, from.1)
+    tab.pointer_down()
+    tab.point_at(css(".app"), to.0, to.1)
+    tab.pointer_up()
+    expect take_back(tab) == by_finger
+    if by_finger is not none { wired += 1 }
+  }
+
+  expect wired >= 2
+}
+
+// Undoes the change, if there was one, and returns the scheme that it had made.
+fn take_back(tab: BrowserTab) -> Text? {
+  if tab.is_disabled("Undo") { return none }
+  changed = tab.stored(:unsent, "scheme")
+  tab.press("ctrl+z")
+  changed
+}
+
 test "a swipe that doesn't start on a ring scrolls the page, even with a wire in hand" {
   tab = open_with_touch(390, 844)
   if each(false, true) { tab.tap(ring("West", 3)) }
@@ -161,7 +207,12 @@ test "a label that has just been typed is kept when its bin is wired by dragging
   tab = open_tab("/")
   tab.click("Edit West table")
   tab.type("Label of bin 3", "995-999")
-  tab.drag(ring("West", 3), "Edit Pacific truck")
+  if each(false, true) {
+    drag_finger(tab, ring("West", 3), "Edit Pacific truck")
+  } else {
+    tab.drag(ring("West", 3), "Edit Pacific truck")
+  }
+
   expect wired_to(tab, "West 3") == "Pacific" and totals(tab)[3] == "0 codes"
 }
 
