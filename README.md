@@ -15,7 +15,7 @@ It has no server, and keeps your scheme in the browser. It's written in Stet, wh
 It opens on an example that has one mistake of each kind, and an overloaded table.
 
 - **Click a table or a truck** to edit it. Write a label as `100-149, 60601`, where three digits stand for every code that starts with them.
-- **Drag from a bin's ring** to wire it, or click the ring and then the place, or choose in the editor.
+- **Drag from a bin's ring** to wire it, with the mouse or a finger, or click the ring and then the place, or choose in the editor.
 - **Follow a code** by typing it, or by clicking a problem or the ribbon along the top.
 - **Problems** lists what's wrong. **Suggestions** says what a direct bin would save, and which bins to relabel.
 - **Plan the floor** works out every label and wire from the tables, trucks and volumes, and previews them. Nothing changes until Apply, and one Undo takes it all back.
@@ -61,6 +61,7 @@ Its other rules and limits:
 - Text that can't be read changes nothing, and if its field goes away, a warning quotes it.
 - When a click saves a field, the volumes and the workload keep their order until the click is over, so it lands on the row that was pressed. The volumes also keep it while you click from field to field, and are sorted again at Enter, Tab or any other click.
 - On the "Every code" tab, a click that saves a label can miss, if the new label adds or removes a row above it.
+- A finger's drag that starts on a ring wires it at any zoom, and never scrolls the page or goes back. A swipe that starts elsewhere is the browser's, or pans a diagram that's zoomed in. Touch has only been tried as Chromium emulates it.
 - Undo goes back 200 steps. It lasts until the page is closed or reloaded, or until another tab changes the scheme.
 
 ### Plans

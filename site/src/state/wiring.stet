@@ -24,6 +24,8 @@ pub live target: Place? = @loose?.end.map(end => desk.layout.place_at(end)) else
 
 var is_pressed = false
 
+pub live is_dragging = @is_pressed and @loose is not none
+
 pub fn pick_up(table: TableId, bin: Size) {
   @held = LooseWire { table, bin, numbering: desk.numbering }
   @is_pressed = true

@@ -1,4 +1,5 @@
 // The floor: tables on the left, trucks on the right, and the wires between them.
+import browser
 import page
 import extra/zoomable { Zoomable }
 import extra/zoomable/zoom { Zoom }
@@ -45,7 +46,17 @@ pub view Diagram() {
     (@view_now, @view_at_opening) = (@opening, @opening)
   }
 
-  <div class="floor">
+  // The browser would take a finger's drag for a swipe, whatever touch-action a shape in an SVG
+  // has. The whole floor listens, since a finger that's only near a ring counts as on it.
+  <div
+    class="floor"
+    on.touchmove={
+      if wiring.is_dragging {
+        event.prevent_default()
+        leave_field()
+      }
+    }
+  >
     <Zoomable
       label="Diagram of the floor"
       fills={true}
@@ -81,6 +92,11 @@ pub view Diagram() {
       </p>
     }
   </div>
+}
+
+// A mouse's press saves what's being typed, by taking the focus. A finger's doesn't take it.
+fn leave_field() {
+  if document.active_element?.as<HTMLInputElement>() is some(field) { field.blur() }
 }
 
 view WireLine(wire: Wire) {

@@ -135,13 +135,13 @@ test "at any zoom and in any direction, a finger wires just as the mouse does" {
   if each(false, true) { tab.click("Zoom in") }
   test_tabs.wait(1s)
   (rings, cards) = (middles_in_view(tab, css(".ring")), middles_in_view(tab, css("#diagram .name")))
-  before = tab.bounding_box(css("#diagram"))
+  before = tab.bounding_box(css(".floor"))
 
   var wired = 0
   for i, from in rings {
     to = cards[i * 5 % cards.size]
     slide_finger(tab, from, to)
-    expect tab.bounding_box(css("#diagram")) == before
+    expect tab.bounding_box(css(".floor")) == before
     by_finger = take_back(tab)
 
     tab.point_at(css(".app"), from.0, from.1)
@@ -149,18 +149,22 @@ test "at any zoom and in any direction, a finger wires just as the mouse does" {
     tab.point_at(css(".app"), to.0, to.1)
     tab.pointer_up()
     expect take_back(tab) == by_finger
-    if by_finger is not none { wired += 1 }
+    if by_finger.0 is not none { wired += 1 }
   }
 
   expect wired >= 2
 }
 
-// Undoes the change, if there was one, and returns the scheme that it had made.
-fn take_back(tab: BrowserTab) -> Text? {
-  if tab.is_disabled("Undo") { return none }
+// Undoes the change, if there was one. Returns the scheme that it had made, and the diagram's
+// place.
+fn take_back(tab: BrowserTab) -> (Text?, test_tabs.BoundingBox) {
+  test_tabs.wait(1s)
+  place = tab.bounding_box(css("#diagram"))
+  if tab.is_disabled("Undo") { return (none, place) }
   changed = tab.stored(:unsent, "scheme")
   tab.press("ctrl+z")
-  changed
+  test_tabs.wait(1s)
+  (changed, place)
 }
 
 test "a swipe that doesn't start on a ring scrolls the page, even with a wire in hand" {
