@@ -32,3 +32,32 @@ test "however a field goes, the page says so just when what was typed in it wasn
     }
   }
 }
+
+fn retype_last_character(tab: BrowserTab, typed: Str) {
+  tab.press("backspace")
+  tab.press(typed[typed.size - 1..])
+}
+
+test "text that can't be saved is still warned of after it's been retyped" {
+  set_time_limit(120s)
+  (opener, field, typed, closer) = each(
+    ("Edit Intake table", role(:field, "Capacity"), "25.000", "Done"),
+    ("Edit Intake table", "Label of bin 1", "000-39", "Done"),
+    ("Edit West table", "Name", "East", "Done"),
+    (role(:tab, "Volumes"), "Parcels for 010–069", "1.5", role(:tab, "Floor")),
+  )
+  tab = open_tab("/")
+  tab.click(opener)
+  tab.type(field, typed)
+  tab.press("enter")
+  advice = tab.texts(role(:alert))
+  retype_last_character(tab, typed)
+  expect advice.size == 1 and tab.count(role(:alert)) == 0 and tab.value(field) == typed
+
+  last_key = each("enter", "escape", "")
+  if last_key != "" { tab.press(last_key) }
+  expect tab.texts(role(:alert)) == if last_key == "enter" { advice } else { [] }
+  tab.click(closer)
+  expect warnings(tab) == if last_key == "escape" { [] } else { ["“{typed}”"] }
+  expect tab.is_disabled("Undo")
+}
