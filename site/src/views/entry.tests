@@ -1,4 +1,6 @@
+import json
 import test_tabs { BrowserTab, css, open_tab, role }
+import ../rules/scheme { Scheme }
 
 with test_tabs
 
@@ -60,4 +62,84 @@ test "text that can't be saved is still warned of after it's been retyped" {
   tab.click(closer)
   expect warnings(tab) == if last_key == "escape" { [] } else { ["“{typed}”"] }
   expect tab.is_disabled("Undo")
+}
+
+// `bad` is none if any text will do. A new volume's fields are only saved by adding it.
+data Spot { opener: Text, field: Text, good: Text, bad: Text?, is_new: Bool = false }
+
+fn every_field() -> List<Spot> {
+  (intake, volumes) = ("Edit Intake table", role(:tab, "Volumes"))
+  [
+    Spot { opener: intake, field: role(:field, "Capacity"), good: "777", bad: "25.000" },
+    Spot { opener: intake, field: "Label of bin 1", good: "777", bad: "000-39" },
+    Spot { opener: "Edit West table", field: "Name", good: "Far", bad: "East" },
+    Spot { opener: "Edit Boston truck", field: "Codes that it serves", good: "777", bad: "12" },
+    Spot { opener: volumes, field: css("tbody tr:first-child .codes"), good: "007", bad: "12" },
+    Spot { opener: volumes, field: "Parcels for 010–069", good: "777", bad: "1.5" },
+    Spot { opener: volumes, field: "Note for 010–069", good: "Far", bad: none },
+    Spot { opener: volumes, field: "New codes", good: "777", bad: "12", is_new: true },
+    Spot { opener: volumes, field: "New parcels", good: "777", bad: "1.5", is_new: true },
+    Spot { opener: volumes, field: "New note", good: "Far", bad: none, is_new: true },
+  ]
+}
+
+type Step = type_good | type_bad | retype | enter | shift_enter | leave | escape
+type Steps = List<Step> where it.size <= 6
+
+test "whatever is done in any field, its text is saved, escaped or warned of" (
+  steps: Steps,
+  is_taken_by_another_tab: Bool,
+) {
+  set_time_limit(240s)
+  for number, spot in every_field() {
+    tab = open_tab("/", browser: "{number}")
+    tab.press_in(spot.opener, "enter")
+    var kept = tab.value(spot.field), unsaved: Text? = none, is_saved = false
+
+    // It ends with the field in hand, or else with the press that closes it.
+    last: Steps = if is_taken_by_another_tab { [] } else { [:leave] }
+    for step in [Step.type_bad] + steps + last {
+      tab.focus(spot.field)
+      match step {
+        :type_good | :type_bad => {
+          typed = if step == :type_bad { spot.bad else spot.good } else { spot.good }
+          tab.type(spot.field, typed)
+          unsaved = if typed == kept { none } else { typed }
+        }
+        :retype => if unsaved is some(typed) {
+          tab.press("end")
+          retype_last_character(tab, typed)
+        }
+        :escape => if unsaved is not none {
+          tab.press("escape")
+          unsaved = none
+        }
+        :enter | :shift_enter | :leave => {
+          match step {
+            :enter => tab.press("enter")
+            :shift_enter => tab.press("shift+enter")
+            else => tab.focus("Download")
+          }
+
+          is_bad = unsaved is not none and unsaved == spot.bad
+          expect tab.count(role(:alert)) == Int(is_bad)
+          if unsaved == spot.good and not spot.is_new {
+            (kept, unsaved, is_saved) = (spot.good, none, true)
+          }
+        }
+      }
+
+      expect tab.value(spot.field) == (unsaved else kept)
+      expect tab.is_enabled("Undo") == is_saved and warnings(tab).is_empty()
+    }
+
+    // An empty floor has none of these values, or of the rows and cards that their fields are for.
+    if is_taken_by_another_tab { tab.store(:unsent, "scheme", json.encode(Scheme())) }
+    tab.press_in(
+      if spot.opener.starts_with("Edit") { "Add a truck" } else { role(:tab, "Floor") },
+      "enter",
+    )
+    expect warnings(tab) == if unsaved is some(typed) { ["“{typed}”"] } else { [] }
+    tab.close()
+  }
 }
