@@ -36,6 +36,7 @@ It opens on an example that has one mistake of each kind, and an overloaded tabl
 10. Shortening a plan's labels changes no table's load, and not the count of handlings.
 11. The shorter labels are the scheme's real ones: the preview, the diagram, the editor, the bin cards and a download all have the same.
 12. A printed bin card or preview has every code and figure that it has on the screen, with none cut off or covered.
+13. What's entered in a field is saved, or a warning says that it wasn't, unless you press Escape or leave the page.
 
 Its other rules and limits:
 
@@ -58,7 +59,7 @@ Its other rules and limits:
 - When there are no problems, the Problems panel names any overloaded tables in place of celebrating. They aren't counted as problems.
 - A floor that's too large to read whole opens at full size, with the intake in view. It stays that way through edits until you zoom or pan, and starts over when a scheme is opened, a plan is applied or you come back to the Floor tab. **Show all** fits it in the frame, and so does a printout. A floor about the example's size always opens whole, even on a phone.
 - Printouts are made for Letter or A4, upright, and each table's cards start a new sheet. A card of more than about 13 ranges is printed in two columns, and one of more than about 26 in parts, a sheet each, which name the table, the bin and where it goes, and say which part they are. Long names leave room for fewer ranges, and names of several hundred letters may not fit a sheet at all.
-- Text that can't be read changes nothing, and if its field goes away, a warning quotes it.
+- Text that can't be saved changes nothing, and Enter or leaving its field brings up advice. A warning quotes any unsaved text whose field goes away, or whose value is changed by Undo, a plan or another tab. That includes a new volume that hasn't been added. Escape puts back the old value, and a reload drops what's being typed, both with no warning.
 - When a click saves a field, the volumes and the workload keep their order until the click is over, so it lands on the row that was pressed. The volumes also keep it while you click from field to field, and are sorted again at Enter, Tab or any other click.
 - On the "Every code" tab, a click that saves a label can miss, if the new label adds or removes a row above it.
 - A finger's drag that starts on a ring wires it at any zoom, and never scrolls the page or goes back. A swipe that starts elsewhere is the browser's, or pans a diagram that's zoomed in. Touch has only been tried as Chromium emulates it.

@@ -57,6 +57,6 @@ pub fn read_volume(range: Str, parcels: Str, note: Str) -> Volume {
   Volume {
     range: notation.read_range(range),
     parcels: notation.read_parcels(parcels),
-    note: unicode.trim(note),
+    note: notation.read_note(note),
   }
 }

@@ -70,6 +70,8 @@ pub fn read_name(text: Str, kind: Str, taken: [Text]) -> Text fails Misread {
   name
 }
 
+pub fn read_note(text: Str) -> Text { unicode.trim(text) }
+
 pub fn code_text(code: Code) -> Text { code.zero_pad(5) }
 
 pub fn range_text(range: Range) -> Text {

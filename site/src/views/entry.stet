@@ -1,60 +1,100 @@
-// A text field for a value that has to be read, such as a label or a number of parcels.
+// Text fields for values that have to be read, such as a label or a number of parcels.
 import page
 import widgets/floating
 import widgets/toasts
 import ../rules/notation { Misread }
 import ../state/row_order
 
-// It hands its value over at Enter, or when the focus leaves. Text that can't be read stays in the
-// field with some advice above it, and Escape puts back what was there.
+// It hands its value over at Enter, or when the focus leaves.
 pub view Entry<T: Owned + Copy>(
   text: Str,
   read: fn(Str) -> T fails Misread,
+  tip: Str? = none,
   on.enter: T,
   ...input,
 ) {
   var draft: Text? = none
+
+  fn save(entered: T) {
+    @draft = none
+    row_order.hold()
+    on.enter(entered)
+  }
+
+  // An open tooltip would take the Escape that's meant for a draft.
+  <DraftField
+    draft={edit @draft}
+    text={text}
+    read={read}
+    data-tip={if @draft is none { tip } else { none }}
+    on.readable={save(value)}
+    ...
+  />
+}
+
+// It shows `text` until something is typed, which is `draft` until its owner saves it and makes
+// that none. Text that can't be read stays in the field with some advice above it. Escape puts back
+// what was there, and a draft that's lost in any other way is warned of.
+pub view DraftField<T: Owned + Copy>(
+  edit draft: Text?,
+  text: Str = "",
+  read: fn(Str) -> T fails Misread,
+  on.readable: T,
+  ...input,
+) {
   var advice: Text? = none
   var id = page.uuid()
 
   fn discard() { (@draft, @advice) = (none, none) }
 
-  fn commit(typed: Str) {
+  fn finish() {
+    typed = copy @draft else return
+    if typed == text { return discard() }
     entered = read(typed) catch misread {
       @advice = misread.advice()
       return
     }
 
-    discard()
-    row_order.hold()
-    on.enter(entered)
+    @advice = none
+    on.readable(entered)
+  }
+
+  fn warn_if_unsaved() {
+    typed = @draft else return
+    if typed == text { return }
+    var warning = "“{typed}” wasn't saved."
+    _ = read(typed) catch misread { warning.add(" {misread.advice()}") }
+    toasts.show(warning, kind: :warning, duration: 15s)
   }
 
   task follow_outside_changes {
     restart on text
 
+    warn_if_unsaved()
     discard()
   }
 
-  // The press that brings up the advice may also take the field away, as one on Done does.
-  task warn_if_unsaved {
-    _exit = on_exit(() => if @draft is some(draft) and @advice is some(advice) {
-      toasts.show("“{draft}” wasn't saved. {advice}", kind: :warning, duration: 15s)
-    })
-
+  task warn_on_leaving {
+    _exit = on_exit(() => warn_if_unsaved())
     await sleep(forever)
   }
 
+  // A browser reports no change if the text is what it last reported, so Enter and leaving are
+  // heard for themselves.
   <span class="entry">
     <input
       autocomplete="off"
       aria-invalid={@advice is not none}
       value={@draft else text}
       on.input={(@draft, @advice) = (value, none)}
-      on.change={commit(value)}
-      on.keydown.escape={
-        if @draft is not none { event.stop_propagation() }
-        discard()
+      on.change={finish()}
+      on.blur={finish()}
+      on.keydown={
+        if event.key == "Enter" { finish() }
+        if event.key == "Escape" and @draft is not none {
+          event.stop_propagation()
+          discard()
+        }
       }
       ...
     />

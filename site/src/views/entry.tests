@@ -1,4 +1,5 @@
 import json
+import random
 import test_tabs { BrowserTab, css, open_tab, role }
 import ../rules/scheme { Scheme }
 
@@ -64,6 +65,15 @@ test "text that can't be saved is still warned of after it's been retyped" {
   expect tab.is_disabled("Undo")
 }
 
+test "Escape puts back a capacity after Tab has come back to it, though it has a tooltip" {
+  tab = open_tab("/")
+  tab.press_in("Edit Intake table", "enter")
+  tab.type(role(:field, "Capacity"), "25.000")
+  for key in ["shift+tab", "tab", "escape"] { tab.press(key) }
+  expect tab.value(role(:field, "Capacity")) == "30,000" and tab.count(role(:alert)) == 0
+  expect tab.attribute(role(:field, "Capacity"), "data-tip") is not none
+}
+
 // `bad` is none if any text will do. A new volume's fields are only saved by adding it.
 data Spot { opener: Text, field: Text, good: Text, bad: Text?, is_new: Bool = false }
 
@@ -84,62 +94,61 @@ fn every_field() -> List<Spot> {
 }
 
 type Step = type_good | type_bad | retype | enter | shift_enter | leave | escape
-type Steps = List<Step> where it.size <= 6
 
-test "whatever is done in any field, its text is saved, escaped or warned of" (
-  steps: Steps,
-  is_taken_by_another_tab: Bool,
-) {
-  set_time_limit(240s)
-  for number, spot in every_field() {
-    tab = open_tab("/", browser: "{number}")
-    tab.press_in(spot.opener, "enter")
-    var kept = tab.value(spot.field), unsaved: Text? = none, is_saved = false
+test "whatever is done in any field, its text is saved, escaped or warned of" {
+  set_time_limit(120s)
 
-    // It ends with the field in hand, or else with the press that closes it.
-    last: Steps = if is_taken_by_another_tab { [] } else { [:leave] }
-    for step in [Step.type_bad] + steps + last {
-      tab.focus(spot.field)
-      match step {
-        :type_good | :type_bad => {
-          typed = if step == :type_bad { spot.bad else spot.good } else { spot.good }
-          tab.type(spot.field, typed)
-          unsaved = if typed == kept { none } else { typed }
-        }
-        :retype => if unsaved is some(typed) {
-          tab.press("end")
-          retype_last_character(tab, typed)
-        }
-        :escape => if unsaved is not none {
-          tab.press("escape")
-          unsaved = none
-        }
-        :enter | :shift_enter | :leave => {
-          match step {
-            :enter => tab.press("enter")
-            :shift_enter => tab.press("shift+enter")
-            else => tab.focus("Download")
-          }
+  // Each field is closed, or has its value taken by another tab, with good or bad text in it.
+  seed = each(0..40)
+  (spot, is_taken_by_another_tab) = (every_field()[seed / 4], seed % 2 == 1)
+  var draw = random.new(u64(seed))
+  var steps = [Step.type_bad] + List.filled_by(10, _ => Step.all[draw.below(Step.all.size)])
+  steps += if seed % 4 < 2 { [Step.type_good] } else { [Step.type_bad, :enter, :retype] }
+  if not is_taken_by_another_tab { steps.push(:leave) }
 
-          is_bad = unsaved is not none and unsaved == spot.bad
-          expect tab.count(role(:alert)) == Int(is_bad)
-          if unsaved == spot.good and not spot.is_new {
-            (kept, unsaved, is_saved) = (spot.good, none, true)
-          }
+  tab = open_tab("/")
+  tab.press_in(spot.opener, "enter")
+  var kept = tab.value(spot.field), unsaved: Text? = none, is_saved = false
+  for step in steps {
+    tab.focus(spot.field)
+    match step {
+      :type_good | :type_bad => {
+        typed = if step == :type_bad { spot.bad else spot.good } else { spot.good }
+        tab.type(spot.field, typed)
+        unsaved = if typed == kept { none } else { typed }
+      }
+      :retype => if unsaved is some(typed) {
+        tab.press("end")
+        retype_last_character(tab, typed)
+      }
+      :escape => if unsaved is not none {
+        tab.press("escape")
+        unsaved = none
+      }
+      :enter | :shift_enter | :leave => {
+        match step {
+          :enter => tab.press("enter")
+          :shift_enter => tab.press("shift+enter")
+          else => tab.focus("Download")
+        }
+
+        is_bad = unsaved is not none and unsaved == spot.bad
+        expect tab.count(role(:alert)) == Int(is_bad)
+        if unsaved == spot.good and not spot.is_new {
+          (kept, unsaved, is_saved) = (spot.good, none, true)
         }
       }
-
-      expect tab.value(spot.field) == (unsaved else kept)
-      expect tab.is_enabled("Undo") == is_saved and warnings(tab).is_empty()
     }
 
-    // An empty floor has none of these values, or of the rows and cards that their fields are for.
-    if is_taken_by_another_tab { tab.store(:unsent, "scheme", json.encode(Scheme())) }
-    tab.press_in(
-      if spot.opener.starts_with("Edit") { "Add a truck" } else { role(:tab, "Floor") },
-      "enter",
-    )
-    expect warnings(tab) == if unsaved is some(typed) { ["“{typed}”"] } else { [] }
-    tab.close()
+    expect tab.value(spot.field) == (unsaved else kept)
+    expect tab.is_enabled("Undo") == is_saved and warnings(tab).is_empty()
   }
+
+  // An empty floor has none of these values, or of the rows and cards that their fields are for.
+  if is_taken_by_another_tab { tab.store(:unsent, "scheme", json.encode(Scheme())) }
+  tab.press_in(
+    if spot.opener.starts_with("Edit") { "Add a truck" } else { role(:tab, "Floor") },
+    "enter",
+  )
+  expect warnings(tab) == if unsaved is some(typed) { ["“{typed}”"] } else { [] }
 }

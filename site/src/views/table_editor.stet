@@ -20,7 +20,7 @@ pub view TableEditor(id: TableId, table: Table) {
       "Capacity"
       <Entry
         inputmode="numeric"
-        data-tip="How many parcels its sorters can handle in a shift"
+        tip="How many parcels its sorters can handle in a shift"
         text={table.capacity.with_commas()}
         read={notation.read_parcels}
         on.enter={desk.change(it => it.set_capacity(id, value))}

@@ -11,7 +11,6 @@ form {
   background: color-mix(in srgb, var(--kraft) 18%, var(--card));
 }
 
-form input { flex: 1 1 10rem; min-width: 0; }
-form small { flex-basis: 100%; }
-.note { width: 100%; }
+form > :global(.entry) { flex: 1 1 10rem; }
+form :global(.entry .advice > span) { max-width: 13rem; }
 .parcels { text-align: right; }

@@ -1,7 +1,6 @@
 // The expected volumes, to edit, add to or import.
 import fields
 import icons { Icon }
-import unicode
 import uploads
 import extra/data_table
 import widgets/toasts
@@ -11,7 +10,7 @@ import ../rules/volumes { Volume }
 import ../rules/wording { counted }
 import ../state/desk
 import ../state/row_order
-import ./entry { Entry }
+import ./entry { DraftField, Entry }
 
 // What a row is sorted by.
 data Line { index: Int, note: Text, first: Text, parcels: Int }
@@ -96,15 +95,12 @@ view Cell(index: Int, volume: Volume, field: Str) {
       on.click={event.stop_propagation()}
       on.enter={change(it => it.parcels = value)}
     />
-    "note" => <input
-      class="note"
+    "note" => <Entry
       aria-label="Note for {@range}"
-      value={volume.note}
+      text={volume.note}
+      read={notation.read_note}
       on.click={event.stop_propagation()}
-      on.change={
-        row_order.hold()
-        change(it => it.note = unicode.trim(value))
-      }
+      on.enter={change(it => it.note = value)}
     />
     else => <button
       class="ghost icon"
@@ -117,41 +113,46 @@ view Cell(index: Int, volume: Volume, field: Str) {
 }
 
 view NewVolume() {
-  var range = ""
-  var parcels = ""
-  var note = ""
-  var advice: Text? = none
+  var range: Text? = none
+  var parcels: Text? = none
+  var note: Text? = none
 
   fn add() {
-    volume = forecast.read_volume(@range, @parcels, @note) catch misread {
-      @advice = misread.advice()
+    // A field that can't be read has its own advice by now.
+    volume = forecast.read_volume(@range else "", @parcels else "", @note else "") catch _ {
       return
     }
 
     desk.change(it => it.volumes.push(volume))
-    (@range, @parcels, @note, @advice) = ("", "", "", none)
+    (@range, @parcels, @note) = (none, none, none)
     Window.focus("new-range")
   }
 
   <form on.submit={add()}>
-    <input
+    <DraftField
       id="new-range"
       class="codes"
       aria-label="New codes"
       placeholder="Codes, as 100-149"
       required
-      value={edit @range}
+      draft={edit @range}
+      read={notation.read_range}
     />
-    <input
+    <DraftField
       inputmode="numeric"
       aria-label="New parcels"
       placeholder="Parcels"
       required
-      value={edit @parcels}
+      draft={edit @parcels}
+      read={notation.read_parcels}
     />
-    <input aria-label="New note" placeholder="Note (optional)" value={edit @note}/>
+    <DraftField
+      aria-label="New note"
+      placeholder="Note (optional)"
+      draft={edit @note}
+      read={notation.read_note}
+    />
     <button><Icon name={icons.plus}/>"Add a range"</button>
-    if @advice is some(advice) { <small class="danger" role="alert">{advice}</small> }
   </form>
 }
 
