@@ -44,23 +44,24 @@ Its other rules and limits:
 - Where bins overlap, the upper one gets the mail. Every figure assumes so, though a real sorter might not. So a suggestion leaves those codes alone at every table, even if their mail never reaches the overlap. The rest of that truck's mail can still get a direct bin, and the card names and counts only what moves.
 - A truck lists the codes that it serves, and any other code that boards it is misdirected. Two trucks may serve the same code.
 - A code is unassigned if no bin has it, or if its bin isn't wired.
-- The ribbon has the color of its codes' outcome, however narrow the runs are. One that isn't delivered is widened, and drawn over its neighbors.
+- The ribbon has the color of its codes' outcome, as far as there's room. A run that isn't delivered is widened to 4 pixels, and drawn over the delivered ones, so many such runs can blot those out. It's hidden itself if it's narrow and another that isn't delivered comes just after it. With more than 1,000 runs, the ribbon draws only the last of each outcome that starts in each three-digit area. The totals, Problems and "Every code" always have them all, and any code can be followed by typing it.
 - A looping parcel counts once at each table on its way, so a loop makes the real workload higher than what's shown.
 - A volume is spread evenly over its codes, in whole parcels. Volumes that overlap add up.
-- A forecast is a UTF-8 file with codes, parcels and an optional note on each line, and one bad line refuses it all. A note can't be a bare number. Blank lines, and empty cells at the end of a line, are ignored. The first line that isn't blank is a heading if neither of its first two cells starts with a digit.
+- A forecast is a UTF-8 file with codes, parcels and an optional note on each line, and one bad line refuses it all. A note can't be a bare number, but `100,3,600 gifts` is read as 3 parcels. Blank lines, and empty cells at the end of a line, are ignored. The first line that isn't blank is a heading if neither of its first two cells starts with a digit.
 - A heading's words aren't read. The columns are always codes, parcels and note, and three digits always mean an area. So "500,100" is 100 parcels for area 500, and if a spreadsheet has cut 00601 to 601, that's area 601.
 - A bin is spare only if it has no label and no wire. One that's wired to a table isn't, even with no label.
 - A suggestion uses a bin that already goes to the truck, or a spare one, or takes another truck's direct bin and has any mail that reached it sorted at another table. It never takes a bin whose label has a code that isn't delivered yet, or is in an overlap.
 - A suggestion that lightens an overloaded table is offered, even if the table stays overloaded.
 - Up to five suggestions are offered, each for a different truck, and one that's withheld takes no place. They're ranked by handlings saved, and not by which table is overloaded. It's one step at a time, so following them may not reach the best scheme there is.
-- On the largest floors, suggestions may take a few seconds.
-- Names are compared without their capitals, or spaces at their ends, and a run of spaces of any kind counts as one. A name that's taken is refused, and an added table or truck gets one that isn't. A table and a truck may share a name.
+- With 30 tables, 100 trucks that list 40,000 five-digit codes between them, and a volume for each code, planning, Apply, an edit, Undo, changing tabs and a reload each take up to about three seconds, during which the page waits. Larger floors take longer, and so do thousands of wide volumes that overlap.
+- The browser has room for about 5 MB, which a planned floor of 40,000 scattered codes and their volumes can exceed, as can a large forecast with long notes. The page then warns that it couldn't save, and a reload loses the changes, so download the scheme.
+- Names are compared without their capitals, or spaces at their ends, and a run of spaces of any kind counts as one. A name that's taken is refused, and an added table or truck gets one that isn't. A table and a truck may share a name. Two names can still look alike, if they differ by an invisible character, or only past where the diagram cuts them short.
 - A saved scheme or a file that has twin names still opens. The first keeps its name, and each later one gets a space and the lowest number, from 2, that makes a name that no other of its kind has.
 - When there are no problems, the Problems panel names any overloaded tables in place of celebrating. They aren't counted as problems.
-- A floor that's too large to read whole opens at full size, with the intake in view. It stays that way through edits until you zoom or pan, and starts over when a scheme is opened, a plan is applied or you come back to the Floor tab. **Show all** fits it in the frame, and so does a printout. A floor about the example's size always opens whole, even on a phone.
+- A floor that's too large to read whole opens at full size, with the intake in view. It stays that way through edits until you zoom or pan, and starts over when a scheme is opened, a plan is applied or you come back to the Floor tab. **Show all** fits it in the frame, and so does a printout. A floor about the example's size always opens whole, even on a phone, where a touch screen's larger buttons make the page a little too wide. The view doesn't move to a code that's followed, or to a card that gets the focus.
 - Printouts are made for Letter or A4, upright, and each table's cards start a new sheet. A card of more than about 13 ranges is printed in two columns, and one of more than about 26 in parts, a sheet each, which name the table, the bin and where it goes, and say which part they are. Long names leave room for fewer ranges, and names of several hundred letters may not fit a sheet at all.
 - Text that can't be saved changes nothing, and Enter or leaving its field brings up advice. A warning quotes any unsaved text whose field goes away, or whose value is changed by Undo, a plan or another tab. That includes a new volume that hasn't been added. Escape puts back the old value, and a reload drops what's being typed, both with no warning.
-- When a click saves a field, the volumes and the workload keep their order until the click is over, so it lands on the row that was pressed. The volumes also keep it while you click from field to field, and are sorted again at Enter, Tab or any other click.
+- When a click saves a field, the volumes and the workload keep their order until the click is over, so it lands on the row that was pressed. The volumes also keep it while you click from field to field, and are sorted again at Enter, Tab or any other click. So Tab can move the row that's being edited to another page.
 - On the "Every code" tab, a click that saves a label can miss, if the new label adds or removes a row above it.
 - A finger's drag that starts on a ring wires it at any zoom, and never scrolls the page or goes back. A swipe that starts elsewhere is the browser's, or pans a diagram that's zoomed in. Touch has only been tried as Chromium emulates it.
 - Undo goes back 200 steps. It lasts until the page is closed or reloaded, or until another tab changes the scheme.
@@ -77,9 +78,8 @@ Its other rules and limits:
 - A suggestion treats a shortened label like any other. If it takes a bin's mail away, the codes that filled the gaps stay behind, so the bin isn't spare, and a suggestion that needs it isn't offered. Planning again has no such limit.
 - Unlike a suggestion, a plan relabels undelivered and overlapping codes too, and it may overload a table, with a warning.
 - The better plan has fewer parcels over capacity, summed over the tables, then fewer handlings, and then fewer tables in use. A table is in use if any code reaches it.
-- **The plan is the best possible** on a floor of up to five tables and eight trucks, and on any floor where each table could handle all the parcels. **Elsewhere it may fall short,** with more handlings than it needs, or an overload that some other plan would avoid. There it's the best of up to three million trials. On made-up floors of 30 tables and 100 trucks, that avoided every overload when each table had 1% to spare, and about half the time left a few parcels over when they had nothing to spare.
+- **The plan is the best possible** with one bin for each truck, though splitting a truck's mail might avoid an overload. That's so on a floor of up to five tables and eight trucks, and on any floor where each table could handle all the parcels. **Elsewhere it may fall short,** with more handlings than it needs, or an overload that some other plan would avoid. There it's the best of up to three million trials. On made-up floors of 30 tables and 100 trucks, that avoided every overload when each table had 1% to spare, and about half the time left a few parcels over when they had nothing to spare.
 - The same scheme always gets the same plan. Among plans that tie, it keeps neighboring codes at one table where the capacities make that easy, and a bin keeps its wire if that's still wanted. It doesn't seek the fewest relabelings.
-- Planning 30 tables and 100 trucks takes up to about two seconds, or three with tens of thousands of volumes, during which the page waits.
 - The preview lists every table on one page, however many there are. While it's open, a printout has just the preview.
 - If another tab changes the scheme, an open preview is withdrawn, and offers to plan again. It comes back if that change is undone.
 - No plan is offered if no truck serves any code, or the bins are too few. Nor is one that's no better than today's scheme, if that has no problems except unassigned codes that no truck serves.
@@ -95,6 +95,7 @@ These hold for every scheme. They rest on plain definitions of what happens to o
 **Every code is accounted for once**
 
 - Each code is on exactly one of the rows that the ribbon and the "Every code" tab are drawn from. The row has the tables, bins and outcome that a parcel with that code would get, and the parcels that are expected for its codes.
+- The ribbon is given only such rows, and all of them if there are 1,000 or fewer. For each that it isn't given, it gets one with the same outcome that starts in the same three-digit area. That it's the last of those is only tested.
 - Working out the routes always ends, even with loops.
 - A code has exactly one of the four outcomes. One that's called looping or unassigned never boards a truck, however often it's handled.
 - Each of the four totals has just the codes with that outcome, and just their parcels. Together they have 100,000 codes, and all the expected parcels.
@@ -132,6 +133,10 @@ These hold for every scheme. They rest on plain definitions of what happens to o
 - Apply gives the very scheme that was checked, and so does working through the list of bins to relabel. That list has only bins that change, and names each once.
 - If the scheme has changed since the suggestion or plan was made, nothing is applied.
 
+**Printing**
+
+- A bin card's parts have its whole label between them, in order. That each fits its sheet is only tested.
+
 **Editing**
 
 - No wire leads to a table or a truck that isn't there.
@@ -148,19 +153,19 @@ These hold for every scheme. They rest on plain definitions of what happens to o
 - Reading and writing ranges, CSV files and saved schemes, and that each edit changes what it should.
 - That a name is refused only if it's taken, which number a twin gets, and that the rest of its scheme opens as it was.
 - The layout, in which no cards overlap and no wire crosses a card, and the size that it opens at.
-- All that the page shows and does, including that it draws every row and problem and saves what Apply gives it, and dragging, undo, files, printing and two tabs at once. The largest scheme in the tests has 31 tables, 100 trucks and 1,000 volumes.
+- All that the page shows and does, including that it draws the rows and problems that it's given and saves what Apply gives it, and dragging with a mouse or a finger, the warnings about unsaved text, undo, files, printing and two tabs at once.
 
 The routes, rows, totals, loads, problems and suggestions are also compared with a slow model that walks one code at a time, which would catch a slip in the definitions above. It runs on generated schemes of five tables, whose labels lie at the lowest codes, at the highest, around the edge of a three-digit area, or across all 100,000.
 
-The scripts in test/ print bin cards and previews to PDF in Chromium, and read each sheet for letters that are cut off or covered.
+The scripts in test/ print bin cards and previews to PDF in Chromium, and read each sheet for letters that are cut off or covered. They also time each step on five floors of 20,000 to 41,700 five-digit codes, and allow it 12 seconds, for the sake of slower machines.
 
-No test kills the browser or reads the ribbon's pixels. Both were tried by hand. So was a forecast of 41,700 codes with 100 trucks whose areas are scattered, for which working out the suggestions takes a few seconds, and a plan two or three.
+No test kills the browser or reads the ribbon's pixels. Both were tried by hand.
 
 ## The code
 
 | In site/src | |
 |-|-|
-| rules/ | Schemes, routes, totals, suggestions and plans, with their claims. Start at route.stet, flow.stet, safety.stet and plans.stet. fate.stet, census.stet and adding_up.stet have only definitions and lemmas, and never run. |
+| rules/ | Schemes, routes, totals, suggestions and plans, with their claims. Start at route.stet, flow.stet, safety.stet and plans.stet. fate.stet, census.stet and adding_up.stet have only definitions and lemmas, and never run. lookups.stet and volume_index.stet make long lists quick to search. |
 | planning/ | The search for a plan, which isn't proved. Start at drafting.stet and search.stet. |
 | drawing/ | Where the cards and wires go, how far the diagram is zoomed when it opens, and how a bin card is split into sheets. |
 | state/ | The saved scheme, its history, what's selected, followed, being wired or previewed, and the order that rows keep during a click. |
