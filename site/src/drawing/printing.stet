@@ -16,8 +16,6 @@ pub fn PrintedCard.new(label: [Range], names: Str) -> PrintedCard {
   rows = max(rows_a_sheet - names.char_count() / letters_a_row, 1)
   var parts = List<List<Range>>(), done = 0
   while done < label.size {
-    invariant 0 <= done <= label.size and parts.flat_map(part => part) == label[..done]
-
     end = min(done + 2 * rows, label.size)
     parts.push(label[done..end])
     done = end

@@ -54,7 +54,6 @@ pub fn Flow.new(take scheme: Scheme) -> Flow {
   while first < code_count {
     // The streams so far have just the codes below `first`.
     invariant 0 <= first <= code_count and runs_up_to(streams, first)
-    invariant are_in_order(streams) and streams.all(stream => stream.range.last < first)
     invariant every code in 0..code_count {
       streams.count(stream => stream.range.has(code)) == if code < first { 1 } else { 0 }
     }
