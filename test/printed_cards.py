@@ -65,6 +65,44 @@ def the_tickets_cards_are_whole():
         check_cards([("Intake", [(it, 1) for it in labels])], ["North"])
 
 
+def check_sheets(table, labels, expected):
+    """Each labeled bin goes to North. On the screen it has one card, with no part number."""
+    with chromium.open_tab() as tab:
+        tab.open_scheme(floors.scheme([(table, [(it, 1 if it else None) for it in labels])],
+                                      [("North", [floors.areas(0, 999)])]))
+        for size in PAPERS:
+            sheets = printed(tab, size)
+            assert sheets == expected, sheets
+        assert [text.splitlines() for text in tab.texts(".bin-card")] == [
+            card([f"{table} · Bin {number}"], label)
+            for number, label in enumerate(labels, 1) if label]
+
+
+def card(top, ranges):
+    return [*top, *map(written, ranges), "To the North truck"]
+
+
+def a_part_names_its_bin():
+    label = [floors.areas(20 * i, 20 * i + 9) for i in range(43)]
+    check_sheets("Intake", [label], [card(["Intake · Bin 1", "Part 1 of 2"], label[:26]),
+                                     card(["Intake · Bin 1", "Part 2 of 2"], label[26:])])
+    check_sheets("Intake", [label[:26]], [card(["Intake · Bin 1"], label[:26])])
+
+    eleven, twelve = [floors.areas(900, 909)], [floors.areas(910, 919)]
+    check_sheets("Intake", [label[:27], *[[]] * 9, eleven, twelve], [
+        card(["Intake · Bin 1", "Part 1 of 2"], label[:26]),
+        card(["Intake · Bin 1", "Part 2 of 2"], label[26:27])
+        + card(["Intake · Bin 11"], eleven) + card(["Intake · Bin 12"], twelve)])
+
+    codes = [(code, code) for code in range(90_000, 90_800, 2)]
+    check_sheets("Intake", [codes], [
+        card(["Intake · Bin 1", f"Part {i + 1} of 16"], codes[26 * i:][:26]) for i in range(16)])
+
+    table = "Northeastern overflow table by loading dock 7"
+    check_sheets(table, [label], [card([f"{table} · Bin 1", "Part 1 of 2"], label[:22]),
+                                  card([f"{table} · Bin 1", "Part 2 of 2"], label[22:])])
+
+
 def any_card_is_whole(seed):
     """Labels of every length up to 60, with the widest ranges too, under short and long names."""
     draw = random.Random(seed)
@@ -85,5 +123,6 @@ def any_card_is_whole(seed):
 
 the_example_takes_five_sheets()
 the_tickets_cards_are_whole()
+a_part_names_its_bin()
 for seed in range(2):
     any_card_is_whole(seed)

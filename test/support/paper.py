@@ -12,7 +12,8 @@ TOKEN = re.compile(r"<<.*?>>|<[0-9A-F]*>|[^\s<]+", re.S)
 
 
 def sheets_of(pdf):
-    """Each sheet's runs of text. A letter that's cut off or covered, even partly, is SPOILED."""
+    """Each sheet's runs of text, in which pieces that are side by side have run together. A letter
+    that's cut off or covered, even partly, is SPOILED."""
     objects = {}
     for number, body in re.findall(rb"(\d+) 0 obj\n(.*?)\nendobj\n", pdf, re.S):
         head, _, stream = body.partition(b" stream\n")
@@ -87,9 +88,32 @@ def overlap(a, b):
     return right - left > 0.5 and top - bottom > 0.5
 
 
+def what_joins(left, right):
+    """What's seen between two letters: nothing or a space, or None if they stand apart."""
+    _, bottom, _, top = common(left["box"], right["box"])
+    gap = (right["box"][0] - left["box"][2]) / (left["box"][3] - left["box"][1])
+    if top <= bottom or not -0.15 < gap < 0.8:
+        return None
+    return " " if gap > 0.15 else ""
+
+
+def run_together(pieces):
+    """Chromium draws each element's text as a piece, but paper doesn't show where one ends."""
+    runs = []
+    for piece in sorted(pieces, key=lambda it: it[0]["box"][0]):
+        text = "".join(letter["text"] for letter in piece)
+        for run in runs:
+            if (joint := what_joins(run["last"], piece[0])) is not None:
+                run.update(text=run["text"] + joint + text, last=piece[-1])
+                break
+        else:
+            runs.append({"text": text, "last": piece[-1], "order": pieces.index(piece)})
+    return [run["text"] for run in sorted(runs, key=lambda it: it["order"])]
+
+
 def read_sheet(commands, fonts):
     matrix, clip, saved = UNMOVED, (0, 0, 1e9, 1e9), []
-    operands, path, runs, letters = [], [], [], []
+    operands, path, pieces, letters = [], [], [], []
 
     def cover(box):
         for letter in letters:
@@ -115,7 +139,7 @@ def read_sheet(commands, fonts):
                 path = []
             # Chromium fills by this other rule only for a frame, which is hollow.
             case "n" | "S" | "f*": path = []
-            case "BT": runs.append([])
+            case "BT": pieces.append([])
             case "Tf": (text_of, width_of), size = fonts[operands[0]], operands[1]
             case "Tm": line = operands
             case "Td": line = times((1, 0, 0, 1, *operands), line)
@@ -125,10 +149,10 @@ def read_sheet(commands, fonts):
                     start, x = x, x + width_of(glyph) * size
                     box = box_round([start, -0.1 * size, x, 0.7 * size], times(line, matrix))
                     is_whole = all(abs(a - b) < 0.5 for a, b in zip(box, common(box, clip)))
-                    runs[-1].append({"box": box, "text": text_of[glyph] if is_whole else SPOILED})
+                    pieces[-1].append({"box": box, "text": text_of[glyph] if is_whole else SPOILED})
             case "ET":
-                cover(box_round([n for it in runs[-1] for n in it["box"]], UNMOVED))
-                letters += runs[-1]
+                cover(box_round([n for it in pieces[-1] for n in it["box"]], UNMOVED))
+                letters += pieces[-1]
         operands = []
 
-    return ["".join(letter["text"] for letter in run) for run in runs]
+    return run_together(pieces)
