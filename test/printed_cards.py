@@ -42,19 +42,25 @@ def check_cards(tables, trucks):
             for table, bins in tables:
                 for number, (label, truck) in enumerate(bins, 1):
                     destination = f"To the {trucks[truck - 1]} truck" if truck else "Not wired"
-                    names = [f"{table} · Bin {number}", destination]
-                    for sheet in check_card(sheets, [written(it) for it in label], names):
+                    ranges = [written(it) for it in label]
+                    for sheet in check_card(sheets, table, number, ranges, destination):
                         assert table_on.setdefault(sheet, table) == table, "two tables share a sheet"
             assert len(table_on) == len(sheets), "a sheet has no codes"
 
 
-def check_card(sheets, ranges, names):
+def check_card(sheets, table, number, ranges, destination):
     """Returns the numbers of the sheets that the card is on."""
     assert [run for sheet in sheets for run in sheet if run in ranges] == ranges, (ranges, sheets)
     used = [i for i, sheet in enumerate(sheets) if any(run in ranges for run in sheet)]
-    for part, i in enumerate(used, 1):
-        for words in names + ([f"{part} of {len(used)}"] if len(used) > 1 else []):
-            assert paper.says(sheets[i], words), (words, sheets[i])
+    for count, sheet in enumerate((sheets[i] for i in used), 1):
+        part = [f"Part {count} of {len(used)}"] if len(used) > 1 else []
+        here = [run for run in sheet if run in ranges]
+        words = " ".join([f"{table} · Bin {number}", *part, *here, destination])
+        assert paper.says(sheet, words), (words, sheet)
+
+        # However the heading wraps, its last line ends with the bin, and the part has its own line.
+        heading, *rest = sheet[:sheet.index(here[0])][-1 - len(part):]
+        assert heading.split()[-2:] == ["Bin", str(number)] and rest == part, sheet
     return used
 
 
@@ -121,8 +127,21 @@ def any_card_is_whole(seed):
                 [name(i) for i in range(8)])
 
 
+def any_heading_names_its_bin():
+    """Names grow a letter at a time, so a line ends at each place in the heading, on a narrow card,
+    a wide one and one in parts. The bins' numbers have one digit or two."""
+    codes = ((code, code) for code in range(0, 100_000, 2))
+    tables = []
+    for length in range(1, 81):
+        name = ("Northeastern overflow table by loading dock 7 " * 2)[:length - 1] + "1"
+        labels = [[]] * (length % 12) + [list(itertools.islice(codes, n)) for n in [1, 15, 29]]
+        tables.append((name, [(label, 1) for label in labels]))
+    check_cards(tables, ["North"])
+
+
 the_example_takes_five_sheets()
 the_tickets_cards_are_whole()
 a_part_names_its_bin()
+any_heading_names_its_bin()
 for seed in range(2):
     any_card_is_whole(seed)

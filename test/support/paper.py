@@ -41,8 +41,9 @@ def sheets_of(pdf):
 
 
 def says(runs, words):
-    """Whether the runs have these words, wherever their lines break."""
-    return "".join(words.split()) in "".join("".join(runs).split())
+    """Whether the runs have these words, wherever their lines break, with nothing run into them."""
+    spelled = r"\s+".join(r"\n?".join(map(re.escape, word)) for word in words.split())
+    return re.search(rf"(?<!\S){spelled}(?!\S)", "\n".join(runs)) is not None
 
 
 def letters_of(character_map):
