@@ -37,6 +37,7 @@ It opens on an example that has one mistake of each kind, and an overloaded tabl
 11. The shorter labels are the scheme's real ones: the preview, the diagram, the editor, the bin cards and a download all have the same.
 12. A printed bin card or preview has every code and figure that it has on the screen, with none cut off or covered.
 13. What's entered in a field is saved, or a warning says that it wasn't, unless you press Escape or leave the page.
+14. On paper, a card's bin number is the one on the screen, and nothing else runs into it.
 
 Its other rules and limits:
 
@@ -59,7 +60,7 @@ Its other rules and limits:
 - A saved scheme or a file that has twin names still opens. The first keeps its name, and each later one gets a space and the lowest number, from 2, that makes a name that no other of its kind has.
 - When there are no problems, the Problems panel names any overloaded tables in place of celebrating. They aren't counted as problems.
 - A floor that's too large to read whole opens at full size, with the intake in view. It stays that way through edits until you zoom or pan, and starts over when a scheme is opened, a plan is applied or you come back to the Floor tab. **Show all** fits it in the frame, and so does a printout. A floor about the example's size always opens whole, even on a phone, where a touch screen's larger buttons make the page a little too wide. The view doesn't move to a code that's followed, or to a card that gets the focus.
-- Printouts are made for Letter or A4, upright, and each table's cards start a new sheet. A card of more than about 13 ranges is printed in two columns, and one of more than about 26 in parts, a sheet each, which name the table, the bin and where it goes, and say which part they are. Long names leave room for fewer ranges, and names of several hundred letters may not fit a sheet at all.
+- Printouts are made for Letter or A4, upright, and each table's cards start a new sheet. A card of more than about 13 ranges is printed in two columns, and one of more than about 26 in parts, a sheet each, which name the table, the bin and where it goes, and say which part they are, as in "Part 2 of 2", on a line of its own. No other card has a part number, and nor does any on the screen. Long names leave room for fewer ranges, and names of several hundred letters may not fit a sheet at all.
 - Text that can't be saved changes nothing, and Enter or leaving its field brings up advice. A warning quotes any unsaved text whose field goes away, or whose value is changed by Undo, a plan or another tab. That includes a new volume that hasn't been added. Escape puts back the old value, and a reload drops what's being typed, both with no warning.
 - When a click saves a field, the volumes and the workload keep their order until the click is over, so it lands on the row that was pressed. The volumes also keep it while you click from field to field, and are sorted again at Enter, Tab or any other click. So Tab can move the row that's being edited to another page.
 - On the "Every code" tab, a click that saves a label can miss, if the new label adds or removes a row above it.
@@ -135,7 +136,7 @@ These hold for every scheme. They rest on plain definitions of what happens to o
 
 **Printing**
 
-- A bin card's parts have its whole label between them, in order. That each fits its sheet is only tested.
+- A bin card's parts have its whole label between them, in order. That each fits its sheet, and names its bin and its part, is only tested.
 
 **Editing**
 
@@ -157,7 +158,7 @@ These hold for every scheme. They rest on plain definitions of what happens to o
 
 The routes, rows, totals, loads, problems and suggestions are also compared with a slow model that walks one code at a time, which would catch a slip in the definitions above. It runs on generated schemes of five tables, whose labels lie at the lowest codes, at the highest, around the edge of a three-digit area, or across all 100,000.
 
-The scripts in test/ print bin cards and previews to PDF in Chromium, and read each sheet for letters that are cut off or covered. They also time each step on five floors of 20,000 to 41,700 five-digit codes, and allow it 12 seconds, for the sake of slower machines.
+The scripts in test/ print bin cards and previews to PDF in Chromium, and read each sheet for letters that are cut off, covered or run together. They also time each step on five floors of 20,000 to 41,700 five-digit codes, and allow it 12 seconds, for the sake of slower machines.
 
 No test kills the browser or reads the ribbon's pixels. Both were tried by hand.
 

@@ -13,7 +13,8 @@ p { margin: 0; }
   break-inside: avoid;
 }
 
-small { padding-top: 0.5em; font-size: 0.9em; }
+small { display: block; padding-top: 0.5em; font-size: 0.9em; }
+.part-number { font-weight: 700; }
 ul { margin: auto 0; padding: 0.2em; font-size: 1.8em; font-weight: 700; line-height: 1.2; list-style: none; }
 li { margin: 0; }
 footer { display: block; padding: 0.4em; background: #d3b07c; color: #221a0e; font-weight: 650; print-color-adjust: exact; }
@@ -32,6 +33,7 @@ footer { display: block; padding: 0.4em; background: #d3b07c; color: #221a0e; fo
   .cards { grid-template-columns: 1fr 1fr; font-size: 18pt; }
   .cards + .cards, .part + .part { break-before: page; }
   .bin-card { display: contents; }
+  .bin-number { white-space: nowrap; }
   .two-columns .part { display: block; grid-column: 1 / -1; }
   .two-columns ul { columns: 2; column-gap: 0; }
 

@@ -35,10 +35,11 @@ pub view BinCards() {
 
 // On paper each part is a card of its own, and on the screen they run together.
 view BinCard(table: Table, number: Int, bin: Bin) {
-  live heading = "{table.name} · Bin {number}"
+  live table_words = "{table.name} · "
+  live bin_words = "Bin {number}"
   live destination =
     bin.wire.map(place => "To the {wording.full_name(desk.scheme, place)}") else "Not wired"
-  live card = PrintedCard(bin.label, @heading + @destination)
+  live card = PrintedCard(bin.label, @table_words + @bin_words + @destination)
 
   <article
     class="bin-card"
@@ -47,9 +48,9 @@ view BinCard(table: Table, number: Int, bin: Bin) {
   >
     for index, part in @card.parts key index {
       <div class="part">
-        <small>{@heading}</small>
+        <small>{@table_words}<span class="bin-number">{@bin_words}</span></small>
         if @card.parts.size > 1 {
-          <b class="part-number">"{index + 1} of {@card.parts.size}"</b>
+          <p class="part-number">"Part {index + 1} of {@card.parts.size}"</p>
         }
         <ul class="codes">
           for i, range in part key i { <li>{notation.range_text(range)}</li> }
