@@ -7,9 +7,11 @@ sys.dont_write_bytecode = True
 from support import chromium, floors, paper
 
 
-def check_preview(scheme, expected, behind="Floor"):
+def check_preview(scheme, expected, behind="Floor", sheet_count=None):
+    """With no scheme, it's the example's."""
     with chromium.open_tab() as tab:
-        tab.open_scheme(scheme)
+        if scheme:
+            tab.open_scheme(scheme)
         tab.click(behind)
         tab.click("Plan the floor")
         tab.wait_for(".preview .steps")
@@ -21,6 +23,11 @@ def check_preview(scheme, expected, behind="Floor"):
                 assert paper.says(runs, words), f"“{words}” isn't whole on {size}"
             assert not any(paper.SPOILED in run for run in runs), "something else is under it"
             assert all(sheets), "a sheet is blank"
+            assert sheet_count in (None, len(sheets)), sheets
+
+
+def the_examples_preview_takes_one_sheet():
+    check_preview(None, ["56,000 → 36,580 handlings", "East 10,000 11,800 8,690"], sheet_count=1)
 
 
 def the_tickets_preview_is_whole():
@@ -50,6 +57,7 @@ def any_preview_is_whole(table_count, behind):
                   [f"{table} 1,000,000" for table, _ in tables], behind)
 
 
+the_examples_preview_takes_one_sheet()
 the_tickets_preview_is_whole()
 for table_count, behind in [(2, "Bin cards"), (9, "Volumes"), (40, "Every code"), (110, "Workload")]:
     any_preview_is_whole(table_count, behind)

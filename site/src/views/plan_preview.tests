@@ -209,6 +209,51 @@ test "the preview fits a phone, with every column in sight" {
   expect tab.bounding_box("Apply").y < 780.0
 }
 
+// The window, the dialog, its middle or its table could each be what scrolls.
+fn expect_no_sideways_scroll(tab: BrowserTab) {
+  for box in ["html", ".preview", ".preview .body", ".preview .data-table"] {
+    expect not tab.overflows_horizontally(css(box))
+  }
+}
+
+fn is_in_sight(tab: BrowserTab, target: Str, frame: Str) -> Bool {
+  (inner, outer) = (tab.bounding_box(target), tab.bounding_box(css(frame)))
+  outer.x <= inner.x
+    and inner.x + inner.width <= outer.x + outer.width
+    and outer.y <= inner.y
+    and inner.y + inner.height <= outer.y + outer.height
+}
+
+test "December's preview has its whole last column, and doesn't scroll sideways" {
+  set_time_limit(120s)
+  (width, height) = each((1440, 900), (1180, 820))
+  tab = open_tab("/")
+  tab.resize(width, height)
+  open_preview(tab)
+  expect texts(tab, ".handlings") == ["56,000 → 36,580 handlings a shift"]
+  expect is_in_sight(tab, css(".preview table"), ".preview .body")
+  expect_no_sideways_scroll(tab)
+}
+
+test "a long preview scrolls down but not sideways, with its buttons in sight" {
+  set_time_limit(120s)
+  (width, height) = each((1440, 900), (1180, 820))
+  tab = open_with(samples.unwired([5; 30], 1_000_000, 100, n => n * n))
+  tab.resize(width, height)
+  open_preview(tab)
+  (load, last_step) =
+    (css(".preview tbody tr:first-child td:last-child"), css(".preview .steps li:last-child"))
+  expect tab.texts(load) == ["338,350"] and is_in_sight(tab, load, ".preview .body")
+  expect not tab.overflows_horizontally(load)
+  expect not is_in_sight(tab, last_step, ".preview .body")
+  expect_no_sideways_scroll(tab)
+
+  tab.scroll_by(css(".preview .body"), 0.0, 100_000.0)
+  expect test_tabs.becomes_true(10s, () => is_in_sight(tab, last_step, ".preview .body"))
+  expect ["Close", "Apply"].all(button => is_in_sight(tab, button, ".preview"))
+  expect is_in_sight(tab, css(".preview"), "html")
+}
+
 test "a large floor that's short of capacity is planned too" {
   set_time_limit(120s)
   tab = open_with(samples.unwired([5; 30], 68_000, 100, n => n * n))
