@@ -1,4 +1,4 @@
-"""Drives the built site in Chromium, for what a page test can't see: sheets of paper, and time."""
+"""Drives the built site in Chromium, for what a page test can't see, such as paper and time."""
 import base64
 import contextlib
 import fcntl
@@ -71,8 +71,7 @@ class Tab:
     def start(self, address):
         target = self.send("Target.createTarget", url="about:blank")
         self.session = self.send("Target.attachToTarget", flatten=True, **target)
-        self.send("Emulation.setDeviceMetricsOverride",
-                  width=1440, height=900, deviceScaleFactor=1, mobile=False)
+        self.resize(1440, 900)
         self.send("Page.navigate", url=address)
         self.wait_for(".totals")
 
@@ -100,9 +99,17 @@ class Tab:
         assert "exceptionDetails" not in answer, answer
         return answer["result"].get("value")
 
+    def resize(self, width, height):
+        self.send("Emulation.setDeviceMetricsOverride",
+                  width=width, height=height, deviceScaleFactor=1, mobile=False)
+
     def settle(self):
         """Waits until the page has drawn what it has to."""
         self.run("new Promise(done => requestAnimationFrame(() => requestAnimationFrame(done)))")
+
+    def finish_animations(self):
+        self.run("""Promise.allSettled(document.getAnimations()
+            .filter(it => it.effect.getTiming().iterations < Infinity).map(it => it.finished))""")
 
     def wait_for(self, selector):
         give_up = time.monotonic() + self.patience
@@ -139,8 +146,7 @@ class Tab:
 
     def print_to_pdf(self, paper):
         # A dialog fades in, and nobody could print it before that's over.
-        self.run("""Promise.allSettled(document.getAnimations()
-            .filter(it => it.effect.getTiming().iterations < Infinity).map(it => it.finished))""")
+        self.finish_animations()
         width, height = {"Letter": (8.5, 11), "A4": (8.27, 11.69)}[paper]
         pdf = self.send("Page.printToPDF", paperWidth=width, paperHeight=height)
         return base64.b64decode(pdf["data"])
