@@ -81,7 +81,7 @@ Its other rules and limits:
 - The better plan has fewer parcels over capacity, summed over the tables, then fewer handlings, and then fewer tables in use. A table is in use if any code reaches it.
 - **The plan is the best possible** with one bin for each truck, though splitting a truck's mail might avoid an overload. That's so on a floor of up to five tables and eight trucks, and on any floor where each table could handle all the parcels. **Elsewhere it may fall short,** with more handlings than it needs, or an overload that some other plan would avoid. There it's the best of up to three million trials. On made-up floors of 30 tables and 100 trucks, that avoided every overload when each table had 1% to spare, and about half the time left a few parcels over when they had nothing to spare.
 - The same scheme always gets the same plan. Among plans that tie, it keeps neighboring codes at one table where the capacities make that easy, and a bin keeps its wire if that's still wanted. It doesn't seek the fewest relabelings.
-- The preview lists every table on one page, however many there are. While it's open, a printout has just the preview.
+- The preview lists every table on one page, however many there are. A long one scrolls down, with Close and Apply in sight, and its table scrolls sideways only if the columns don't fit. While it's open, a printout has just the preview.
 - If another tab changes the scheme, an open preview is withdrawn, and offers to plan again. It comes back if that change is undone.
 - No plan is offered if no truck serves any code, or the bins are too few. Nor is one that's no better than today's scheme, if that has no problems except unassigned codes that no truck serves.
 
@@ -158,7 +158,7 @@ These hold for every scheme. They rest on plain definitions of what happens to o
 
 The routes, rows, totals, loads, problems and suggestions are also compared with a slow model that walks one code at a time, which would catch a slip in the definitions above. It runs on generated schemes of five tables, whose labels lie at the lowest codes, at the highest, around the edge of a three-digit area, or across all 100,000.
 
-The scripts in test/ print bin cards and previews to PDF in Chromium, and read each sheet for letters that are cut off, covered or run together. They also time each step on five floors of 20,000 to 41,700 five-digit codes, and allow it 12 seconds, for the sake of slower machines.
+The scripts in test/ print bin cards and previews to PDF in Chromium, and read each sheet for letters that are cut off, covered or run together. They also time each step on five floors of 20,000 to 41,700 five-digit codes, and allow it 12 seconds, for the sake of slower machines. Another looks on every tab and in the preview, at five sizes of window, for a sideways scroll bar that has nothing to show.
 
 No test kills the browser or reads the ribbon's pixels. Both were tried by hand.
 

@@ -15,10 +15,11 @@ h3 { margin: 6px 0 0; font: 650 1rem var(--font-sans); }
 .handlings { font-size: 1.3rem; font-weight: 650; }
 .steps { margin: 0; padding-left: 22px; overflow-wrap: anywhere; }
 
-/* The middle scrolls, so that the buttons stay in sight however long the plan is. */
+/* The middle scrolls, so that the buttons stay in sight however long the plan is. A data table
+   reaches 10px past each side of its parent, which would scroll sideways without room for that. */
 @media screen {
   .preview { overflow: hidden; }
-  .body { overflow-y: auto; }
+  .body { margin-inline: -12px; padding-inline: 12px; overflow-y: auto; }
 }
 
 /* Paper can't be scrolled, so a long name wraps, and leaves the figures their room. Grids and

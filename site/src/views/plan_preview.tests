@@ -207,6 +207,7 @@ test "the preview fits a phone, with every column in sight" {
   )
   expect last.x + last.width - 1.0 <= body.x + body.width <= 390.0
   expect tab.bounding_box("Apply").y < 780.0
+  expect_no_sideways_scroll(tab)
 }
 
 // The window, the dialog, its middle or its table could each be what scrolls.

@@ -1,4 +1,4 @@
-.gauge { --tone: var(--delivered); display: grid; grid-template-columns: minmax(60px, 1fr) 10rem; align-items: center; text-align: left; gap: 10px; }
+.gauge { --tone: var(--delivered); display: grid; grid-template-columns: minmax(60px, 1fr) minmax(min-content, 10rem); align-items: center; text-align: left; gap: 10px; }
 .gauge.over { --tone: var(--misdirected); color: var(--tone); font-weight: 650; }
 
 .bar { height: 10px; overflow: hidden; border-radius: 5px; background: var(--secondary); }
