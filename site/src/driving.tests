@@ -27,3 +27,5 @@ pub fn open_preview(tab: BrowserTab) {
   tab.click("Plan the floor")
   expect test_tabs.becomes_true(10s, () => tab.count(css(".preview .working")) == 0)
 }
+
+pub fn ring(table: Str, bin: Int) -> Text { css("[data-name={table}] .ring[data-bin='{bin}']") }

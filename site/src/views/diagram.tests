@@ -1,6 +1,6 @@
 import json
 import test_tabs { BrowserTab, css, open_tab }
-import ../driving { open_preview, open_with, totals }
+import ../driving { open_preview, open_with, ring, totals }
 import ../rules/examples
 import ../rules/samples
 import ../rules/scheme { Scheme, TableId }
@@ -25,6 +25,13 @@ test "a truck's card has all that boards it, rightly or not" {
   expect tab.texts(css("[data-name=Atlanta] .serves")) == ["006–009, 270–399"]
 }
 
+test "a new truck's card says that it has no codes yet" {
+  tab = open_with(Scheme())
+  tab.click("Add a truck")
+  expect tab.texts(css(".truck-card .name")) == ["Dock 1"]
+  expect tab.texts(css(".truck-card .serves")) == ["no codes yet"]
+}
+
 test "each problem is marked where it happens" {
   tab = open_tab("/")
   expect tab.attribute(css(".wire:has([data-tone=looping])"), "data-from") == "Northeast 3"
@@ -38,8 +45,6 @@ test "a wire is as thick as its share of the mail" {
   tab = open_tab("/")
   expect tab.attribute(css(".wire[data-to='New York'] .belt"), "stroke-width") == "6"
 }
-
-fn ring(table: Str, bin: Int) -> Text { css("[data-name={table}] .ring[data-bin='{bin}']") }
 
 fn wired_to(tab: BrowserTab, bin: Str) -> Text? {
   tab.attribute(css(".wire[data-from='{bin}']"), "data-to")

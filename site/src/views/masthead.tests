@@ -21,6 +21,23 @@ test "each change can be undone and redone, by button or by key" {
   expect labels(tab, "West")[2] == "995"
 }
 
+test "the Redo button brings back what Undo took, until another change is made" {
+  tab = open_tab("/")
+  unassigned = css(".totals [data-tone=unassigned] dd")
+  tab.click("Edit West table")
+  set_label(tab, 2, "899-999")
+  expect tab.texts(unassigned) == ["0 codes", "0 parcels"]
+  tab.click("Undo")
+  expect tab.texts(unassigned) == ["500 codes", "150 parcels"]
+  tab.click("Redo")
+  expect tab.texts(unassigned) == ["0 codes", "0 parcels"]
+
+  tab.click("Undo")
+  expect tab.is_enabled("Redo")
+  set_label(tab, 2, "899-996")
+  expect tab.texts(unassigned) == ["300 codes", "90 parcels"] and tab.is_disabled("Redo")
+}
+
 test "retyping a label as it was isn't a step" {
   tab = open_tab("/")
   tab.click("Edit West table")

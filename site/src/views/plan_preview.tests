@@ -140,6 +140,26 @@ test "the preview says why there's no plan" {
   expect reason(tab) == expected
 }
 
+test "a floor that lacks one bin is planned once that's added" {
+  tab = open_with(
+    samples.floor(
+      [("North", "000-299"), ("Middle", "300-599"), ("South", "600-999")],
+      [("Intake", [("", ""), ("", "")]), ("Annex", [("", "")])],
+      [("000-999", 1000)],
+    )
+  )
+  open_preview(tab)
+  expect reason(tab)
+    == "The bins are too few to give each truck one. 1 more bin is needed, at Intake or any table that already has bins."
+  tab.click("Close")
+  tab.press_in("Edit Intake table", "enter")
+  tab.click("Add a bin")
+  open_preview(tab)
+  expect texts(tab, ".handlings") == ["1,000 → 1,000 handlings a shift"]
+  expect texts(tab, ".left-out") == ["1 table isn't needed: Annex"]
+  expect texts(tab, "h3")[1] == "3 bins to relabel"
+}
+
 test "the preview lists the trucks with no codes, and the codes with no truck" {
   tab = open_with(samples.with_a_hub())
   open_preview(tab)

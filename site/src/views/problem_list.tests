@@ -1,4 +1,4 @@
-import test_tabs { css, role }
+import test_tabs { css, open_tab, role }
 import ../driving { open_with }
 import ../rules/notation
 import ../rules/samples
@@ -21,6 +21,17 @@ fn annex_with(labels: [Str], is_last_wired: Bool = true) -> Scheme {
   }
 
   scheme
+}
+
+test "misdirected mail that belongs on several trucks is one problem, which names them all" {
+  tab = open_tab("/")
+  tab.click("Edit Intake table")
+  tab.type("Wire of bin 3", "Dallas truck")
+  tab.click("Done")
+  expect tab.texts(css(".problems p"))[0]
+    == "800–999 Boards the Dallas truck. It's served by Denver, Pacific."
+  expect tab.texts(css(".totals [data-tone=misdirected] dd")) == ["20,000 codes", "6,300 parcels"]
+  expect tab.is_visible("49,700 handlings")
 }
 
 test "overlaps are flagged though every code is delivered, and no mail is expected" {

@@ -1,4 +1,4 @@
-import test_tabs { css, open_tab }
+import test_tabs { css, open_tab, role }
 import ../driving { labels, open_with, set_label, totals }
 import ../rules/examples
 import ../rules/samples
@@ -81,6 +81,25 @@ test "a swap names the truck that loses its bin, and then nothing is left to sug
   expect tab.has_text(css(".suggestions"), "No direct bin was found")
 }
 
+test "a bin that's wired to a table isn't spare, even with no label, so no suggestion uses it" {
+  tab = open_tab("/")
+  tab.click("Edit Intake table")
+  expect labels(tab, "Intake")[3] == "spare"
+  tab.type("Wire of bin 4", "West table")
+  tab.click("Done")
+  expect labels(tab, "Intake")[3] == "no label"
+  tab.click(role(:tab, "Workload"))
+  expect tab.texts(css("tbody tr")).has("Intake 4 of 4 24,000 30,000 80%")
+
+  tab.click("Suggestions (2)")
+  best = "article:first-of-type"
+  expect tab.texts(css("{best} h3")) == ["New York direct from East"]
+  expect tab.texts(css("{best} .saving")) == ["Saves 4,800 handlings a shift"]
+  expect tab.texts(css("{best} .swap")) == [
+    "The table is full, so Washington (1,200 parcels) gives up its direct bin and is sorted at another table.",
+  ]
+}
+
 test "without volumes, the page asks for some" {
   tab = open_with(Scheme())
   tab.click("Suggestions (0)")
@@ -92,7 +111,7 @@ test "a suggestion is offered once its table has the capacity for it" {
   tab.click("Suggestions (1)")
   expect tab.texts(css("article h3")) == ["Boston direct from Intake"]
   tab.click("Edit North table")
-  tab.type(test_tabs.role(:field, "Capacity"), "2,900")
+  tab.type(role(:field, "Capacity"), "2,900")
   tab.click("Done")
   expect tab.texts(css("article h3")) == ["Boston direct from Intake", "Chicago direct from Intake"]
   expect tab.texts(css(".saving"))

@@ -17,6 +17,13 @@ test "a code that's typed is followed to its truck" {
   expect tab.count(css(".followed")) == 0 and tab.value("Follow a code") == ""
 }
 
+test "three digits follow their area's first code, which takes the upper bin of an overlap" {
+  tab = open_tab("/")
+  tab.type("Follow a code", "690")
+  expect story(tab)
+    == ["69000: Intake → Central → Chicago", "Leaves on the Chicago truck. Handled 2 times."]
+}
+
 test "half a code follows nothing" {
   tab = open_tab("/")
   tab.type("Follow a code", "1000")

@@ -101,6 +101,14 @@ test "each labeled bin has a card, under a warning while there are problems" {
   expect tab.is_visible("The scheme still has 4 problems, and so will these cards.")
 }
 
+test "an empty floor has no cards to print" {
+  tab = open_tab("/")
+  tab.click("New")
+  tab.click("An empty floor")
+  tab.click(role(:tab, "Bin cards"))
+  expect tab.is_visible("Label a bin, and its card will be here.") and tab.is_disabled("Print")
+}
+
 test "a closed table comes first in the workload if it gets any mail, and last if it doesn't" {
   var scheme = examples.december()
   scheme.set_capacity(TableId(3), 0)
