@@ -1,9 +1,9 @@
 import test_tabs { css, open_tab, role }
-import ./driving { open_preview, open_with, totals }
 import ./rules/codes { Range }
-import ./rules/samples
 import ./rules/scheme { Scheme, Truck }
 import ./rules/volumes { Volume }
+import ./support/driving { open_preview, open_with, totals }
+import ./support/samples
 
 with test_tabs
 

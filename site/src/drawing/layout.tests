@@ -1,6 +1,6 @@
 import ../rules/examples
 import ../rules/notation
-import ../rules/samples { Sketch }
+import ../support/generated { Sketch }
 
 fn span(from: Point, to: Point) -> Box {
   Box {

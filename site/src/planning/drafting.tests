@@ -1,8 +1,10 @@
 import ../rules/examples
 import ../rules/notation
 import ../rules/route { Stop }
-import ../rules/samples { Center, Sketch, Spread, walk_slowly }
 import ../rules/scheme { Truck, TruckId }
+import ../support/generated { Center, Sketch, Spread }
+import ../support/samples
+import ../support/slow_model { walk_slowly }
 
 // Each bin of a table, as "label to place".
 fn bins_at(scheme: Scheme, table: Int) -> List<Text> {

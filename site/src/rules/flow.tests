@@ -1,4 +1,5 @@
-import ./samples { Sketch, walk_slowly }
+import ../support/generated { Ends, Sketch }
+import ../support/slow_model { walk_slowly }
 
 test "pushing ranges agrees with walking each code" (sketch: Sketch) {
   flow = Flow(sketch.scheme())
@@ -32,10 +33,7 @@ test "a bin that's wired to its own table loops" {
   expect flow.stream_of(99_998).route.outcome == :unassigned
 }
 
-test "a range's streams are just those that have any of its codes" (
-  sketch: Sketch,
-  ends: samples.Ends,
-) {
+test "a range's streams are just those that have any of its codes" (sketch: Sketch, ends: Ends) {
   (flow, range) = (Flow(sketch.scheme()), sketch.spread.range_of(ends))
   expect flow.streams_in(range)
     == flow.streams.filter(it => it.range.first <= range.last and range.first <= it.range.last)

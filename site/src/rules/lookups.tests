@@ -1,4 +1,4 @@
-import ./samples { Ends, Spread }
+import ../support/generated { Ends, Spread }
 
 test "a range is steady up to the next edge" {
   lookup = Lookup([Range { first: 10, last: 19 }, Range { first: 15, last: 30 }])

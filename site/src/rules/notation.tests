@@ -1,4 +1,4 @@
-import ./samples { Ends, Spread }
+import ../support/generated { Ends, Spread }
 
 fn retyped(text: Str) -> Text { ranges_text(read_ranges(text)) }
 

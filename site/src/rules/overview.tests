@@ -1,6 +1,7 @@
+import ../support/generated { Sketch }
+import ../support/slow_model { walk_slowly }
 import ./examples
 import ./notation
-import ./samples { Sketch, walk_slowly }
 
 test "codes that go the same way are one run, even across another label's edge" {
   var scheme = examples.december()

@@ -1,6 +1,7 @@
+import ../support/generated { Center, Sketch }
+import ../support/samples
 import ./examples
 import ./notation
-import ./samples { Center, Sketch }
 import ./scheme { TableId }
 import ./wording
 
@@ -90,7 +91,7 @@ test "a plan that saves nothing is offered just if it mends a mistake" {
 
 test "a plan is offered if it only frees a table" {
   tables: List<(Text, samples.Bins)> = [("Intake", [("605", "Annex")]), ("Annex", [("605", "Hub")])]
-  expect figures(samples.floor([("Hub", "605")], tables, [])) == (0, 0, 1)
+  expect figures(samples.scheme_of([("Hub", "605")], tables, [])) == (0, 0, 1)
 }
 
 test "a plan is offered if it ends an overload, though it takes more handlings" {
@@ -101,7 +102,7 @@ test "a plan is offered if it ends an overload, though it takes more handlings" 
 
 test "a plan isn't offered in place of a better scheme that gives a truck two bins" {
   // With one bin each, two of the trucks would have to share a table, and overload it.
-  scheme = samples.floor(
+  scheme = samples.scheme_of(
     [("Near", "001"), ("Hub", "002-003"), ("Far", "004")],
     [
       ("Intake", [("001-002", "East"), ("003-004", "West")]),

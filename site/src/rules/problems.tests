@@ -1,6 +1,7 @@
+import ../support/generated { Sketch }
+import ../support/slow_model { walk_slowly }
 import ./examples
 import ./notation
-import ./samples { Sketch, walk_slowly }
 import ./scheme { Scheme, Truck }
 import ./wording
 

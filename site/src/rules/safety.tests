@@ -1,6 +1,7 @@
+import ../support/generated { OneOfThree, Sketch }
+import ../support/slow_model { walk_slowly }
 import ./examples
 import ./notation
-import ./samples { Sketch, walk_slowly }
 import ./scheme { TableId }
 
 fn allows(change: fn(edit Scheme)) -> Bool {
@@ -75,10 +76,7 @@ test "a new overlap is refused, even where a larger one goes away" {
   })
 }
 
-test "a rewired bin is allowed just when no code changes truck" (
-  sketch: Sketch,
-  to: samples.OneOfThree,
-) {
+test "a rewired bin is allowed just when no code changes truck" (sketch: Sketch, to: OneOfThree) {
   before = sketch.scheme()
   var after = before
   after.set_wire(intake, 0, :truck(TruckId(to)))

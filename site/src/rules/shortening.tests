@@ -1,9 +1,11 @@
 import json
 import ../planning/drafting
+import ../support/generated { OneOfFive, Spread }
+import ../support/samples { two_tables }
+import ../support/slow_model { walk_slowly }
 import ./flow { Flow }
 import ./notation
 import ./plans { Plan }
-import ./samples { OneOfFive, Spread, two_tables, walk_slowly }
 import ./scheme { Truck, TruckId }
 import ./suggestions
 import ./tally
@@ -92,7 +94,7 @@ test "a truck's bin joins across the unserved codes that can't reach it" {
 }
 
 test "a file's labels aren't shortened, and neither are a suggestion's" {
-  scheme = samples.floor(
+  scheme = samples.scheme_of(
     [("City", "101"), ("Hills", "100, 102"), ("Coast", "103")],
     [
       ("Intake", [("101", "City"), ("100, 102-103", "Side")]),

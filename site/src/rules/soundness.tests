@@ -1,6 +1,8 @@
+import ../support/generated { Center, Sketch, Spread }
+import ../support/samples
+import ../support/slow_model { walk_slowly }
 import ./examples
 import ./notation
-import ./samples { Center, Sketch, Spread, walk_slowly }
 
 fn is_served_slowly(scheme: Scheme, code: Int) -> Bool {
   scheme.trucks.any((_, truck) => truck.serves.any(it => it.first <= code <= it.last))
@@ -36,7 +38,7 @@ test "the checks agree with walking each code" (sketch: Sketch, center: Center) 
 
 fn is_sound_with(label: Str, to: Str) -> Bool {
   tables: List<(Text, samples.Bins)> = [("Intake", [("000-899", "Hub"), (label, to)])]
-  check(Flow(samples.floor([("Hub", "000-899"), ("Pacific", "999")], tables, [])))
+  check(Flow(samples.scheme_of([("Hub", "000-899"), ("Pacific", "999")], tables, [])))
 }
 
 expect is_sound_with("999", "Pacific")

@@ -1,7 +1,9 @@
+import ../support/generated { Center, OneOfFive, Sketch, Spread, Stray, Way }
+import ../support/samples
+import ../support/slow_model { load_slowly, pairs_sharing, walk_slowly }
 import ./codes { covers }
 import ./examples
 import ./notation
-import ./samples { Center, Sketch, Spread, walk_slowly }
 import ./scheme { Place, Truck }
 import ./volumes { Volume }
 import ./wording
@@ -66,9 +68,9 @@ test "a truck's bin that gets no mail is as good as a spare one" {
 }
 
 test "mail that gives up its bin is passed along until a table has room for it" {
-  var ways = [samples.Way { tables: [2, 3, 3], truck: 3, parcels: 0 }; 6]
-  ways[0] = samples.Way { tables: [2, 3, 3], truck: 1, parcels: 1000 }
-  ways[1] = samples.Way { tables: [1, 1, 1], truck: 2, parcels: 10 }
+  var ways = [Way { tables: [2, 3, 3], truck: 3, parcels: 0 }; 6]
+  ways[0] = Way { tables: [2, 3, 3], truck: 1, parcels: 1000 }
+  ways[1] = Way { tables: [1, 1, 1], truck: 2, parcels: 10 }
   scheme = Center { spread: :lowest, ways, spare_at: none }.scheme()
   expect offers(scheme) == ["00000–00001 at Intake: 1980"]
   expect steps(suggest(Flow(scheme))[0]) == [
@@ -103,53 +105,11 @@ test "a suggestion is applied once, and its alternatives then lapse" {
   expect tally.handlings(Flow(scheme)) == 56_000 - 4950
 }
 
-// A sketch seldom delivers much by itself. So this gives each table a last bin that passes on
-// whatever is left, and has two of the trucks serve every code.
-fn busy_scheme(sketch: Sketch, spare_at: [samples.OneOfFive]) -> Scheme {
-  everything = sketch.spread.whole()
-  var scheme = sketch.scheme()
-  for number in 1..=5 {
-    (id, bin) = (TableId(number), scheme.tables[TableId(number)].bins.size)
-    left = codes.without([everything], scheme.tables[id].bins.flat_map(it => it.label))
-    scheme.add_bin(id)
-    scheme.set_label(id, bin, left)
-    scheme.set_wire(
-      id,
-      bin,
-      if number < 5 {
-        Place.table(TableId(number + 1))
-      } else {
-        Place.truck(scheme.trucks.key_at(0))
-      },
-    )
-  }
-
-  for number in spare_at { scheme.add_bin(TableId(number)) }
-  for id in scheme.trucks.keys()[..2] { scheme.set_served(id, [everything]) }
-  scheme.volumes.push(Volume { note: "", range: everything, parcels: 120 })
-  scheme
-}
-
-// Each pair of bins that both have the code, as a table, an upper bin and a lower one.
-fn pairs_sharing(scheme: Scheme, code: Int) -> List<(TableId, Int, Int)> {
-  var pairs = List<(TableId, Int, Int)>()
-  for id, table in scheme.tables {
-    has_code = table.bins.map(bin => bin.label.any(range => range.first <= code <= range.last))
-    for lower in 0..has_code.size {
-      for upper in 0..lower {
-        if has_code[upper] and has_code[lower] { pairs.push((id, upper, lower)) }
-      }
-    }
-  }
-
-  pairs
-}
-
 test "no suggestion changes an outcome, adds a bin or adds an overlap" (
   sketch: Sketch,
-  spare_at: List<samples.OneOfFive>,
+  spare_at: List<OneOfFive>,
 ) {
-  scheme = busy_scheme(sketch, spare_at)
+  scheme = sketch.busy_scheme(spare_at)
   for suggestion in suggest(Flow(scheme)) {
     for code in sketch.spread.probes() {
       expect walk_slowly(suggestion.after, code).outcome == walk_slowly(scheme, code).outcome
@@ -173,8 +133,8 @@ fn expect_no_lost_draft(flow: Flow) {
   }
 }
 
-test "no draft is lost to the check" (sketch: Sketch, spare_at: List<samples.OneOfFive>) {
-  expect_no_lost_draft(Flow(busy_scheme(sketch, spare_at)))
+test "no draft is lost to the check" (sketch: Sketch, spare_at: List<OneOfFive>) {
+  expect_no_lost_draft(Flow(sketch.busy_scheme(spare_at)))
 }
 
 test "no draft for a correct scheme is lost to the check" (center: Center) {
@@ -213,9 +173,9 @@ test "a suggestion moves the mail that it names, and no other" (center: Center) 
 
 test "that holds too for a scheme that's full of mistakes" (
   sketch: Sketch,
-  spare_at: List<samples.OneOfFive>,
+  spare_at: List<OneOfFive>,
 ) {
-  for suggestion in suggest(Flow(busy_scheme(sketch, spare_at))) {
+  for suggestion in suggest(Flow(sketch.busy_scheme(spare_at))) {
     expect_a_true_card(suggestion, sketch.spread)
   }
 }
@@ -223,12 +183,12 @@ test "that holds too for a scheme that's full of mistakes" (
 // A generated center found this, when the card still said that such mail is sorted further on.
 test "mail that gives up its bin can be sorted sooner, if it passes the tables the other way round" {
   ways = [
-    samples.Way { tables: [2, 1, 1], truck: 1, parcels: 0 },
-    samples.Way { tables: [3, 2, 1], truck: 1, parcels: 1 },
-    samples.Way { tables: [1, 2, 3], truck: 2, parcels: 0 },
-    samples.Way { tables: [1, 1, 2], truck: 1, parcels: 0 },
-    samples.Way { tables: [1, 2, 1], truck: 1, parcels: 0 },
-    samples.Way { tables: [3, 2, 1], truck: 2, parcels: 0 },
+    Way { tables: [2, 1, 1], truck: 1, parcels: 0 },
+    Way { tables: [3, 2, 1], truck: 1, parcels: 1 },
+    Way { tables: [1, 2, 3], truck: 2, parcels: 0 },
+    Way { tables: [1, 1, 2], truck: 1, parcels: 0 },
+    Way { tables: [1, 2, 1], truck: 1, parcels: 0 },
+    Way { tables: [3, 2, 1], truck: 2, parcels: 0 },
   ]
 
   swap = suggest(Flow(Center { spread: :highest, ways, spare_at: none }.scheme()))[0]
@@ -243,7 +203,7 @@ test "mail that gives up its bin can be sorted sooner, if it passes the tables t
 test "with a spare bin at the intake, each truck is offered all that it could save outside overlaps" (
   sketch: Sketch,
 ) {
-  scheme = busy_scheme(sketch, [1])
+  scheme = sketch.busy_scheme([1])
   found = suggest(Flow(scheme))
   for id, _ in scheme.trucks {
     offered = found.filter(it => it.shortcut.mail.truck == id).sum(it => it.handlings_saved)
@@ -295,9 +255,9 @@ test "following the written instructions, even from the bottom up, gives the sch
 
 test "the instructions hold among overlaps and unwired bins" (
   sketch: Sketch,
-  spare_at: List<samples.OneOfFive>,
+  spare_at: List<OneOfFive>,
 ) {
-  expect_true_instructions(busy_scheme(sketch, spare_at))
+  expect_true_instructions(sketch.busy_scheme(spare_at))
 }
 
 // The Annex is full, and 000–299 would save a handling with a direct bin there. Its second bin has
@@ -375,12 +335,6 @@ test "a suggestion that's withheld leaves its place to the next" {
   expect headings(scheme) == ["Boston from Intake: 1000"] + vans + ["Van 4 from South: 2"]
 }
 
-fn slow_load(scheme: Scheme, spread: Spread, id: TableId) -> Int {
-  spread.parts()
-    .filter(part => walk_slowly(scheme, part.first).visits(id))
-    .sum(part => volumes.parcels_in(scheme.volumes, part))
-}
-
 test "whatever is suggested on a roomy floor is still suggested just if its tables can bear it" (
   center: Center,
 ) {
@@ -389,8 +343,8 @@ test "whatever is suggested on a roomy floor is still suggested just if its tabl
   for suggestion in suggest(Flow(roomy)) {
     var tight = roomy, rising = List<TableId>()
     for id, _ in roomy.tables {
-      load = slow_load(suggestion.after, center.spread, id)
-      if load > slow_load(roomy, center.spread, id) { rising.push(id) }
+      load = load_slowly(suggestion.after, center.spread, id)
+      if load > load_slowly(roomy, center.spread, id) { rising.push(id) }
       tight.set_capacity(id, if rising.has(id) { load } else { 0 })
     }
 
@@ -408,26 +362,11 @@ test "mail that's in an overlap gets no direct bin until that's mended" {
   expect headings(samples.with_a_second_label("500-999")) == ["Chicago from East: 1000"]
 }
 
-// A correct scheme, with two more bins that may overlap others. Each has half of some way's codes.
-fn with_stray_bins(center: Center, strays: [Stray; 2]) -> Scheme {
-  var scheme = center.scheme()
-  for stray in strays {
-    (id, bin) = (TableId(stray.table), scheme.tables[TableId(stray.table)].bins.size)
-    scheme.add_bin(id)
-    scheme.set_label(id, bin, [center.spread.range_of((stray.piece, stray.piece))])
-    scheme.set_wire(id, bin, :table(TableId(stray.to)))
-  }
-
-  scheme
-}
-
-data Stray { table: samples.OneOfFive, piece: samples.Piece, to: samples.OneOfFive }
-
 test "a parcel that's put in either bin of an overlap goes the way that it did" (
   center: Center,
   strays: [Stray; 2],
 ) {
-  scheme = with_stray_bins(center, strays)
+  scheme = center.scheme_with(strays)
   for suggestion in suggest(Flow(scheme)) {
     for code in center.spread.probes() {
       for (id, upper, _) in pairs_sharing(scheme, code) {
@@ -445,7 +384,7 @@ test "beside an overlap no draft is lost, and a card names just the mail that mo
   center: Center,
   strays: [Stray; 2],
 ) {
-  flow = Flow(with_stray_bins(center, strays))
+  flow = Flow(center.scheme_with(strays))
   expect_no_lost_draft(flow)
   for suggestion in suggest(flow) { expect_a_true_card(suggestion, center.spread) }
 }

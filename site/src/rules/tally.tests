@@ -1,5 +1,6 @@
+import ../support/generated { Sketch }
+import ../support/slow_model { walk_slowly }
 import ./examples
-import ./samples { Sketch, walk_slowly }
 import ./volumes
 
 test "December's totals are those that were worked out by hand" {

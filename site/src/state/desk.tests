@@ -1,6 +1,6 @@
 import json
 import test_tabs { BrowserTab, css, open_tab }
-import ../driving { set_label }
+import ../support/driving { set_label }
 
 with test_tabs
 

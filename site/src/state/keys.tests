@@ -1,5 +1,5 @@
 import test_tabs { BrowserTab, css, open_tab }
-import ../driving { ring }
+import ../support/driving { ring }
 
 with test_tabs
 

@@ -1,9 +1,9 @@
 import json
 import test_tabs { BrowserTab, css, open_tab }
-import ../driving { open_preview, open_with, ring, totals }
 import ../rules/examples
-import ../rules/samples
 import ../rules/scheme { Scheme, TableId }
+import ../support/driving { open_preview, open_with, ring, totals }
+import ../support/samples
 
 with test_tabs
 

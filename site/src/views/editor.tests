@@ -1,6 +1,6 @@
 import test_tabs { css, open_tab, role }
-import ../driving { labels, open_with, set_label, totals }
 import ../rules/scheme { Scheme }
+import ../support/driving { labels, open_with, set_label, totals }
 
 with test_tabs
 

@@ -1,7 +1,7 @@
 import json
 import test_tabs { css, open_tab }
-import ../driving { labels, set_label, totals }
 import ../rules/examples
+import ../support/driving { labels, set_label, totals }
 
 with test_tabs
 

@@ -1,10 +1,10 @@
 import json
 import test_tabs { BrowserTab, css, open_tab, role }
-import ../driving { labels, open_preview, open_with, set_label, totals }
 import ../rules/codes { Range }
 import ../rules/examples
-import ../rules/samples
 import ../rules/scheme { Scheme, TableId }
+import ../support/driving { labels, open_preview, open_with, set_label, totals }
+import ../support/samples
 
 with test_tabs
 
@@ -142,7 +142,7 @@ test "the preview says why there's no plan" {
 
 test "a floor that lacks one bin is planned once that's added" {
   tab = open_with(
-    samples.floor(
+    samples.scheme_of(
       [("North", "000-299"), ("Middle", "300-599"), ("South", "600-999")],
       [("Intake", [("", ""), ("", "")]), ("Annex", [("", "")])],
       [("000-999", 1000)],

@@ -1,8 +1,8 @@
 import test_tabs { css, open_tab, role }
-import ../driving { open_with }
 import ../rules/notation
-import ../rules/samples
 import ../rules/scheme { Scheme, TableId, Truck }
+import ../support/driving { open_with }
+import ../support/samples
 
 with test_tabs
 

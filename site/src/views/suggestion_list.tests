@@ -1,8 +1,8 @@
 import test_tabs { css, open_tab, role }
-import ../driving { labels, open_with, set_label, totals }
 import ../rules/examples
-import ../rules/samples
 import ../rules/scheme { Scheme, TableId }
+import ../support/driving { labels, open_with, set_label, totals }
+import ../support/samples
 
 with test_tabs
 

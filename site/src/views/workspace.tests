@@ -1,8 +1,8 @@
 import test_tabs { BrowserTab, css, open_tab, role }
-import ../driving { open_with }
 import ../rules/codes { Range }
 import ../rules/examples
 import ../rules/scheme { Scheme, TableId, Truck }
+import ../support/driving { open_with }
 
 with test_tabs
 

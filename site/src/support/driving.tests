@@ -1,7 +1,7 @@
 // Steps and questions that the page tests share.
 import json
 import test_tabs { BrowserTab, css }
-import ./rules/scheme { Scheme }
+import ../rules/scheme { Scheme }
 
 pub fn open_with(scheme: Scheme) -> BrowserTab {
   tab = test_tabs.open_tab("/")
