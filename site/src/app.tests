@@ -43,7 +43,7 @@ test "wide runs are divided from their neighbors, even a narrow one" {
 
 test "narrow runs side by side are drawn as delivered, with no dividers to blot them out" {
   set_time_limit(120s)
-  tab = open_with(samples.unwired([5; 30], 1_000_000, 100, n => n * n))
+  tab = open_with(samples.thirty_tables())
   tab.resize(1440, 900)
   open_preview(tab)
   tab.click("Apply")

@@ -2,42 +2,37 @@ import ../rules/examples
 import ../rules/notation
 import ../rules/route { Stop }
 import ../rules/scheme { Truck, TruckId }
+import ../support/describing { bins_at }
 import ../support/generated { Center, Sketch, Spread }
 import ../support/samples
 import ../support/slow_model { walk_slowly }
 
-// Each bin of a table, as "label to place".
-fn bins_at(scheme: Scheme, table: Int) -> List<Text> {
-  scheme.tables[TableId(table)].bins.map(bin => {
-    place = bin.wire else return notation.ranges_text(bin.label)
-    "{notation.ranges_text(bin.label)} to {scheme.name_of(place)}"
-  })
-}
-
 test "December's busiest trucks go direct, and a wire that's still wanted stays on its bin" {
   drafted = draft(Flow(examples.december()))
-  expect bins_at(drafted, 1) == [
+  expect bins_at(drafted, "Intake") == [
     "000–069, 150–399, 700–888 to East",
     "070–149 to New York",
     "400–699 to Chicago",
     "889–999 to Pacific",
   ]
-  expect bins_at(drafted, 2) == [
+  expect bins_at(drafted, "East") == [
     "000–005, 010–069, 150–269, 800–888 to Northeast",
     "700–799 to Dallas",
     "006–009, 270–399 to Atlanta",
   ]
-  expect bins_at(drafted, 3) == ["", "", ""] and bins_at(drafted, 4) == ["", "", ""]
+  for table in ["Central", "West"] {
+    expect bins_at(drafted, table) == ["spare", "spare", "spare"]
+  }
 }
 
 test "among plans that tie, neighboring areas share a table" {
-  expect bins_at(draft(Flow(samples.unwired([3; 4], 10_000, 9, n => 100 + n))), 1)
+  expect bins_at(draft(Flow(samples.unwired([3; 4], 10_000, 9, n => 100 + n))), "Intake")
     == ["001–003 to Table 1", "004–006 to Table 2", "007–009 to Table 3"]
 }
 
 test "a delivered code keeps its truck, and another goes to the first of those that serve fewest" {
-  expect bins_at(draft(Flow(samples.with_a_hub())), 1)
-    == ["000–599, 605, 610–899 to Hub", "600–604, 606–609 to Chicago", "", ""]
+  expect bins_at(draft(Flow(samples.with_a_hub())), "Intake")
+    == ["000–599, 605, 610–899 to Hub", "600–604, 606–609 to Chicago", "spare", "spare"]
 }
 
 test "a tie goes by when the trucks were added, and not by their ids or how they're written" {
@@ -46,7 +41,7 @@ test "a tie goes by when the trucks were added, and not by their ids or how they
   twice = notation.read_ranges("600-609") + notation.read_ranges("600-605")
   scheme.set_served(TruckId(3), twice)
   expect scheme.add_truck(Truck { name: "Late", serves: twice[..1] }) == TruckId(2)
-  expect bins_at(draft(Flow(scheme)), 1)[1] == "600–604, 606–609 to Relief"
+  expect bins_at(draft(Flow(scheme)), "Intake")[1] == "600–604, 606–609 to Relief"
 }
 
 test "there's no draft without a served code, or with too few bins" {

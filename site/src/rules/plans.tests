@@ -5,6 +5,8 @@ import ./notation
 import ./scheme { TableId }
 import ./wording
 
+pub fn planned(scheme: Scheme) -> Scheme { Plan(Flow(scheme)).after.scheme }
+
 // The handlings, the parcels over capacity, and how many tables aren't needed.
 fn figures(scheme: Scheme) -> (Int, Int, Int) {
   after = Plan(Flow(scheme)).after
@@ -52,15 +54,13 @@ test "sixteen trucks, with room to spare and without" {
   expect figures(scheme) == (27_200, 0, 0)
 }
 
-expect figures(samples.unwired([5; 30], 1_000_000, 100, n => n * n)) == (909_194, 0, 5)
+expect figures(samples.thirty_tables()) == (909_194, 0, 5)
 
 test "any table can be the intake" {
   var scheme = examples.december()
   scheme.set_intake(TableId(4))
   expect Plan(Flow(scheme)).after.stream_of(0).route.stops[0].table == TableId(4)
 }
-
-fn planned(scheme: Scheme) -> Scheme { Plan(Flow(scheme)).after.scheme }
 
 test "whatever the scheme, planning again finds nothing better" (sketch: Sketch, center: Center) {
   for given in [sketch.scheme(), center.scheme()] {

@@ -1,26 +1,15 @@
 import json
 import ../planning/drafting
+import ../support/describing { bins_at }
 import ../support/generated { OneOfFive, Spread }
 import ../support/samples { two_tables }
 import ../support/slow_model { walk_slowly }
 import ./flow { Flow }
-import ./notation
-import ./plans { Plan }
+import ./plans { planned }
 import ./scheme { Truck, TruckId }
 import ./suggestions
 import ./tally
 import ./wording
-
-fn planned(scheme: Scheme) -> Scheme { Plan(Flow(scheme)).after.scheme }
-
-// Each table's bins, as "label to place".
-fn bins(scheme: Scheme) -> List<Text> {
-  scheme.tables.values().map(table => {
-    table.bins
-      .filter_map(bin => "{notation.ranges_text(bin.label)} to {scheme.name_of(try bin.wire)}")
-      .join("; ")
-  })
-}
 
 fn handlings(scheme: Scheme) -> Int { tally.handlings(Flow(scheme)) }
 
@@ -31,15 +20,16 @@ fn ending(scheme: Scheme, code: Int) -> Text {
 test "a gap is filled if its parcels leave at an earlier table" {
   plan =
     planned(two_tables(["101, 103", "100, 102, 104", "105"], [("100-105", 600), ("101", 2000)]))
-  expect bins(plan)
-    == ["100, 102, 104–105 to Side; 101, 103 to City", "100–104 to Hills; 105 to Coast"]
+  expect bins_at(plan, "Intake") == ["100, 102, 104–105 to Side", "101, 103 to City"]
+  expect bins_at(plan, "Side") == ["100–104 to Hills", "105 to Coast"]
   expect handlings(plan) == 3000
 }
 
 test "each gap is judged by itself, and one parcel is enough to leave it" {
   plan =
     planned(two_tables(["101", "100, 102, 104", "103"], [("100", 100), ("101", 2000), ("103", 1)]))
-  expect bins(plan)[1] == "100–102, 104 to Hills; 103 to Coast" and handlings(plan) == 2202
+  expect bins_at(plan, "Side") == ["100–102, 104 to Hills", "103 to Coast"]
+  expect handlings(plan) == 2202
 }
 
 test "a gap of one code is filled too" {
@@ -49,8 +39,8 @@ test "a gap of one code is filled too" {
       [("600-619", 2000), ("60601", 5000)],
     )
   )
-  expect bins(plan)
-    == ["60000–60600, 60602–61999 to Side; 60601 to City", "600–609 to Hills; 610–619 to Coast"]
+  expect bins_at(plan, "Intake") == ["60000–60600, 60602–61999 to Side", "60601 to City"]
+  expect bins_at(plan, "Side") == ["600–609 to Hills", "610–619 to Coast"]
   expect handlings(plan) == 8999
 }
 
@@ -62,7 +52,8 @@ test "the intake joins across codes that no truck serves, unless a parcel is exp
       [("300-399", 2000), ("200-212", 300), ("214-268", 200), ("213", u16(parcels))],
     )
   )
-  expect bins(plan) == ["{label} to Side; 300–399 to City", "200–212 to Hills; 214–268 to Coast"]
+  expect bins_at(plan, "Intake") == ["{label} to Side", "300–399 to City"]
+  expect bins_at(plan, "Side") == ["200–212 to Hills", "214–268 to Coast"]
   expect handlings(plan) == 3000 + parcels
 }
 
@@ -70,17 +61,19 @@ test "a volume may cover a gap, and still have no whole parcel for it" {
   // The one parcel falls to the range's last code.
   (range, label) = each(("212-214", "200–268"), ("212-213", "200–212, 214–268"))
   plan = planned(two_tables(["300-399", "200-212", "214-268"], [("300-399", 2000), (range, 1)]))
-  expect bins(plan)[0] == "{label} to Side; 300–399 to City"
+  expect bins_at(plan, "Intake") == ["{label} to Side", "300–399 to City"]
 }
 
 test "a gap with no parcels is left whole if another bin has any of it" {
   plan = planned(two_tables(["101", "100, 102, 106", "104"], [("100", 100), ("101", 2000)]))
-  expect bins(plan) == ["100, 102–106 to Side; 101 to City", "100–102, 106 to Hills; 104 to Coast"]
+  expect bins_at(plan, "Intake") == ["100, 102–106 to Side", "101 to City"]
+  expect bins_at(plan, "Side") == ["100–102, 106 to Hills", "104 to Coast"]
 }
 
 test "a truck's bin leaves out the unserved codes that can reach it" {
   plan = planned(two_tables(["300, 302", "200, 202", "204"], [("300", 2000), ("200", 300)]))
-  expect bins(plan) == ["200–204 to Side; 300, 302 to City", "200, 202 to Hills; 204 to Coast"]
+  expect bins_at(plan, "Intake") == ["200–204 to Side", "300, 302 to City"]
+  expect bins_at(plan, "Side") == ["200, 202 to Hills", "204 to Coast"]
   expect ending(plan, 30_100) == "No bin at Intake has it."
   expect ending(plan, 20_100) == "No bin at Side has it."
 }
@@ -88,7 +81,8 @@ test "a truck's bin leaves out the unserved codes that can reach it" {
 test "a truck's bin joins across the unserved codes that can't reach it" {
   // The intake leaves 201 for its parcel, and 203–205 for City.
   plan = planned(two_tables(["204", "200, 202, 206", "207"], [("204", 2000), ("201", 1)]))
-  expect bins(plan) == ["200, 202, 206–207 to Side; 204 to City", "200–206 to Hills; 207 to Coast"]
+  expect bins_at(plan, "Intake") == ["200, 202, 206–207 to Side", "204 to City"]
+  expect bins_at(plan, "Side") == ["200–206 to Hills", "207 to Coast"]
   expect ending(plan, 20_100) == "No bin at Intake has it."
   expect ending(plan, 20_300) == "No bin at Intake has it."
 }
@@ -104,8 +98,9 @@ test "a file's labels aren't shortened, and neither are a suggestion's" {
     [("100", 100), ("101", 2000)],
   )
   expect json.decode<Scheme>(json.encode(scheme)) == scheme
-  expect bins(suggestions.suggest(Flow(scheme))[0].after)[1] == "100, 102 to Hills; 103 to Coast"
-  expect bins(shortened(scheme))[1] == "100–102 to Annex; 103 to Coast"
+  expect bins_at(suggestions.suggest(Flow(scheme))[0].after, "Side")
+    == ["100, 102 to Hills", "103 to Coast"]
+  expect bins_at(shortened(scheme), "Side") == ["100–102 to Annex", "103 to Coast"]
 }
 
 // Who serves a piece of code, and whether any parcels are expected for it.

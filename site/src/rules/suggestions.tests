@@ -1,3 +1,4 @@
+import ../support/describing { bin_text }
 import ../support/generated { Center, OneOfFive, Sketch, Spread, Stray, Way }
 import ../support/samples
 import ../support/slow_model { load_slowly, pairs_sharing, walk_slowly }
@@ -16,10 +17,9 @@ fn offers(scheme: Scheme) -> List<Text> {
 }
 
 fn steps(suggestion: Suggestion) -> List<Text> {
-  suggestion.relabelings().map(it => {
-    wire = it.becomes.wire.map(place => suggestion.after.name_of(place)) else "nothing"
-    "{suggestion.after.tables[it.table].name} {it.bin + 1}: {notation.ranges_text(it.becomes.label)} to {wire}"
-  })
+  scheme = suggestion.after
+  suggestion.relabelings()
+    .map(it => "{scheme.tables[it.table].name} {it.bin + 1}: {bin_text(scheme, it.becomes)}")
 }
 
 test "the spare bin is offered to the ranges that save most" {
@@ -34,7 +34,7 @@ test "the spare bin is offered to the ranges that save most" {
     "Intake 1: 000–069, 150–399 to East",
     "Intake 4: 070–149 to New York",
     "East 1: 000–069 to Northeast",
-    "Northeast 2:  to nothing",
+    "Northeast 2: spare",
   ]
 }
 
@@ -263,25 +263,15 @@ test "the instructions hold among overlaps and unwired bins" (
 // The Annex is full, and 000–299 would save a handling with a direct bin there. Its second bin has
 // 300–599 for the Hub.
 fn with_a_full_annex(intake_label: Str, hub_serves: Str) -> Scheme {
-  var scheme = Scheme(bin_count: 1)
-  (annex, last) = (scheme.add_table("Annex", bin_count: 2), scheme.add_table("Last", bin_count: 2))
-  busy = scheme.add_truck(Truck { name: "Busy", serves: notation.read_ranges("000-299") })
-  hub = scheme.add_truck(Truck { name: "Hub", serves: notation.read_ranges(hub_serves) })
-  rest = scheme.add_truck(Truck { name: "Rest", serves: notation.read_ranges("500-999") })
-  bins: List<(TableId, Size, Text, Place)> = [
-    (scheme.intake, 0, intake_label, :table(annex)),
-    (annex, 0, "000-299, 600-999", :table(last)),
-    (annex, 1, "300-599", :truck(hub)),
-    (last, 0, "000-299", :truck(busy)),
-    (last, 1, "500-999", :truck(rest)),
-  ]
-  for (id, bin, label, wire) in bins {
-    scheme.set_label(id, bin, notation.read_ranges(label))
-    scheme.set_wire(id, bin, wire)
-  }
-
-  scheme.volumes = [Volume { note: "", range: notation.read_range("000-299"), parcels: 1000 }]
-  scheme
+  samples.scheme_of(
+    [("Busy", "000-299"), ("Hub", hub_serves), ("Rest", "500-999")],
+    [
+      ("Intake", [(intake_label, "Annex")]),
+      ("Annex", [("000-299, 600-999", "Last"), ("300-599", "Hub")]),
+      ("Last", [("000-299", "Busy"), ("500-999", "Rest")]),
+    ],
+    [("000-299", 1000)],
+  )
 }
 
 test "a bin isn't taken while some of its codes are lost before they get there" {

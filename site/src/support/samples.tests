@@ -110,3 +110,8 @@ pub fn unwired(bins: [Int], capacity: Parcels, trucks: Int, parcels: fn(Int) -> 
 
   scheme
 }
+
+// Thirty tables with five spare bins each, and a hundred trucks. Truck n gets n × n parcels.
+pub fn thirty_tables(capacity: Parcels = 1_000_000) -> Scheme {
+  unwired([5; 30], capacity, 100, n => n * n)
+}

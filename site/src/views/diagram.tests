@@ -336,7 +336,7 @@ test "a floor with 24 trucks opens at full size, and a button still fits it all"
 
 test "the plan for thirty tables and a hundred trucks can be read without zooming" {
   set_time_limit(120s)
-  tab = open_with(samples.unwired([5; 30], 1_000_000, 100, n => n * n))
+  tab = open_with(samples.thirty_tables())
   tab.resize(1440, 900)
   open_preview(tab)
   expect tab.texts(css(".preview .handlings")) == ["338,350 → 909,194 handlings a shift"]

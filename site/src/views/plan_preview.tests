@@ -259,7 +259,7 @@ test "December's preview has its whole last column, and doesn't scroll sideways"
 test "a long preview scrolls down but not sideways, with its buttons in sight" {
   set_time_limit(120s)
   (width, height) = each((1440, 900), (1180, 820))
-  tab = open_with(samples.unwired([5; 30], 1_000_000, 100, n => n * n))
+  tab = open_with(samples.thirty_tables())
   tab.resize(width, height)
   open_preview(tab)
   (load, last_step) =
@@ -277,7 +277,7 @@ test "a long preview scrolls down but not sideways, with its buttons in sight" {
 
 test "a large floor that's short of capacity is planned too" {
   set_time_limit(120s)
-  tab = open_with(samples.unwired([5; 30], 68_000, 100, n => n * n))
+  tab = open_with(samples.thirty_tables(capacity: 68_000))
   open_preview(tab)
   expect texts(tab, ".alert") == ["Intake would be over capacity, by 270,350 parcels."]
 }
