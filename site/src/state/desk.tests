@@ -1,6 +1,6 @@
 import json
 import test_tabs { BrowserTab, css, open_tab }
-import ../support/driving { set_label }
+import ../support/driving { saved, set_label }
 
 with test_tabs
 
@@ -12,7 +12,7 @@ test "a change is saved where it outlasts a crash" {
   tab.click("Download")
   downloaded = json.decode<Scheme>(tab.downloads()[0].body.utf8_lossy())
   expect downloaded != examples.december()
-  expect json.try_decode<Scheme>(tab.stored(:unsent, "scheme") else "") == downloaded
+  expect saved(tab) == downloaded
 }
 
 fn open_with_earlier_save() -> BrowserTab {

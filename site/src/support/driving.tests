@@ -10,6 +10,9 @@ pub fn open_with(scheme: Scheme) -> BrowserTab {
   tab
 }
 
+// It's none until something has been saved.
+pub fn saved(tab: BrowserTab) -> Scheme? { json.decode<Scheme>(try tab.stored(:unsent, "scheme")) }
+
 // The codes that are delivered, misdirected, looping and unassigned, and then the handlings.
 pub fn totals(tab: BrowserTab) -> List<Text> { tab.texts(css(".totals .figure")) }
 
@@ -29,3 +32,16 @@ pub fn open_preview(tab: BrowserTab) {
 }
 
 pub fn ring(table: Str, bin: Int) -> Text { css("[data-name={table}] .ring[data-bin='{bin}']") }
+
+// A diagram that's fitted to its frame touches the edges, and is measured with rounding errors.
+// This is less than Chromium's smallest step in a layout, which is 1/64 of a pixel.
+const rounding = 0.01
+
+// Whether the whole of `target` lies within `frame`.
+pub fn is_inside(tab: BrowserTab, target: Str, frame: Str) -> Bool {
+  (inner, outer) = (tab.bounding_box(target), tab.bounding_box(css(frame)))
+  outer.x <= inner.x + rounding
+    and inner.x + inner.width <= outer.x + outer.width + rounding
+    and outer.y <= inner.y + rounding
+    and inner.y + inner.height <= outer.y + outer.height + rounding
+}

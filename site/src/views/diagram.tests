@@ -2,7 +2,7 @@ import json
 import test_tabs { BrowserTab, css, open_tab }
 import ../rules/examples
 import ../rules/scheme { Scheme, TableId }
-import ../support/driving { open_preview, open_with, ring, totals }
+import ../support/driving { is_inside, open_preview, open_with, ring, totals }
 import ../support/samples
 
 with test_tabs
@@ -290,25 +290,17 @@ test "whatever comes between, a wire is in hand only for the bin that it was pic
   }
 }
 
-fn is_in_view(tab: BrowserTab, target: Str) -> Bool {
-  (box, floor) = (tab.bounding_box(target), tab.bounding_box(css(".floor")))
-  floor.x <= box.x + 1.0
-    and box.x + box.width <= floor.x + floor.width + 1.0
-    and floor.y <= box.y + 1.0
-    and box.y + box.height <= floor.y + floor.height + 1.0
-}
-
 // At full size, a card is 188 pixels wide.
 fn shows_a_readable_intake(tab: BrowserTab) -> Bool {
   test_tabs.wait(1s)
-  is_in_view(tab, css(".intake"))
-    and is_in_view(tab, css("[data-name=Intake] .bin:has([data-bin='2'])"))
+  is_inside(tab, css(".intake"), ".floor")
+    and is_inside(tab, css("[data-name=Intake] .bin:has([data-bin='2'])"), ".floor")
     and (tab.bounding_box(css("[data-name=Intake] .top")).width - 188.0).abs() < 4.0
 }
 
 fn shows_it_all(tab: BrowserTab) -> Bool {
   test_tabs.wait(1s)
-  is_in_view(tab, css("#diagram-bounds"))
+  is_inside(tab, css("#diagram-bounds"), ".floor")
 }
 
 test "a floor with 24 trucks opens at full size, and a button still fits it all" {
@@ -342,7 +334,7 @@ test "the plan for thirty tables and a hundred trucks can be read without zoomin
   expect tab.texts(css(".preview .handlings")) == ["338,350 → 909,194 handlings a shift"]
   expect tab.is_visible("5 tables aren't needed:") and tab.count(css(".preview tbody tr")) == 30
   tab.click("Apply")
-  expect shows_a_readable_intake(tab) and is_in_view(tab, css("[data-name=Intake] .top"))
+  expect shows_a_readable_intake(tab) and is_inside(tab, css("[data-name=Intake] .top"), ".floor")
 }
 
 test "a large floor is readable on a phone and whole on paper, and the example is always whole" {

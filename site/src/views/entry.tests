@@ -5,14 +5,53 @@ import ../rules/scheme { Scheme }
 
 with test_tabs
 
-// What to press to get to a field, the field, and each thing to press that takes it away.
-fn fields() -> List<(Text, Text, List<Text>)> {
+// `opener` is what to press to get to the field, and each of `closers` takes it away. `bad` is none
+// if any text will do. A new volume's fields are only saved by adding it.
+data Spot {
+  opener: Text,
+  field: Text,
+  closers: List<Text>,
+  good: Text = "777",
+  bad: Text?,
+  is_new: Bool = false,
+}
+
+fn every_field() -> List<Spot> {
+  (intake, volumes) = ("Edit Intake table", role(:tab, "Volumes"))
+  (floor, workload) = (role(:tab, "Floor"), role(:tab, "Workload"))
+  new_volume = Spot { opener: volumes, field: "", closers: [floor], bad: none, is_new: true }
   [
-    ("Edit West table", "Label of bin 1", ["Done", "Add a bin", "Remove bin 3", "Add a truck"]),
-    ("Edit West table", role(:field, "Capacity"), ["Done", "Edit East table"]),
-    ("Edit Boston truck", "Codes that it serves", ["Done", "Edit West table"]),
-    (role(:tab, "Volumes"), "Codes 006–009", [role(:tab, "Floor"), "Remove 010–069"]),
-    (role(:tab, "Volumes"), "Parcels for 006–009", [role(:tab, "Workload")]),
+    Spot {
+      opener: intake,
+      field: role(:field, "Capacity"),
+      closers: ["Done", "Edit East table"],
+      bad: "25.000",
+    },
+    Spot {
+      opener: intake,
+      field: "Label of bin 1",
+      closers: ["Done", "Add a bin", "Remove bin 3", "Add a truck"],
+      bad: "000-39",
+    },
+    Spot { opener: "Edit West table", field: "Name", closers: ["Done"], good: "Far", bad: "East" },
+    Spot {
+      opener: "Edit Boston truck",
+      field: "Codes that it serves",
+      closers: ["Done", "Edit West table"],
+      bad: "12",
+    },
+    Spot {
+      opener: volumes,
+      field: css("tbody tr:first-child .codes"),
+      closers: [floor, "Remove 010–069"],
+      good: "007",
+      bad: "12",
+    },
+    Spot { opener: volumes, field: "Parcels for 010–069", closers: [floor, workload], bad: "1.5" },
+    Spot { opener: volumes, field: "Note for 010–069", closers: [floor], good: "Far", bad: none },
+    Spot { ..new_volume, field: "New codes", bad: "12" },
+    Spot { ..new_volume, field: "New parcels", bad: "1.5" },
+    Spot { ..new_volume, field: "New note", good: "Far" },
   ]
 }
 
@@ -20,35 +59,34 @@ fn warnings(tab: BrowserTab) -> List<Text> {
   tab.texts(css(".toasts [data-kind]")).map(text => text.cut_text(" wasn't saved.").0)
 }
 
-test "however a field goes, the page says so just when what was typed in it wasn't saved" {
-  set_time_limit(120s)
-  (opener, field, closers) = fields()[each(0..5)]
-  tab = open_tab("/")
-  for closer in closers {
-    for (typed, is_readable) in [("1.5", false), ("123", true)] {
-      tab.store(:unsent, "scheme", none)
-      tab.reload()
-      tab.click(opener)
-      tab.type(field, typed)
-      tab.click(closer)
-      expect warnings(tab) == if is_readable { [] } else { ["“{typed}”"] }
-    }
-  }
-}
-
 fn retype_last_character(tab: BrowserTab, typed: Str) {
   tab.press("backspace")
   tab.press(typed[typed.size - 1..])
 }
 
+test "however a field goes, the page says so just when what was typed in it wasn't saved" {
+  set_time_limit(120s)
+  spot = every_field()[each(0..every_field().size)]
+  tab = open_tab("/")
+  for closer in spot.closers {
+    // Every field can read "123".
+    for text in [spot.bad, "123"] {
+      typed = text else continue
+      tab.store(:unsent, "scheme", none)
+      tab.reload()
+      tab.click(spot.opener)
+      tab.type(spot.field, typed)
+      tab.click(closer)
+      expect warnings(tab) == if typed == spot.bad or spot.is_new { ["“{typed}”"] } else { [] }
+    }
+  }
+}
+
 test "text that can't be saved is still warned of after it's been retyped" {
   set_time_limit(120s)
-  (opener, field, typed, closer) = each(
-    ("Edit Intake table", role(:field, "Capacity"), "25.000", "Done"),
-    ("Edit Intake table", "Label of bin 1", "000-39", "Done"),
-    ("Edit West table", "Name", "East", "Done"),
-    (role(:tab, "Volumes"), "Parcels for 010–069", "1.5", role(:tab, "Floor")),
-  )
+  spots = every_field().filter(it => it.bad is not none and not it.is_new)
+  Spot { opener, field, closers, bad, .. } = spots[each(0..spots.size)]
+  typed = bad else panic("these fields all refuse some text")
   tab = open_tab("/")
   tab.click(opener)
   tab.type(field, typed)
@@ -60,7 +98,7 @@ test "text that can't be saved is still warned of after it's been retyped" {
   last_key = each("enter", "escape", "")
   if last_key != "" { tab.press(last_key) }
   expect tab.texts(role(:alert)) == if last_key == "enter" { advice } else { [] }
-  tab.click(closer)
+  tab.click(closers[0])
   expect warnings(tab) == if last_key == "escape" { [] } else { ["“{typed}”"] }
   expect tab.is_disabled("Undo")
 }
@@ -74,32 +112,13 @@ test "Escape puts back a capacity after Tab has come back to it, though it has a
   expect tab.attribute(role(:field, "Capacity"), "data-tip") is not none
 }
 
-// `bad` is none if any text will do. A new volume's fields are only saved by adding it.
-data Spot { opener: Text, field: Text, good: Text, bad: Text?, is_new: Bool = false }
-
-fn every_field() -> List<Spot> {
-  (intake, volumes) = ("Edit Intake table", role(:tab, "Volumes"))
-  [
-    Spot { opener: intake, field: role(:field, "Capacity"), good: "777", bad: "25.000" },
-    Spot { opener: intake, field: "Label of bin 1", good: "777", bad: "000-39" },
-    Spot { opener: "Edit West table", field: "Name", good: "Far", bad: "East" },
-    Spot { opener: "Edit Boston truck", field: "Codes that it serves", good: "777", bad: "12" },
-    Spot { opener: volumes, field: css("tbody tr:first-child .codes"), good: "007", bad: "12" },
-    Spot { opener: volumes, field: "Parcels for 010–069", good: "777", bad: "1.5" },
-    Spot { opener: volumes, field: "Note for 010–069", good: "Far", bad: none },
-    Spot { opener: volumes, field: "New codes", good: "777", bad: "12", is_new: true },
-    Spot { opener: volumes, field: "New parcels", good: "777", bad: "1.5", is_new: true },
-    Spot { opener: volumes, field: "New note", good: "Far", bad: none, is_new: true },
-  ]
-}
-
 type Step = type_good | type_bad | retype | enter | shift_enter | leave | escape
 
 test "whatever is done in any field, its text is saved, escaped or warned of" {
   set_time_limit(120s)
 
   // Each field is closed, or has its value taken by another tab, with good or bad text in it.
-  seed = each(0..40)
+  seed = each(0..4 * every_field().size)
   (spot, is_taken_by_another_tab) = (every_field()[seed / 4], seed % 2 == 1)
   var draw = random.new(u64(seed))
   var steps = [Step.type_bad] + List.filled_by(10, _ => Step.all[draw.below(Step.all.size)])

@@ -3,7 +3,7 @@ import test_tabs { BrowserTab, css, open_tab, role }
 import ../rules/codes { Range }
 import ../rules/examples
 import ../rules/scheme { Scheme, TableId }
-import ../support/driving { labels, open_preview, open_with, set_label, totals }
+import ../support/driving { is_inside, labels, open_preview, open_with, saved, set_label, totals }
 import ../support/samples
 
 with test_tabs
@@ -17,8 +17,6 @@ fn reason(tab: BrowserTab) -> Text {
   expect not tab.is_visible("Apply")
   texts(tab, ".reason")[0]
 }
-
-fn saved(tab: BrowserTab) -> Scheme? { json.try_decode<Scheme>(try tab.stored(:unsent, "scheme")) }
 
 test "December's plan is previewed, applied, and taken back by one Undo" {
   set_time_limit(120s)
@@ -237,14 +235,6 @@ fn expect_no_sideways_scroll(tab: BrowserTab) {
   }
 }
 
-fn is_in_sight(tab: BrowserTab, target: Str, frame: Str) -> Bool {
-  (inner, outer) = (tab.bounding_box(target), tab.bounding_box(css(frame)))
-  outer.x <= inner.x
-    and inner.x + inner.width <= outer.x + outer.width
-    and outer.y <= inner.y
-    and inner.y + inner.height <= outer.y + outer.height
-}
-
 test "December's preview has its whole last column, and doesn't scroll sideways" {
   set_time_limit(120s)
   (width, height) = each((1440, 900), (1180, 820))
@@ -252,7 +242,7 @@ test "December's preview has its whole last column, and doesn't scroll sideways"
   tab.resize(width, height)
   open_preview(tab)
   expect texts(tab, ".handlings") == ["56,000 → 36,580 handlings a shift"]
-  expect is_in_sight(tab, css(".preview table"), ".preview .body")
+  expect is_inside(tab, css(".preview table"), ".preview .body")
   expect_no_sideways_scroll(tab)
 }
 
@@ -264,15 +254,15 @@ test "a long preview scrolls down but not sideways, with its buttons in sight" {
   open_preview(tab)
   (load, last_step) =
     (css(".preview tbody tr:first-child td:last-child"), css(".preview .steps li:last-child"))
-  expect tab.texts(load) == ["338,350"] and is_in_sight(tab, load, ".preview .body")
+  expect tab.texts(load) == ["338,350"] and is_inside(tab, load, ".preview .body")
   expect not tab.overflows_horizontally(load)
-  expect not is_in_sight(tab, last_step, ".preview .body")
+  expect not is_inside(tab, last_step, ".preview .body")
   expect_no_sideways_scroll(tab)
 
   tab.scroll_by(css(".preview .body"), 0.0, 100_000.0)
-  expect test_tabs.becomes_true(10s, () => is_in_sight(tab, last_step, ".preview .body"))
-  expect ["Close", "Apply"].all(button => is_in_sight(tab, button, ".preview"))
-  expect is_in_sight(tab, css(".preview"), "html")
+  expect test_tabs.becomes_true(10s, () => is_inside(tab, last_step, ".preview .body"))
+  expect ["Close", "Apply"].all(button => is_inside(tab, button, ".preview"))
+  expect is_inside(tab, css(".preview"), "html")
 }
 
 test "a large floor that's short of capacity is planned too" {

@@ -4,6 +4,7 @@ import ../rules/examples
 import ../rules/notation
 import ../rules/scheme { Scheme }
 import ../rules/volumes { Volume }
+import ../support/driving { saved }
 
 with test_tabs
 
@@ -63,10 +64,6 @@ test "a forecast that isn't UTF-8 is refused, with a way forward" {
   expect tab.has_text(css(".toasts"), "save it as CSV UTF-8") and tab.is_disabled("Undo")
 }
 
-fn saved_volumes(tab: BrowserTab) -> List<Volume> {
-  json.decode<Scheme>(tab.stored(:unsent, "scheme") else "").volumes
-}
-
 test "Remove works on another row while new codes are still being typed" {
   tab = open_volumes()
   tab.type("Codes 006–009", "980")
@@ -77,7 +74,7 @@ test "Remove works on another row while new codes are still being typed" {
   var expected = examples.december().volumes
   expected[0] = Volume { note: "Puerto Rico", range: notation.read_range("980"), parcels: 200 }
   expect expected.remove(4).note == "Mid-Atlantic"
-  expect saved_volumes(tab) == expected
+  expect saved(tab)?.volumes == expected
   expect tab.value("Note for 980") == "Puerto Rico" and tab.count(css("tbody tr")) == 13
 }
 
@@ -112,8 +109,8 @@ test "whatever the rows are sorted by, a press saves what's typed and lands on i
     }
   }
 
-  (saved, example) = (saved_volumes(tab), examples.december().volumes)
-  expect saved[0] != example[0] and saved[1..] == example[1..4] + example[5..]
+  (kept, example) = (saved(tab)?.volumes else [], examples.december().volumes)
+  expect kept[0] != example[0] and kept[1..] == example[1..4] + example[5..]
 }
 
 fn last_row(tab: BrowserTab) -> Text? {
