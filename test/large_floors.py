@@ -7,7 +7,8 @@ from support import chromium, floors
 from support.workday import follow, work_on
 
 
-def the_tickets_floors_are_quick():
+def floors_of_even_codes_are_quick():
+    """Each of 100 trucks serves 200 even codes, so no two can be joined into a range."""
     served = [[(code, code) for code in range(n * 1000, n * 1000 + 400, 2)] for n in range(100)]
     trucks = [(f"Truck {n}", ranges) for n, ranges in enumerate(served)]
     for volumes, unassigned, handlings in [
@@ -23,4 +24,4 @@ def the_tickets_floors_are_quick():
             assert follow(tab, "00399").startswith("No bin at")
 
 
-the_tickets_floors_are_quick()
+floors_of_even_codes_are_quick()

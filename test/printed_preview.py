@@ -30,7 +30,7 @@ def the_examples_preview_takes_one_sheet():
     check_preview(None, ["56,000 → 36,580 handlings", "East 10,000 11,800 8,690"], sheet_count=1)
 
 
-def the_tickets_preview_is_whole():
+def a_preview_of_thirty_tables_is_whole():
     numbers = range(1, 101)
     check_preview(
         floors.scheme(floors.spare_tables(),
@@ -58,6 +58,6 @@ def any_preview_is_whole(table_count, behind):
 
 
 the_examples_preview_takes_one_sheet()
-the_tickets_preview_is_whole()
+a_preview_of_thirty_tables_is_whole()
 for table_count, behind in [(2, "Bin cards"), (9, "Volumes"), (40, "Every code"), (110, "Workload")]:
     any_preview_is_whole(table_count, behind)
