@@ -33,6 +33,10 @@ pub fn open_preview(tab: BrowserTab) {
 
 pub fn ring(table: Str, bin: Int) -> Text { css("[data-name={table}] .ring[data-bin='{bin}']") }
 
+pub fn wired_to(tab: BrowserTab, bin: Str) -> Text? {
+  tab.attribute(css(".wire[data-from='{bin}']"), "data-to")
+}
+
 // A diagram that's fitted to its frame touches the edges, and is measured with rounding errors.
 // This is less than Chromium's smallest step in a layout, which is 1/64 of a pixel.
 const rounding = 0.01
