@@ -1,12 +1,18 @@
 // Steps and questions that the page tests share.
 import json
-import test_tabs { BrowserTab, css }
+import test_tabs { BrowserTab, css, role }
 import ../rules/scheme { Scheme }
 
 pub fn open_with(scheme: Scheme) -> BrowserTab {
   tab = test_tabs.open_tab("/")
   tab.store(:unsent, "scheme", json.encode(scheme))
   tab.reload()
+  tab
+}
+
+pub fn open_volumes() -> BrowserTab {
+  tab = test_tabs.open_tab("/")
+  tab.click(role(:tab, "Volumes"))
   tab
 }
 
@@ -18,6 +24,11 @@ pub fn totals(tab: BrowserTab) -> List<Text> { tab.texts(css(".totals .figure"))
 
 pub fn labels(tab: BrowserTab, table: Str) -> List<Text> {
   tab.texts(css(".table-card[data-name='{table}'] .label"))
+}
+
+// The cells of a data table's column, counting from 1.
+pub fn column(tab: BrowserTab, number: Int) -> List<Text> {
+  tab.texts(css("tbody tr > :nth-child({number})"))
 }
 
 // The table has to be open in the editor.
