@@ -1,8 +1,17 @@
 import json
 import test_tabs { BrowserTab, css, open_tab }
-import ../support/driving { saved, set_label }
+import ../support/driving { saved, set_label, totals }
 
 with test_tabs
+
+fn open_with_earlier_save() -> BrowserTab {
+  tab = open_tab("/")
+  tab.store(:local, "scheme", json.encode(Scheme(intake_name: "Dock")))
+  tab.reload()
+  tab
+}
+
+fn tables(tab: BrowserTab) -> List<Text> { tab.texts(css(".table-card .name")) }
 
 // A test can't kill its browser. Of the areas, only :unsent is promised to outlast that.
 test "a change is saved where it outlasts a crash" {
@@ -15,14 +24,14 @@ test "a change is saved where it outlasts a crash" {
   expect saved(tab) == downloaded
 }
 
-fn open_with_earlier_save() -> BrowserTab {
+test "the page says so if what was saved can't be read" {
   tab = open_tab("/")
-  tab.store(:local, "scheme", json.encode(Scheme(intake_name: "Dock")))
+  tab.store(each(test_tabs.TabStorageArea.unsent, :local), "scheme", "\{")
   tab.reload()
-  tab
+  expect tab.has_text(css(".alert"), "couldn't be read") and totals(tab)[0] == "98,100 codes"
+  tab.click("Add a table")
+  expect tab.count(css(".alert")) == 0
 }
-
-fn tables(tab: BrowserTab) -> List<Text> { tab.texts(css(".table-card .name")) }
 
 test "what an earlier version saved is carried over, and can be got back by Undo" {
   tab = open_with_earlier_save()

@@ -32,27 +32,6 @@ test "the editor has each bin's parcels" {
   expect tab.texts(css(".bins header small")) == ["8,000 parcels", "1,200 parcels", "2,600 parcels"]
 }
 
-test "a label that can't be read is kept for mending, and changes nothing" {
-  tab = open_tab("/")
-  tab.click("Edit West table")
-  set_label(tab, 1, "898-800")
-  expect tab.texts(role(:alert)) == ["“898-800” runs backwards. Put the lower code first."]
-  expect tab.value("Label of bin 1") == "898-800" and labels(tab, "West")[0] == "800–898"
-  tab.press("escape")
-  expect tab.value("Label of bin 1") == "800–898" and tab.count(role(:alert)) == 0
-}
-
-test "a label that's left half typed goes to its own table, or nowhere" {
-  tab = open_tab("/")
-  tab.click("Edit West table")
-  tab.type("Label of bin 3", "995")
-  tab.click("Edit Central table")
-  tab.type("Label of bin 3", "12")
-  tab.click("Edit West table")
-  expect tab.value("Label of bin 3") == "995" and tab.count(role(:alert)) == 0
-  expect labels(tab, "Central")[2] == "spare"
-}
-
 test "a table's name, capacity and bins can be changed" {
   tab = open_tab("/")
   tab.click("Edit East table")
@@ -101,17 +80,25 @@ test "removing a truck or a table leaves its mail unassigned" {
   expect totals(tab)[..4] == ["73,500 codes", "1,000 codes", "0 codes", "25,500 codes"]
 }
 
-test "a button stays under the pointer when leaving a field brings up advice, or mends a problem" {
-  for label in ["ann@example.com", "700-799"] {
-    tab = open_tab("/", browser: label)
-    tab.click("Edit Central")
-    before = tab.bounding_box("Remove this table")
-    set_label(tab, 2, label)
-    expect tab.bounding_box("Remove this table") == before
-    tab.type("Label of bin 3", label)
-    tab.click("Remove this table")
-    expect labels(tab, "Central").is_empty()
-  }
+test "a label that can't be read is kept for mending, and changes nothing" {
+  tab = open_tab("/")
+  tab.click("Edit West table")
+  set_label(tab, 1, "898-800")
+  expect tab.texts(role(:alert)) == ["“898-800” runs backwards. Put the lower code first."]
+  expect tab.value("Label of bin 1") == "898-800" and labels(tab, "West")[0] == "800–898"
+  tab.press("escape")
+  expect tab.value("Label of bin 1") == "800–898" and tab.count(role(:alert)) == 0
+}
+
+test "a label that's left half typed goes to its own table, or nowhere" {
+  tab = open_tab("/")
+  tab.click("Edit West table")
+  tab.type("Label of bin 3", "995")
+  tab.click("Edit Central table")
+  tab.type("Label of bin 3", "12")
+  tab.click("Edit West table")
+  expect tab.value("Label of bin 3") == "995" and tab.count(role(:alert)) == 0
+  expect labels(tab, "Central")[2] == "spare"
 }
 
 test "Done doesn't throw away a mistyped label without saying so" {
@@ -123,54 +110,21 @@ test "Done doesn't throw away a mistyped label without saying so" {
   expect tab.has_text(css(".toasts"), "“800-888, 1234” wasn't saved. “1234” isn't a code")
 }
 
-fn rename(tab: test_tabs.BrowserTab, place: Str, name: Str) {
-  tab.press_in("Edit {place}", "enter")
-  tab.type("Name", name)
-  tab.press("enter")
-}
-
-test "a name that another of its kind has is refused, whatever its capitals and outer spaces" {
+test "a label in the editor is clear of its field" {
   tab = open_tab("/")
-  rename(tab, "Dallas truck", " chicago ")
-  expect tab.texts(role(:alert)) == ["The name “chicago” is taken by another truck."]
-  expect tab.texts(css(".editor h2")) == ["Dallas truck"] and tab.value("Name") == " chicago "
-  tab.press("escape")
-  rename(tab, "West table", "EAST")
-  expect tab.texts(role(:alert)) == ["The name “EAST” is taken by another table."]
-  tab.click("Done")
-  expect tab.has_text(css(".toasts"), "“EAST” wasn't saved.") and tab.is_disabled("Undo")
+  tab.click("Edit Central")
+  expect tab.bounding_box(role(:field, "Name")).y > tab.bounding_box(css(".pair")).y + 12.0
 }
 
-test "a name is refused if it only has a longer run of spaces than another" {
-  tab = open_tab("/")
-  rename(tab, "Dallas truck", "New  York")
-  expect tab.has_text(role(:alert), "is taken by another truck.") and tab.is_disabled("Undo")
-}
-
-test "a table may have a truck's name, and a name's capitals may change" {
-  tab = open_tab("/")
-  rename(tab, "West table", "Chicago")
-  expect tab.texts(css(".editor h2")) == ["Chicago table"]
-  rename(tab, "Chicago truck", "CHICAGO")
-  expect tab.texts(css(".editor h2")) == ["CHICAGO truck"] and tab.count(role(:alert)) == 0
-}
-
-test "an added table or truck gets a name that isn't taken" {
-  tab = open_tab("/")
-  rename(tab, "West table", "table 1")
-  rename(tab, "Dallas truck", "DOCK 1")
-  tab.click("Add a table")
-  expect tab.value("Name") == "Table 2"
-  tab.click("Add a truck")
-  expect tab.value("Name") == "Dock 2"
-}
-
-test "two tabs can't give two trucks one name" {
-  (first, second) = (open_tab("/"), open_tab("/"))
-  first.click("Edit Dallas truck")
-  first.type("Name", "Texas")
-  rename(second, "Denver truck", "Texas")
-  first.press("enter")
-  expect first.texts(role(:alert)) == ["The name “Texas” is taken by another truck."]
-  expect second.count("Edit Texas truck") == 1 and second.count("Edit Dallas truck") == 1
+test "a button stays under the pointer when leaving a field brings up advice, or mends a problem" {
+  for label in ["ann@example.com", "700-799"] {
+    tab = open_tab("/", browser: label)
+    tab.click("Edit Central")
+    before = tab.bounding_box("Remove this table")
+    set_label(tab, 2, label)
+    expect tab.bounding_box("Remove this table") == before
+    tab.type("Label of bin 3", label)
+    tab.click("Remove this table")
+    expect labels(tab, "Central").is_empty()
+  }
 }

@@ -18,6 +18,13 @@ fn reason(tab: BrowserTab) -> Text {
   texts(tab, ".reason")[0]
 }
 
+// The window, the dialog, its middle or its table could each be what scrolls.
+fn expect_no_sideways_scroll(tab: BrowserTab) {
+  for box in ["html", ".preview", ".preview .body", ".preview .data-table"] {
+    expect not tab.overflows_horizontally(css(box))
+  }
+}
+
 test "December's plan is previewed, applied, and taken back by one Undo" {
   set_time_limit(120s)
   tab = open_tab("/")
@@ -122,6 +129,13 @@ test "the intake's overload is warned of too" {
   expect texts(tab, ".alert") == ["Intake would be over capacity, by 1 parcel."]
 }
 
+test "a large floor that's short of capacity is planned too" {
+  set_time_limit(120s)
+  tab = open_with(samples.thirty_tables(capacity: 68_000))
+  open_preview(tab)
+  expect texts(tab, ".alert") == ["Intake would be over capacity, by 270,350 parcels."]
+}
+
 test "the preview says why there's no plan" {
   var binless = samples.december_with_just_east()
   for _ in 0..4 { binless.remove_bin(binless.intake, 0) }
@@ -215,6 +229,22 @@ test "a field that has just been typed in is part of the plan" {
   expect texts(tab, ".alert") == ["Intake would be over capacity, by 23,000 parcels."]
 }
 
+test "a double click opens the preview once, and applies it once" {
+  tab = open_tab("/")
+  tab.resize(1440, 900)
+
+  // Asking for a size moves the test to Chromium, where the second click lands on the dialog.
+  expect tab.bounding_box("Plan the floor").width > 0.0
+  tab.double_click("Plan the floor")
+  expect test_tabs.becomes_true(10s, () => tab.is_visible("Apply"))
+  test_tabs.wait(1s)
+  tab.double_click("Apply")
+  expect tab.is_visible("36,580 handlings") and tab.count(css(".preview, .editor")) == 0
+  test_tabs.wait(1s)
+  tab.click("Undo")
+  expect tab.is_visible("56,000 handlings") and tab.is_disabled("Undo")
+}
+
 test "the preview fits a phone, with every column in sight" {
   tab = open_tab("/")
   tab.resize(390, 800)
@@ -226,13 +256,6 @@ test "the preview fits a phone, with every column in sight" {
   expect last.x + last.width - 1.0 <= body.x + body.width <= 390.0
   expect tab.bounding_box("Apply").y < 780.0
   expect_no_sideways_scroll(tab)
-}
-
-// The window, the dialog, its middle or its table could each be what scrolls.
-fn expect_no_sideways_scroll(tab: BrowserTab) {
-  for box in ["html", ".preview", ".preview .body", ".preview .data-table"] {
-    expect not tab.overflows_horizontally(css(box))
-  }
 }
 
 test "December's preview has its whole last column, and doesn't scroll sideways" {
@@ -263,27 +286,4 @@ test "a long preview scrolls down but not sideways, with its buttons in sight" {
   expect test_tabs.becomes_true(10s, () => is_inside(tab, last_step, ".preview .body"))
   expect ["Close", "Apply"].all(button => is_inside(tab, button, ".preview"))
   expect is_inside(tab, css(".preview"), "html")
-}
-
-test "a large floor that's short of capacity is planned too" {
-  set_time_limit(120s)
-  tab = open_with(samples.thirty_tables(capacity: 68_000))
-  open_preview(tab)
-  expect texts(tab, ".alert") == ["Intake would be over capacity, by 270,350 parcels."]
-}
-
-test "a double click opens the preview once, and applies it once" {
-  tab = open_tab("/")
-  tab.resize(1440, 900)
-
-  // Asking for a size moves the test to Chromium, where the second click lands on the dialog.
-  expect tab.bounding_box("Plan the floor").width > 0.0
-  tab.double_click("Plan the floor")
-  expect test_tabs.becomes_true(10s, () => tab.is_visible("Apply"))
-  test_tabs.wait(1s)
-  tab.double_click("Apply")
-  expect tab.is_visible("36,580 handlings") and tab.count(css(".preview, .editor")) == 0
-  test_tabs.wait(1s)
-  tab.click("Undo")
-  expect tab.is_visible("56,000 handlings") and tab.is_disabled("Undo")
 }

@@ -41,7 +41,7 @@ test "a suggestion's mail can be followed along its present way" {
   expect tab.texts(css(".tracker strong")) == ["89900: Intake → West → Pacific"]
 }
 
-test "applying it does what it said, once, and can be undone" {
+test "applying a suggestion does what it said, once, and can be undone" {
   tab = open_tab("/")
   tab.click("Suggestions (5)")
   tab.double_click("Apply to New York")
@@ -52,7 +52,7 @@ test "applying it does what it said, once, and can be undone" {
   expect tab.is_visible("56,000 handlings")
 }
 
-test "applying it keeps what another tab has changed, and that tab then can't apply a rival" {
+test "applying a suggestion keeps another tab's change, and that tab then can't apply a rival" {
   (first, second) = (open_tab("/"), open_tab("/"))
   first.click("Suggestions (5)")
   second.click("Suggestions (5)")
