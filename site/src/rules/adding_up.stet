@@ -5,7 +5,7 @@ import ./fate { boards, goes_into, has_verdict, is_handled_at, times_handled }
 import ./flow { Flow, Stream, code_after }
 import ./route { Stop }
 import ./scheme { Scheme, TableId, TruckId }
-import ./tally { Verdict, verdict_of }
+import ./verdicts { Verdict, verdict_of }
 import ./volumes { parcels_for }
 
 pub spec fn codes_of_streams(streams: [Stream], picks: fn(Stream) -> Bool) -> Int {

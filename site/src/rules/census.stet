@@ -3,7 +3,7 @@
 import ./codes { code_count }
 import ./fate { boards, goes_into, has_verdict, is_handled_at, times_handled }
 import ./scheme { Scheme, TableId, TruckId }
-import ./tally { Verdict }
+import ./verdicts { Verdict }
 import ./volumes { parcels_for }
 
 pub spec fn codes_with(scheme: Scheme, verdict: Verdict) -> Int {

@@ -2,7 +2,7 @@
 // The lemmas show that a route, which stops once it has gone round a loop, tells the whole story.
 import ./route { Route, Stop, belongs_on, bin_for, is_route_of, place_after }
 import ./scheme { Place, Scheme, TableId, TruckId }
-import ./tally { Verdict }
+import ./verdicts { Verdict, verdict_of }
 
 // Whether a parcel ever gets onto this truck, however many handlings it takes.
 pub spec fn boards(scheme: Scheme, code: Int, truck: TruckId) -> Bool {
@@ -46,7 +46,7 @@ pub proof fn has_one_route(scheme: Scheme, code: Int, route: Route, other: Route
 pub proof fn has_only_the_verdict_of_its_route(scheme: Scheme, code: Int, route: Route) {
   require is_route_of(scheme, code, route)
   claim every verdict: Verdict {
-    has_verdict(scheme, code, verdict) == (verdict == tally.verdict_of(route.outcome))
+    has_verdict(scheme, code, verdict) == (verdict == verdict_of(route.outcome))
   }
 
   prove every handlings: Int { is_on_route(scheme, code, route, handlings) } by {

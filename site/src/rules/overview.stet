@@ -1,7 +1,7 @@
 // The whole run of codes from 00000 to 99999, as it's shown along the top of the page.
 import ./codes { Range, code_count }
 import ./flow { Flow, Stream, code_after, is_true, runs_up_to }
-import ./tally { Verdict, verdict_of }
+import ./verdicts { Verdict, verdict_of }
 import ./volumes { Volume, expected_in }
 
 // A flow is cut at every label's edge, even where both sides go the same way. This joins those up.

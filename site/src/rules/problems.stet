@@ -5,7 +5,7 @@ import ./flow { Flow }
 import ./overlaps { is_in_both }
 import ./route { Route, Stop, is_route_of }
 import ./scheme { Scheme, Table, TableId }
-import ./tally { Verdict }
+import ./verdicts { Verdict, verdict_of }
 import ./volumes { expected_in }
 
 pub type Fault = stray(Route) | overlap(table: TableId, upper: Int, lower: Int)
@@ -23,7 +23,7 @@ pub fn Problem.table(self) -> TableId {
 // It's none for an overlap, whose codes may well be delivered.
 pub fn Problem.verdict(self) -> Verdict? {
   :stray(route) = @fault else return none
-  tally.verdict_of(route.outcome)
+  verdict_of(route.outcome)
 }
 
 // The handling at which the mail goes astray.

@@ -4,7 +4,7 @@ import ./fate { boards, has_verdict }
 import ./flow { Flow, Stream }
 import ./overlaps { is_in_both }
 import ./scheme { Scheme, Table, TruckId }
-import ./tally { Verdict, verdict_of }
+import ./verdicts { Verdict, verdict_of }
 
 pub spec fn is_safe(before: Scheme, after: Scheme) -> Bool {
   is_the_same_floor(before, after)

@@ -3,22 +3,9 @@ import ./adding_up { codes_of_streams, ends_with, is_handled, parcels_of_streams
 import ./census
 import ./codes { code_count }
 import ./flow { Flow, Stream }
-import ./route { Outcome, Stop }
+import ./route { Stop }
 import ./scheme { TableId, TruckId }
-
-pub table Verdict | label: Str {
-  delivered       | "Delivered"
-  misdirected     | "Misdirected"
-  looping         | "Looping"
-  unassigned      | "Unassigned"
-}
-
-pub table verdict_of(outcome: Outcome) -> Verdict {
-  :delivered(_)   => :delivered
-  :misdirected(_) => :misdirected
-  :looping(_)     => :looping
-  :unassigned     => :unassigned
-}
+import ./verdicts { Verdict, verdict_of }
 
 pub data Amount { codes: Int = 0, parcels: Int = 0 }
 

@@ -5,7 +5,7 @@ import ../rules/codes { Code }
 import ../rules/flow { Flow }
 import ../rules/notation
 import ../rules/overview
-import ../rules/tally { Verdict }
+import ../rules/verdicts { Verdict, verdict_of }
 import ../rules/wording
 import ../state/desk
 import ../state/following
@@ -18,7 +18,7 @@ fn lines(flow: Flow) -> List<Line> {
   overview.runs(flow).map(run => Line {
     first: run.range.first,
     range: notation.range_text(run.range),
-    verdict: tally.verdict_of(run.route.outcome),
+    verdict: verdict_of(run.route.outcome),
     path: wording.path(flow.scheme, run.route),
     count: run.range.code_count(),
     parcels: run.parcels,

@@ -4,7 +4,8 @@ import ../rules/codes { code_count }
 import ../rules/flow { Stream }
 import ../rules/notation
 import ../rules/overview
-import ../rules/tally { Verdict }
+import ../rules/tally
+import ../rules/verdicts { Verdict, verdict_of }
 import ../rules/wording { counted }
 import ../state/desk
 import ../state/following
@@ -86,7 +87,7 @@ view VolumeBars() {
 }
 
 view Run(run: Stream) {
-  live verdict = tally.verdict_of(run.route.outcome)
+  live verdict = verdict_of(run.route.outcome)
 
   // The ribbon is no stop for the Tab key, since the field for a code does the same job.
   <button

@@ -3,7 +3,7 @@ import icons { Icon }
 import ../rules/codes { Code, Range }
 import ../rules/notation
 import ../rules/route { Route }
-import ../rules/tally
+import ../rules/verdicts { verdict_of }
 import ../rules/wording
 import ../state/desk
 import ../state/following
@@ -42,7 +42,7 @@ pub view Tracker() {
 }
 
 view Story(code: Code, route: Route) {
-  verdict = tally.verdict_of(route.outcome)
+  verdict = verdict_of(route.outcome)
   ending = wording.ending(desk.scheme, route, [Range { first: code, last: code }])
 
   <strong data-tone={verdict.name}>

@@ -4,6 +4,7 @@ import extra/data_table
 import ../rules/flow { Flow }
 import ../rules/scheme { TableId }
 import ../rules/tally
+import ../rules/verdicts { Verdict }
 import ../rules/wording { counted }
 import ../state/desk
 import ../state/row_order
@@ -84,7 +85,7 @@ view Gauge(load: Load) {
 
 view Handlings() {
   live all_parcels = tally.all_parcels(desk.flow)
-  live looping = tally.by_verdict(desk.flow)[Int(tally.Verdict.looping)].parcels
+  live looping = tally.by_verdict(desk.flow)[Int(Verdict.looping)].parcels
 
   <h2>"How often a parcel is handled"</h2>
   if @all_parcels == 0 { <p class="muted">"No parcels are expected yet."</p> }
