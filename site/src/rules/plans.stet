@@ -2,11 +2,11 @@
 import ../planning/drafting
 import ./census
 import ./codes { Code }
+import ./comparing { is_the_same_floor }
 import ./fate { boards, has_verdict }
 import ./flow { Flow }
 import ./relabeling { Relabeling }
 import ./route { belongs_on }
-import ./safety { is_the_same_floor }
 import ./scheme { Scheme, TruckId }
 import ./shortening
 import ./soundness { is_sound, keeps_deliveries }
@@ -36,7 +36,7 @@ pub fn Plan.new(before: Flow) -> Plan fails Refusal {
   claim if succeeds { identical(result.before, before) }
 
   after = Flow(shortening.shortened(drafting.draft(before)))
-  is_safe = safety.has_the_same_floor(before.scheme, after.scheme)
+  is_safe = comparing.has_the_same_floor(before.scheme, after.scheme)
     and soundness.check(after)
     and soundness.check_deliveries(before, after)
   if not is_safe { panic("a draft keeps the rules") }

@@ -1,5 +1,5 @@
 // The steps that someone takes on the floor to turn one scheme into another.
-import ./safety { is_the_same_floor }
+import ./comparing { is_the_same_floor }
 import ./scheme { Bin, Scheme, TableId }
 
 pub data Relabeling { table: TableId, bin: Int, becomes: Bin }

@@ -1,5 +1,6 @@
 // The rule that every suggestion has to keep, and the check that decides whether one does.
-import ./codes { are_apart, code_count }
+import ./codes { code_count }
+import ./comparing { has_the_same_floor, is_the_same_floor }
 import ./fate { boards, has_verdict }
 import ./flow { Flow, Stream }
 import ./overlaps { is_in_both }
@@ -10,21 +11,6 @@ pub spec fn is_safe(before: Scheme, after: Scheme) -> Bool {
   is_the_same_floor(before, after)
     and (every id, table in before.tables { adds_no_overlap(table, after.tables[id]) })
     and every code in 0..code_count { ends_alike(before, after, code) }
-}
-
-// Only the bins' labels and wires may differ. So no table or bin comes or goes, and a saving can't
-// come from expecting less mail.
-pub spec fn is_the_same_floor(before: Scheme, after: Scheme) -> Bool {
-  after.intake == before.intake
-    and after.trucks == before.trucks
-    and after.volumes == before.volumes
-    and (every id, _ in after.tables { before.tables.has(id) })
-    and every id, table in before.tables {
-      after.tables.has(id)
-        and after.tables[id].name == table.name
-        and after.tables[id].capacity == table.capacity
-        and after.tables[id].bins.size == table.bins.size
-    }
 }
 
 // Two bins share a code only if those same two did before.
@@ -52,18 +38,6 @@ pub fn check_change(before: Flow, after: Flow) -> Bool {
   has_the_same_floor(before.scheme, after.scheme)
     and before.scheme.tables.all((id, table) => has_no_new_overlap(table, after.scheme.tables[id]))
     and streams_agree(before, after)
-}
-
-pub fn has_the_same_floor(before: Scheme, after: Scheme) -> Bool {
-  claim result == is_the_same_floor(before, after)
-
-  if after.intake != before.intake or after.trucks != before.trucks { return false }
-  if after.volumes != before.volumes { return false }
-  if not after.tables.all((id, _) => before.tables.has(id)) { return false }
-  before.tables.all((id, was) => {
-    now = after.tables.get(id) else return false
-    now.name == was.name and now.capacity == was.capacity and now.bins.size == was.bins.size
-  })
 }
 
 fn has_no_new_overlap(before: Table, after: Table) -> Bool {
@@ -108,23 +82,13 @@ fn streams_agree(before: Flow, after: Flow) -> Bool {
     fate.has_only_the_verdict_of_its_route(after.scheme, code, now.route)
   }
 
-  // Two streams that aren't apart both have the later of their first codes.
-  prove every was in before.streams {
-    every now in after.streams {
-      are_apart(was.range, now.range)
-        or agree(was, now)
-          == ends_alike(before.scheme, after.scheme, max(was.range.first, now.range.first))
-    }
-  }
-
-  prove every code in 0..code_count {
-    before.streams.any(it => it.range.has(code)) and after.streams.any(it => it.range.has(code))
-  } by {
-    before.has_a_stream(code)
-    after.has_a_stream(code)
-  }
-
-  before.streams.all(was => after.streams_in(was.range).all(now => agree(was, now)))
+  proof comparing.streams_speak_for_codes(
+    before,
+    after,
+    agree,
+    code => ends_alike(before.scheme, after.scheme, code),
+  )
+  comparing.all_streams_agree(before, after, agree)
 }
 
 fn agree(was: Stream, now: Stream) -> Bool {

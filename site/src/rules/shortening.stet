@@ -1,9 +1,9 @@
 // Joins the ranges on a plan's labels, so that a sorter has fewer to read.
 import ./census
 import ./codes { CodeSet, Range, code_count, covers, last_code }
+import ./comparing { is_the_same_floor }
 import ./fate { is_handled_at }
 import ./route { bin_for, next_place, place_after }
-import ./safety { is_the_same_floor }
 import ./scheme { Bin, Place, Scheme, TableId }
 import ./soundness
 import ./volume_index { VolumeIndex }

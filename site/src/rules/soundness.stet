@@ -1,5 +1,6 @@
 // The rules that every plan has to keep, and the checks that decide whether one does.
-import ./codes { CodeSet, Range, are_apart, code_count, covers, last_code }
+import ./codes { CodeSet, Range, code_count, covers, last_code }
+import ./comparing
 import ./fate { boards, has_verdict }
 import ./flow { Flow, Stream }
 import ./overlaps { is_in_both }
@@ -107,23 +108,13 @@ pub fn check_deliveries(before: Flow, after: Flow) -> Bool {
     fate.boards_only_the_truck_of_its_route(after.scheme, code, now.route)
   }
 
-  // Two streams that aren't apart both have the later of their first codes.
-  prove every was in before.streams {
-    every now in after.streams {
-      are_apart(was.range, now.range)
-        or goes_on_arriving(was, now)
-          == keeps_its_truck(before.scheme, after.scheme, max(was.range.first, now.range.first))
-    }
-  }
-
-  prove every code in 0..code_count {
-    before.streams.any(it => it.range.has(code)) and after.streams.any(it => it.range.has(code))
-  } by {
-    before.has_a_stream(code)
-    after.has_a_stream(code)
-  }
-
-  before.streams.all(was => after.streams_in(was.range).all(now => goes_on_arriving(was, now)))
+  proof comparing.streams_speak_for_codes(
+    before,
+    after,
+    goes_on_arriving,
+    code => keeps_its_truck(before.scheme, after.scheme, code),
+  )
+  comparing.all_streams_agree(before, after, goes_on_arriving)
 }
 
 fn goes_on_arriving(was: Stream, now: Stream) -> Bool {

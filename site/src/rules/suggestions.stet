@@ -1,19 +1,18 @@
 // Chooses the shortcuts that save the most work, from those that are safe.
 import ./census
 import ./codes { Code }
+import ./comparing { LoadChange, are_the_load_changes, is_the_same_floor }
 import ./fate { boards }
 import ./flow { Flow }
 import ./relabeling { Relabeling }
 import ./route { belongs_on }
-import ./safety { is_safe, is_the_same_floor }
+import ./safety { is_safe }
 import ./scheme { Scheme, TableId, TruckId }
 import ./shortcuts { Draft, Shortcut }
 import ./tally
 import ./unsettled
 
 const most_suggestions = 5
-
-pub data LoadChange { table: TableId, before: Int, after: Int }
 
 // Only this file can make one, so whatever the page offers has kept the claim.
 pub type Suggestion {
@@ -35,19 +34,6 @@ spec fn overloads_no_table(before: Scheme, after: Scheme) -> Bool {
   every id, table in after.tables {
     census.load_at(after, id) <= max(table.capacity, census.load_at(before, id))
   }
-}
-
-// Whether these are just the tables whose loads change, each once and with its true loads.
-spec fn are_the_load_changes(before: Scheme, after: Scheme, loads: [LoadChange]) -> Bool {
-  loads.all_distinct(it => it.table)
-    and (every it in loads {
-      before.tables.has(it.table)
-        and it.before == census.load_at(before, it.table)
-        and it.after == census.load_at(after, it.table)
-    })
-    and every id, _ in before.tables {
-      loads.any(it => it.table == id) == (census.load_at(before, id) != census.load_at(after, id))
-    }
 }
 
 // The best suggestion for each of a few trucks. They're alternatives, and may want the same bin.
@@ -73,7 +59,7 @@ fn checked(flow: Flow, draft: Draft) -> Suggestion? {
   handlings_saved = tally.handlings(flow) - tally.handlings(changed)
   if handlings_saved <= 0 or not safety.check_change(flow, changed) { return none }
   if not unsettled.check_change(flow, changed.scheme) { return none }
-  loads = load_changes(flow, changed)
+  loads = comparing.load_changes(flow, changed)
   if not are_bearable(flow.scheme, changed.scheme, loads) { return none }
   Suggestion {
     shortcut: draft.shortcut,
@@ -82,16 +68,6 @@ fn checked(flow: Flow, draft: Draft) -> Suggestion? {
     handlings_saved,
     loads,
   }
-}
-
-fn load_changes(flow: Flow, changed: Flow) -> List<LoadChange> {
-  claim are_the_load_changes(flow.scheme, changed.scheme, result)
-
-  loads = flow.scheme.tables.keys().map(table => {
-    LoadChange { table, before: tally.load_at(flow, table), after: tally.load_at(changed, table) }
-  })
-
-  loads.filter(it => it.before != it.after)
 }
 
 fn are_bearable(before: Scheme, after: Scheme, loads: [LoadChange]) -> Bool {
