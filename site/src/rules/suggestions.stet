@@ -1,16 +1,15 @@
-// Chooses the shortcuts that save the most work, from those that are safe.
+// Chooses the shortcuts that save the most work, from those that pass suggestion_checks.stet.
 import ./census
 import ./codes { Code }
-import ./comparing { LoadChange, are_the_load_changes, is_the_same_floor }
+import ./comparing { LoadChange, are_the_load_changes }
 import ./fate { boards }
 import ./flow { Flow }
 import ./relabeling { Relabeling }
 import ./route { belongs_on }
-import ./safety { is_safe }
 import ./scheme { Scheme, TableId, TruckId }
 import ./shortcuts { Draft, Shortcut }
+import ./suggestion_checks { keeps_outcomes, leaves_unsettled_codes, overloads_no_table }
 import ./tally
-import ./unsettled
 
 const most_suggestions = 5
 
@@ -22,19 +21,12 @@ pub type Suggestion {
   pub readonly handlings_saved: Int,
   pub readonly loads: List<LoadChange>,
 }
-  claim is_safe(@before, @after)
-  claim unsettled.are_left_alone(@before, @after)
+  claim keeps_outcomes(@before, @after)
+  claim leaves_unsettled_codes(@before, @after)
   claim overloads_no_table(@before, @after)
   claim @handlings_saved > 0
   claim @handlings_saved == census.handlings(@before) - census.handlings(@after)
   claim are_the_load_changes(@before, @after, @loads)
-
-// A table that's over its capacity afterward has no more to handle than it had.
-spec fn overloads_no_table(before: Scheme, after: Scheme) -> Bool {
-  every id, table in after.tables {
-    census.load_at(after, id) <= max(table.capacity, census.load_at(before, id))
-  }
-}
 
 // The best suggestion for each of a few trucks. They're alternatives, and may want the same bin.
 pub fn suggest(flow: Flow) -> List<Suggestion> {
@@ -57,10 +49,10 @@ fn checked(flow: Flow, draft: Draft) -> Suggestion? {
 
   changed = Flow(draft.scheme)
   handlings_saved = tally.handlings(flow) - tally.handlings(changed)
-  if handlings_saved <= 0 or not safety.check_change(flow, changed) { return none }
-  if not unsettled.check_change(flow, changed.scheme) { return none }
+  if handlings_saved <= 0 or not suggestion_checks.check_outcomes(flow, changed) { return none }
+  if not suggestion_checks.check_unsettled_codes(flow, changed.scheme) { return none }
   loads = comparing.load_changes(flow, changed)
-  if not are_bearable(flow.scheme, changed.scheme, loads) { return none }
+  if not suggestion_checks.check_loads(flow.scheme, changed.scheme, loads) { return none }
   Suggestion {
     shortcut: draft.shortcut,
     before: flow.scheme,
@@ -70,16 +62,9 @@ fn checked(flow: Flow, draft: Draft) -> Suggestion? {
   }
 }
 
-fn are_bearable(before: Scheme, after: Scheme, loads: [LoadChange]) -> Bool {
-  proved require is_the_same_floor(before, after) and are_the_load_changes(before, after, loads)
-  claim result == overloads_no_table(before, after)
-
-  loads.all(it => it.after < it.before or it.after <= after.tables[it.table].capacity)
-}
-
 // What someone has to do on the floor.
 pub fn Suggestion.relabelings(self) -> List<Relabeling> {
-  // `is_safe` says that only the bins differ, so these steps give the very scheme that was checked.
+  // Only the bins differ, so these steps give the very scheme that was checked.
   claim relabeling.are_the_steps(@before, @after, result)
 
   relabeling.steps_between(@before, @after)
@@ -91,19 +76,19 @@ pub fn Suggestion.apply_to(self, edit scheme: Scheme) -> Bool {
   claim identical(scheme, if result { @after } else { old scheme })
 
   // What was checked and promised holds of the scheme that's really changed.
-  claim if result { is_safe(old scheme, scheme) }
+  claim if result { keeps_outcomes(old scheme, scheme) }
   claim if result {
     census.handlings(old scheme) - census.handlings(scheme) == @handlings_saved
   }
 
   if scheme != @before { return false }
-  proof safety.holds_of_an_equal_scheme(@before, scheme, @after)
+  proof suggestion_checks.holds_of_an_equal_scheme(@before, scheme, @after)
   proof census.equal_schemes_take_the_same_work(@before, scheme)
   scheme = @after
   true
 }
 
-// The brief's own promise, which has to survive any later change to `is_safe`.
+// What SPEC.md promises, which has to survive any later change to suggestion_checks.stet.
 pub proof fn does_no_harm(suggestion: Suggestion, code: Code, truck: TruckId) {
   claim every id, table in suggestion.after.tables {
     suggestion.before.tables.has(id) and table.bins.size <= suggestion.before.tables[id].bins.size

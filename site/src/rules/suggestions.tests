@@ -128,8 +128,8 @@ test "no suggestion changes an outcome, adds a bin or adds an overlap" (
 // A mistake in drafting is safe, since the check refuses it, but it would quietly lose suggestions.
 fn expect_no_lost_draft(flow: Flow) {
   for draft in shortcuts.drafts(flow) {
-    expect safety.check_change(flow, Flow(draft.scheme))
-    expect unsettled.check_change(flow, draft.scheme)
+    expect suggestion_checks.check_outcomes(flow, Flow(draft.scheme))
+    expect suggestion_checks.check_unsettled_codes(flow, draft.scheme)
   }
 }
 

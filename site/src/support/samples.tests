@@ -84,6 +84,12 @@ pub fn two_tables(served: [Str], expected: [(Str, u16)]) -> Scheme {
   )
 }
 
+pub fn december_after(change: fn(edit Scheme)) -> Scheme {
+  var scheme = examples.december()
+  change(edit scheme)
+  scheme
+}
+
 // The example, with this capacity at every table but the intake.
 pub fn december_at(capacity: Parcels) -> Scheme {
   var scheme = examples.december()

@@ -1,22 +1,24 @@
+import ../support/samples
 import ./examples
+import ./flow { Flow }
 import ./notation
-import ./scheme { TableId, TruckId }
+import ./scheme { Scheme, TableId, TruckId }
+import ./suggestion_checks { check_unsettled_codes }
+import ./unsettled
 
 const central = TableId(3)
 const west = TableId(4)
 const northeast = TableId(5)
 
 fn allows(change: fn(edit Scheme)) -> Bool {
-  var changed = examples.december()
-  change(edit changed)
-  check_change(Flow(examples.december()), changed)
+  check_unsettled_codes(Flow(examples.december()), samples.december_after(change))
 }
 
 fn allows_label(id: TableId, bin: Size, label: Str) -> Bool {
   allows(it => it.set_label(id, bin, notation.read_ranges(label)))
 }
 
-expect notation.ranges_text(codes_in(Flow(examples.december())))
+expect notation.ranges_text(unsettled.codes_in(Flow(examples.december())))
   == "006–009, 690–699, 889–898, 995–999"
 
 test "delivered codes may leave a bin that an undelivered one stays on" {

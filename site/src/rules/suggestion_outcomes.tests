@@ -1,13 +1,14 @@
 import ../support/generated { OneOfThree, Sketch }
+import ../support/samples
 import ../support/slow_model { walk_slowly }
 import ./examples
+import ./flow { Flow }
 import ./notation
-import ./scheme { TableId }
+import ./scheme { Scheme, TableId, TruckId }
+import ./suggestion_checks { check_outcomes }
 
 fn allows(change: fn(edit Scheme)) -> Bool {
-  var changed = examples.december()
-  change(edit changed)
-  check_change(Flow(examples.december()), Flow(changed))
+  check_outcomes(Flow(examples.december()), Flow(samples.december_after(change)))
 }
 
 const intake = TableId(1)
@@ -48,7 +49,7 @@ test "a table can't be removed, or a bin, even if no mail uses it" {
   unused = before.add_table("Overflow")
   var after = before
   after.remove(:table(unused))
-  expect not check_change(Flow(before), Flow(after))
+  expect not check_outcomes(Flow(before), Flow(after))
   expect not allows(it => it.remove_bin(intake, 3))
 }
 
@@ -60,7 +61,7 @@ test "mail can't be made to start at another table, though it would skip a handl
   before.set_intake(dock)
   var after = before
   after.set_intake(intake)
-  expect not check_change(Flow(before), Flow(after))
+  expect not check_outcomes(Flow(before), Flow(after))
 }
 
 test "looping mail can't be dropped on the floor to save its handlings" {
@@ -84,5 +85,5 @@ test "a rewired bin is allowed just when no code changes truck" (sketch: Sketch,
     walk_slowly(before, code).truck() == walk_slowly(after, code).truck()
   })
 
-  expect check_change(Flow(before), Flow(after)) == is_harmless
+  expect check_outcomes(Flow(before), Flow(after)) == is_harmless
 }
