@@ -1,16 +1,15 @@
-// A plan for the whole floor, which is checked before it's offered.
+// A plan for the whole floor, which has to pass plan_checks.stet before it's offered.
 import ../planning/drafting
-import ./census
 import ./codes { Code }
 import ./comparing { is_the_same_floor }
 import ./fate { boards, has_verdict }
 import ./flow { Flow }
+import ./plan_checks { has_no_mistakes, keeps_deliveries, ranks_above }
 import ./relabeling { Relabeling }
 import ./route { belongs_on }
 import ./scheme { Scheme, TruckId }
+import ./serving
 import ./shortening
-import ./soundness { is_sound, keeps_deliveries }
-import ./tally
 
 // `too_few_bins` has how many more are needed.
 pub type Refusal = nothing_served | too_few_bins(Int) | no_better
@@ -18,44 +17,23 @@ pub type Refusal = nothing_served | too_few_bins(Int) | no_better
 // Only this file can make one. The preview's figures are those of its two flows.
 pub type Plan { pub readonly before: Flow, pub readonly after: Flow }
   claim is_the_same_floor(@before.scheme, @after.scheme)
-  claim is_sound(@after.scheme)
+  claim has_no_mistakes(@after.scheme)
   claim keeps_deliveries(@before.scheme, @after.scheme)
-  claim ranks_above(@after.scheme, @before.scheme) or not is_sound(@before.scheme)
-
-spec fn ranks_above(scheme: Scheme, other: Scheme) -> Bool {
-  if census.excess(scheme) != census.excess(other) {
-    census.excess(scheme) < census.excess(other)
-  } else if census.handlings(scheme) != census.handlings(other) {
-    census.handlings(scheme) < census.handlings(other)
-  } else {
-    census.tables_in_use(scheme) < census.tables_in_use(other)
-  }
-}
+  claim ranks_above(@after.scheme, @before.scheme) or not has_no_mistakes(@before.scheme)
 
 pub fn Plan.new(before: Flow) -> Plan fails Refusal {
   claim if succeeds { identical(result.before, before) }
 
   after = Flow(shortening.shortened(drafting.draft(before)))
-  is_safe = comparing.has_the_same_floor(before.scheme, after.scheme)
-    and soundness.check(after)
-    and soundness.check_deliveries(before, after)
-  if not is_safe { panic("a draft keeps the rules") }
-  if not is_better(after, before) and soundness.check(before) { fail Refusal.no_better }
+  keeps_the_rules = comparing.has_the_same_floor(before.scheme, after.scheme)
+    and plan_checks.check_no_mistakes(after)
+    and plan_checks.check_deliveries(before, after)
+  if not keeps_the_rules { panic("a draft keeps the rules") }
+  if not plan_checks.check_ranking(after, before) and plan_checks.check_no_mistakes(before) {
+    fail Refusal.no_better
+  }
+
   Plan { before, after }
-}
-
-fn is_better(flow: Flow, other: Flow) -> Bool {
-  claim result == ranks_above(flow.scheme, other.scheme)
-
-  rank(flow) < rank(other)
-}
-
-fn rank(flow: Flow) -> (Int, Int, Int) {
-  (
-    tally.excess(flow),
-    tally.handlings(flow),
-    flow.scheme.tables.keys().count(id => tally.is_in_use(flow, id)),
-  )
 }
 
 // What someone has to do on the floor.
@@ -81,7 +59,8 @@ pub fn Plan.apply_to(self, edit scheme: Scheme) -> Bool {
   true
 }
 
-// The ticket's own promises, which have to survive any later change to soundness.stet.
+// A plan never strands a served code, loads a wrong truck or moves a delivered code to another
+// truck. That has to survive any later change to plan_checks.stet.
 pub proof fn does_no_harm(plan: Plan, code: Code, truck: TruckId) {
   claim if belongs_on(plan.before.scheme, truck, code) {
     has_verdict(plan.after.scheme, code, :delivered)
@@ -94,7 +73,7 @@ pub proof fn does_no_harm(plan: Plan, code: Code, truck: TruckId) {
   }
 
   prove if belongs_on(plan.before.scheme, truck, code) {
-    belongs_on(plan.after.scheme, truck, code) and soundness.is_served(plan.after.scheme, code)
+    belongs_on(plan.after.scheme, truck, code) and serving.is_served(plan.after.scheme, code)
   }
 
   plan.after.has_a_stream(code)

@@ -3,6 +3,7 @@ import ../support/samples
 import ./examples
 import ./notation
 import ./scheme { TableId }
+import ./tally
 import ./wording
 
 pub fn planned(scheme: Scheme) -> Scheme { Plan(Flow(scheme)).after.scheme }

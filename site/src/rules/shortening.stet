@@ -5,7 +5,7 @@ import ./comparing { is_the_same_floor }
 import ./fate { is_handled_at }
 import ./route { bin_for, next_place, place_after }
 import ./scheme { Bin, Place, Scheme, TableId }
-import ./soundness
+import ./serving
 import ./volume_index { VolumeIndex }
 import ./volumes { parcels_for }
 
@@ -39,7 +39,7 @@ pub fn shortened(draft: Scheme) -> Scheme {
   claim every id: TableId { census.load_at(result, id) == census.load_at(draft, id) }
   claim census.handlings(result) == census.handlings(draft)
 
-  (expected, unserved) = (VolumeIndex(draft.volumes), Set.of(soundness.unserved_codes(draft)))
+  (expected, unserved) = (VolumeIndex(draft.volumes), Set.of(serving.unserved_codes(draft)))
   var scheme = draft
   for id, table in draft.tables {
     invariant is_shortened(draft, scheme)

@@ -5,6 +5,7 @@ import ../support/generated { OneOfFive, Spread }
 import ../support/samples { two_tables }
 import ../support/slow_model { walk_slowly }
 import ./flow { Flow }
+import ./plan_checks
 import ./plans { planned }
 import ./scheme { Truck, TruckId }
 import ./suggestions
@@ -125,7 +126,7 @@ fn deep_floor(spread: Spread, lots: [Lot]) -> Scheme {
 }
 
 // Tries each gap in turn, from the intake on, and keeps it filled if no parcel for it comes to the
-// table and the scheme is still sound.
+// table and the scheme still has no mistakes.
 fn shorten_slowly(edit scheme: Scheme, spread: Spread, id: TableId) {
   for index, bin in copy scheme.tables[id].bins {
     for i in 1..bin.label.size {
@@ -138,7 +139,7 @@ fn shorten_slowly(edit scheme: Scheme, spread: Spread, id: TableId) {
           and volumes.parcels_in(tried.volumes, part) > 0
       })
 
-      if not has_parcels and soundness.check(Flow(tried)) { scheme = tried }
+      if not has_parcels and plan_checks.check_no_mistakes(Flow(tried)) { scheme = tried }
     }
 
     if bin.wire is some(:table(next)) { shorten_slowly(edit scheme, spread, next) }

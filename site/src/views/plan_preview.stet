@@ -5,7 +5,7 @@ import widgets/dialog
 import widgets/toasts
 import ../rules/notation
 import ../rules/plans { Plan }
-import ../rules/soundness
+import ../rules/serving
 import ../rules/tally
 import ../rules/wording { counted }
 import ../state/planner
@@ -66,7 +66,7 @@ view LeftOut(plan: Plan) {
   live scheme = plan.after.scheme
   live tables = @scheme.tables.keys().filter(id => not tally.is_in_use(plan.after, id))
   live trucks = @scheme.trucks.keys().filter(id => not tally.gets_codes(plan.after, id))
-  live unserved = soundness.unserved_codes(@scheme)
+  live unserved = serving.unserved_codes(@scheme)
 
   if not @tables.is_empty() {
     <p class="left-out">

@@ -1,18 +1,18 @@
-// The rules that every plan has to keep, and the checks that decide whether one does.
-import ./codes { CodeSet, Range, code_count, covers, last_code }
+// A plan changes only labels and wires, which comparing.stet checks, and has to keep these three
+// rules too. Each is followed by the check that decides it.
+import ./census
+import ./codes { CodeSet, code_count, covers }
 import ./comparing
 import ./fate { boards, has_verdict }
 import ./flow { Flow, Stream }
 import ./overlaps { is_in_both }
 import ./route { belongs_on }
 import ./scheme { Scheme, Table, TruckId }
+import ./serving { is_served }
+import ./tally
 
-pub spec fn is_served(scheme: Scheme, code: Int) -> Bool {
-  any _, truck in scheme.trucks { covers(truck.serves, code) }
-}
-
-// The scheme has no problems, except unassigned codes that no truck serves.
-pub spec fn is_sound(scheme: Scheme) -> Bool {
+// The first rule: the planned scheme has no problems, except unassigned codes that no truck serves.
+pub spec fn has_no_mistakes(scheme: Scheme) -> Bool {
   (every code in 0..code_count { ends_well(scheme, code) })
     and every _, table in scheme.tables { has_no_overlap(table) }
 }
@@ -30,33 +30,8 @@ spec fn has_no_overlap(table: Table) -> Bool {
   }
 }
 
-pub spec fn keeps_deliveries(before: Scheme, after: Scheme) -> Bool {
-  every code in 0..code_count { keeps_its_truck(before, after, code) }
-}
-
-spec fn keeps_its_truck(before: Scheme, after: Scheme, code: Int) -> Bool {
-  every truck: TruckId {
-    if boards(before, code, truck) and belongs_on(before, truck, code) {
-      boards(after, code, truck)
-    }
-  }
-}
-
-pub fn unserved_codes(scheme: Scheme) -> List<Range> {
-  claim every code in 0..code_count { covers(result, code) != is_served(scheme, code) }
-  claim codes.is_tidy(result)
-
-  codes.without([Range { first: 0, last: last_code }], served_codes(scheme).ranges)
-}
-
-fn served_codes(scheme: Scheme) -> CodeSet {
-  claim every code: Int { covers(result.ranges, code) == is_served(scheme, code) }
-
-  CodeSet(scheme.trucks.values().flat_map(truck => truck.serves))
-}
-
-pub fn check(flow: Flow) -> Bool {
-  claim result == is_sound(flow.scheme)
+pub fn check_no_mistakes(flow: Flow) -> Bool {
+  claim result == has_no_mistakes(flow.scheme)
 
   streams_end_well(flow) and flow.scheme.tables.all((_, table) => is_free_of_overlaps(table))
 }
@@ -74,7 +49,7 @@ fn streams_end_well(flow: Flow) -> Bool {
 
   prove every code in 0..code_count { flow.streams.any(it => it.range.has(code)) }
 
-  served = served_codes(flow.scheme)
+  served = serving.served_codes(flow.scheme)
   flow.streams.all(stream => stream_ends_well(flow.scheme, served, stream))
 }
 
@@ -92,6 +67,19 @@ fn stream_ends_well(scheme: Scheme, served: CodeSet, stream: Stream) -> Bool {
 
   if stream.route.outcome is :delivered(_) { return true }
   stream.route.outcome is :unassigned and not served.meets(stream.range)
+}
+
+// The second rule: a code that's delivered today keeps its truck.
+pub spec fn keeps_deliveries(before: Scheme, after: Scheme) -> Bool {
+  every code in 0..code_count { keeps_its_truck(before, after, code) }
+}
+
+spec fn keeps_its_truck(before: Scheme, after: Scheme, code: Int) -> Bool {
+  every truck: TruckId {
+    if boards(before, code, truck) and belongs_on(before, truck, code) {
+      boards(after, code, truck)
+    }
+  }
 }
 
 pub fn check_deliveries(before: Flow, after: Flow) -> Bool {
@@ -119,4 +107,29 @@ pub fn check_deliveries(before: Flow, after: Flow) -> Bool {
 
 fn goes_on_arriving(was: Stream, now: Stream) -> Bool {
   was.route.outcome is not :delivered(_) or now.route.truck() == was.route.truck()
+}
+
+// The third rule: unless today's scheme has mistakes to mend, the plan ranks above it.
+pub spec fn ranks_above(scheme: Scheme, other: Scheme) -> Bool {
+  if census.excess(scheme) != census.excess(other) {
+    census.excess(scheme) < census.excess(other)
+  } else if census.handlings(scheme) != census.handlings(other) {
+    census.handlings(scheme) < census.handlings(other)
+  } else {
+    census.tables_in_use(scheme) < census.tables_in_use(other)
+  }
+}
+
+pub fn check_ranking(flow: Flow, other: Flow) -> Bool {
+  claim result == ranks_above(flow.scheme, other.scheme)
+
+  rank(flow) < rank(other)
+}
+
+fn rank(flow: Flow) -> (Int, Int, Int) {
+  (
+    tally.excess(flow),
+    tally.handlings(flow),
+    flow.scheme.tables.keys().count(id => tally.is_in_use(flow, id)),
+  )
 }

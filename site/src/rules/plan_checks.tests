@@ -8,7 +8,7 @@ fn is_served_slowly(scheme: Scheme, code: Int) -> Bool {
   scheme.trucks.any((_, truck) => truck.serves.any(it => it.first <= code <= it.last))
 }
 
-fn is_sound_slowly(scheme: Scheme, spread: Spread) -> Bool {
+fn has_no_mistakes_slowly(scheme: Scheme, spread: Spread) -> Bool {
   spread.probes().all(code => {
     outcome = walk_slowly(scheme, code).outcome
     scheme.tables.all((_, table) => table.bins.count(bin => bin.label.any(it => it.has(code))) <= 1)
@@ -20,12 +20,21 @@ fn is_sound_slowly(scheme: Scheme, spread: Spread) -> Bool {
   })
 }
 
-test "the checks agree with walking each code" (sketch: Sketch, center: Center) {
+fn passes_with(label: Str, to: Str) -> Bool {
+  tables: List<(Text, samples.Bins)> = [("Intake", [("000-899", "Hub"), (label, to)])]
+  check_no_mistakes(Flow(samples.scheme_of([("Hub", "000-899"), ("Pacific", "999")], tables, [])))
+}
+
+test "the checks of mistakes and deliveries agree with walking each code" (
+  sketch: Sketch,
+  center: Center,
+) {
   (first, second) = (sketch.scheme(), Center { ..center, spread: sketch.spread }.scheme())
   probes = sketch.spread.probes()
-  expect check(Flow(second)) and check(Flow(first)) == is_sound_slowly(first, sketch.spread)
+  expect check_no_mistakes(Flow(second))
+  expect check_no_mistakes(Flow(first)) == has_no_mistakes_slowly(first, sketch.spread)
   for code in probes {
-    expect covers(unserved_codes(first), code) != is_served_slowly(first, code)
+    expect covers(serving.unserved_codes(first), code) != is_served_slowly(first, code)
   }
 
   for (before, after) in [(first, second), (second, first), (first, first)] {
@@ -36,14 +45,9 @@ test "the checks agree with walking each code" (sketch: Sketch, center: Center) 
   }
 }
 
-fn is_sound_with(label: Str, to: Str) -> Bool {
-  tables: List<(Text, samples.Bins)> = [("Intake", [("000-899", "Hub"), (label, to)])]
-  check(Flow(samples.scheme_of([("Hub", "000-899"), ("Pacific", "999")], tables, [])))
-}
-
-expect is_sound_with("999", "Pacific")
-expect not is_sound_with("99900-99998", "Pacific")
-expect not is_sound_with("998-999", "Pacific")
-expect not is_sound_with("899, 999", "Pacific")
-expect not check(Flow(examples.december()))
-expect notation.ranges_text(unserved_codes(samples.with_a_hub())) == "900–999"
+expect passes_with("999", "Pacific")
+expect not passes_with("99900-99998", "Pacific")
+expect not passes_with("998-999", "Pacific")
+expect not passes_with("899, 999", "Pacific")
+expect not check_no_mistakes(Flow(examples.december()))
+expect notation.ranges_text(serving.unserved_codes(samples.with_a_hub())) == "900–999"
