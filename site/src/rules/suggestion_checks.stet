@@ -1,4 +1,6 @@
 // The three rules that every suggestion has to keep. Each is followed by the check that decides it.
+// Their tests are in suggestion_outcomes.tests, suggestion_unsettled.tests and
+// suggestion_loads.tests.
 import ./census
 import ./codes { Range, code_count, covers }
 import ./comparing { LoadChange, are_the_load_changes, has_the_same_floor, is_the_same_floor }

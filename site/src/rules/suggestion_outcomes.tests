@@ -1,20 +1,22 @@
-import ../support/generated { OneOfThree, Sketch }
+// A suggestion changes only labels and wires, adds no overlap, and changes no code's outcome.
+import ../support/generated { OneOfFive, OneOfThree, Sketch }
 import ../support/samples
-import ../support/slow_model { walk_slowly }
+import ../support/slow_model { pairs_sharing, walk_slowly }
 import ./examples
 import ./flow { Flow }
 import ./notation
 import ./scheme { Scheme, TableId, TruckId }
 import ./suggestion_checks { check_outcomes }
-
-fn allows(change: fn(edit Scheme)) -> Bool {
-  check_outcomes(Flow(examples.december()), Flow(samples.december_after(change)))
-}
+import ./suggestions { suggest }
 
 const intake = TableId(1)
 const east = TableId(2)
 const central = TableId(3)
 const new_york = TruckId(2)
+
+fn allows(change: fn(edit Scheme)) -> Bool {
+  check_outcomes(Flow(examples.december()), Flow(samples.december_after(change)))
+}
 
 fn send_direct(edit scheme: Scheme, label: Str, others: Str) {
   scheme.set_label(intake, 0, notation.read_ranges(others))
@@ -86,4 +88,24 @@ test "a rewired bin is allowed just when no code changes truck" (sketch: Sketch,
   })
 
   expect check_outcomes(Flow(before), Flow(after)) == is_harmless
+}
+
+test "no suggestion changes an outcome, adds a bin or adds an overlap" (
+  sketch: Sketch,
+  spare_at: List<OneOfFive>,
+) {
+  scheme = sketch.busy_scheme(spare_at)
+  for suggestion in suggest(Flow(scheme)) {
+    for code in sketch.spread.probes() {
+      expect walk_slowly(suggestion.after, code).outcome == walk_slowly(scheme, code).outcome
+      shared_before = pairs_sharing(scheme, code)
+      expect pairs_sharing(suggestion.after, code).all(pair => shared_before.has(pair))
+    }
+
+    for id, table in scheme.tables {
+      expect suggestion.after.tables[id].bins.size == table.bins.size
+    }
+
+    expect suggestion.loads.sum(it => it.before - it.after) == suggestion.handlings_saved
+  }
 }
