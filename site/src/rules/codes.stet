@@ -28,7 +28,8 @@ pub spec fn are_apart(a: Range, b: Range) -> Bool { a.last < b.first or b.last <
 pub fn covers(ranges: [Range], code: Int) -> Bool { ranges.any(range => range.has(code)) }
 
 // A list may have tens of thousands of ranges, so one that's asked about again and again is tidied
-// once, and then searched by halves.
+// once, and then searched by halves. It knows only which codes there are, and not how they were
+// written.
 pub type CodeSet { pub readonly ranges: List<Range> }
   claim is_tidy(@ranges)
 

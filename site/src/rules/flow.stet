@@ -1,8 +1,8 @@
 // Pushes every postal code through a scheme, a whole range at a time.
 import ./codes { Code, Range, are_apart, code_count, last_code }
-import ./lookups { Lookup, Lookups, are_the_labels }
 import ./route { Outcome, Route, Stop, bin_for, is_route_of, passes, place_after }
 import ./scheme { Place, Scheme, Table, TableId }
+import ./scheme_index { RangeIndex, SchemeIndex, are_the_labels }
 import ./volume_index { VolumeIndex }
 import ./volumes { expected_in, parcels_for }
 
@@ -49,7 +49,7 @@ pub fn Flow.new(take scheme: Scheme) -> Flow {
   claim identical(result.scheme, scheme)
   claim terminates
 
-  (lookups, expected) = (Lookups(scheme), VolumeIndex(scheme.volumes))
+  (index, expected) = (SchemeIndex(scheme), VolumeIndex(scheme.volumes))
   var streams = List<Stream>(), first = 0
   while first < code_count {
     // The streams so far have just the codes below `first`.
@@ -62,7 +62,7 @@ pub fn Flow.new(take scheme: Scheme) -> Flow {
     invariant streams.sum(stream => stream.parcels)
       == range_list(0, first).sum(code => parcels_for(scheme.volumes, code))
 
-    stream = stream_from(scheme, lookups, expected, first)
+    stream = stream_from(scheme, index, expected, first)
     first = stream.range.last + 1
     streams.push(stream)
   }
@@ -73,16 +73,16 @@ pub fn Flow.new(take scheme: Scheme) -> Flow {
 
 // Follows all the codes from `first` up. Wherever some of them would part from `first`, they're
 // left behind for a later stream.
-fn stream_from(scheme: Scheme, lookups: Lookups, expected: VolumeIndex, first: Code) -> Stream {
-  proved require lookups.are_of(scheme) and expected.volumes == scheme.volumes
+fn stream_from(scheme: Scheme, index: SchemeIndex, expected: VolumeIndex, first: Code) -> Stream {
+  proved require index.is_of(scheme) and expected.volumes == scheme.volumes
   claim result.range.first == first and is_true(scheme, result)
   claim result.parcels == expected_in(scheme.volumes, result.range)
 
-  (stops, last_alike, end) = walk(scheme, lookups, first)
+  (stops, last_alike, end) = walk(scheme, index, first)
   var last = last_alike
   outcome: Outcome = match end {
     some(:truck(id)) => {
-      serves = lookups.served[id]
+      serves = index.served[id]
       last = min(last, serves.steady_until(first))
       if serves.has(first) { :delivered(id) } else { :misdirected(id) }
     }
@@ -96,8 +96,8 @@ fn stream_from(scheme: Scheme, lookups: Lookups, expected: VolumeIndex, first: C
 
 // Returns the stops that `first` makes, the last code that makes the same ones, and where they
 // lead.
-fn walk(scheme: Scheme, lookups: Lookups, first: Code) -> (List<Stop>, Code, Place?) {
-  proved require lookups.are_of(scheme)
+fn walk(scheme: Scheme, index: SchemeIndex, first: Code) -> (List<Stop>, Code, Place?) {
+  proved require index.is_of(scheme)
   claim result.1 >= first
   claim every code in first..=result.1 {
     passes(scheme, code, result.0) and place_after(scheme, code, result.0.size) == result.2
@@ -121,31 +121,31 @@ fn walk(scheme: Scheme, lookups: Lookups, first: Code) -> (List<Stop>, Code, Pla
     }
 
     table = scheme.tables[id]
-    (bin, last_alike) = choose_bin(table, lookups.labels[id], first)
+    (bin, last_alike) = choose_bin(table, index.labels[id], first)
     last = min(last, last_alike)
     stops.push(Stop { table: id, bin })
     _ = unvisited.swap_remove(id)
-    place = if bin is some(index) { table.bins[index].wire } else { none }
+    place = if bin is some(chosen) { table.bins[chosen].wire } else { none }
   }
 
   (stops, last, place)
 }
 
 // Returns the bin for `first`, and how far the codes after it are sure to get the same one.
-fn choose_bin(table: Table, labels: [Lookup], first: Code) -> (Int?, Code) {
+fn choose_bin(table: Table, labels: [RangeIndex], first: Code) -> (Int?, Code) {
   proved require are_the_labels(labels, table)
   claim result.1 >= first
   claim every code in first..=result.1 { bin_for(table, code) == result.0 }
 
   var last: Code = last_code
-  for index, label in labels {
+  for bin, label in labels {
     // No bin so far has any code that's still with `first`.
     invariant every code in first..=last {
-      every earlier in 0..index { not codes.covers(table.bins[earlier].label, code) }
+      every earlier in 0..bin { not codes.covers(table.bins[earlier].label, code) }
     }
 
     last = min(last, label.steady_until(first))
-    if label.has(first) { return (index, last) }
+    if label.has(first) { return (bin, last) }
   }
 
   (none, last)

@@ -1,5 +1,6 @@
 // Which direct bins are found, and how each is made room for.
 import ../support/generated { Center, OneOfFive, Sketch, Stray, Way }
+import ../support/samples
 import ../support/slow_model { pairs_sharing, walk_slowly }
 import ./examples
 import ./notation
@@ -75,6 +76,21 @@ test "mail that gives up its bin is passed along until a table has room for it" 
     "Table 2 1: 00002–00011 to Table 3",
     "Table 3 1: 00002–00003 to Truck 2",
   ]
+}
+
+test "mail that gives up its bin follows the busiest stream, which a label's edge can cut in two" {
+  var scheme = samples.scheme_of(
+    [("Busy", "000-299"), ("Quiet", "500"), ("Rest", "900-901")],
+    [
+      ("Intake", [("000-199, 900", "North"), ("200-299, 901", "South"), ("500", "Quiet")]),
+      ("North", [("000-199", "Busy"), ("900", "Rest")]),
+      ("South", [("200-299", "Busy"), ("901", "Rest")]),
+    ],
+    [("000-199", 1000), ("200-299", 600), ("500", 10)],
+  )
+  expect steps(suggest(Flow(scheme))[0]).has("North 1: 500 to Quiet")
+  scheme.set_label(TableId(2), 0, [notation.read_range("000-099"), notation.read_range("100-199")])
+  expect steps(suggest(Flow(scheme))[0]).has("South 1: 500 to Quiet")
 }
 
 test "no draft for a scheme that's full of mistakes is lost to the checks" (

@@ -1,10 +1,12 @@
 // A scheme's labels and its trucks' codes, made quick to search. A flow asks about them for each of
-// its streams, and there may be as many streams as codes.
+// its streams, and there may be as many streams as codes. volume_index.stet does the same for its
+// volumes.
 import ./codes { Code, CodeSet, Range, covers, last_code }
 import ./scheme { Scheme, Table, TableId, TruckId }
 
-// `edges` has, in order, each code at which one of the ranges starts or has just ended.
-pub type Lookup { set: CodeSet, edges: List<Int> }
+// One label, or one truck's codes. `set` only knows which codes are there. `edges` adds how they
+// were written: it has, in order, each code at which one of the ranges starts or has just ended.
+pub type RangeIndex { set: CodeSet, edges: List<Int> }
   claim every later in 0..@edges.size {
     every earlier in 0..later { @edges[earlier] <= @edges[later] }
   }
@@ -16,27 +18,30 @@ pub type Lookup { set: CodeSet, edges: List<Int> }
     }
   }
 
-pub spec fn Lookup.covers(self, code: Int) -> Bool { covers(@set.ranges, code) }
+pub spec fn RangeIndex.covers(self, code: Int) -> Bool { covers(@set.ranges, code) }
 
-pub spec fn Lookup.is_of(self, ranges: [Range]) -> Bool {
+pub spec fn RangeIndex.is_of(self, ranges: [Range]) -> Bool {
   every code: Int { @covers(code) == covers(ranges, code) }
 }
 
-pub fn Lookup.new(ranges: [Range]) -> Lookup {
+pub fn RangeIndex.new(ranges: [Range]) -> RangeIndex {
   claim result.is_of(ranges)
 
+  // A file's ranges may touch or overlap, and a flow is cut at all of their edges. Tidying them
+  // first would change no route, but could change which stream is a detour's busiest, and so what
+  // shortcuts.stet suggests.
   edges = ranges.map(it => Int(it.first)) + ranges.map(it => it.last + 1)
-  Lookup { set: CodeSet(ranges), edges: edges.sorted() }
+  RangeIndex { set: CodeSet(ranges), edges: edges.sorted() }
 }
 
-pub fn Lookup.has(self, code: Code) -> Bool {
+pub fn RangeIndex.has(self, code: Code) -> Bool {
   claim result == @covers(code)
 
   @set.meets(Range { first: code, last: code })
 }
 
 // How far past `code` one can go without entering or leaving any of the ranges.
-pub fn Lookup.steady_until(self, code: Code) -> Code {
+pub fn RangeIndex.steady_until(self, code: Code) -> Code {
   claim result >= code
   claim every other in code..=result { @covers(other) == @covers(code) }
 
@@ -44,22 +49,23 @@ pub fn Lookup.steady_until(self, code: Code) -> Code {
   next - 1
 }
 
-pub data Lookups { labels: Map<TableId, List<Lookup>>, served: Map<TruckId, Lookup> }
+// A RangeIndex for each bin and each truck.
+pub data SchemeIndex { labels: Map<TableId, List<RangeIndex>>, served: Map<TruckId, RangeIndex> }
 
-pub spec fn are_the_labels(labels: [Lookup], table: Table) -> Bool {
+pub spec fn are_the_labels(labels: [RangeIndex], table: Table) -> Bool {
   labels.size == table.bins.size
     and every index, bin in table.bins { labels[index].is_of(bin.label) }
 }
 
-pub spec fn Lookups.are_of(self, scheme: Scheme) -> Bool {
+pub spec fn SchemeIndex.is_of(self, scheme: Scheme) -> Bool {
   (every id, table in scheme.tables { @labels.has(id) and are_the_labels(@labels[id], table) })
     and every id, truck in scheme.trucks { @served.has(id) and @served[id].is_of(truck.serves) }
 }
 
-pub fn Lookups.new(scheme: Scheme) -> Lookups {
-  claim result.are_of(scheme)
+pub fn SchemeIndex.new(scheme: Scheme) -> SchemeIndex {
+  claim result.is_of(scheme)
 
-  var labels = Map<TableId, List<Lookup>>(), served = Map<TruckId, Lookup>()
+  var labels = Map<TableId, List<RangeIndex>>(), served = Map<TruckId, RangeIndex>()
   for id, table in scheme.tables {
     invariant every done, it in scheme.tables {
       _rest.has(done) or (labels.has(done) and are_the_labels(labels[done], it))
@@ -73,16 +79,16 @@ pub fn Lookups.new(scheme: Scheme) -> Lookups {
       _rest.has(done) or (served.has(done) and served[done].is_of(it.serves))
     }
 
-    served[id] = Lookup(truck.serves)
+    served[id] = RangeIndex(truck.serves)
   }
 
-  Lookups { labels, served }
+  SchemeIndex { labels, served }
 }
 
-fn labels_of(table: Table) -> List<Lookup> {
+fn labels_of(table: Table) -> List<RangeIndex> {
   claim are_the_labels(result, table)
 
-  var labels = List<Lookup>()
-  for bin in table.bins { labels.push(Lookup(bin.label)) }
+  var labels = List<RangeIndex>()
+  for bin in table.bins { labels.push(RangeIndex(bin.label)) }
   labels
 }
