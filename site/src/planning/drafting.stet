@@ -1,5 +1,5 @@
-// Drafts the labels and wires for a whole floor. Nothing here is proved, so rules/plans.stet checks
-// the draft.
+// A draft is a plan whose labels haven't been shortened yet. Its labels and wires aren't proved, so
+// rules/plans.stet checks them.
 import ../rules/codes { Range }
 import ../rules/flow { Flow }
 import ../rules/plans { Refusal }
@@ -9,6 +9,8 @@ import ./search
 import ./trees { Floor, Room }
 
 pub fn draft(flow: Flow) -> Scheme fails Refusal {
+  claim if succeeds { result.volumes == flow.scheme.volumes }
+
   today = flow.scheme
   trucks = destinations.codes_by_truck(flow)
   if trucks.is_empty() { fail Refusal.nothing_served }

@@ -2,7 +2,7 @@
 import ./codes { Range, code_count }
 import ./flow { Flow, Stream, code_after, is_true, runs_up_to }
 import ./verdicts { Verdict, verdict_of }
-import ./volumes { Volume, expected_in }
+import ./volumes { expected_in }
 
 // A flow is cut at every label's edge, even where both sides go the same way. This joins those up.
 pub fn runs(flow: Flow) -> List<Stream> {
@@ -72,19 +72,16 @@ pub const bar_count = 100
 const codes_a_bar = code_count / bar_count
 
 // The parcels that are expected in each of a row of equal ranges.
-pub fn volume_bars(expected: [Volume]) -> List<Int> {
+pub fn volume_bars(flow: Flow) -> List<Int> {
   claim result.size == bar_count
   claim every bar, parcels in result {
-    parcels == expected_in(expected, Range {
+    parcels == expected_in(flow.scheme.volumes, Range {
       first: bar * codes_a_bar,
       last: bar * codes_a_bar + codes_a_bar - 1,
     })
   }
 
   List.filled_by(bar_count, bar => {
-    volumes.parcels_in(expected, Range {
-      first: bar * codes_a_bar,
-      last: (bar + 1) * codes_a_bar - 1,
-    })
+    flow.expected.parcels_in(Range { first: bar * codes_a_bar, last: (bar + 1) * codes_a_bar - 1 })
   })
 }

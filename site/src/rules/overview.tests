@@ -21,7 +21,7 @@ test "the runs and the bars have every code and parcel" (sketch: Sketch) {
   expected = scheme.volumes.sum(volume => volume.parcels)
   expect runs(Flow(scheme)).sum(run => run.range.code_count()) == 100_000
   expect runs(Flow(scheme)).sum(run => run.parcels) == expected
-  expect volume_bars(scheme.volumes).sum() == expected
+  expect volume_bars(Flow(scheme)).sum() == expected
 }
 
 test "each code is on one row, with the route that it takes by itself" (sketch: Sketch) {

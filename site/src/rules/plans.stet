@@ -24,7 +24,7 @@ pub type Plan { pub readonly before: Flow, pub readonly after: Flow }
 pub fn Plan.new(before: Flow) -> Plan fails Refusal {
   claim if succeeds { identical(result.before, before) }
 
-  after = Flow(shortening.shortened(drafting.draft(before)))
+  after = Flow(shortening.shortened(drafting.draft(before), before.expected))
   keeps_the_rules = comparing.has_the_same_floor(before.scheme, after.scheme)
     and plan_checks.check_no_mistakes(after)
     and plan_checks.check_deliveries(before, after)

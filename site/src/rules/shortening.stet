@@ -31,23 +31,34 @@ spec fn only_fills_gaps(draft: Scheme, id: TableId, was: [Range], now: [Range]) 
   }
 }
 
+// The codes that are on a table's labels, and those that can be sent to it.
+data TableCodes { labeled: CodeSet, arriving: CodeSet }
+
 // In a draft, each label has just the codes that its bin's trucks get.
-pub fn shortened(draft: Scheme) -> Scheme {
+pub fn shortened(draft: Scheme, expected: VolumeIndex) -> Scheme {
+  proved require expected.volumes == draft.volumes
   claim is_shortened(draft, result)
 
   // Nobody has more or less work for it.
   claim every id: TableId { census.load_at(result, id) == census.load_at(draft, id) }
   claim census.handlings(result) == census.handlings(draft)
 
-  (expected, unserved) = (VolumeIndex(draft.volumes), Set.of(serving.unserved_codes(draft)))
+  served = serving.served_codes(draft)
   var scheme = draft
   for id, table in draft.tables {
     invariant is_shortened(draft, scheme)
 
+    here = TableCodes {
+      labeled: CodeSet(table.bins.flat_map(it => it.label)),
+      arriving: CodeSet(codes_sent_to(draft, id)),
+    }
+
     for index, bin in table.bins {
       invariant is_shortened(draft, scheme)
 
-      scheme.set_label(id, index, shorter_label(draft, expected, unserved, id, bin))
+      label = shorter_label(bin, here, served, expected)
+      prove only_fills_gaps(draft, id, bin.label, label)
+      scheme.set_label(id, index, label)
     }
   }
 
@@ -56,22 +67,23 @@ pub fn shortened(draft: Scheme) -> Scheme {
 }
 
 fn shorter_label(
-  draft: Scheme,
-  expected: VolumeIndex,
-  unserved: Set<Range>,
-  id: TableId,
   bin: Bin,
+  here: TableCodes,
+  served: CodeSet,
+  expected: VolumeIndex,
 ) -> List<Range> {
-  proved require expected.volumes == draft.volumes
-  claim only_fills_gaps(draft, id, bin.label, result)
+  claim every code: Int {
+    if covers(result, code) != covers(bin.label, code) {
+      codes.is_in_a_gap(bin.label, code)
+        and not (covers(here.arriving.ranges, code) and parcels_for(expected.volumes, code) != 0)
+    }
+  }
 
-  labeled = CodeSet(draft.tables[id].bins.flat_map(it => it.label))
-  arriving = CodeSet(codes_sent_to(draft, id))
   filled = codes.gaps_in(bin.label).filter(gap => {
-    would_overlap = labeled.meets(gap)
+    would_overlap = here.labeled.meets(gap)
     not would_overlap
-      and have_no_parcels(expected, arriving.within(gap))
-      and not would_misdirect(expected, unserved, bin, gap)
+      and have_no_parcels(expected, here.arriving.within(gap))
+      and not would_misdirect(bin, gap, served, expected)
   })
 
   codes.tidied(bin.label + filled)
@@ -101,9 +113,11 @@ fn codes_sent_to(scheme: Scheme, id: TableId) -> List<Range> {
 }
 
 // A gap with no served code and no parcel is filled at every table on the way. So its codes get as
-// far as the truck's bin, and have to be stopped there.
-fn would_misdirect(expected: VolumeIndex, unserved: Set<Range>, bin: Bin, gap: Range) -> Bool {
-  bin.wire is some(:truck(_)) and unserved.has(gap) and have_no_parcels(expected, [gap])
+// far as the truck's bin, and have to be stopped there. A gap that has a served code is left whole
+// at the table where the last such code turns off for its own truck, so none of that gap gets any
+// further.
+fn would_misdirect(bin: Bin, gap: Range, served: CodeSet, expected: VolumeIndex) -> Bool {
+  bin.wire is some(:truck(_)) and not served.meets(gap) and have_no_parcels(expected, [gap])
 }
 
 fn have_no_parcels(expected: VolumeIndex, ranges: [Range]) -> Bool {

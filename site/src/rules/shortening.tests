@@ -101,7 +101,8 @@ test "a file's labels aren't shortened, and neither are a suggestion's" {
   expect json.decode<Scheme>(json.encode(scheme)) == scheme
   expect bins_at(suggestions.suggest(Flow(scheme))[0].after, "Side")
     == ["100, 102 to Hills", "103 to Coast"]
-  expect bins_at(shortened(scheme), "Side") == ["100–102 to Annex", "103 to Coast"]
+  expect bins_at(shortened(scheme, VolumeIndex(scheme.volumes)), "Side")
+    == ["100–102 to Annex", "103 to Coast"]
 }
 
 // Who serves a piece of code, and whether any parcels are expected for it.
@@ -157,7 +158,7 @@ test "labels are as short as the rules allow, and take the same work" (
 
   var expected = copy draft.scheme
   shorten_slowly(edit expected, spread, expected.intake)
-  after = Flow(shortened(draft.scheme))
+  after = Flow(shortened(draft.scheme, draft.expected))
   expect after.scheme == expected
   expect tally.handlings(after) == tally.handlings(draft)
   for id in expected.tables.keys() {

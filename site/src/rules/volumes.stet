@@ -47,6 +47,7 @@ pub fn parcels_below(volumes: [Volume], code: Int) -> Int {
   volumes.sum(volume => volume.parcels_below(code))
 }
 
+// This reads every volume. The page uses a VolumeIndex, which the tests compare with it.
 pub fn parcels_in(volumes: [Volume], range: Range) -> Int {
   claim result == expected_in(volumes, range)
 

@@ -69,7 +69,7 @@ pub view VerdictIcon(verdict: Verdict) {
 
 // The square root keeps quiet ranges in sight beside one very busy city.
 view VolumeBars() {
-  live bars = overview.volume_bars(desk.scheme.volumes)
+  live bars = overview.volume_bars(desk.flow)
   live tallest = max(@bars.max() else 0, 1)
 
   <svg
