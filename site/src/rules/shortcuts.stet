@@ -1,5 +1,5 @@
-// Drafts ways to give a busy range a direct bin. Nothing here is trusted: suggestions.stet checks a
-// draft before anyone sees it.
+// Finds ways to give a busy range a direct bin. Nothing here is trusted: suggestions.stet checks a
+// candidate before anyone sees it.
 import ./codes { CodeSet, Range }
 import ./flow { Flow, Stream }
 import ./route { Stop }
@@ -13,61 +13,71 @@ pub data Mail { truck: TruckId, ranges: List<Range>, parcels: Int }
 // `mail` gets a direct bin at `table`. If the table was full, `displaced` gave up its own for it.
 pub data Shortcut { table: TableId, mail: Mail, displaced: Mail? = none }
 
-pub data Draft { shortcut: Shortcut, scheme: Scheme, likely_saving: Int }
+// A possible suggestion, with the scheme that it would make.
+pub data Candidate { shortcut: Shortcut, scheme: Scheme, likely_saving: Int }
 
-// Settled mail for one truck, which a table passes on to other tables.
-data Detour { table: TableId, truck: TruckId, streams: List<Stream> }
+// Settled mail for one truck, which a table passes on to other tables. `onward` has the tables that
+// its busiest stream goes on to.
+data Detour { table: TableId, truck: TruckId, streams: List<Stream>, onward: List<TableId> }
 
-// What every draft asks about today's flow, which is worked out just once. `ending_at` has the
-// streams by their last stops.
-data Survey { left_alone: CodeSet, loads: Map<TableId, Int>, ending_at: Map<Stop, List<Stream>> }
-
-pub fn drafts(flow: Flow) -> List<Draft> {
-  survey = survey_of(flow)
-  detours(flow, survey.left_alone)
-    .flat_map(detour => drafts_for(flow, survey, detour))
-    .filter(it => it.likely_saving > 0)
+// Today's flow, and what every candidate asks about it, which is worked out just once. `ending_at`
+// has the streams by their last stops.
+type Survey {
+  flow: read Flow,
+  left_alone: CodeSet,
+  loads: Map<TableId, Int>,
+  ending_at: Map<Stop, List<Stream>>,
 }
 
-fn survey_of(flow: Flow) -> Survey {
+pub fn candidates(flow: Flow) -> List<Candidate> {
+  survey = Survey(flow)
+  survey.detours().flat_map(it => survey.candidates_for(it)).filter(it => it.likely_saving > 0)
+}
+
+fn Survey.new(flow: Flow) -> Survey {
   var ending_at = Map<Stop, List<Stream>>()
   for stream in flow.streams {
     ending_at.get_or_insert(stream.route.last_stop(), []).push(stream)
   }
 
   Survey {
+    flow,
     left_alone: CodeSet(unsettled.codes_in(flow)),
     loads: Map.of(flow.scheme.tables.keys(), id => (id, tally.load_at(flow, id))),
     ending_at,
   }
 }
 
-fn detours(flow: Flow, left_alone: CodeSet) -> List<Detour> {
+fn Survey.detours(self) -> List<Detour> {
   var streams = Map<(TableId, TruckId), List<Stream>>()
-  for stream in flow.streams.flat_map(it => parts_outside(flow, it, left_alone)) {
+  for stream in @flow.streams.flat_map(it => @settled_parts(it)) {
     :delivered(truck) = stream.route.outcome else continue
     for stop in stream.route.stops[..stream.route.stops.size - 1] {
       streams.get_or_insert((stop.table, truck), []).push(stream)
     }
   }
 
-  streams.map((key, passing) => Detour { table: key.0, truck: key.1, streams: passing })
+  streams.map((key, passing) => {
+    (table, truck) = key
+    busiest = passing.max_by(it => it.parcels) else panic("a detour has a stream")
+    Detour { table, truck, streams: passing, onward: tables_after(busiest, table) }
+  })
 }
 
 // An overlap changes no route, so it may have just some of a stream's codes.
-fn parts_outside(flow: Flow, stream: Stream, left_alone: CodeSet) -> List<Stream> {
-  inside = left_alone.within(stream.range)
+fn Survey.settled_parts(self, stream: Stream) -> List<Stream> {
+  inside = @left_alone.within(stream.range)
   if inside.is_empty() { return [stream] }
   codes.without([stream.range], inside)
-    .map(range => Stream { ..stream, range, parcels: flow.expected.parcels_in(range) })
+    .map(range => Stream { ..stream, range, parcels: @flow.expected.parcels_in(range) })
 }
 
-fn drafts_for(flow: Flow, survey: Survey, detour: Detour) -> List<Draft> {
+fn Survey.candidates_for(self, detour: Detour) -> List<Candidate> {
   shortcut = Shortcut { table: detour.table, mail: mail_of(detour.truck, detour.streams) }
   likely_saving = detour.streams.sum(it => it.parcels * tables_after(it, detour.table).size)
 
   // The tables further on no longer need these codes, which may free their bins.
-  var scheme = flow.scheme, unneeded = Map<TableId, List<Range>>()
+  var scheme = @flow.scheme, unneeded = Map<TableId, List<Range>>()
   for stream in detour.streams {
     for id in tables_after(stream, detour.table) {
       unneeded.get_or_insert(id, []).push(stream.range)
@@ -77,49 +87,41 @@ fn drafts_for(flow: Flow, survey: Survey, detour: Detour) -> List<Draft> {
   for id, ranges in unneeded { withdraw(edit scheme, id, ranges) }
 
   has_room = send(edit scheme, detour.table, shortcut.mail.ranges, :truck(detour.truck))
-  draft = Draft { shortcut, scheme, likely_saving }
-  if has_room { return [draft] }
+  direct = Candidate { shortcut, scheme, likely_saving }
+  if has_room { return [direct] }
 
-  busiest = detour.streams.max_by(it => it.parcels) else panic("a detour has a stream")
-  onward = tables_after(busiest, detour.table)
-  var swaps = List<Draft>()
-  for bin, taken in draft.scheme.tables[detour.table].bins {
-    if taken.label.any(range => survey.left_alone.meets(range)) { continue }
-    if swapped(flow, survey, detour, draft, bin, onward) is some(swap) { swaps.push(swap) }
+  var swaps = List<Candidate>()
+  for bin, taken in direct.scheme.tables[detour.table].bins {
+    if taken.label.any(range => @left_alone.meets(range)) { continue }
+    if @swapped(detour, direct, bin) is some(swap) { swaps.push(swap) }
   }
 
   swaps
 }
 
-// Takes over another truck's direct bin. That truck's mail goes the way that the busy mail used to,
-// as far as the first table that has room for it.
-fn swapped(
-  flow: Flow,
-  survey: Survey,
-  detour: Detour,
-  draft: Draft,
-  bin: Size,
-  onward: [TableId],
-) -> Draft? {
-  Shortcut { table, mail, .. } = draft.shortcut
-  some(:truck(truck)) = draft.scheme.tables[table].bins[bin].wire else return none
-  in_bin = survey.ending_at.get(Stop { table, bin }) else []
+// `direct` found no room at its table, so this gives it another truck's direct bin. That truck's
+// mail goes the way that the busy mail used to, as far as the first table that has room for it.
+fn Survey.swapped(self, detour: Detour, direct: Candidate, bin: Size) -> Candidate? {
+  Shortcut { table, mail, .. } = direct.shortcut
+  some(:truck(truck)) = direct.scheme.tables[table].bins[bin].wire else return none
+  in_bin = @ending_at.get(Stop { table, bin }) else []
   displaced = mail_of(truck, in_bin)
-  if displaced.parcels >= draft.likely_saving { return none }
+  if displaced.parcels >= direct.likely_saving { return none }
 
-  var scheme = draft.scheme, from = table, likely_saving = draft.likely_saving
+  var scheme = direct.scheme, from = table, likely_saving = direct.likely_saving
   scheme.set_label(table, bin, mail.ranges)
   scheme.set_wire(table, bin, :truck(mail.truck))
-  if displaced.ranges.is_empty() { return Draft { ..draft, scheme } }
+  if displaced.ranges.is_empty() { return Candidate { ..direct, scheme } }
 
-  arriving = in_bin.filter(it => not onward.any(id => it.route.visits(id))).sum(it => it.parcels)
+  arriving =
+    in_bin.filter(it => not detour.onward.any(id => it.route.visits(id))).sum(it => it.parcels)
   moving = detour.streams + in_bin
-  for next in onward {
-    if is_sure_to_overload(flow, survey, next, arriving, moving) { return none }
+  for next in detour.onward {
+    if @is_sure_to_overload(next, arriving, moving) { return none }
     if not send(edit scheme, from, displaced.ranges, :table(next)) { return none }
     likely_saving -= displaced.parcels
     if send(edit scheme, next, displaced.ranges, :truck(truck)) {
-      return Draft { shortcut: Shortcut { table, mail, displaced }, scheme, likely_saving }
+      return Candidate { shortcut: Shortcut { table, mail, displaced }, scheme, likely_saving }
     }
 
     from = next
@@ -129,16 +131,10 @@ fn swapped(
 }
 
 // Whether the arriving parcels are too many even if all the mail that moves leaves the table. The
-// check would refuse such a draft too, but on a large floor there are too many to check.
-fn is_sure_to_overload(
-  flow: Flow,
-  survey: Survey,
-  id: TableId,
-  arriving: Int,
-  moving: [Stream],
-) -> Bool {
+// check would refuse such a candidate too, but on a large floor there are too many to check.
+fn Survey.is_sure_to_overload(self, id: TableId, arriving: Int, moving: [Stream]) -> Bool {
   rise = arriving - moving.filter(it => it.route.visits(id)).sum(it => it.parcels)
-  rise > 0 and survey.loads[id] + rise > flow.scheme.tables[id].capacity
+  rise > 0 and @loads[id] + rise > @flow.scheme.tables[id].capacity
 }
 
 fn mail_of(truck: TruckId, streams: [Stream]) -> Mail {

@@ -8,11 +8,12 @@ import ./suggestion_checks
 import ./suggestions { offers, steps, suggest }
 import ./volumes
 
-// A mistake in drafting is safe, since the check refuses it, but it would quietly lose suggestions.
-fn expect_no_lost_draft(flow: Flow) {
-  for draft in drafts(flow) {
-    expect suggestion_checks.check_outcomes(flow, Flow(draft.scheme))
-    expect suggestion_checks.check_unsettled_codes(flow, draft.scheme)
+// A faulty candidate does no harm, since the checks refuse it, but it would quietly lose
+// suggestions.
+fn expect_no_lost_candidate(flow: Flow) {
+  for candidate in candidates(flow) {
+    expect suggestion_checks.check_outcomes(flow, Flow(candidate.scheme))
+    expect suggestion_checks.check_unsettled_codes(flow, candidate.scheme)
   }
 }
 
@@ -93,17 +94,17 @@ test "mail that gives up its bin follows the busiest stream, which a label's edg
   expect steps(suggest(Flow(scheme))[0]).has("South 1: 500 to Quiet")
 }
 
-test "no draft for a scheme that's full of mistakes is lost to the checks" (
+test "no candidate for a scheme that's full of mistakes is lost to the checks" (
   sketch: Sketch,
   spare_at: List<OneOfFive>,
 ) {
-  expect_no_lost_draft(Flow(sketch.busy_scheme(spare_at)))
+  expect_no_lost_candidate(Flow(sketch.busy_scheme(spare_at)))
 }
 
-test "no draft for a correct scheme is lost to the checks" (center: Center) {
-  expect_no_lost_draft(Flow(center.scheme()))
+test "no candidate for a correct scheme is lost to the checks" (center: Center) {
+  expect_no_lost_candidate(Flow(center.scheme()))
 }
 
-test "no draft beside an overlap is lost to the checks" (center: Center, strays: [Stray; 2]) {
-  expect_no_lost_draft(Flow(center.scheme_with(strays)))
+test "no candidate beside an overlap is lost to the checks" (center: Center, strays: [Stray; 2]) {
+  expect_no_lost_candidate(Flow(center.scheme_with(strays)))
 }

@@ -7,7 +7,7 @@ import ./flow { Flow }
 import ./relabeling { Relabeling }
 import ./route { belongs_on }
 import ./scheme { Scheme, TableId, TruckId }
-import ./shortcuts { Draft, Shortcut }
+import ./shortcuts { Candidate, Shortcut }
 import ./suggestion_checks { keeps_outcomes, leaves_unsettled_codes, overloads_no_table }
 import ./tally
 
@@ -34,27 +34,27 @@ pub fn suggest(flow: Flow) -> List<Suggestion> {
   claim every i in 1..result.size { result[i - 1].handlings_saved >= result[i].handlings_saved }
 
   var found = List<Suggestion>()
-  for draft in shortcuts.drafts(flow).sorted_by(it => -it.likely_saving) {
+  for candidate in shortcuts.candidates(flow).sorted_by(it => -it.likely_saving) {
     if found.size == most_suggestions { break }
-    if found.any(it => it.shortcut.mail.truck == draft.shortcut.mail.truck) { continue }
-    if checked(flow, draft) is some(suggestion) { found.push(suggestion) }
+    if found.any(it => it.shortcut.mail.truck == candidate.shortcut.mail.truck) { continue }
+    if checked(flow, candidate) is some(suggestion) { found.push(suggestion) }
   }
 
   found.sorted_by(it => -it.handlings_saved)
 }
 
-// The figures come from pushing the mail through the drafted scheme, and not from the estimate.
-fn checked(flow: Flow, draft: Draft) -> Suggestion? {
+// The figures come from pushing the mail through the candidate's scheme, and not from the estimate.
+fn checked(flow: Flow, candidate: Candidate) -> Suggestion? {
   claim if result is some(suggestion) { identical(suggestion.before, flow.scheme) }
 
-  changed = Flow(draft.scheme)
+  changed = Flow(candidate.scheme)
   handlings_saved = tally.handlings(flow) - tally.handlings(changed)
   if handlings_saved <= 0 or not suggestion_checks.check_outcomes(flow, changed) { return none }
   if not suggestion_checks.check_unsettled_codes(flow, changed.scheme) { return none }
   loads = comparing.load_changes(flow, changed)
   if not suggestion_checks.check_loads(flow.scheme, changed.scheme, loads) { return none }
   Suggestion {
-    shortcut: draft.shortcut,
+    shortcut: candidate.shortcut,
     before: flow.scheme,
     after: changed.scheme,
     handlings_saved,
