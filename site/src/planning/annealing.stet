@@ -1,7 +1,7 @@
 // Improves a tree by simulated annealing. It tries moves at random, and keeps any that help. While
 // the heat is high it keeps some that hurt too, so that it can get out of a dead end.
 import ./rewiring { Move, Rewiring }
-import ./trees { Floor, Tree }
+import ./trees { Outline, Tree }
 
 // A parcel over capacity counts as `penalty` handlings. The heat starts at a share of all parcels.
 data Round { penalty: F64, heat: F64 }
@@ -24,11 +24,11 @@ const moves_a_node = 4000
 const most_moves_a_round = 620_000
 
 // Returns the best tree that it comes across, which is never worse than `start`.
-pub fn improved(floor: Floor, start: Tree) -> Tree {
-  var best = Rewiring(floor, start), dice = Dice {}
+pub fn improved(outline: Outline, start: Tree) -> Tree {
+  var best = Rewiring(outline, start), dice = Dice {}
   moves = min(least_moves_a_round + moves_a_node * best.node_count(), most_moves_a_round)
   for round in rounds {
-    heats = heats_from(round.heat * F64(floor.parcels.sum()))
+    heats = heats_from(round.heat * F64(outline.parcels.sum()))
     var current = copy best
     for heat in heats {
       for _ in 0..moves / heats.size {
@@ -42,7 +42,7 @@ pub fn improved(floor: Floor, start: Tree) -> Tree {
     }
   }
 
-  best.tree(floor)
+  best.tree(outline)
 }
 
 // It ends too cold to give up even one handling.

@@ -6,7 +6,7 @@ import ../rules/plans { Refusal }
 import ../rules/scheme { Bin, Place, Scheme, TableId }
 import ./destinations
 import ./search
-import ./trees { Floor, Room }
+import ./trees { Outline, Room }
 
 pub fn draft(flow: Flow) -> Scheme fails Refusal {
   claim if succeeds { result.volumes == flow.scheme.volumes }
@@ -16,18 +16,18 @@ pub fn draft(flow: Flow) -> Scheme fails Refusal {
   if trucks.is_empty() { fail Refusal.nothing_served }
 
   tables = [today.intake] + today.tables.keys().filter(id => id != today.intake)
-  floor = Floor {
+  outline = Outline {
     tables: tables.map(id => {
       Room { bins: today.tables[id].bins.size, capacity: today.tables[id].capacity }
     }),
     parcels: trucks.map(((_, ranges)) => ranges.sum(it => flow.expected.parcels_in(it))),
   }
 
-  if floor.bins_lacking() > 0 { fail Refusal.too_few_bins(floor.bins_lacking()) }
+  if outline.bins_lacking() > 0 { fail Refusal.too_few_bins(outline.bins_lacking()) }
 
   // The codes that each table sends to each place.
   var sent = List.filled(tables.size, Map<Place, List<Range>>())
-  tree = search.best_tree(floor)
+  tree = search.best_tree(outline)
   for truck, (id, ranges) in trucks {
     var next = Place.truck(id)
     for table in tree.way_back(truck) {

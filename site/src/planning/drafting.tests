@@ -7,6 +7,59 @@ import ../support/generated { Center, Sketch, Spread }
 import ../support/samples
 import ../support/slow_model { walk_slowly }
 
+// A code that's delivered keeps its truck. Any other gets the first of those that serve it and have
+// the fewest codes.
+fn truck_slowly(scheme: Scheme, spread: Spread, code: Int) -> TruckId? {
+  if walk_slowly(scheme, code).outcome is :delivered(id) { return id }
+  var best: (TruckId, Int)? = none
+  for id, truck in scheme.trucks {
+    parts = spread.parts().filter(part => truck.serves.any(it => it.has(part.first)))
+    count = parts.sum(part => part.last - part.first + 1)
+    if parts.any(it => it.has(code)) and count < (best?.1 else 100_001) { best = (id, count) }
+  }
+
+  best?.0
+}
+
+fn expect_a_true_draft(take today: Scheme, spread: Spread) {
+  var scheme = today
+  drafted = draft(Flow(scheme)) catch refusal {
+    :too_few_bins(count) = refusal else panic("these trucks serve codes")
+    for _ in 0..count { scheme.add_bin(scheme.intake) }
+    draft(Flow(scheme))
+  }
+
+  routes = spread.probes().map(code => (code, walk_slowly(drafted, code)))
+  for (code, route) in routes {
+    expect route.outcome == match truck_slowly(scheme, spread, code) {
+      some(id) => :delivered(id)
+      none => :unassigned
+    }
+  }
+
+  // One bin goes to each place that mail reaches, and none to any other.
+  bins = drafted.tables.values().flat_map(it => it.bins)
+  for place in drafted.places() {
+    is_fed = routes.any(((_, route)) => match place {
+      :table(id) => id != drafted.intake and route.visits(id)
+      :truck(id) => route.truck() == id
+    })
+
+    expect bins.count(bin => bin.wire == place) == Int(is_fed)
+  }
+
+  for id, table in drafted.tables {
+    for index, bin in table.bins {
+      expect bin.label == codes.tidied(bin.label) and bin.label.is_empty() == (bin.wire is none)
+      for (code, route) in routes {
+        expect codes.covers(bin.label, code) == route.stops.has(Stop { table: id, bin: index })
+      }
+    }
+  }
+
+  expect draft(Flow(drafted)) == drafted
+}
+
 test "December's busiest trucks go direct, and a wire that's still wanted stays on its bin" {
   drafted = draft(Flow(examples.december()))
   expect bins_at(drafted, "Intake") == [
@@ -54,62 +107,12 @@ test "there's no draft without a served code, or with too few bins" {
   expect draft(Flow(scheme)) fails Refusal.too_few_bins(1)
 }
 
-// The truck that the ticket gives a code.
-fn truck_slowly(scheme: Scheme, spread: Spread, code: Int) -> TruckId? {
-  if walk_slowly(scheme, code).outcome is :delivered(id) { return id }
-  var best: (TruckId, Int)? = none
-  for id, truck in scheme.trucks {
-    parts = spread.parts().filter(part => truck.serves.any(it => it.has(part.first)))
-    count = parts.sum(part => part.last - part.first + 1)
-    if parts.any(it => it.has(code)) and count < (best?.1 else 100_001) { best = (id, count) }
-  }
-
-  best?.0
-}
-
-fn check_draft(take today: Scheme, spread: Spread) {
-  var scheme = today
-  drafted = draft(Flow(scheme)) catch refusal {
-    :too_few_bins(count) = refusal else panic("these trucks serve codes")
-    for _ in 0..count { scheme.add_bin(scheme.intake) }
-    draft(Flow(scheme))
-  }
-
-  routes = spread.probes().map(code => (code, walk_slowly(drafted, code)))
-  for (code, route) in routes {
-    expect route.outcome == match truck_slowly(scheme, spread, code) {
-      some(id) => :delivered(id)
-      none => :unassigned
-    }
-  }
-
-  // One bin goes to each place that mail reaches, and none to any other.
-  bins = drafted.tables.values().flat_map(it => it.bins)
-  for place in drafted.places() {
-    is_fed = routes.any(((_, route)) => match place {
-      :table(id) => id != drafted.intake and route.visits(id)
-      :truck(id) => route.truck() == id
-    })
-
-    expect bins.count(bin => bin.wire == place) == Int(is_fed)
-  }
-
-  for id, table in drafted.tables {
-    for index, bin in table.bins {
-      expect bin.label == codes.tidied(bin.label) and bin.label.is_empty() == (bin.wire is none)
-      for (code, route) in routes {
-        expect codes.covers(bin.label, code) == route.stops.has(Stop { table: id, bin: index })
-      }
-    }
-  }
-
-  expect draft(Flow(drafted)) == drafted
-}
-
 test "a draft mends any mistakes, and labels each bin with just its codes" (sketch: Sketch) {
-  check_draft(sketch.scheme(), sketch.spread)
+  expect_a_true_draft(sketch.scheme(), sketch.spread)
 }
 
-test "so does the draft for a busy center" (center: Center) {
-  check_draft(center.scheme(), center.spread)
+test "a draft keeps a correct scheme's trucks, and labels each bin with just its codes" (
+  center: Center,
+) {
+  expect_a_true_draft(center.scheme(), center.spread)
 }

@@ -1,4 +1,4 @@
-import ./every_tree { SmallFloor, cost_slowly, with_capacity }
+import ./every_tree { SmallOutline, cost_slowly, with_capacity }
 import ./levels
 
 expect with_neighbors_together(Tree {
@@ -6,9 +6,9 @@ expect with_neighbors_together(Tree {
   truck_feeders: [2, 1, 0, 2, 1, 2],
 }) == Tree { table_feeders: [none, 0, 0], truck_feeders: [1, 1, 0, 2, 2, 2] }
 
-test "grouping leaves a tree with as many handlings and tables" (drawn: SmallFloor) {
-  floor = with_capacity(drawn.floor(), 1000)
-  if floor.bins_lacking() > 0 { return }
-  tree = levels.fewest_handlings(floor)
-  expect cost_slowly(floor, with_neighbors_together(tree)) == tree.cost(floor)
+test "grouping leaves a tree with as many handlings and tables" (drawn: SmallOutline) {
+  outline = with_capacity(drawn.outline(), 1000)
+  if outline.bins_lacking() > 0 { return }
+  tree = levels.fewest_handlings(outline)
+  expect cost_slowly(outline, with_neighbors_together(tree)) == tree.cost(outline)
 }

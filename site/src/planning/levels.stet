@@ -3,25 +3,26 @@
 // Some best tree has its busiest trucks and its largest tables nearest the intake, and no spare bin
 // above its last level, since an exchange that makes it so never costs more. So all that's left to
 // choose is how many of each level's bins feed tables.
-import ./trees { Cost, Floor, Tree, indexes, intake }
+import ./trees { Cost, Outline, Tree, indexes, intake }
 
 // What the rest of the tree costs, and how many tables the next level has.
 data Choice { cost: Cost, next_tables: Int }
 
-// The floor mustn't lack bins.
-pub fn fewest_handlings(floor: Floor) -> Tree {
-  trucks = indexes(floor.parcels.size).sorted_by(truck => -floor.parcels[truck])
-  helpers = floor.helpers().sorted_by(it => (-floor.tables[it].bins, -floor.tables[it].capacity))
+// The outline mustn't lack bins.
+pub fn fewest_handlings(outline: Outline) -> Tree {
+  trucks = indexes(outline.parcels.size).sorted_by(truck => -outline.parcels[truck])
+  helpers =
+    outline.helpers().sorted_by(it => (-outline.tables[it].bins, -outline.tables[it].capacity))
   choices = best_choices(
-    floor.tables[intake].bins,
-    helpers.map(it => floor.tables[it].bins),
-    trucks.map(it => floor.parcels[it]),
+    outline.tables[intake].bins,
+    helpers.map(it => outline.tables[it].bins),
+    trucks.map(it => outline.parcels[it]),
   )
 
-  var tree = Tree(floor), level: List<Int> = [intake], tables_placed = 0, trucks_placed = 0
+  var tree = Tree(outline), level: List<Int> = [intake], tables_placed = 0, trucks_placed = 0
   while not level.is_empty() {
-    choice = choices[tables_placed][trucks_placed] else panic("the floor has enough bins")
-    bins = bins_in_turn(floor, level)
+    choice = choices[tables_placed][trucks_placed] else panic("the outline has enough bins")
+    bins = bins_in_turn(outline, level)
     level = helpers[tables_placed..tables_placed + choice.next_tables]
     tables_placed += level.size
     for i, feeder in bins {
@@ -38,9 +39,9 @@ pub fn fewest_handlings(floor: Floor) -> Tree {
 }
 
 // The table of each of a level's bins. Taking the tables in turn spreads the load among them.
-fn bins_in_turn(floor: Floor, level: [Int]) -> List<Int> {
-  most_bins = level.map(table => floor.tables[table].bins).max() else 0
-  indexes(most_bins).flat_map(bin => level.filter(table => bin < floor.tables[table].bins))
+fn bins_in_turn(outline: Outline, level: [Int]) -> List<Int> {
+  most_bins = level.map(table => outline.tables[table].bins).max() else 0
+  indexes(most_bins).flat_map(bin => level.filter(table => bin < outline.tables[table].bins))
 }
 
 // The best way to go on, by how many helpers and how many trucks the levels so far have bins for.

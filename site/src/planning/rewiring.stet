@@ -2,7 +2,7 @@
 //
 // Its nodes are the seats, and then the trucks. A seat is a place in the tree for a table, so two
 // tables can change places while the wires stay put. The intake has the first, and keeps it.
-import ./trees { Cost, Floor, Room, Tree, intake }
+import ./trees { Cost, Outline, Room, Tree, intake }
 
 // What feeds the intake, or a seat that's not in use.
 const nowhere = -1
@@ -30,14 +30,14 @@ pub type Rewiring {
   changes: List<Change> = [],
 }
 
-pub fn Rewiring.new(floor: Floor, tree: Tree) -> Rewiring {
-  tables = [intake] + floor.helpers()
+pub fn Rewiring.new(outline: Outline, tree: Tree) -> Rewiring {
+  tables = [intake] + outline.helpers()
   seat_of = Map.of(trees.indexes(tables.size), seat => (tables[seat], seat))
   var rewiring = Rewiring {
     tables,
-    rooms: tables.map(table => floor.tables[table]),
-    feeders: List.filled(tables.size + floor.parcels.size, nowhere),
-    loads: List.filled(tables.size, 0) + floor.parcels,
+    rooms: tables.map(table => outline.tables[table]),
+    feeders: List.filled(tables.size + outline.parcels.size, nowhere),
+    loads: List.filled(tables.size, 0) + outline.parcels,
     bins_used: List.filled(tables.size, 0),
   }
 
@@ -49,8 +49,8 @@ pub fn Rewiring.new(floor: Floor, tree: Tree) -> Rewiring {
   rewiring
 }
 
-pub fn Rewiring.tree(self, floor: Floor) -> Tree {
-  var tree = Tree(floor)
+pub fn Rewiring.tree(self, outline: Outline) -> Tree {
+  var tree = Tree(outline)
   for node, seat in @feeders {
     if seat == nowhere { continue }
     if node < @seat_count() {

@@ -1,4 +1,4 @@
-import ./every_tree { SmallFloor, cost_slowly }
+import ./every_tree { SmallOutline, cost_slowly }
 import ./levels
 
 type Seat = Int where 0 <= it <= 4
@@ -17,20 +17,20 @@ fn Step.move_in(self, rewiring: Rewiring) -> Move {
 }
 
 test "every move leaves a tree with its true cost, and can be taken back" (
-  drawn: SmallFloor,
+  drawn: SmallOutline,
   steps: [(Step, Bool); 60],
 ) {
-  floor = drawn.floor()
-  if floor.bins_lacking() > 0 { return }
-  var rewiring = Rewiring(floor, levels.fewest_handlings(floor))
-  expect rewiring.tree(floor) == levels.fewest_handlings(floor)
+  outline = drawn.outline()
+  if outline.bins_lacking() > 0 { return }
+  var rewiring = Rewiring(outline, levels.fewest_handlings(outline))
+  expect rewiring.tree(outline) == levels.fewest_handlings(outline)
   for (step, is_kept) in steps {
-    before = rewiring.tree(floor)
+    before = rewiring.tree(outline)
     is_made = rewiring.make(step.move_in(rewiring))
     if is_made and not is_kept { rewiring.take_back() }
-    tree = rewiring.tree(floor)
+    tree = rewiring.tree(outline)
     expect (is_made and is_kept) or tree == before
-    expect cost_slowly(floor, tree) == rewiring.cost
+    expect cost_slowly(outline, tree) == rewiring.cost
     for table, feeder in tree.table_feeders {
       fed = tree.table_feeders.count(it => it == table)
         + tree.truck_feeders.count(it => it == table)

@@ -3,17 +3,21 @@ import ./annealing
 import ./grouping
 import ./levels
 import ./subsets
-import ./trees { Floor, Tree }
+import ./trees { Outline, Tree }
 
-// The floor mustn't lack bins.
-pub fn best_tree(floor: Floor) -> Tree {
-  found = cheapest(floor)
+// The outline mustn't lack bins.
+pub fn best_tree(outline: Outline) -> Tree {
+  found = cheapest(outline)
   grouped = grouping.with_neighbors_together(found)
-  if grouped.cost(floor) <= found.cost(floor) { grouped } else { found }
+  if grouped.cost(outline) <= found.cost(outline) { grouped } else { found }
 }
 
-fn cheapest(floor: Floor) -> Tree {
-  shortest = levels.fewest_handlings(floor)
-  if shortest.cost(floor).excess == 0 { return shortest }
-  if subsets.can_solve(floor) { subsets.best(floor) } else { annealing.improved(floor, shortest) }
+fn cheapest(outline: Outline) -> Tree {
+  shortest = levels.fewest_handlings(outline)
+  if shortest.cost(outline).excess == 0 { return shortest }
+  if subsets.can_solve(outline) {
+    subsets.best(outline)
+  } else {
+    annealing.improved(outline, shortest)
+  }
 }

@@ -1,6 +1,6 @@
 // Finds the very best tree for a small floor, by working out the best way to sort each set of
 // trucks with each set of helpers. A set is a number, with a bit for each member.
-import ./trees { Cost, Floor, Tree, indexes, intake }
+import ./trees { Cost, Outline, Tree, indexes, intake }
 
 const most_helpers = 4
 const most_trucks = 8
@@ -17,27 +17,27 @@ data Way { cost: Cost, split: Split? = none }
 type Answer = unknown | impossible | found(Way)
 
 // `loads` has the parcels of each set of trucks, and `answers` has a place for each job.
-type Solver { floor: Floor, helpers: List<Int>, loads: List<Int>, answers: List<Answer> }
+type Solver { outline: Outline, helpers: List<Int>, loads: List<Int>, answers: List<Answer> }
 
-pub fn can_solve(floor: Floor) -> Bool {
-  floor.helpers().size <= most_helpers and floor.parcels.size <= most_trucks
+pub fn can_solve(outline: Outline) -> Bool {
+  outline.helpers().size <= most_helpers and outline.parcels.size <= most_trucks
 }
 
-// The floor mustn't lack bins.
-pub fn best(floor: Floor) -> Tree {
-  require can_solve(floor)
+// The outline mustn't lack bins.
+pub fn best(outline: Outline) -> Tree {
+  require can_solve(outline)
 
-  (helpers, trucks) = (floor.helpers(), floor.parcels.size)
+  (helpers, trucks) = (outline.helpers(), outline.parcels.size)
   var solver = Solver {
-    floor,
+    outline,
     helpers,
-    loads: List.filled_by(1 << trucks, set => members(set).sum(truck => floor.parcels[truck])),
+    loads: List.filled_by(1 << trucks, set => members(set).sum(truck => outline.parcels[truck])),
     answers: List.filled((trucks + 1) << (trucks + helpers.size), :unknown),
   }
 
-  var tree = Tree(floor)
+  var tree = Tree(outline)
   solver.build(edit tree, intake, Job {
-    bins: floor.tables[intake].bins,
+    bins: outline.tables[intake].bins,
     trucks: (1 << trucks) - 1,
     helpers: (1 << helpers.size) - 1,
   })
@@ -58,7 +58,7 @@ fn subsets_of(set: Int) -> List<Int> {
 }
 
 fn Solver.build(edit self, edit tree: Tree, table: Int, job: Job) {
-  way = @solve(job) else panic("the floor has enough bins")
+  way = @solve(job) else panic("the outline has enough bins")
   split = way.split else {
     for truck in members(job.trucks) { tree.truck_feeders[truck] = table }
     return
@@ -72,7 +72,7 @@ fn Solver.build(edit self, edit tree: Tree, table: Int, job: Job) {
 fn Solver.solve(edit self, job: Job) -> Way? {
   if job.trucks.count_ones() <= job.bins { return Way { cost: Cost {} } }
   if job.bins == 0 or job.helpers == 0 { return none }
-  at = (((job.bins << @helpers.size) | job.helpers) << @floor.parcels.size) | job.trucks
+  at = (((job.bins << @helpers.size) | job.helpers) << @outline.parcels.size) | job.trucks
   if @answers[at] is :unknown {
     @answers[at] = if @best_split(job) is some(way) { :found(way) } else { :impossible }
   }
@@ -85,7 +85,7 @@ fn Solver.best_split(edit self, job: Job) -> Way? {
   truck_sets = subsets_of(job.trucks).filter(it => it.count_ones() >= 2)
   for helper in members(job.helpers) {
     table = @helpers[helper]
-    (room, others) = (copy @floor.tables[table], job.helpers ^ (1 << helper))
+    (room, others) = (copy @outline.tables[table], job.helpers ^ (1 << helper))
     for helpers in subsets_of(others) {
       for trucks in truck_sets {
         below = Job { bins: room.bins, trucks, helpers }

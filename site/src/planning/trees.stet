@@ -3,8 +3,9 @@
 
 pub data Room { bins: Int, capacity: Int }
 
-// Tables and trucks go by their positions here. `parcels` has each truck's.
-pub data Floor { tables: List<Room>, parcels: List<Int> }
+// Just the numbers of a floor, which are all that the search needs. Tables and trucks go by their
+// positions here. `parcels` has each truck's.
+pub data Outline { tables: List<Room>, parcels: List<Int> }
 
 pub const intake = 0
 
@@ -30,22 +31,22 @@ pub fn Room.cost_of(self, load: Int) -> Cost {
 }
 
 // The tables that can help the intake. One with a single bin could only pass its mail on.
-pub fn Floor.helpers(self) -> List<Int> {
+pub fn Outline.helpers(self) -> List<Int> {
   indexes(@tables.size).filter(table => table != intake and @tables[table].bins >= 2)
 }
 
 // A helper takes up one bin, and gives all of its own.
-pub fn Floor.bins_lacking(self) -> Int {
+pub fn Outline.bins_lacking(self) -> Int {
   at_intake = @tables[intake].bins
   for_trucks = at_intake + @helpers().sum(table => @tables[table].bins - 1)
   max(@parcels.size - for_trucks, if at_intake == 0 { 1 } else { 0 })
 }
 
 // Every truck is at the intake, however few its bins are.
-pub fn Tree.new(floor: Floor) -> Tree {
+pub fn Tree.new(outline: Outline) -> Tree {
   Tree {
-    table_feeders: List.filled(floor.tables.size, none),
-    truck_feeders: List.filled(floor.parcels.size, intake),
+    table_feeders: List.filled(outline.tables.size, none),
+    truck_feeders: List.filled(outline.parcels.size, intake),
   }
 }
 
@@ -57,14 +58,16 @@ pub fn Tree.way_back(self, truck: Int) -> List<Int> {
 }
 
 // The intake handles every parcel in any plan, so it's left out.
-pub fn Tree.cost(self, floor: Floor) -> Cost {
-  var loads = List.filled(floor.tables.size, 0), cost = Cost {}
-  for truck, parcels in floor.parcels {
+pub fn Tree.cost(self, outline: Outline) -> Cost {
+  var loads = List.filled(outline.tables.size, 0), cost = Cost {}
+  for truck, parcels in outline.parcels {
     for table in @way_back(truck) { loads[table] += parcels }
   }
 
   for table, feeder in @table_feeders {
-    if feeder is not none { cost = cost.plus(floor.tables[table].cost_of(loads[table])) }
+    if feeder is not none {
+      cost = cost.plus(outline.tables[table].cost_of(loads[table]))
+    }
   }
 
   cost
