@@ -4,7 +4,7 @@ import ./notation
 import ./scheme { Place, Scheme, TableId, Truck }
 import ./volumes { Parcels, Volume }
 
-// A first draft with one mistake of each kind, and its busiest mail taking the longest way round.
+// A first attempt with one mistake of each kind, and its busiest mail taking the longest way round.
 pub fn december() -> Scheme {
   var scheme = Scheme()
   east = scheme.add_table("East", bin_count: 3)

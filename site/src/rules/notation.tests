@@ -27,7 +27,7 @@ test "what's written reads back as the same codes" (ranges: List<Range>) {
   expect read_ranges(ranges_text(ranges)) == codes.tidied(ranges)
 }
 
-test "ranges that end at or beside the edge of an area read back too" (
+test "ranges that end at or beside the edge of an area read back as they were" (
   spread: Spread,
   ends: List<Ends>,
 ) {

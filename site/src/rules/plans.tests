@@ -48,7 +48,7 @@ test "a truck with no parcels gets a bin, and the larger table comes first" {
   ]
 }
 
-test "sixteen trucks, with room to spare and without" {
+test "sixteen trucks take more handlings when the tables have little to spare" {
   var scheme = samples.unwired([4; 5], 20_000, 16, n => 100 * n)
   expect figures(scheme) == (26_600, 0, 0)
   for table in 2..=5 { scheme.set_capacity(TableId(table), 3600) }

@@ -18,6 +18,48 @@ fn ending(scheme: Scheme, code: Int) -> Text {
   wording.ending(scheme, walk_slowly(scheme, code), [Range { first: code, last: code }])
 }
 
+// Who serves a piece of code, and whether any parcels are expected for it.
+data Lot { truck: OneOfFive?, is_busy: Bool }
+
+// The tables have two bins each, so mail passes several of them.
+fn deep_scheme(spread: Spread, lots: [Lot]) -> Scheme {
+  var scheme = Scheme(bin_count: 2)
+  for _ in 2..=5 { _ = scheme.add_table("Side", bin_count: 2) }
+  for _ in 1..=5 { _ = scheme.add_truck(Truck { name: "Truck", serves: [] }) }
+  for piece, lot in lots {
+    range = spread.range_of((piece, piece))
+    if lot.is_busy {
+      scheme.volumes.push(volumes.Volume { note: "", range, parcels: 1 + piece })
+    }
+
+    truck = TruckId(lot.truck else continue)
+    scheme.set_served(truck, scheme.trucks[truck].serves + [range])
+  }
+
+  scheme
+}
+
+// Tries each gap in turn, from the intake on, and keeps it filled if no parcel for it comes to the
+// table and the scheme still has no mistakes.
+fn shorten_slowly(edit scheme: Scheme, spread: Spread, id: TableId) {
+  for index, bin in copy scheme.tables[id].bins {
+    for i in 1..bin.label.size {
+      gap = Range { first: bin.label[i - 1].last + 1, last: bin.label[i].first - 1 }
+      var tried = copy scheme
+      tried.set_label(id, index, codes.tidied(scheme.tables[id].bins[index].label + [gap]))
+      has_parcels = spread.parts().any(part => {
+        gap.has(part.first)
+          and walk_slowly(tried, part.first).visits(id)
+          and volumes.parcels_in(tried.volumes, part) > 0
+      })
+
+      if not has_parcels and plan_checks.check_no_mistakes(Flow(tried)) { scheme = tried }
+    }
+
+    if bin.wire is some(:table(next)) { shorten_slowly(edit scheme, spread, next) }
+  }
+}
+
 test "a gap is filled if its parcels leave at an earlier table" {
   plan =
     planned(two_tables(["101, 103", "100, 102, 104", "105"], [("100-105", 600), ("101", 2000)]))
@@ -33,7 +75,7 @@ test "each gap is judged by itself, and one parcel is enough to leave it" {
   expect handlings(plan) == 2202
 }
 
-test "a gap of one code is filled too" {
+test "a gap of just one code is filled" {
   plan = planned(
     two_tables(
       ["60601", "60000-60600, 60602-60999", "610-619"],
@@ -105,53 +147,11 @@ test "a file's labels aren't shortened, and neither are a suggestion's" {
     == ["100–102 to Annex", "103 to Coast"]
 }
 
-// Who serves a piece of code, and whether any parcels are expected for it.
-data Lot { truck: OneOfFive?, is_busy: Bool }
-
-// The tables have two bins each, so mail passes several of them.
-fn deep_floor(spread: Spread, lots: [Lot]) -> Scheme {
-  var scheme = Scheme(bin_count: 2)
-  for _ in 2..=5 { _ = scheme.add_table("Side", bin_count: 2) }
-  for _ in 1..=5 { _ = scheme.add_truck(Truck { name: "Truck", serves: [] }) }
-  for piece, lot in lots {
-    range = spread.range_of((piece, piece))
-    if lot.is_busy {
-      scheme.volumes.push(volumes.Volume { note: "", range, parcels: 1 + piece })
-    }
-
-    truck = TruckId(lot.truck else continue)
-    scheme.set_served(truck, scheme.trucks[truck].serves + [range])
-  }
-
-  scheme
-}
-
-// Tries each gap in turn, from the intake on, and keeps it filled if no parcel for it comes to the
-// table and the scheme still has no mistakes.
-fn shorten_slowly(edit scheme: Scheme, spread: Spread, id: TableId) {
-  for index, bin in copy scheme.tables[id].bins {
-    for i in 1..bin.label.size {
-      gap = Range { first: bin.label[i - 1].last + 1, last: bin.label[i].first - 1 }
-      var tried = copy scheme
-      tried.set_label(id, index, codes.tidied(scheme.tables[id].bins[index].label + [gap]))
-      has_parcels = spread.parts().any(part => {
-        gap.has(part.first)
-          and walk_slowly(tried, part.first).visits(id)
-          and volumes.parcels_in(tried.volumes, part) > 0
-      })
-
-      if not has_parcels and plan_checks.check_no_mistakes(Flow(tried)) { scheme = tried }
-    }
-
-    if bin.wire is some(:table(next)) { shorten_slowly(edit scheme, spread, next) }
-  }
-}
-
 test "labels are as short as the rules allow, and take the same work" (
   spread: Spread,
   lots: [Lot; 12],
 ) {
-  draft = Flow(drafting.draft(Flow(deep_floor(spread, lots))) catch refusal {
+  draft = Flow(drafting.draft(Flow(deep_scheme(spread, lots))) catch refusal {
     expect refusal == :nothing_served
     return
   })

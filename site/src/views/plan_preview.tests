@@ -121,7 +121,7 @@ test "a plan that overloads says by how much, and can still be applied" {
   expect tab.is_visible("36,590 handlings") and tab.count(css(".overloaded")) == 2
 }
 
-test "the intake's overload is warned of too" {
+test "the intake's overload is warned of" {
   var scheme = examples.december()
   scheme.set_capacity(scheme.intake, 23_999)
   tab = open_with(scheme)
@@ -129,7 +129,7 @@ test "the intake's overload is warned of too" {
   expect texts(tab, ".alert") == ["Intake would be over capacity, by 1 parcel."]
 }
 
-test "a large floor that's short of capacity is planned too" {
+test "a large floor that's short of capacity is still planned" {
   set_time_limit(120s)
   tab = open_with(samples.thirty_tables(capacity: 68_000))
   open_preview(tab)
