@@ -13,30 +13,30 @@ pub view Entry<T: Owned + Copy>(
   on.enter: T,
   ...input,
 ) {
-  var draft: Text? = none
+  var unsaved: Text? = none
 
   fn save(entered: T) {
-    @draft = none
+    @unsaved = none
     row_order.hold()
     on.enter(entered)
   }
 
-  // An open tooltip would take the Escape that's meant for a draft.
-  <DraftField
-    draft={edit @draft}
+  // An open tooltip would take the Escape that's meant for the unsaved text.
+  <TextField
+    unsaved={edit @unsaved}
     text={text}
     read={read}
-    data-tip={if @draft is none { tip } else { none }}
+    data-tip={if @unsaved is none { tip } else { none }}
     on.readable={save(value)}
     ...
   />
 }
 
-// It shows `text` until something is typed, which is `draft` until its owner saves it and makes
+// It shows `text` until something is typed, which is `unsaved` until its owner saves it and makes
 // that none. Text that can't be read stays in the field with some advice above it. Escape puts back
-// what was there, and a draft that's lost in any other way is warned of.
-pub view DraftField<T: Owned + Copy>(
-  edit draft: Text?,
+// what was there, and text that's lost in any other way is warned of.
+pub view TextField<T: Owned + Copy>(
+  edit unsaved: Text?,
   text: Str = "",
   read: fn(Str) -> T fails Misread,
   on.readable: T,
@@ -45,10 +45,10 @@ pub view DraftField<T: Owned + Copy>(
   var advice: Text? = none
   var id = page.uuid()
 
-  fn discard() { (@draft, @advice) = (none, none) }
+  fn discard() { (@unsaved, @advice) = (none, none) }
 
   fn finish() {
-    typed = copy @draft else return
+    typed = copy @unsaved else return
     if typed == text { return discard() }
     entered = read(typed) catch misread {
       @advice = misread.advice()
@@ -60,7 +60,7 @@ pub view DraftField<T: Owned + Copy>(
   }
 
   fn warn_if_unsaved() {
-    typed = @draft else return
+    typed = @unsaved else return
     if typed == text { return }
     var warning = "“{typed}” wasn't saved."
     _ = read(typed) catch misread { warning.add(" {misread.advice()}") }
@@ -85,13 +85,13 @@ pub view DraftField<T: Owned + Copy>(
     <input
       autocomplete="off"
       aria-invalid={@advice is not none}
-      value={@draft else text}
-      on.input={(@draft, @advice) = (value, none)}
+      value={@unsaved else text}
+      on.input={(@unsaved, @advice) = (value, none)}
       on.change={finish()}
       on.blur={finish()}
       on.keydown={
         if event.key == "Enter" { finish() }
-        if event.key == "Escape" and @draft is not none {
+        if event.key == "Escape" and @unsaved is not none {
           event.stop_propagation()
           discard()
         }

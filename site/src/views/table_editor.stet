@@ -28,7 +28,8 @@ pub view TableEditor(id: TableId, table: Table) {
     </label>
   </div>
   <ol class="bins" tabindex="-1">
-    // Removing a bin renumbers the rest, so every row starts over and none keeps another's draft.
+    // Removing a bin renumbers the rest, so every row starts over and none keeps another's unsaved
+    // text.
     for index, bin in table.bins key (table.bins.size, index) {
       <BinEditor id={id} index={index} bin={bin}/>
     }

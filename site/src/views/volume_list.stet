@@ -10,7 +10,7 @@ import ../rules/volumes { Volume }
 import ../rules/wording { counted }
 import ../state/desk
 import ../state/row_order
-import ./entry { DraftField, Entry }
+import ./entry { Entry, TextField }
 
 // What a row is sorted by.
 data Line { index: Int, note: Text, first: Text, parcels: Int }
@@ -33,7 +33,7 @@ pub view VolumeList() {
   ]
 
   // Removing a row renumbers the rest, so the count is in each id, and no row keeps another's
-  // draft.
+  // unsaved text.
   live table = data_table.table(
     lines(row_order.flow.scheme.volumes),
     line => "{line.index} of {@count}",
@@ -129,27 +129,27 @@ view NewVolume() {
   }
 
   <form on.submit={add()}>
-    <DraftField
+    <TextField
       id="new-range"
       class="codes"
       aria-label="New codes"
       placeholder="Codes, as 100-149"
       required
-      draft={edit @range}
+      unsaved={edit @range}
       read={notation.read_range}
     />
-    <DraftField
+    <TextField
       inputmode="numeric"
       aria-label="New parcels"
       placeholder="Parcels"
       required
-      draft={edit @parcels}
+      unsaved={edit @parcels}
       read={notation.read_parcels}
     />
-    <DraftField
+    <TextField
       aria-label="New note"
       placeholder="Note (optional)"
-      draft={edit @note}
+      unsaved={edit @note}
       read={notation.read_note}
     />
     <button><Icon name={icons.plus}/>"Add a range"</button>
