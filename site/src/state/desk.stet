@@ -1,44 +1,39 @@
-// The scheme that's being worked on, which the browser keeps, and all that follows from it.
-import storage
+// The scheme that's being worked on, its history, and all that follows from it.
 import extra/undo
 import ../drawing/layout { Layout }
-import ../rules/examples
 import ../rules/flow { Flow }
 import ../rules/plans { Plan }
 import ../rules/problems { find }
 import ../rules/scheme { Scheme, TableId }
 import ../rules/suggestions { suggest }
+import ./saving
 
-var history = undo.History<Scheme>.new(max_steps: 200)
-
-// Goes up whenever a table's id and a bin's number may have come to mean another bin, or none.
-pub var numbering = 0
-
-// Goes up when the whole floor is laid out afresh, by opening a scheme or applying a plan.
-pub var fresh_starts = 0
-
-// Earlier versions of the page saved here. What they left stands in until the next save.
-live saved_earlier = storage.slot("scheme", examples.december())
-
-// Only :unsent outlasts a crash.
-live saved =
-  storage.slot("scheme", @saved_earlier.value, area: :unsent, on.outside_change: start_over())
+live saved = saving.saved_scheme(on.outside_change: start_over())
 
 pub live scheme = @saved.value
+pub live is_unreadable = @saved.is_unreadable
+
 pub live flow = Flow(@scheme)
 pub live problems = find(@flow)
 pub live suggestions = suggest(@flow)
 pub live layout = Layout(@scheme)
 
-pub live is_unreadable =
-  @saved.is_unreadable or (@saved.found is none and @saved_earlier.is_unreadable)
+var history = undo.History<Scheme>.new(max_steps: 200)
 
 pub live can_undo = @history.can_undo()
 pub live can_redo = @history.can_redo()
 
+// Goes up whenever a table's id and a bin's number may have come to mean another bin, or none. A
+// wire in hand is dropped then.
+pub var numbering = 0
+
+// Goes up when the whole floor is laid out afresh, by opening a scheme or applying a plan. The
+// diagram's zoom starts over then.
+pub var fresh_starts = 0
+
 // Makes a change as one step that can be undone, and returns what the closure did.
 pub fn change<R: Owned>(make_change: fn(edit Scheme) -> R) -> R {
-  before = newest()
+  before = @saved.newest()
   var changed = copy before
   answer = make_change(edit changed)
   if changed != before {
@@ -47,7 +42,7 @@ pub fn change<R: Owned>(make_change: fn(edit Scheme) -> R) -> R {
     }
 
     @history.record(before)
-    save(changed)
+    @saved.set(changed)
   }
 
   answer
@@ -71,37 +66,22 @@ pub fn apply_plan(plan: Plan) -> Bool {
 }
 
 pub fn undo_change() {
-  var current = newest()
+  var current = @saved.newest()
   if @history.undo(edit current) { restore(current) }
 }
 
 pub fn redo_change() {
-  var current = newest()
+  var current = @saved.newest()
   if @history.redo(edit current) { restore(current) }
 }
 
 fn restore(version: Scheme) {
   @numbering += 1
-  save(version)
+  @saved.set(version)
 }
 
 // Undoing past another tab's change would erase it, so the history starts over there.
 fn start_over() {
   @numbering += 1
   @history.clear()
-}
-
-fn save(changed: Scheme) {
-  @saved.set(changed)
-
-  // The areas share their room, so the earlier copy goes once it's no longer the only one.
-  if not @saved.has_failed and @saved_earlier.found is not none {
-    _ = Storage.set(:local, "scheme", none)
-  }
-}
-
-// Another tab may have saved a moment ago.
-fn newest() -> Scheme {
-  @saved.read_again()
-  @scheme
 }
