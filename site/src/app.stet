@@ -16,8 +16,8 @@ view Page() {
     class="app"
     role="presentation"
     on.keydown={keys.press(event)}
-    on.keyup={if event.key is "Enter" | "Tab" { row_order.let_go() }}
-    on.click={row_order.let_go()}
+    on.keyup={row_order.after_key(event)}
+    on.click={row_order.after_click()}
   >
     <Masthead/>
     if desk.is_unreadable {

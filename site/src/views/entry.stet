@@ -17,7 +17,7 @@ pub view Entry<T: Owned + Copy>(
 
   fn save(entered: T) {
     @unsaved = none
-    row_order.hold()
+    row_order.before_save()
     on.enter(entered)
   }
 

@@ -5,7 +5,7 @@ import uploads
 import extra/data_table
 import widgets/toasts
 import ../rules/forecast
-import ../rules/notation
+import ../rules/notation { Misread }
 import ../rules/volumes { Volume }
 import ../rules/wording { counted }
 import ../state/desk
@@ -35,7 +35,7 @@ pub view VolumeList() {
   // Removing a row renumbers the rest, so the count is in each id, and no row keeps another's
   // unsaved text.
   live table = data_table.table(
-    lines(row_order.flow.scheme.volumes),
+    lines(row_order.flow_to_sort_by.scheme.volumes),
     line => "{line.index} of {@count}",
     @columns,
     default_sort: "first",
@@ -68,8 +68,6 @@ pub view VolumeList() {
   if @table.page_count > 1 { <data_table.Footer table={@table}/> }
 }
 
-// A click on a field is kept from the page, which would sort the rows before a double click's
-// second half.
 view Cell(index: Int, volume: Volume, field: Str) {
   live range = notation.range_text(volume.range)
 
@@ -78,28 +76,25 @@ view Cell(index: Int, volume: Volume, field: Str) {
   }
 
   match field {
-    "first" => <Entry
+    "first" => <RowEntry
       class="codes"
       aria-label="Codes {@range}"
       text={@range}
       read={notation.read_range}
-      on.click={event.stop_propagation()}
       on.enter={change(it => it.range = value)}
     />
-    "parcels" => <Entry
+    "parcels" => <RowEntry
       class="parcels"
       inputmode="numeric"
       aria-label="Parcels for {@range}"
       text={volume.parcels.with_commas()}
       read={notation.read_parcels}
-      on.click={event.stop_propagation()}
       on.enter={change(it => it.parcels = value)}
     />
-    "note" => <Entry
+    "note" => <RowEntry
       aria-label="Note for {@range}"
       text={volume.note}
       read={notation.read_note}
-      on.click={event.stop_propagation()}
       on.enter={change(it => it.note = value)}
     />
     else => <button
@@ -110,6 +105,16 @@ view Cell(index: Int, volume: Volume, field: Str) {
       <Icon name={icons.trash}/>
     </button>
   }
+}
+
+view RowEntry<T: Owned + Copy>(text: Str, read: fn(Str) -> T fails Misread, on.enter: T, ...input) {
+  <Entry
+    text={text}
+    read={read}
+    on.click={row_order.click_on_field(event)}
+    on.enter={on.enter(value)}
+    ...
+  />
 }
 
 view NewVolume() {

@@ -49,13 +49,16 @@ pub view Workload() {
     data_table.column("capacity", "Capacity", numeric: true),
     data_table.column("strain", "Workload"),
   ]
-  live latest = loads(desk.flow)
-  live table =
-    data_table.table(loads(row_order.flow), load => "{load.id}", @columns, default_sort: "-strain")
+
+  // The two differ only during a click that saves a field, when the rows keep their old order but
+  // show their new figures.
+  live to_sort_by = loads(row_order.flow_to_sort_by)
+  live to_show = loads(desk.flow)
+  live table = data_table.table(@to_sort_by, load => "{load.id}", @columns, default_sort: "-strain")
 
   <data_table.Table table={@table} label="Workload of each table">
     view cell(row, field) {
-      load = @latest.first_where(it => it.id == row.id) else return
+      load = @to_show.first_where(it => it.id == row.id) else return
       match field {
         "name" => <button class="link" on.click={selection.open(:table(TableId(load.id)))}>
           {load.name}
