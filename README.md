@@ -1,178 +1,171 @@
 # Holiday Mail Sort Scheme
 
-A page for planning a mail center's temporary sorting tables. You label each table's bins with ranges of postal codes, and wire each bin to another table or to a truck. The page follows all 100,000 codes, finds those that go nowhere, circle back or board the wrong truck, shows each table's workload, and suggests which busy ranges deserve a direct bin. It can also plan every label and wire for you.
+In December, a mail center adds temporary sorting tables that have only a few bins each. This page helps a supervisor decide what goes in each bin.
 
-It has no server, and keeps your scheme in the browser. It's written in Stet, whose pages are experimental, and it has only been tried in Chromium.
+You label each bin with ranges of postal codes, and wire it to another table or to a truck. Those labels and wires are the *scheme*. The page follows all 100,000 codes through it, and finds those that go nowhere, circle back or board the wrong truck. It counts a *handling* each time that a table sorts a parcel, and shows each table's workload. It can suggest a direct bin for a busy range, or plan every label and wire for you.
 
-    stet run --watch    # serves it at http://127.0.0.1:8080 (needs Node 22.15 or later)
-    stet prove          # proves the claims
-    stet test           # runs the tests, some of them in Chromium
-    stet test --scripts # also runs the scripts in test/ (needs Python 3.10 or later)
-    stet release        # writes the site to site/dist
+## Starting it
 
-## Using it
+You need Stet, and Node 22.15 or later. Run this in the project's folder, and open http://127.0.0.1:8080.
 
-It opens on an example that has one mistake of each kind, and an overloaded table.
+    stet run --watch
 
-- **Click a table or a truck** to edit it. Write a label as `100-149, 60601`, where three digits stand for every code that starts with them.
-- **Drag from a bin's ring** to wire it, with the mouse or a finger, or click the ring and then the place, or choose in the editor.
-- **Follow a code** by typing it, or by clicking a problem or the ribbon along the top.
-- **Problems** lists what's wrong. **Suggestions** says what a direct bin would save, and which bins to relabel.
-- **Plan the floor** works out every label and wire from the tables, trucks and volumes, and previews them. Nothing changes until Apply, and one Undo takes it all back.
-- The other tabs have the **workload**, the expected **volumes** (which can be imported from CSV), an account of **every code**, and **bin cards** to print.
-- **Undo**, or Ctrl+Z outside a text field, takes back a change, and **Download** saves the scheme as a file.
+The page has no server of its own, and keeps your scheme in the browser. `stet release` writes it to site/dist, for any host of static files. Stet's pages are experimental, and this one has only been tried in Chromium.
 
-## The rules
+## An example: putting December right
+
+1. The page opens on the December example. If it shows something else, choose **New**, and then **The December example**. It has 4 problems, one of each kind, and takes 56,000 handlings a shift. The East table is at 118% of its capacity.
+2. Type `10001` in **Follow a code**. The page says "Intake → East → Northeast → New York", so this busy mail is handled 3 times.
+3. Click **Plan the floor**. The preview says "56,000 → 36,580 handlings a shift", "2 tables aren't needed: Central, West" and "14 bins to relabel". Nothing has changed yet.
+4. Click **Apply**. Now there are no problems, no table is overloaded, and the scheme takes 36,580 handlings. Mail for 10001 goes "Intake → New York". One **Undo** would take it all back.
+5. Open the **Bin cards** tab, and click **Print**. You get 10 cards to tape to the bins, on 3 sheets. The first is "Intake · Bin 1", which sends 000–069, 150–399 and 700–888 to the East table.
+
+## Planning your own floor
+
+1. Choose **New**, and then **An empty floor**.
+2. Click **Add a truck** for each truck, and type the codes that it serves. Write them as `100-149, 60601`, where three digits stand for every code that starts with them.
+3. Click **Add a table** for each table, and give it its bins and its capacity. Click any table or truck in the diagram to edit it again.
+4. On the **Volumes** tab, enter the parcels that you expect in a shift, or import a forecast.
+5. Click **Plan the floor**, or label and wire the bins yourself. To wire a bin, drag from its ring, or click the ring and then the place, or choose in the editor.
+
+As you work, **Problems** lists what's wrong, and **Suggestions** says what a direct bin would save. Click a problem or the ribbon along the top to follow its codes. The **Workload** tab has each table's load, and **Every code** has each range's route. **Download** saves the scheme as a file, and **Open** reads one.
+
+## Rules that always hold
 
 1. Every code is accounted for exactly once, as delivered, misdirected, looping or unassigned.
 2. Overlapping bins at one table are flagged.
-3. A suggested change never exceeds a table's bins, or alters the truck that a correctly sorted code reaches.
+3. A suggestion changes only labels and wires, so it never exceeds a table's bins. Every code keeps its truck and its outcome, and no overlap is added.
 4. No suggestion overloads a table, or adds to one that's overloaded.
-5. No suggestion changes the bins or wires of a code that's in an overlap.
-6. No two tables have the same name, and no two trucks do.
-7. After a plan is applied, every code that a truck serves is delivered, none loops or is misdirected, and no bins overlap.
-8. A plan changes only labels and wires, and never the truck of a code that's delivered today.
-9. Apply gives exactly the scheme and figures that were previewed. A plan made for a scheme that has since changed is never applied.
-10. Shortening a plan's labels changes no table's load, and not the count of handlings.
-11. The shorter labels are the scheme's real ones: the preview, the diagram, the editor, the bin cards and a download all have the same.
-12. A printed bin card or preview has every code and figure that it has on the screen, with none cut off or covered.
-13. What's entered in a field is saved, or a warning says that it wasn't, unless you press Escape or leave the page.
-14. On paper, a card's bin number is the one on the screen, and nothing else runs into it.
+5. No suggestion changes the bins or wires of a code that isn't delivered, or that's in an overlap at any table.
+6. A plan changes only labels and wires, and never the truck of a code that's delivered today. After it, every code that a truck serves is delivered, every other is unassigned, and no bins overlap.
+7. Shortening a plan's labels changes neither any table's load nor the count of handlings.
+8. Apply gives exactly the scheme and figures that were shown, and the preview, the diagram, the editor, the cards and a download all have the same labels. A plan or a suggestion is never applied to a scheme that has changed since it was made.
+9. No two tables have the same name, and no two trucks do. No wire leads to a table or a truck that isn't there.
+10. What's entered in a field is saved, or a warning says that it wasn't, unless you press Escape, reload or leave the page.
+11. A printed bin card or preview has every code and figure that it has on the screen, with none cut off or covered. Nothing runs into a card's bin number.
 
-Its other rules and limits:
+## Other rules and limits
 
-- Codes have five digits, and all mail starts at one table.
-- Where bins overlap, the upper one gets the mail. Every figure assumes so, though a real sorter might not. So a suggestion leaves those codes alone at every table, even if their mail never reaches the overlap. The rest of that truck's mail can still get a direct bin, and the card names and counts only what moves.
-- A truck lists the codes that it serves, and any other code that boards it is misdirected. Two trucks may serve the same code.
-- A code is unassigned if no bin has it, or if its bin isn't wired.
-- The ribbon has the color of its codes' outcome, as far as there's room. A run that isn't delivered is widened to 4 pixels, and drawn over the delivered ones, so many such runs can blot those out. It's hidden itself if it's narrow and another that isn't delivered comes just after it. With more than 1,000 runs, the ribbon draws only the last of each outcome that starts in each three-digit area. The totals, Problems and "Every code" always have them all, and any code can be followed by typing it.
-- A looping parcel counts once at each table on its way, so a loop makes the real workload higher than what's shown.
+### Sorting and workloads
+
+- Codes have five digits, and all mail starts at one table, the intake.
+- A code is misdirected if it boards a truck that doesn't serve it. Two trucks may serve the same code.
+- A code is unassigned if no bin has it, or if its bin isn't wired. A bin is spare only if it has neither a label nor a wire.
+- Where bins overlap, every figure assumes that the upper one gets the mail, though a real sorter might choose either. The overlap's own count has all the parcels for its codes, even those that never reach its table.
+- A looping parcel counts once at each table on its way, so the real workload is higher than what's shown.
+- An overloaded table isn't counted as a problem. The Problems panel names such tables once it has no problems to list.
+
+### Volumes and forecasts
+
 - A volume is spread evenly over its codes, in whole parcels. Volumes that overlap add up.
-- A forecast is a UTF-8 file with codes, parcels and an optional note on each line, and one bad line refuses it all. A note can't be a bare number, but `100,3,600 gifts` is read as 3 parcels. Blank lines, and empty cells at the end of a line, are ignored. The first line that isn't blank is a heading if neither of its first two cells starts with a digit.
-- A heading's words aren't read. The columns are always codes, parcels and note, and three digits always mean an area. So "500,100" is 100 parcels for area 500, and if a spreadsheet has cut 00601 to 601, that's area 601.
-- A bin is spare only if it has no label and no wire. One that's wired to a table isn't, even with no label.
-- A suggestion uses a bin that already goes to the truck, or a spare one, or takes another truck's direct bin and has any mail that reached it sorted at another table. It never takes a bin whose label has a code that isn't delivered yet, or is in an overlap.
-- A suggestion that lightens an overloaded table is offered, even if the table stays overloaded.
-- Up to five suggestions are offered, each for a different truck, and one that's withheld takes no place. They're ranked by handlings saved, and not by which table is overloaded. It's one step at a time, so following them may not reach the best scheme there is.
-- With 30 tables, 100 trucks that list 40,000 five-digit codes between them, and a volume for each code, planning, Apply, an edit, Undo, changing tabs and a reload each take up to about three seconds, during which the page waits. Larger floors take longer, and so do thousands of wide volumes that overlap.
-- The browser has room for about 5 MB, which a planned floor of 40,000 scattered codes and their volumes can exceed, as can a large forecast with long notes. The page then warns that it couldn't save, and a reload loses the changes, so download the scheme.
-- Names are compared without their capitals, or spaces at their ends, and a run of spaces of any kind counts as one. A name that's taken is refused, and an added table or truck gets one that isn't. A table and a truck may share a name. Two names can still look alike, if they differ by an invisible character, or only past where the diagram cuts them short.
-- A saved scheme or a file that has twin names still opens. The first keeps its name, and each later one gets a space and the lowest number, from 2, that makes a name that no other of its kind has.
-- When there are no problems, the Problems panel names any overloaded tables in place of celebrating. They aren't counted as problems.
-- A floor that's too large to read whole opens at full size, with the intake in view. It stays that way through edits until you zoom or pan, and starts over when a scheme is opened, a plan is applied or you come back to the Floor tab. **Show all** fits it in the frame, and so does a printout. A floor about the example's size always opens whole, even on a phone, where a touch screen's larger buttons make the page a little too wide. The view doesn't move to a code that's followed, or to a card that gets the focus.
-- Printouts are made for Letter or A4, upright, and each table's cards start a new sheet. A card of more than about 13 ranges is printed in two columns, and one of more than about 26 in parts, a sheet each, which name the table, the bin and where it goes, and say which part they are, as in "Part 2 of 2", on a line of its own. No other card has a part number, and nor does any on the screen. Long names leave room for fewer ranges, and names of several hundred letters may not fit a sheet at all.
-- Text that can't be saved changes nothing, and Enter or leaving its field brings up advice. A warning quotes any unsaved text whose field goes away, or whose value is changed by Undo, a plan or another tab. That includes a new volume that hasn't been added. Escape puts back the old value, and a reload drops what's being typed, both with no warning.
-- When a click saves a field, the volumes and the workload keep their order until the click is over, so it lands on the row that was pressed. The volumes also keep it while you click from field to field, and are sorted again at Enter, Tab or any other click. So Tab can move the row that's being edited to another page.
-- On the "Every code" tab, a click that saves a label can miss, if the new label adds or removes a row above it.
-- A finger's drag that starts on a ring wires it at any zoom, and never scrolls the page or goes back. A swipe that starts elsewhere is the browser's, or pans a diagram that's zoomed in. Touch has only been tried as Chromium emulates it.
-- Undo goes back 200 steps. It lasts until the page is closed or reloaded, or until another tab changes the scheme.
+- A forecast is a UTF-8 CSV file with codes, parcels and an optional note on each line. One bad line refuses it all, and a note can't be a bare number. Blank lines, and empty cells at the end of a line, are ignored.
+- The first line that isn't blank is skipped as a heading if neither of its first two cells starts with a digit, even if it's really a mistyped volume. A heading's words aren't read, so the columns always have that order.
+- A forecast can be misread with no warning. `500,100` is always 100 parcels for area 500, and `100,3,600 gifts` is 3 parcels. If a spreadsheet has cut 00601 to 601, that's area 601.
+
+### Suggestions
+
+- Up to five are offered, each for a different truck, and one that the rules forbid takes no place. They're ranked by handlings saved, and not by which table is overloaded. Each is a single step, so following them may not reach the best scheme.
+- A suggestion uses a bin that already goes to the truck, or a spare one. Failing that, it takes another truck's direct bin, and has that mail sorted at another table.
+- Rule 5 applies even to mail that never reaches the overlap, and no bin is taken that has such a code. The rest of a truck's mail can still get a direct bin, and the suggestion names and counts only what moves.
+- A suggestion may lighten an overloaded table and still leave it overloaded.
+- If a suggestion takes the mail off a shortened label, the codes that filled its gaps stay behind. That bin isn't spare, so a suggestion that needs it isn't offered. Planning again has no such limit.
 
 ### Plans
 
-- A code that's delivered today keeps its truck. Any other goes to the truck that serves the fewest codes, among those that serve it, or on a tie to the one added first. A code that no truck serves stays unassigned, and any parcels that are expected for it are handled once, at the intake.
+- A code that isn't delivered today goes to the truck that serves the fewest codes, among those that serve it, or on a tie to the one added first. Parcels for a code that no truck serves are handled once, at the intake.
 - Each truck that gets codes has exactly one bin, even if no parcels are expected. Each table in use, except the intake, is fed by exactly one bin. Every other bin is spare.
-- A label has the codes that its bin's trucks get, and is then shortened. At every table, including the intake, two successive ranges are joined across the gap between them if no parcel for the gap's codes is expected at that table. Each gap is filled whole or left whole, and a label never grows past its first or last code. So a label may have codes that don't pass through its bin, or that no truck serves.
-- **Rule 7 outranks that,** so two kinds of gap are left, though no parcel is expected:
-  - One with a code that's on another bin at that table, since the two bins would overlap.
-  - One on a truck's bin whose codes can reach that table, since they would be misdirected. No truck serves such codes, and no parcel is expected for them anywhere. The tables on the way still join across them, so they end up unassigned at the truck's table.
-- Shorter labels don't make a plan better, so none is offered for their sake alone. Labels that are typed, opened from a file or written by a suggestion aren't shortened.
-- A suggestion treats a shortened label like any other. If it takes a bin's mail away, the codes that filled the gaps stay behind, so the bin isn't spare, and a suggestion that needs it isn't offered. Planning again has no such limit.
-- Unlike a suggestion, a plan relabels undelivered and overlapping codes too, and it may overload a table, with a warning.
-- The better plan has fewer parcels over capacity, summed over the tables, then fewer handlings, and then fewer tables in use. A table is in use if any code reaches it.
-- **The plan is the best possible** with one bin for each truck, though splitting a truck's mail might avoid an overload. That's so on a floor of up to five tables and eight trucks, and on any floor where each table could handle all the parcels. **Elsewhere it may fall short,** with more handlings than it needs, or an overload that some other plan would avoid. There it's the best of up to three million trials. On made-up floors of 30 tables and 100 trucks, that avoided every overload when each table had 1% to spare, and about half the time left a few parcels over when they had nothing to spare.
-- The same scheme always gets the same plan. Among plans that tie, it keeps neighboring codes at one table where the capacities make that easy, and a bin keeps its wire if that's still wanted. It doesn't seek the fewest relabelings.
-- The preview lists every table on one page, however many there are. A long one scrolls down, with Close and Apply in sight, and its table scrolls sideways only if the columns don't fit. While it's open, a printout has just the preview.
+- The better plan has fewer parcels over capacity, summed over the tables, then fewer handlings, and then fewer tables that any code reaches. A plan may overload a table, with a warning, even where giving a truck two bins would avoid that.
+- The plan is the best possible with one bin for each truck, on a floor of up to five tables and eight trucks, or where each table could handle all the parcels.
+- **Elsewhere a plan may fall short,** with needless handlings or an avoidable overload, since it's the best of up to three million trials. On made-up floors of 30 tables and 100 trucks, it avoided every overload when each table had 1% to spare. With nothing to spare, it left a few parcels over about half the time.
+- The same scheme always gets the same plan. Among plans that tie, it keeps neighboring codes at one table where that's easy, and a bin keeps its wire if that's still wanted. It doesn't seek the fewest relabelings.
+- No plan is offered if no truck serves any code, or if the bins are too few. Nor is one that's no better than today's scheme, unless it mends a problem, in which case it may even take more handlings. Unassigned codes that no truck serves aren't a problem that a plan can mend.
 - If another tab changes the scheme, an open preview is withdrawn, and offers to plan again. It comes back if that change is undone.
-- No plan is offered if no truck serves any code, or the bins are too few. Nor is one that's no better than today's scheme, if that has no problems except unassigned codes that no truck serves.
+
+### Shortened labels
+
+- Only a plan shortens labels, and none is offered just to do so. It starts from the codes that a bin's trucks get, and fills each gap between two of their ranges if no parcel for the gap is expected at that table. A gap is filled whole or left whole. So a label may have codes that don't pass through its bin, or that no truck serves.
+- Rule 6 outranks that, so two kinds of empty gap are left. One has a code that's on another bin at that table. The other is on a truck's bin, and has unserved codes that can reach that table and would board the truck. The tables on the way still fill that gap, so its codes end up unassigned at the truck's table.
+
+### Names
+
+- Names are compared without their capitals or outer spaces, and any run of spaces counts as one. A name that's taken is refused, and an added table or truck gets one that's free. A table and a truck may share a name.
+- A saved scheme or a file that has twin names still opens. The first keeps its name, and each later one gets the lowest number, from 2, that makes a free name, as in "East 2".
+- Two names can look alike, if they differ by an invisible character, or only past where the diagram cuts them short. A name that's one very long word can make the side panel scroll sideways.
+
+### Typing and clicking
+
+- Text that can't be saved changes nothing, and Enter or leaving its field brings up advice. Escape puts back the old value.
+- A warning quotes any unsaved text whose field goes away, or whose value is changed by Undo, a plan or another tab. That includes a new volume that hasn't been added.
+- When a click saves a field, the volumes and the workload keep their order until the click is over, so that it lands on the row that was pressed. The volumes also keep it while you click from field to field, until Enter, Tab or any other click.
+- Tab can therefore move the volume that you're editing to another page, and what you type next goes nowhere. On the "Every code" tab, a click that saves a label can miss, if that adds or removes a row above it.
+
+### Undo, storage and speed
+
+- Undo, or Ctrl+Z outside a text field, goes back up to 200 steps. They're lost when the page is closed or reloaded, or when another tab changes the scheme. That includes the step that would bring back a scheme that you replaced, though the dialog only mentions closing the page.
+- The browser has room for about 5 MB. A planned floor of 40,000 scattered codes can exceed that, and so can a large forecast with long notes. The page then warns that it couldn't save, and a reload loses the changes, so download the scheme.
+- With 30 tables, 100 trucks that list 40,000 five-digit codes between them, and a volume for each code, each step holds up the page for up to about three seconds. Larger floors take longer, and so do thousands of wide volumes that overlap.
+
+### On the screen
+
+- The ribbon has the color of each run's outcome. A run that isn't delivered is widened to 4 pixels, so many such runs can blot out the delivered ones, and a narrow one is hidden if another comes just after it. With more than 1,000 runs, the ribbon draws only the last of each outcome that starts in each three-digit area. The totals, Problems and "Every code" always have them all.
+- A floor about the example's size opens whole. One that's too large to read whole opens at full size, with the intake in view, and stays so through edits until you zoom or pan. **Show all** fits it in the frame. The view starts over when a scheme is opened, a plan is applied or you come back to the Floor tab. It doesn't move to a code that's followed, or to a card that gets the focus.
+- A finger's drag from a ring wires it at any zoom, and never scrolls the page or goes back. Any other swipe is the browser's, or pans a diagram that's zoomed in. On a phone, the larger buttons make the page a little too wide, so New is partly off the edge. Touch has only been tried as Chromium emulates it.
+- The preview lists every table on one page. A long one scrolls down, with Close and Apply in sight, and its table scrolls sideways only if the columns don't fit.
+
+### On paper
+
+- Printouts are made for Letter or A4, upright. The diagram is printed whole, and an open preview is printed alone.
+- Each table's cards start a new sheet. A card of more than about 13 ranges is printed in two columns, and one of more than about 26 in parts, a sheet each. Each part names its table, its bin and where that goes, and has a line such as "Part 2 of 2", which only appears on paper.
+- Long names leave room for fewer ranges, and names of several hundred letters may not fit a sheet at all.
 
 ## What's proved
 
-These hold for every scheme. They rest on plain definitions of what happens to one parcel, in [route.stet](site/src/rules/route.stet) and [fate.stet](site/src/rules/fate.stet), and of counting the codes one by one, in [census.stet](site/src/rules/census.stet). They have three limits:
+Stet proves these for every scheme. The proofs rest on plain definitions of what happens to one parcel, in [route.stet](site/src/rules/route.stet) and [fate.stet](site/src/rules/fate.stet), and of counting the codes one by one, in [census.stet](site/src/rules/census.stet). They assume that the upper bin of an overlap gets the mail. They cover the figures and lists that the page is given to draw, and not the drawing.
 
-- They're about the figures and lists that the page is given to draw. Reading what you type or import is only tested, and so is what appears on the screen or on paper.
-- They assume that where bins overlap, the upper one gets the mail.
-- The searches for suggestions and plans aren't proved. Their rules are checked on every one, and what's proved is that the checks are right, and that nothing is offered without passing them. That a good one is found, or any at all, is only tested.
-
-**Every code is accounted for once**
-
-- Each code is on exactly one of the rows that the ribbon and the "Every code" tab are drawn from. The row has the tables, bins and outcome that a parcel with that code would get, and the parcels that are expected for its codes.
-- The ribbon is given only such rows, and all of them if there are 1,000 or fewer. For each that it isn't given, it gets one with the same outcome that starts in the same three-digit area. That it's the last of those is only tested.
-- Working out the routes always ends, even with loops.
-- A code has exactly one of the four outcomes. One that's called looping or unassigned never boards a truck, however often it's handled.
-- Each of the four totals has just the codes with that outcome, and just their parcels. Together they have 100,000 codes, and all the expected parcels.
-- A volume's parcels all go to its own codes, whose shares differ by one parcel at most.
-
-**Problems**
-
-- The list has every pair of bins at one table that share a code, every code that isn't delivered, and nothing else.
-- Each problem is listed once, with just the codes that it affects and their parcels. An overlap counts all the parcels for its codes, even those that never reach its table.
-
-**Workloads**
-
-- The load of each table, bin and truck is the parcels of just the codes that reach it. The count of handlings is the sum of the tables' loads, in which a looping parcel counts once at each table.
-- The counts of parcels that are handled once, twice and so on are right. They leave out the parcels that loop.
-- A table's percentage is over 100 just when it's overloaded. A table with a capacity of 0 has no percentage.
-
-**Suggestions**
-
-- A suggestion changes only labels and wires, so it never needs an extra bin.
-- Every code keeps its truck and its outcome, and no two bins come to share a code that they didn't before.
-- A code that isn't delivered, or is in an overlap at any table, stays on the same bins at every table, and those bins keep their wires.
-- Every table whose load rises ends at or under its capacity.
-- A suggestion saves at least one handling, and exactly as many as it says. It lists just the tables whose loads change, with their true loads before and after.
-
-**Plans**
-
-- After a plan, every code that a truck serves is delivered, every other is unassigned, and no two bins at a table share a code.
-- A plan changes only labels and wires, and a code that's delivered today keeps its truck.
-- If today's scheme has no problems, a plan is offered only if it's [better](#plans). Unassigned codes that no truck serves don't count as problems here. A plan that mends a problem may take more handlings than today's scheme, or overload a table.
-- Shortening a plan's labels changes no table's load, and not the count of handlings. It changes no wire and takes no code off a label. Any code that a label gains lies between two that it had, and no parcel for that code is expected at its table. Which gaps get filled is only tested.
-- A scheme's handlings, loads, parcels over capacity, unneeded tables, trucks with no codes and unserved codes are worked out correctly. That the preview takes each from the right scheme, today's or the planned one, is only tested.
-
-**Applying a suggestion or a plan**
-
-- Apply gives the very scheme that was checked, and so does working through the list of bins to relabel. That list has only bins that change, and names each once.
-- If the scheme has changed since the suggestion or plan was made, nothing is applied.
-
-**Printing**
-
-- A bin card's parts have its whole label between them, in order. That each fits its sheet, and names its bin and its part, is only tested.
-
-**Editing**
-
-- No wire leads to a table or a truck that isn't there.
-- No two tables have the same name, and no two trucks do, after any edit or in any scheme that's opened. That names count as the same when only their capitals or spacing differ is only tested.
+- **Rule 1 is proved** of the four totals, and of the rows that the ribbon and "Every code" are drawn from. Each has just its own codes and their parcels, and each row has their true route. Working out the routes always ends, and a code that's called looping or unassigned never boards a truck.
+- **Rule 2 is proved** of the list of problems, which also has every code that isn't delivered, and nothing else. Each problem is listed once, with just its own codes and their parcels.
+- **Rules 3 to 6 are checked on every suggestion and plan,** since the searches for those aren't proved. What's proved is that the checks are right, and that nothing is offered without passing them. In the same way, a suggestion saves at least one handling, and a plan is better than today's scheme unless it mends a problem.
+- **Rule 7 is proved.** Shortening also changes no wire and takes no code off a label, and a label only gains codes in its gaps that have no parcels at its table.
+- **Rule 8 is proved of the scheme that Apply gives,** which is the very one that was checked, or none if the scheme has changed. Working through the list of bins to relabel gives the same, and that list names each bin that changes once, and no other.
+- **Rule 9 is proved,** after any edit and of any scheme that's opened.
+- **The figures are proved right.** They are each table's, bin's and truck's load, the handlings, the parcels over capacity, and how many parcels are handled once, twice and so on, apart from those that loop. So are a suggestion's saving and changed loads, and which tables aren't needed, which trucks get no codes and which codes no truck serves. A table's percentage is over 100 just when it's overloaded, and one with no capacity has none. A volume's parcels all go to its own codes, whose shares differ by one at most.
+- **The ribbon is given only true rows,** and all of them if there are 1,000 or fewer. For any other, it gets one with the same outcome that starts in the same area.
+- **A bin card's parts have its whole label** between them, in order.
 
 ## What's only tested
 
-- That suggestions are found at all, that none is withheld for an overload that it wouldn't cause, and that a card's heading names the mail that really moves, and the mail that gives up its bin.
-- That a plan is the best possible, among those that give each truck one bin. Both exact searches are compared with trying every tree, on generated floors of five tables and up to eight trucks. On larger floors there are only the ticket's cases, and a few that are built to have a plan with no overload.
-- Which truck a plan gives an undelivered code, that each truck and table has one bin, which has just its codes until it's shortened, that a plan is refused only for the reason given, and how many bins are lacking.
-- That a plan's labels are shortened, a whole gap at a time and wherever the rules allow, and that no others are. That's compared with trying each gap in turn, on generated floors of five tables and five trucks.
-- The wording. A test follows the written relabelings from their words alone.
-- The order of the problems, and which table and bins each is shown at.
-- Reading and writing ranges, CSV files and saved schemes, and that each edit changes what it should.
-- That a name is refused only if it's taken, which number a twin gets, and that the rest of its scheme opens as it was.
-- The layout, in which no cards overlap and no wire crosses a card, and the size that it opens at.
-- All that the page shows and does, including that it draws the rows and problems that it's given and saves what Apply gives it, and dragging with a mouse or a finger, the warnings about unsaved text, undo, files, printing and two tabs at once.
+Everything else is only tested, including rules 10 and 11. In particular, that goes for:
 
-The routes, rows, totals, loads, problems and suggestions are also compared with a slow model that walks one code at a time, which would catch a slip in the definitions above. It runs on generated schemes of five tables, whose labels lie at the lowest codes, at the highest, around the edge of a three-digit area, or across all 100,000.
+- **All that the page shows and does,** on the screen and on paper. That includes the wording, the order and place of the problems, the layout, and that the preview takes each figure from the right scheme.
+- **Reading and writing** ranges, forecasts and saved schemes, what each edit changes, and which names count as the same.
+- **That suggestions are found at all,** that none is withheld needlessly, and that each names the mail that really moves.
+- **That a plan is found, and is the best possible.** Both exact searches are compared with trying every tree, on generated floors of five tables and up to eight trucks. Larger floors have only a few cases whose answers are known.
+- **A plan's other choices,** such as an undelivered code's truck, one bin for each truck, and the reason for a refusal. Which gaps are filled is compared with trying each in turn, on generated floors of five tables and five trucks.
 
-The scripts in test/ print bin cards and previews to PDF in Chromium, and read each sheet for letters that are cut off, covered or run together. They also time each step on five floors of 20,000 to 41,700 five-digit codes, and allow it 12 seconds, for the sake of slower machines. Another looks on every tab and in the preview, at five sizes of window, for a sideways scroll bar that has nothing to show.
+The routes, totals, loads, problems and suggestions are also compared with a slow model that walks one code at a time, on generated schemes of five tables. That would catch a slip in the definitions that the proofs rest on.
 
-No test kills the browser or reads the ribbon's pixels. Both were tried by hand.
+The scripts in test/ drive Chromium. They read printed cards and previews, look for needless sideways scroll bars, and time each step on five floors of 20,000 to 41,700 codes, allowing it 12 seconds. No test kills the browser or reads the ribbon's pixels, though both were tried by hand.
 
-## The code
+## Working on the code
 
-| In site/src | |
+    stet prove          # proves the claims
+    stet test           # runs the tests, some of them in Chromium
+    stet test --scripts # also runs the scripts in test/ (needs Python 3.10 or later)
+
+The code is in site/src, with its tests beside it.
+
+| Folder | What it has |
 |-|-|
-| rules/ | Schemes, routes, totals, suggestions and plans, with their claims. Start at route.stet, flow.stet, safety.stet and plans.stet. fate.stet, census.stet and adding_up.stet have only definitions and lemmas, and never run. lookups.stet and volume_index.stet make long lists quick to search. |
-| planning/ | The search for a plan, which isn't proved. Start at drafting.stet and search.stet. |
-| drawing/ | Where the cards and wires go, how far the diagram is zoomed when it opens, and how a bin card is split into sheets. |
-| state/ | The saved scheme, its history, what's selected, followed, being wired or previewed, and the order that rows keep during a click. |
-| views/ | The markup, with a style sheet and page tests beside it. |
+| rules/ | Schemes, routes, totals, suggestions and plans, with their claims. Start at route.stet and flow.stet. Rules 3 to 5 are in suggestion_checks.stet, and rule 6 in plan_checks.stet. fate.stet, census.stet and adding_up.stet have only definitions and lemmas, and never run. |
+| planning/ | The search for a plan. Start at drafting.stet and search.stet. |
+| drawing/ | Where the cards and wires go, how far the diagram is zoomed, and how a bin card is split into sheets. |
+| state/ | The saved scheme, its history, and what's selected, followed, being wired or previewed. Start at desk.stet. |
+| views/ | The markup and its style sheets. |
+| support/ | What the tests share: generated and sample schemes, the slow model, and steps that drive the page. |
 
-It uses Stet's look, data_table, zoomable, undo, tabs, menus, dialog, toasts, tooltips, floating, shortcuts, uploads and icons. These parts were left out:
+In the code, a *floor* is a scheme's tables, trucks and volumes, whatever its labels and wires, and an *outline* is just a floor's numbers. A *flow* is a scheme with every code pushed through it, in *streams* of neighboring codes that take one route. A *candidate* is a suggestion that hasn't been checked, and a *draft* is a plan that hasn't been shortened.
+
+The page uses Stet's look, data_table, zoomable, undo, tabs, menus, dialog, toasts, tooltips, floating, shortcuts, uploads and icons. It leaves out these parts:
 
 - **data_table's grid,** because a range needs its own reading and advice, which the volumes share with the bins' labels.
 - **sortable,** because a bin is a fixed place on a table, and a wire is dragged to a target and not into an order.

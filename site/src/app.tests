@@ -3,7 +3,7 @@ import test_tabs { css, open_tab, role }
 import ./rules/codes { Range }
 import ./rules/scheme { Scheme, Truck }
 import ./rules/volumes { Volume }
-import ./support/driving { open_with, totals }
+import ./support/driving { open_preview, open_with, totals }
 
 with test_tabs
 
@@ -38,6 +38,29 @@ fn large_center() -> Scheme {
   scheme.volumes =
     List.filled_by(1000, area => Volume { note: "", range: areas(area, 1)[0], parcels: area })
   scheme
+}
+
+test "the README's example goes from four problems to cards that are ready to print" {
+  set_time_limit(120s)
+  tab = open_tab("/")
+  expect tab.is_visible("Problems (4)") and tab.is_visible("56,000 handlings")
+  expect tab.texts(css("[data-name=East] .percent")) == ["118%"]
+  tab.type("Follow a code", "10001")
+  expect tab.texts(css(".tracker strong")) == ["10001: Intake → East → Northeast → New York"]
+
+  open_preview(tab)
+  expect tab.is_visible("56,000 → 36,580 handlings a shift")
+    and tab.is_visible("14 bins to relabel")
+  expect tab.texts(css(".left-out")) == ["2 tables aren't needed: Central, West"]
+  tab.click("Apply")
+  expect tab.is_visible("Problems (0)") and tab.is_visible("36,580 handlings")
+  expect tab.count(css(".overloaded")) == 0
+  expect tab.texts(css(".tracker strong")) == ["10001: Intake → New York"]
+
+  tab.click(role(:tab, "Bin cards"))
+  expect tab.count(css(".bin-card")) == 10 and tab.is_enabled("Print")
+  expect tab.texts(css(".cards[aria-label=Intake] .bin-card:first-child :is(small, li, footer)"))
+    == ["Intake · Bin 1", "000–069", "150–399", "700–888", "To the East table"]
 }
 
 test "every tab fits a phone" {
