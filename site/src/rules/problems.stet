@@ -208,6 +208,7 @@ proof fn lists_the_strays(flow: Flow, found: [Problem]) {
   } by {
     flow.has_a_stream(code)
     if flow.streams.first_where(it => it.range.has(code)) is some(stream) {
+      // The code has its stream's verdict, and a stream that isn't delivered is listed.
       fate.has_only_the_verdict_of_its_route(flow.scheme, code, stream.route)
     }
   }

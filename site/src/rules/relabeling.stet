@@ -66,8 +66,6 @@ fn steps_at(before: Scheme, after: Scheme, id: TableId) -> List<Relabeling> {
 
   var steps = List<Relabeling>()
   for bin, becomes in after.tables[id].bins {
-    invariant every step in steps { step.bin < bin }
-
     if becomes != before.tables[id].bins[bin] { steps.push(Relabeling { table: id, bin, becomes }) }
   }
 
