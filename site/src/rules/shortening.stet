@@ -31,9 +31,6 @@ spec fn only_fills_gaps(draft: Scheme, id: TableId, was: [Range], now: [Range]) 
   }
 }
 
-// The codes that are on a table's labels, and those that can be sent to it.
-data TableCodes { labeled: CodeSet, arriving: CodeSet }
-
 // In a draft, each label has just the codes that its bin's trucks get.
 pub fn shortened(draft: Scheme, expected: VolumeIndex) -> Scheme {
   proved require expected.volumes == draft.volumes
@@ -45,19 +42,12 @@ pub fn shortened(draft: Scheme, expected: VolumeIndex) -> Scheme {
 
   served = serving.served_codes(draft)
   var scheme = draft
-  for id, table in draft.tables {
+  for id, _ in draft.tables {
     invariant is_shortened(draft, scheme)
 
-    here = TableCodes {
-      labeled: CodeSet(table.bins.flat_map(it => it.label)),
-      arriving: CodeSet(codes_sent_to(draft, id)),
-    }
-
-    for index, bin in table.bins {
+    for index, label in shorter_labels(draft, id, served, expected) {
       invariant is_shortened(draft, scheme)
 
-      label = shorter_label(bin, here, served, expected)
-      prove only_fills_gaps(draft, id, bin.label, label)
       scheme.set_label(id, index, label)
     }
   }
@@ -66,27 +56,35 @@ pub fn shortened(draft: Scheme, expected: VolumeIndex) -> Scheme {
   scheme
 }
 
-fn shorter_label(
-  bin: Bin,
-  here: TableCodes,
+// A label for each of the table's bins.
+fn shorter_labels(
+  draft: Scheme,
+  id: TableId,
   served: CodeSet,
   expected: VolumeIndex,
-) -> List<Range> {
-  claim every code: Int {
-    if covers(result, code) != covers(bin.label, code) {
-      codes.is_in_a_gap(bin.label, code)
-        and not (covers(here.arriving.ranges, code) and parcels_for(expected.volumes, code) != 0)
-    }
+) -> List<List<Range>> {
+  proved require expected.volumes == draft.volumes
+  claim result.size == draft.tables[id].bins.size
+  claim every index, bin in draft.tables[id].bins {
+    only_fills_gaps(draft, id, bin.label, result[index])
   }
 
-  filled = codes.gaps_in(bin.label).filter(gap => {
-    would_overlap = here.labeled.meets(gap)
-    not would_overlap
-      and have_no_parcels(expected, here.arriving.within(gap))
-      and not would_misdirect(bin, gap, served, expected)
-  })
+  bins = draft.tables[id].bins
+  labeled = CodeSet(bins.flat_map(it => it.label))
+  arriving = CodeSet(codes_sent_to(draft, id))
+  var labels = List<List<Range>>()
+  for bin in bins {
+    filled = codes.gaps_in(bin.label).filter(gap => {
+      would_overlap = labeled.meets(gap)
+      not would_overlap
+        and have_no_parcels(expected, arriving.within(gap))
+        and not would_misdirect(bin, gap, served, expected)
+    })
 
-  codes.tidied(bin.label + filled)
+    labels.push(codes.tidied(bin.label + filled))
+  }
+
+  labels
 }
 
 fn codes_sent_to(scheme: Scheme, id: TableId) -> List<Range> {
